@@ -1,0 +1,47 @@
+# Notes
+
+## Open questions
+- **What makes a report the latest?** Here it's the order in which reports were filed. Nobody types a date, so nobody can hold the top place with one in the future, and there are no ties. Correcting a report doesn't move it. The cost is that a report filed today about last year's visit counts as today's.
+- **Does an old verdict expire?** The brief doesn't say so, so it doesn't. The reader is warned when a verdict is over a year old.
+- **Is an awkward step a barrier?** Here only an impossible one is, even if it has a workaround. Awkward steps are named too.
+- **May a moderator remove a report?** The brief only says who edits. A workaround could send a blind shopper to a thief's phone number, so a moderator may take a whole report down, and its author is told why. A moderator can never reword one.
+
+## Rules that always hold
+Who may see and do what:
+- A **visitor** can read every store, verdict and report, but never who wrote a report. They can change nothing.
+- A **shopper** also sees authors' names, records their screen reader, files reports, corrects and deletes their own, and suggests stores.
+- A **moderator** is a shopper who also keeps the store list, answers suggestions, takes reports down, and invites and disables shoppers.
+- An **admin** is a moderator who also gives out roles.
+
+Verdicts:
+1. Each step takes its verdict from the latest report on that step, at that store, with my screen reader. Reports with other software never count.
+2. A store is called passable only when all four steps have such a report and none is impossible. Every such store is called passable.
+3. The first barrier that I'm told of is the earliest impossible step.
+4. I'm never told that I can get through a step that's impossible, or that nobody has tried.
+
+Reports:
+
+5. Nobody can file a report in my name, and nobody but me can edit it.
+6. Only I can delete my report, unless a moderator takes it down and tells me why.
+7. A report keeps its author, its store and its date, and can't be backdated.
+8. A report rates at least one step, and is filed on a store that's on the list.
+
+Stores:
+
+9. Only a moderator can change the store list, or answer a suggestion.
+10. A store is never deleted, so its reports are never lost. No two stores share a name or a website.
+
+Privacy:
+
+11. Only I can see or change the screen reader that's recorded for me. A report shows the one that it was made with.
+12. Only I and the moderators can see my suggestions, my email address, or why my report was taken down.
+
+## Other rules
+- The list of screen readers is fixed, and has no "other", which would pool software that behaves differently. VoiceOver on a Mac and on an iPhone count as two.
+- A report starts with its author's screen reader, but can name another. Changing the recorded one leaves earlier reports alone.
+- A step that a report didn't try keeps its verdict from an earlier report. Anything typed under such a step isn't saved.
+- When a report is deleted or taken down, the one before it decides again. A disabled shopper's reports still count.
+- A store that's off the list is in none of a shopper's lists and takes no new reports. Its page can still be read, and its reports corrected.
+- A website is saved as its host name alone, and "www." makes no difference to whether it's taken.
+- A shopper can have ten suggestions waiting at once.
+- A screen doesn't change while it's being read, since that would lose a screen reader's place. It catches up at the next link or save, or on coming back to its tab.
