@@ -1,6 +1,13 @@
 // Who may see and do what. Queries and mutations get their rows from these functions, and don't
 // test the user themselves.
+import server/backend { User }
+import ./roles { Role }
 import ./state { State, Store }
+
+// ## People
+
+pub fn is_moderator(user: User) -> Bool { user.role >= Role.moderator.rank() }
+pub fn is_admin(user: User) -> Bool { user.role >= Role.admin.rank() }
 
 // ## Stores
 // Anyone may read them. The exports that change them take `Staff`, which refuses a shopper.

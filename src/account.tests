@@ -1,5 +1,5 @@
 // Scenes get their users from `joined`, `signed_in` and `join_by_form`, and from people.tests.
-import test_tabs { BrowserTab, open_tab }
+import test_tabs { BrowserTab, css, open_tab }
 import server/scenarios {
   Checkpoint, Reply, TestClient, anonymous, as_user, becomes_true, checkpoint, last_as_reply,
 }
@@ -78,5 +78,27 @@ test "nobody joins without the code that was mailed to their address" with scena
     refusal = if anyone_may_join { "That code is wrong" } else { "You need an invitation" }
     expect post_join("bo", code).contains(refusal)
     expect anonymous().send(Server.account.sign_in("bo@example.com", "a-password")) fails _
+  })
+}
+
+test "joining leads to the stores, and signing out leaves a visitor" with scenarios, test_tabs {
+  play(() => {
+    tab = open_tab("/")
+    tab.click("Sign in or join")
+    join_by_form(tab, "ann")
+    expect tab.address() == "/"
+    tab.click("Account")
+    expect tab.is_visible("You're signed in as ann.") and not tab.is_visible("Manage people")
+    tab.click("Sign out")
+    expect tab.is_visible("Sign in or join") and not tab.is_visible("Account")
+  })
+}
+
+test "following a link takes the focus to the new screen's heading" with scenarios, test_tabs {
+  play(() => {
+    tab = joined("ann").open_tab("/")
+    tab.click("Account")
+    expect tab.is_focused(css("h1", text: "Your account"))
+    expect tab.title() == "Your account – Can I Reach Checkout"
   })
 }

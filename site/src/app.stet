@@ -2,7 +2,7 @@
 // import that file here.
 import calls { CallError }
 import site
-import ./layout { Layout }
+import ./layout { Heading, Layout }
 import ./account_screen
 import ./home_screen
 import ./people_screen
@@ -19,7 +19,7 @@ view ErrorPage(error: CallError) at else in Layout {
   if error.kind is :signed_out and not Server.session_ended {
     <SignInForm/>
   } else {
-    <h1>{error.message}</h1>
+    <Heading text={error.message}/>
     <a href="/">"Go to the stores"</a>
   }
 }

@@ -1,11 +1,11 @@
 // The first screen, which lists the stores.
 import ../../src/stores
-import ./layout { Layout }
+import ./layout { Heading, Layout }
 
 view HomeScreen() at "/" in Layout {
   live entries = await Server.stores.list()
 
-  <h1>"Stores"</h1>
+  <Heading text="Stores"/>
   if @entries.is_empty() { <p class="empty">"No stores are on the list yet."</p> }
   <ul class="list">
     for entry in @entries { <li>{entry.listing.name}</li> }

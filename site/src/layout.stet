@@ -1,18 +1,63 @@
-// What the screens share.
+// The frame around every screen, and the small parts that screens share.
+import icons { Icon }
+import router
+import widgets/dialog
+import widgets/toasts
+import ../../src/account { Me }
 import ./sign_in { SignInAgain }
 
-// Goes around every screen.
+pub const app_name = "Can I Reach Checkout"
+
+// This doesn't follow other people's changes, since a screen reader loses its place in text that
+// moves while it's being read.
 pub view Layout(children: view()) {
-  <title>"Can I Reach Checkout"</title>
+  live me = await Server.account.me()
+
+  <title>{app_name}</title>
   if Server.session_ended { <SignInAgain/> }
 
-  // Put any header in here too. An invisible screen keeps its typing and its scroll position.
+  // An invisible screen keeps its typing and its scroll position.
   <div class.signed-out={Server.session_ended}>
-    <main class="flow narrow">children()</main>
+    <a class="skip-link" href="#content">"Skip to the content"</a>
+    <div class="shell">
+      <TopBar me={@me}/>
+      <main id="content" class="flow" tabindex="-1">children()</main>
+    </div>
   </div>
+  <dialog.ConfirmDialog/>
+  <toasts.ToastList/>
 
   // The last title wins, and the screen's may be private.
   if Server.session_ended { <title>"Sign in again"</title> }
+}
+
+view TopBar(me: Me?) {
+  <header>
+    <span class="brand"><Icon name={icons.shopping_basket}/>{app_name}</span>
+    <nav aria-label="Main">
+      <NavLink href="/" section=""><Icon name={icons.store}/>"Stores"</NavLink>
+      if me is none {
+        <NavLink href="/sign-in" section="sign-in">
+          <Icon name={icons.log_in}/>"Sign in or join"
+        </NavLink>
+      } else {
+        <NavLink href="/account" section="account"><Icon name={icons.user}/>"Account"</NavLink>
+      }
+    </nav>
+  </header>
+}
+
+view NavLink(section: Str, children: view(), ...a) {
+  <a aria-current={if (router.segments().first() else "") == section { "page" }} ...>
+    children()
+  </a>
+}
+
+// A screen's title and main heading. The heading takes the focus, so that a screen reader starts
+// from there when a link is followed.
+pub view Heading(text: Str) {
+  <title>"{text} – {app_name}"</title>
+  <h1 tabindex="-1" autofocus>{text}</h1>
 }
 
 // An input and its label. If what's typed is refused, Stet puts the reason after the label, inside

@@ -1,13 +1,12 @@
 // A form that asks for a link by email, and the form that a reset link or an invitation opens.
 import router
 import ../../src/reset
-import ./layout { Field, Layout }
+import ./layout { Field, Heading, Layout }
 
 view ForgotPassword() at "/forgot-password" in Layout {
   var is_sent = false
 
-  <title>"Forgot your password?"</title>
-  <h1>"Forgot your password?"</h1>
+  <Heading text="Forgot your password?"/>
   <form
     class="card"
     on.submit={
@@ -23,7 +22,7 @@ view ForgotPassword() at "/forgot-password" in Layout {
         "If that address has an account, a link is on its way. We send at most one every ten minutes. If your invitation has expired, ask to be invited again."
       }
     </p>
-    <a href="/">"Back"</a>
+    <a href="/sign-in">"Back to signing in"</a>
   </form>
 }
 
@@ -31,12 +30,11 @@ view ForgotPassword() at "/forgot-password" in Layout {
 view ChoosePassword() at "/reset" in Layout {
   var is_set = false
 
-  <title>"Choose a password"</title>
-  <h1>"Choose a password"</h1>
+  <Heading text="Choose a password"/>
   if @is_set and router.fragment().is_empty() {
     <p role="status">"Your password has been set."</p>
     // Someone else may be signed in on this browser.
-    <button class="primary" autofocus on.click={Server.sign_out("/account")}>
+    <button class="primary" autofocus on.click={Server.sign_out("/sign-in")}>
       "Sign in with it"
     </button>
   } else {
