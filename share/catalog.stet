@@ -15,7 +15,7 @@ pub table Category | label: Str {
 pub type StoreName = Text
   where not it.is_blank() and it.char_count() <= 80, "Enter a name of up to 80 characters."
 
-// A host name in lower case, such as "shop.example".
+// A whole address may be typed, but only its host name is saved.
 pub type Website = Text
   where not it.is_blank() and it.size <= 2_000, "Enter a website, such as shop.example."
 

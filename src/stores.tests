@@ -1,9 +1,70 @@
 import test_tabs { open_tab }
-import server/scenarios
+import server/scenarios { TestClient, anonymous }
+import ./account { joined, signed_in }
 import ./main { play }
+import ./people { invited }
+
+pub fn listing_for(name: Str) -> Listing {
+  Listing { name, website: "{name.lower_ascii().replace(" ", "-")}.example", category: :books }
+}
+
+// Has the admin list a store, and returns its id.
+pub fn listed_store(name: Str) -> Text {
+  signed_in("admin").send(Server.stores.add(listing_for(name)))
+}
+
+pub fn take_off_list(moderator: TestClient, id: Str) {
+  moderator.send(Server.stores.set_listed(Seen.of(moderator.send(Server.stores.one(id))), false))
+}
 
 test "a new server has no stores, and says so to a visitor" with scenarios, test_tabs {
   play(() => {
     expect open_tab("/").is_visible("No stores are on the list yet.")
+  })
+}
+
+test "only a moderator can add a store, edit one or take one off the list" with scenarios {
+  play(() => {
+    (mo, ann, quill) = (invited("mo", :moderator).0, joined("ann"), listed_store("Quill"))
+    adding = Server.stores.add(listing_for("Fern"))
+    renaming = Server.stores.update(quill, Edit.of(listing_for("Quill"), listing_for("Nib")))
+
+    expect anonymous().send(adding) fails e and e.kind is :signed_out
+    expect ann.send(adding) fails e and e.kind is :forbidden
+    expect ann.send(renaming) fails e and e.kind is :forbidden
+    expect take_off_list(ann, quill) fails e and e.kind is :forbidden
+
+    _ = (mo.send(adding), mo.send(renaming))
+    take_off_list(mo, quill)
+    expect mo.send(Server.stores.all()).map(it => "{it.listing.name} {it.is_listed}")
+      == ["Fern true", "Nib false"]
+  })
+}
+
+test "a store isn't listed twice, however its name or website is spelled" with scenarios {
+  play(() => {
+    (admin, quill, fern) = (signed_in("admin"), listed_store("Quill"), listed_store("Fern"))
+    same_name = Listing { ..listing_for("Other"), name: " QUILL " }
+    same_site = Listing { ..listing_for("Other"), website: "https://WWW.quill.example/shop" }
+    expect admin.send(Server.stores.add(same_name)) fails e
+      and e.message == "Quill already has that name."
+    expect admin.send(Server.stores.update(fern, Edit.of(listing_for("Fern"), same_site))) fails e
+      and e.message == "Quill already has that website."
+
+    take_off_list(admin, quill)
+    expect admin.send(Server.stores.add(same_site)) fails e
+      and e.message == "Quill already has that website, but a moderator has taken it off the list."
+  })
+}
+
+test "a moderator whose screen is behind doesn't undo another's edit" with scenarios {
+  play(() => {
+    (admin, mo, quill) = (signed_in("admin"), invited("mo", :moderator).0, listed_store("Quill"))
+    seen = mo.send(Server.stores.one(quill))
+    _ = admin.send(Server.stores.update(quill, Edit.of(seen.listing, listing_for("Nib"))))
+    expect mo.send(Server.stores.update(quill, Edit.of(seen.listing, listing_for("Ink")))) fails e
+      and e.code == "changed_elsewhere"
+    expect mo.send(Server.stores.set_listed(Seen.of(seen), false)) fails e
+      and e.code == "changed_elsewhere"
   })
 }

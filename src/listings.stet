@@ -1,0 +1,50 @@
+// Tidies what people type about a store, and keeps a store from being listed twice.
+import calls
+import unicode
+import url
+import ../share/catalog { Listing, StoreName, Website }
+import ./state { State, Store, website_key }
+
+// Returns the listing as it should be saved, or refuses it. `own_id` is the store that it's for, if
+// that's already saved.
+pub fn checked(db: State, typed: Listing, own_id: Str = "") -> Listing {
+  name = StoreName.of(unicode.trim(typed.name))
+    else fail calls.invalid("Enter the store's name.", field: "name")
+  website = host_of(typed.website)
+    else fail calls.invalid("Enter a website, such as shop.example.", field: "website")
+
+  if db.stores.find(it => it.name, unicode.name_key(name)) is some((id, other)) and id != own_id {
+    fail calls.invalid(already_has("name", other), field: "name")
+  }
+
+  if db.stores.find(it => it.website, website_key(website)) is some((id, other)) and id != own_id {
+    fail calls.invalid(already_has("website", other), field: "website")
+  }
+
+  Listing { name, website, category: typed.category }
+}
+
+fn already_has(what: Str, other: Store) -> Text {
+  remark = if other.is_listed { "" } else { ", but a moderator has taken it off the list" }
+  "{other.listing.name} already has that {what}{remark}."
+}
+
+const max_host_size = 253
+
+// People paste whole addresses, with or without the "https://".
+fn host_of(typed: Str) -> Website? {
+  text = unicode.trim(typed)
+  address: Text = if text.contains("://") { text } else { "https://{text}" }
+  parts = try url.parse(address)
+  host = try parts.normalized_host()
+  is_web = parts.normalized_scheme() is some("http" | "https") and parts.userinfo is none
+  if is_web and is_domain(host) { Website.of(host) } else { none }
+}
+
+fn is_domain(host: Str) -> Bool {
+  labels = host.split('.').list()
+  host.size <= max_host_size
+    and labels.size >= 2
+    and labels.all(label => not label.is_empty())
+    and host.bytes.all(byte => byte is 'a'..='z' | '0'..='9' | '-' | '.')
+}
