@@ -19,4 +19,4 @@ pub type StoreName = Text
 pub type Website = Text
   where not it.is_blank() and it.size <= 2_000, "Enter a website, such as shop.example."
 
-pub data Listing { name: StoreName, website: Website, category: Category }
+pub data Listing { name: StoreName, website: Website, category: Category = :general }

@@ -28,6 +28,10 @@ export query one(db: State, id: Text) -> StoreEntry by anyone {
 // This includes the stores that have been taken off the list.
 export query all(_: Staff, db: State) -> List<StoreEntry> { by_name(db.stores.all().to_list()) }
 
+export query to_edit(_: Staff, db: State, id: Text) -> StoreEntry {
+  StoreEntry(id, access.store(db, id))
+}
+
 export mutation add(_: Staff, edit db: State, edit tx: Tx, listing: Listing) -> Text {
   id = tx.new_id()
   db.stores.insert(id, Store { listing: listings.checked(db, listing) })

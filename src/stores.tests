@@ -1,4 +1,4 @@
-import test_tabs { open_tab }
+import test_tabs { css, open_tab }
 import server/scenarios { TestClient, anonymous }
 import ./account { joined, signed_in }
 import ./main { play }
@@ -66,5 +66,42 @@ test "a moderator whose screen is behind doesn't undo another's edit" with scena
       and e.code == "changed_elsewhere"
     expect mo.send(Server.stores.set_listed(Seen.of(seen), false)) fails e
       and e.code == "changed_elsewhere"
+  })
+}
+
+// ## Through the page
+
+test "a moderator adds a store, edits it, takes it off and puts it back" with scenarios, test_tabs {
+  play(() => {
+    tab = signed_in("admin").open_tab("/")
+    cells = css("tbody td:not(:last-child)")
+    tab.click("Manage")
+    tab.type("Store name", "Quill")
+    tab.type("Website", "quill")
+    tab.click("Add store")
+    expect tab.is_visible("Enter a website, such as shop.example.") and tab.is_focused("Website")
+
+    tab.type("Website", "https://Quill.example/home")
+    tab.click("Add store")
+    expect tab.texts(cells) == ["Quill", "quill.example", "A bit of everything", "On the list"]
+    expect tab.value("Store name") == ""
+
+    tab.click("Edit Quill")
+    tab.type("What it sells", "Pets")
+    tab.click("Save changes")
+    tab.click("Take off Quill")
+    expect tab.texts(cells) == ["Quill", "quill.example", "Pets", "Off the list"]
+    tab.click("Put back Quill")
+    expect tab.is_visible("Quill is back on the list.") and tab.is_visible("On the list")
+  })
+}
+
+test "a shopper isn't offered the moderators' screens, and can't open them"
+    with scenarios, test_tabs {
+  play(() => {
+    tab = joined("ann").open_tab("/")
+    expect not tab.is_visible("Manage")
+    tab.visit(each("/manage", "/manage/{listed_store("Quill")}", "/people"))
+    expect tab.texts(css("h1")) == ["You don't have permission to do that."]
   })
 }

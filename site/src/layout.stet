@@ -36,6 +36,9 @@ view TopBar(me: Me?) {
     <span class="brand"><Icon name={icons.shopping_basket}/>{app_name}</span>
     <nav aria-label="Main">
       <NavLink href="/" section=""><Icon name={icons.store}/>"Stores"</NavLink>
+      if me?.is_moderator == true {
+        <NavLink href="/manage" section="manage"><Icon name={icons.list_checks}/>"Manage"</NavLink>
+      }
       if me is none {
         <NavLink href="/sign-in" section="sign-in">
           <Icon name={icons.log_in}/>"Sign in or join"
