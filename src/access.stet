@@ -2,6 +2,8 @@
 // test the user themselves.
 import calls
 import server/backend { User }
+import server/private_rows { Private }
+import ../share/software { Software }
 import ./roles { Role }
 import ./state { State, Store }
 
@@ -9,6 +11,20 @@ import ./state { State, Store }
 
 pub fn is_moderator(user: User) -> Bool { user.role >= Role.moderator.rank() }
 pub fn is_admin(user: User) -> Bool { user.role >= Role.admin.rank() }
+
+// Returns none if the row is someone else's.
+pub fn own<T>(user: User, stored: Private<T>) -> read T? {
+  from stored
+
+  claim if result is not none { stored.owner == user.id }
+
+  stored.read(private_rows.read_as(user.id))
+}
+
+pub fn own_software(db: State, user: User) -> Software? {
+  stored = try db.profiles.get(user.id)
+  own(user, stored)?.software
+}
 
 // ## Stores
 // Anyone may read them. The exports that change them take `Staff`, which refuses a shopper.

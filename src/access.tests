@@ -5,6 +5,7 @@ import ./account { joined, signed_in }
 import ./main { play }
 import ./people { invited }
 import ./stores { listing_for }
+import ./profile
 
 // This fails if a user can see or change what's another's, or use what's only for staff. It finds
 // each export by itself, so keep it when you replace the example. If the app is meant to share
@@ -31,6 +32,19 @@ test "only moderators can tell what a shopper's email address is" with scenarios
       outsiders: [bo, anonymous()],
       () => admin.post_call(Server.people.invite("Ann", "ann@example.com", :shopper)),
       () => admin.post_call(Server.people.invite("Ann", "amy@example.com", :shopper)),
+    )
+  })
+}
+
+test "nobody else can tell which screen reader a shopper has recorded" with scenarios {
+  set_time_limit(5m)
+  two_worlds.run(play, worlds => {
+    ann = joined("ann")
+    _ = worlds.secretly_either(
+      owner: ann,
+      outsiders: [signed_in("admin"), anonymous()],
+      () => ann.post_call(Server.profile.set_software(:jaws)),
+      () => ann.post_call(Server.profile.set_software(:orca)),
     )
   })
 }

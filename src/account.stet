@@ -2,6 +2,7 @@
 import calls
 import server/backend { Password, Session, User }
 import ../share/joining { anyone_may_join }
+import ../share/software { Software }
 import ./access
 import ./account_mail
 import ./state { database, State }
@@ -12,12 +13,16 @@ pub fn name_of(db: State, user_id: Str) -> Text { db.names.get(user_id) else "" 
 
 export query my_name(user: User, db: State) -> Text { name_of(db, user.id) }
 
-pub data Me { is_moderator: Bool, is_admin: Bool }
+pub data Me { software: Software?, is_moderator: Bool, is_admin: Bool }
 
 // Returns none to a visitor.
-export query me(user: User?) -> Me? by anyone {
+export query me(user: User?, db: State) -> Me? by anyone {
   shopper = try user
-  Me { is_moderator: access.is_moderator(shopper), is_admin: access.is_admin(shopper) }
+  Me {
+    software: access.own_software(db, shopper),
+    is_moderator: access.is_moderator(shopper),
+    is_admin: access.is_admin(shopper),
+  }
 }
 
 // The page calls this twice: the first call mails a code, and the second brings it. Without that, a

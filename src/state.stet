@@ -2,14 +2,18 @@
 // synced to a log on disk before the reply is sent.
 import unicode
 import server/members
+import server/private_rows { Private }
 import server/saved_state
 import server/store
 import ../share/catalog { Listing }
+import ../share/software { Software }
 import ./roles { Role }
 
 // A form shows the message that follows each `where`.
 pub type UserName = Text
   where not it.is_blank() and it.char_count() <= 100, "Enter a name of up to 100 characters."
+
+pub data Profile { software: Software }
 
 // A store that's taken off the list keeps its row, and so its reports.
 pub data Store { listing: Listing, is_listed: Bool = true }
@@ -28,6 +32,7 @@ pub fn website_key(host: Str) -> Text { host.strip_prefix("www.") else host }
 pub type State {
   // By user id. Show these to others, and not email addresses.
   pub names: store.Table<Text, UserName> = store.Table(),
+  pub profiles: store.Table<Text, Private<Profile>> = store.Table(),                   // by user id
   pub stores: store.Table<Text, Store, store.InMemory, StoreIndexes> = store.Table(),  // by id
 }
 
@@ -55,13 +60,18 @@ pub State is saved_state.Stored {
   // nothing is saved. To add a rule, copy one of these, and test it in state.tests.
   fn rules(before: State, after: State, edit tx: saved_state.Tx) {
     // A new table won't compile until it's listed here. Give it a rule, or write `name: _`.
-    State { names, stores } = after
+    State { names, profiles, stores } = after
 
     only_own_name = names.all_changes(before.names, (member_id, _, _) => member_id == tx.user_id)
     tx.guard_rule(
       "only a moderator can set someone else's name",
       only_own_name or tx.role >= Role.moderator.rank(),
     )
+
+    only_own_profile = profiles.all_changes(before.profiles, (id, _, _) => id == tx.user_id)
+    kept_only_own_profile =
+      tx.keeps_rule("only a shopper can record their own screen reader", only_own_profile)
+    proved require kept_only_own_profile
 
     is_moderator = tx.role >= Role.moderator.rank()
     only_moderators = stores.all_changes(before.stores, (_, _, _) => is_moderator)

@@ -34,3 +34,9 @@ test "only a moderator can change the store list" {
 test "a store is never deleted" {
   expect not is_allowed("admin", Role.admin.rank(), current => current.stores.remove("quill"))
 }
+
+test "only a shopper can record their own screen reader" {
+  profile = Private("ann", Profile { software: :orca })
+  expect is_allowed("ann", current => current.profiles.put("ann", profile))
+  expect not is_allowed("admin", Role.admin.rank(), current => current.profiles.put("ann", profile))
+}

@@ -1,6 +1,7 @@
 // A user's own account.
 import ../../src/account
 import ./layout { Field, Heading, Layout }
+import ./software_choice { OwnSoftwareForm }
 
 view AccountScreen() at "/account" in Layout {
   live name = await Server.account.my_name()
@@ -11,6 +12,13 @@ view AccountScreen() at "/account" in Layout {
     if @me?.is_moderator == true { <a class="button" href="/people">"Manage people"</a> }
     <button on.click={Server.sign_out("/")}>"Sign out"</button>
   </header>
+  <section>
+    <h2>"Your screen reader"</h2>
+    <p>
+      "This decides which reports count for you. Changing it leaves your own reports as they are."
+    </p>
+    <OwnSoftwareForm saved={@me?.software}/>
+  </section>
   <section>
     <h2>"Your password"</h2>
     <PasswordForm/>
@@ -43,7 +51,7 @@ view PasswordForm() {
       required
       autocomplete="new-password"
     />
-    <button class="primary">"Change password"</button>
+    <footer><button>"Change password"</button></footer>
     <p role="status">
       if @is_changed { "Your password has been changed." }
     </p>

@@ -1,0 +1,28 @@
+// Choosing a screen reader.
+import widgets/toasts
+import ../../share/software { Software }
+import ../../src/profile
+
+pub view SoftwareOptions() {
+  <option value="">"Choose one"</option>
+  for choice in Software.all { <option value={choice.name}>{choice.label}</option> }
+}
+
+// Records a shopper's screen reader. It waits for the button, since arrowing through a select
+// changes it at each step.
+pub view OwnSoftwareForm(saved: Software?) {
+  fn save(software: Software) {
+    await Server.profile.set_software(software)
+    toasts.show("Saved. You'll get the verdicts for {software.label}.", kind: :success)
+  }
+
+  <form class="card" on.submit={await save(form)}>
+    <div>
+      <label>
+        "The screen reader you use"
+        <select name="software" value={saved?.name else ""} required><SoftwareOptions/></select>
+      </label>
+    </div>
+    <footer><button class="primary">"Save screen reader"</button></footer>
+  </form>
+}

@@ -1,0 +1,24 @@
+import test_tabs
+import server/scenarios { TestClient }
+import ./account { joined }
+import ./main { play }
+
+// Returns someone who has joined and recorded their screen reader.
+pub fn shopper(name: Str, software: Software) -> TestClient {
+  client = joined(name)
+  client.send(Server.profile.set_software(software))
+  client
+}
+
+test "a shopper changes their own screen reader, and nobody else's" with scenarios, test_tabs {
+  play(() => {
+    (ann, bo) = (shopper("ann", :nvda), shopper("bo", :nvda))
+    tab = ann.open_tab("/account")
+    expect tab.value("The screen reader you use") == "nvda"
+    tab.type("The screen reader you use", "TalkBack")
+    tab.click("Save screen reader")
+    expect tab.is_visible("Saved. You'll get the verdicts for TalkBack.")
+    expect ann.send(Server.account.me())?.software == :talkback
+    expect bo.send(Server.account.me())?.software == :nvda
+  })
+}
