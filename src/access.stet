@@ -5,7 +5,7 @@ import server/backend { User }
 import server/private_rows { Private }
 import ../share/software { Software }
 import ./roles { Role }
-import ./state { State, Store }
+import ./state { Report, State, Store }
 
 // ## People
 
@@ -36,4 +36,31 @@ pub fn listed_stores(db: State) -> List<(Text, Store)> {
 
 pub fn store(db: State, id: Str) -> Store {
   db.stores.get(id) else fail calls.not_found("There's no such store.")
+}
+
+pub fn store_to_report_on(db: State, id: Str) -> Store {
+  saved = store(db, id)
+  if saved.is_listed { return saved }
+  fail calls.forbidden(
+    "{saved.listing.name} has been taken off the list, so it takes no new reports."
+  )
+}
+
+// ## Reports
+// Anyone may read them, but only its author may change one.
+
+pub fn report(db: State, id: Str) -> Report {
+  db.reports.get(id) else fail calls.not_found("That report has been deleted or taken down.")
+}
+
+pub fn own_report(db: State, user: User, id: Str) -> Report {
+  // The rules would hold if everyone were refused, so this says that an author never is.
+  claim succeeds == (db.reports.get(id)?.author_id == user.id)
+
+  saved = report(db, id)
+  if saved.author_id != user.id {
+    fail calls.forbidden("You can only change your own reports.")
+  }
+
+  saved
 }

@@ -4,6 +4,7 @@ import server/two_worlds
 import ./account { joined, signed_in }
 import ./main { play }
 import ./people { invited }
+import ./reports { correct_to, filed, rated }
 import ./stores { listing_for }
 import ./profile
 
@@ -17,6 +18,7 @@ test "each route keeps users apart" with scenarios {
     :shared("/_calls/reset/*"),
     :shared("/_calls/stores/list"),
     :shared("/_calls/stores/one"),
+    :shared_input("/_calls/reports/file", "store_id"),
   ])
 }
 
@@ -62,7 +64,9 @@ fn set_up_users(name: Str) -> Customer {
   expect signed_out.post("/_calls/sign_out", "").status() == 204
   ((clerk, _), (leaver, leaver_id)) =
     (invited("clerk-{name}", :moderator), invited("left-{name}", :moderator))
-  _ = admin.send(Server.stores.add(listing_for("{name} books")))
+  store_id = admin.send(Server.stores.add(listing_for("{name} books")))
+  correct_to(user, filed(user, store_id, :nvda, "easy - - -"), rated(:nvda, "easy easy - -"))
+  _ = filed(leaver, store_id, :jaws, "easy - - -")
   Customer {
     people: [user],
     staff: [copy admin, copy clerk],  // They may see every user's data.

@@ -5,6 +5,7 @@ import ./account
 import ./account_mail
 import ./people
 import ./profile
+import ./reports
 import ./reset
 import ./state { database }
 import ./stores
@@ -22,6 +23,7 @@ pub fn add(edit router: backend.Router) {
   stores.add_routes(edit router)
   people.add_routes(edit router)
   profile.add_routes(edit router)
+  reports.add_routes(edit router)
   reset.add_routes(edit router)
   backend.add_sign_out(edit router, database)
   router.background(() => account_mail.send_codes(database))

@@ -6,6 +6,7 @@ import server/private_rows { Private }
 import server/saved_state
 import server/store
 import ../share/catalog { Listing }
+import ../share/findings { Findings, rates_a_step }
 import ../share/software { Software }
 import ./roles { Role }
 
@@ -29,11 +30,23 @@ pub StoreIndexes is store.Indexes<Text, Store> {
 
 pub fn website_key(host: Str) -> Text { host.strip_prefix("www.") else host }
 
+pub data Report {
+  author_id: Text,
+  store_id: Text,
+  filed_at: Moment,
+  corrected_at: Moment? = none,
+  software: Software,
+  findings: Findings,
+} where rates_a_step(findings)
+
 pub type State {
   // By user id. Show these to others, and not email addresses.
   pub names: store.Table<Text, UserName> = store.Table(),
   pub profiles: store.Table<Text, Private<Profile>> = store.Table(),                   // by user id
   pub stores: store.Table<Text, Store, store.InMemory, StoreIndexes> = store.Table(),  // by id
+
+  // By id. An id sorts after all the earlier ones, so the latest report has the greatest.
+  pub reports: store.Table<Text, Report> = store.Table(),
 }
 
 pub State is store.Tables
@@ -60,7 +73,7 @@ pub State is saved_state.Stored {
   // nothing is saved. To add a rule, copy one of these, and test it in state.tests.
   fn rules(before: State, after: State, edit tx: saved_state.Tx) {
     // A new table won't compile until it's listed here. Give it a rule, or write `name: _`.
-    State { names, profiles, stores } = after
+    State { names, profiles, stores, reports } = after
 
     only_own_name = names.all_changes(before.names, (member_id, _, _) => member_id == tx.user_id)
     tx.guard_rule(
@@ -82,5 +95,39 @@ pub State is saved_state.Stored {
     none_deleted = stores.all_changes(before.stores, (_, _, saved) => saved is not none)
     kept_none_deleted = tx.keeps_rule("a store is never deleted", none_deleted)
     proved require kept_none_deleted
+
+    filed_honestly = reports.all_changes(before.reports, (_, old_report, new_report) => {
+      (none, some(report)) = (old_report, new_report) else return true
+      report.author_id == tx.user_id
+        and report.filed_at == tx.now
+        and stores.get(report.store_id)?.is_listed == true
+    })
+
+    kept_filed_honestly = tx.keeps_rule(
+      "a report is filed in one's own name, dated now, on a listed store",
+      filed_honestly,
+    )
+    proved require kept_filed_honestly
+
+    only_author_edits = reports.all_changes(before.reports, (_, old_report, new_report) => {
+      (some(was), some(now)) = (old_report, new_report) else return true
+      was.author_id == tx.user_id
+        and (now.author_id, now.store_id, now.filed_at)
+          == (was.author_id, was.store_id, was.filed_at)
+    })
+
+    kept_only_author_edits = tx.keeps_rule(
+      "only its author edits a report, and it keeps its author, store and date",
+      only_author_edits,
+    )
+    proved require kept_only_author_edits
+
+    removed_fairly = reports.all_changes(before.reports, (_, old_report, new_report) => {
+      (some(report), none) = (old_report, new_report) else return true
+      report.author_id == tx.user_id
+    })
+
+    kept_removed_fairly = tx.keeps_rule("only its author removes a report", removed_fairly)
+    proved require kept_removed_fairly
   }
 }

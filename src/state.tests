@@ -1,14 +1,29 @@
 // These tests break each rule in `State.rules` on purpose. The mutations never do, so nothing else
 // would notice if a rule were weakened or removed. The same works for a rule that you add.
+import ../share/findings { Finding }
 
 fn sample_store(name: Str) -> Store {
   Store { listing: Listing { name, website: "{name}.example", category: :books } }
 }
 
-// Returns whether the rules let `user_id` make this edit, starting from a State with one store.
+fn report_by(author_id: Str, store_id: Str = "quill") -> Report {
+  findings = Findings {
+    search: Finding { verdict: :easy },
+    product: none,
+    basket: none,
+    payment: none,
+  }
+
+  Report { author_id, store_id, filed_at: Moment.epoch(), software: :nvda, findings }
+}
+
+// Returns whether the rules let `user_id` make this edit, starting from a State in which Ann has
+// reported on Quill, and Gone is off the list.
 fn is_allowed(user_id: Str, role: Int = 0, make_edit: fn(edit State)) -> Bool {
   var before = State {}
   before.stores.insert("quill", sample_store("quill"))
+  before.stores.insert("gone", Store { ..sample_store("gone"), is_listed: false })
+  before.reports.insert("1", report_by("ann"))
   var after = copy before, tx = saved_state.fake_tx(user_id, Moment.epoch(), role)
   make_edit(edit after)
   saved_state.run_rules(before, after, edit tx)
@@ -39,4 +54,33 @@ test "only a shopper can record their own screen reader" {
   profile = Private("ann", Profile { software: :orca })
   expect is_allowed("ann", current => current.profiles.put("ann", profile))
   expect not is_allowed("admin", Role.admin.rank(), current => current.profiles.put("ann", profile))
+}
+
+test "a report is filed in one's own name, dated now, on a listed store" {
+  expect is_allowed("bo", current => current.reports.put("2", report_by("bo")))
+  postdated = Report { ..report_by("bo"), filed_at: Moment.epoch() + 24h }
+  bad = each(report_by("ann"), report_by("bo", "gone"), report_by("bo", "nowhere"), postdated)
+  expect not is_allowed("bo", current => current.reports.put("2", bad))
+}
+
+test "only its author edits a report" {
+  edited = Report { ..report_by("ann"), software: :jaws }
+  expect is_allowed("ann", current => current.reports.put("1", edited))
+  expect not is_allowed(
+    "bo",
+    each(0, Role.admin.rank()),
+    current => current.reports.put("1", edited),
+  )
+  expect not is_allowed("bo", current => current.reports.put("1", report_by("bo")))
+}
+
+test "a report keeps its author, store and date" {
+  redated = Report { ..report_by("ann"), filed_at: Moment.epoch() + 24h }
+  moved = each(report_by("bo"), report_by("ann", "gone"), redated)
+  expect not is_allowed("ann", current => current.reports.put("1", moved))
+}
+
+test "only its author removes a report" {
+  expect is_allowed("ann", current => current.reports.remove("1"))
+  expect not is_allowed("bo", each(0, Role.admin.rank()), current => current.reports.remove("1"))
 }

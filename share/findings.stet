@@ -1,0 +1,40 @@
+// What a report says, as it's saved and as it's typed.
+import unicode
+import ./journey { PerStep, Step, Verdict, per_step }
+import ./software { Software }
+
+pub type Remark = Text where it.char_count() <= 1_000, "Keep this to 1,000 characters."
+
+// How one step went. `note` and `workaround` may be empty.
+pub data Finding { verdict: Verdict, note: Remark = "", workaround: Remark = "" }
+
+// A step that wasn't tried has none.
+pub type Findings = PerStep<Finding?>
+
+pub fn rates_a_step(findings: Findings) -> Bool {
+  Step.all.any(step => findings.at(step) is not none)
+}
+
+// One step's part of the report form. It holds its text even while no verdict is chosen.
+pub data Answer { verdict: Verdict? = none, note: Remark = "", workaround: Remark = "" }
+
+pub data Answers { software: Software, steps: PerStep<Answer> }
+
+pub fn Answers.new(software: Software, findings: Findings) -> Answers {
+  steps = per_step(step => {
+    Finding { verdict, note, workaround } = findings.at(step) else return Answer {}
+    Answer { verdict, note, workaround }
+  })
+
+  Answers { software, steps }
+}
+
+pub fn Answers.findings(self) -> Findings { per_step(step => @steps.at(step).finding()) }
+
+fn Answer.finding(self) -> Finding? {
+  Finding { verdict: try @verdict, note: trimmed(@note), workaround: trimmed(@workaround) }
+}
+
+fn trimmed(remark: Remark) -> Remark {
+  Remark.of(unicode.trim(remark)) else panic("trimming adds nothing")
+}

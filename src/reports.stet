@@ -1,0 +1,86 @@
+// Filing reports, and correcting or deleting one's own.
+import calls { Edit, Seen }
+import server/backend { Tx, User }
+import ../share/findings { Answers, Findings, rates_a_step }
+import ../share/software { Software }
+import ./access
+import ./state { Report, State }
+
+// A report as it's shown. A deletion passes this back, and is refused if any of it has changed.
+pub data ShownReport {
+  key id: Text,
+  software: Software,
+  findings: Findings,
+  filed_at: Moment,
+  corrected_at: Moment?,
+}
+
+pub fn ShownReport.new(id: Str, saved: Report) -> ShownReport {
+  Report { software, findings, filed_at, corrected_at, .. } = saved
+  ShownReport { id, software, findings, filed_at, corrected_at }
+}
+
+pub data OwnReport { report: ShownReport, store_id: Text, store_name: Text }
+
+fn OwnReport.new(db: State, id: Str, saved: Report) -> OwnReport {
+  store_name = access.store(db, saved.store_id).listing.name
+  OwnReport { report: ShownReport(id, saved), store_id: saved.store_id, store_name }
+}
+
+export query own(user: User, db: State, id: Text) -> OwnReport {
+  OwnReport(db, id, access.own_report(db, user, id))
+}
+
+export mutation file(
+  user: User,
+  edit db: State,
+  edit tx: Tx,
+  store_id: Text,
+  answers: Answers,
+) -> Text {
+  _ = access.store_to_report_on(db, store_id)
+  report = Report {
+    author_id: user.id,
+    store_id,
+    filed_at: tx.now,
+    software: answers.software,
+    findings: checked_findings(answers),
+  }
+
+  id = tx.new_id()
+  db.reports.insert(id, report)
+  id
+}
+
+// The report keeps its id, so mending a typo doesn't put an old verdict ahead of a newer one.
+export mutation correct(
+  user: User,
+  edit db: State,
+  edit tx: Tx,
+  id: Text,
+  change: Edit<Answers>,
+) -> Answers {
+  saved = access.own_report(db, user, id)
+  answers = change.over(Answers(saved.software, saved.findings))
+  corrected = Report { ..saved, software: answers.software, findings: checked_findings(answers) }
+  if corrected != saved {
+    db.reports.put(id, Report { ..corrected, corrected_at: tx.now })
+  }
+
+  Answers(corrected.software, corrected.findings)
+}
+
+export mutation delete(user: User, edit db: State, seen: Seen<ShownReport>) {
+  id = seen.value.id
+  seen.check_unchanged(ShownReport(id, access.own_report(db, user, id)))
+  db.reports.remove(id)
+}
+
+fn checked_findings(answers: Answers) -> Findings {
+  findings = answers.findings()
+  if not rates_a_step(findings) {
+    fail calls.invalid("Rate at least one step as easy, awkward or impossible.")
+  }
+
+  findings
+}
