@@ -7,6 +7,7 @@ import server/saved_state
 import server/store
 import ../share/catalog { Listing }
 import ../share/findings { Findings, rates_a_step }
+import ../share/journey { Step }
 import ../share/software { Software }
 import ./roles { Role }
 
@@ -39,6 +40,21 @@ pub data Report {
   findings: Findings,
 } where rates_a_step(findings)
 
+// `step` is by store, screen reader and step, and has each step that a report rates.
+pub data ReportIndexes { step: store.Index<(Text, Text, Int)> }
+
+pub ReportIndexes is store.Indexes<Text, Report> {
+  fn add_keys(edit self, _id: Text, report: Report) {
+    Report { store_id, software, findings, .. } = report
+
+    // The proofs in latest.stet can follow these, as they couldn't a loop.
+    if findings.search is not none { @step.add((store_id, software.name, Int(Step.search))) }
+    if findings.product is not none { @step.add((store_id, software.name, Int(Step.product))) }
+    if findings.basket is not none { @step.add((store_id, software.name, Int(Step.basket))) }
+    if findings.payment is not none { @step.add((store_id, software.name, Int(Step.payment))) }
+  }
+}
+
 pub type State {
   // By user id. Show these to others, and not email addresses.
   pub names: store.Table<Text, UserName> = store.Table(),
@@ -46,7 +62,7 @@ pub type State {
   pub stores: store.Table<Text, Store, store.InMemory, StoreIndexes> = store.Table(),  // by id
 
   // By id. An id sorts after all the earlier ones, so the latest report has the greatest.
-  pub reports: store.Table<Text, Report> = store.Table(),
+  pub reports: store.Table<Text, Report, store.InMemory, ReportIndexes> = store.Table(),
 }
 
 pub State is store.Tables

@@ -16,6 +16,7 @@ pub view OwnSoftwareForm(saved: Software?) {
     toasts.show("Saved. You'll get the verdicts for {software.label}.", kind: :success)
   }
 
+  // allow(unchecked-edit): Only its owner can set this one value, and their latest choice should win.
   <form class="card" on.submit={await save(form)}>
     <div>
       <label>

@@ -1,0 +1,70 @@
+// Finds the report that decides each step.
+import ../share/journey { Step, Verdict, Verdicts, per_step }
+import ../share/software { Software }
+import ./state { State }
+
+// What the report `id` says of this step, if it's about this store and was made with this software.
+// The claims are in terms of this, which doesn't use the index.
+spec fn says(db: State, id: Text, store_id: Str, software: Software, step: Step) -> Verdict? {
+  report = try db.reports.row(id)
+  if report.store_id == store_id and report.software == software {
+    report.findings.at(step)?.verdict
+  } else {
+    none
+  }
+}
+
+// The id of the latest report on a step.
+pub fn report_on(db: State, store_id: Str, software: Software, step: Step) -> Text? {
+  claim if result is some(latest) { says(db, latest, store_id, software, step) is not none }
+  claim every id: Text {
+    if says(db, id, store_id, software, step) is not none {
+      result is some(latest) and id <= latest
+    }
+  }
+
+  db.reports
+    .all_with_key(it => it.step, (store_id, software.name, Int(step)))
+    .reversed()
+    .limit(1)
+    .keys()
+    .first()
+}
+
+pub fn verdict_on(db: State, store_id: Str, software: Software, step: Step) -> Verdict? {
+  claim if report_on(db, store_id, software, step) is some(latest) {
+    result == says(db, latest, store_id, software, step)
+  } else {
+    result is none
+  }
+
+  report = try db.reports.get(try report_on(db, store_id, software, step))
+  report.findings.at(step)?.verdict
+}
+
+pub fn verdicts(db: State, store_id: Str, software: Software) -> Verdicts {
+  claim every step: Step { result.at(step) == verdict_on(db, store_id, software, step) }
+
+  per_step(step => verdict_on(db, store_id, software, step))
+}
+
+// Nobody is sent to a store on the word of other software, or to one where the last shopper with
+// theirs was stopped.
+pub proof fn passable_is_earned(
+  db: State,
+  store_id: Str,
+  software: Software,
+  step: Step,
+  id: Text,
+) {
+  require journey.outlook(verdicts(db, store_id, software)) is :passable
+  claim any other: Text {
+    says(db, other, store_id, software, step) is some(:easy | :awkward)
+  }
+
+  claim if says(db, id, store_id, software, step) is some(:impossible) {
+    any later: Text {
+      later > id and says(db, later, store_id, software, step) is some(:easy | :awkward)
+    }
+  }
+}
