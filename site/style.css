@@ -21,6 +21,80 @@ main { overflow-wrap: anywhere }
 }
 .skip-link:not(:focus) { translate: 0 -200% }
 
+.lead { max-width: 46rem; font-size: 1.25rem; color: var(--foreground) }
+.welcome { padding-block: 2rem 1rem }
+
+/* Each verdict and outlook has a tone, which is dark enough for text on a card, or light enough. */
+.easy, .outlook-passable { --tone: light-dark(#0b5d32, #7fdca4) }
+.awkward { --tone: light-dark(#7a4700, #f5c15e) }
+.impossible, .outlook-blocked { --tone: light-dark(#a3151d, #ff9f9a) }
+.untried, .outlook-unknown { --tone: light-dark(#57534e, #c4bfb8) }
+
+/* Choosing a screen reader */
+.software-links {
+  display: grid;
+  grid-template-columns: repeat(auto-fill, minmax(min(17rem, 100%), 1fr));
+  gap: 0.75rem;
+  padding: 0;
+  list-style: none;
+}
+.software-links li {
+  position: relative;
+  display: grid;
+  margin: 0;
+  padding: 0.9rem 1.1rem;
+  border: 1px solid var(--input);
+  border-radius: var(--radius);
+  background: var(--card);
+}
+.software-links li:hover { background: var(--accent) }
+.software-links a { font-size: 1.2rem; font-weight: 650 }
+.software-links a::after { content: ""; position: absolute; inset: 0 }
+
+/* The stores */
+.finder { display: flex; flex-wrap: wrap; align-items: end; gap: 0.5rem 1rem }
+.finder > div { flex: 0 1 28rem }
+.store-card {
+  display: grid;
+  grid-template-columns: 1fr 27rem;
+  align-items: center;
+  gap: 1rem 2rem;
+  border-inline-start: 0.4rem solid var(--tone);
+}
+.store-card h3 { font-size: 1.35rem }
+.store-card p { margin-block: 0.35rem 0 }
+.store-card .muted { font-size: 1rem }
+@media (width < 60rem) { .store-card { grid-template-columns: 1fr } }
+
+/* The four steps as stops on a line */
+.track { display: grid; grid-template-columns: repeat(4, minmax(0, 1fr)); font-size: 0.95rem; line-height: 1.3 }
+.stop { position: relative; display: grid; grid-row: span 3; grid-template-rows: subgrid; justify-items: center; text-align: center }
+.stop:not(:last-child)::after {
+  content: "";
+  position: absolute;
+  inset-block-start: calc(1.25rem - 2px);
+  inset-inline-start: calc(50% + 1.5rem);
+  width: calc(100% - 3rem);
+  border-block-start: 4px dotted var(--border);
+}
+.stop.passed::after { border-block-start: 4px solid var(--foreground) }
+.marker {
+  display: grid;
+  place-items: center;
+  width: 2.5rem;
+  height: 2.5rem;
+  margin-block-end: 0.4rem;
+  border: 2px solid var(--tone);
+  border-radius: 50%;
+  background: var(--tone);
+  color: var(--card);
+}
+.marker svg { width: 1.3rem; height: 1.3rem; stroke-width: 2.75 }
+.impossible .marker { border-radius: 0.4rem }
+.untried .marker { border-style: dashed; background: none; color: var(--tone) }
+.stop-verdict { color: var(--tone); font-weight: 650 }
+@media (width < 30rem) { .track { font-size: 0.8rem } }
+
 /* Signing in */
 .sign-in { width: 100%; max-width: 28rem; margin-inline: auto }
 .signed-out { visibility: hidden }

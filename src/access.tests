@@ -16,7 +16,7 @@ test "each route keeps users apart" with scenarios {
   access_test.run(play, set_up_users, [
     :shared("/_calls/account/join"),
     :shared("/_calls/reset/*"),
-    :shared("/_calls/stores/list"),
+    :shared("/_calls/guide/*"),
     :shared("/_calls/stores/one"),
     :shared_input("/_calls/reports/file", "store_id"),
   ])
@@ -70,10 +70,7 @@ fn set_up_users(name: Str) -> Customer {
   Customer {
     people: [user],
     staff: [copy admin, copy clerk],  // They may see every user's data.
-    staff_only: [
-      "/_calls/people/*",
-      "/_calls/stores/* except /_calls/stores/list /_calls/stores/one",
-    ],
+    staff_only: ["/_calls/people/*", "/_calls/stores/* except /_calls/stores/one"],
     refused: [(signed_out, "/_calls/account/my_name"), (clerk, only_for_admins)],
     leavers: [(leaver, admin.new_call(Server.people.set_disabled(leaver_id, true)))],
   }

@@ -19,8 +19,6 @@ pub fn by_name(rows: [(Text, Store)]) -> List<StoreEntry> {
   entries
 }
 
-export query list(db: State) -> List<StoreEntry> by anyone { by_name(access.listed_stores(db)) }
-
 export query one(db: State, id: Text) -> StoreEntry by anyone {
   StoreEntry(id, access.store(db, id))
 }

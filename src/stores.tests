@@ -1,4 +1,4 @@
-import test_tabs { css, open_tab }
+import test_tabs { css }
 import server/scenarios { TestClient, anonymous }
 import ./account { joined, signed_in }
 import ./main { play }
@@ -15,12 +15,6 @@ pub fn listed_store(name: Str) -> Text {
 
 pub fn take_off_list(moderator: TestClient, id: Str) {
   moderator.send(Server.stores.set_listed(Seen.of(moderator.send(Server.stores.one(id))), false))
-}
-
-test "a new server has no stores, and says so to a visitor" with scenarios, test_tabs {
-  play(() => {
-    expect open_tab("/").is_visible("No stores are on the list yet.")
-  })
 }
 
 test "only a moderator can add a store, edit one or take one off the list" with scenarios {

@@ -3,7 +3,9 @@ import icons { Icon }
 import router
 import widgets/dialog
 import widgets/toasts
+import ../../share/software { Software }
 import ../../src/account { Me }
+import ./links
 import ./sign_in { SignInAgain }
 
 pub const app_name = "Can I Reach Checkout"
@@ -32,10 +34,12 @@ pub view Layout(children: view()) {
 }
 
 view TopBar(me: Me?) {
+  live using = Software.from_name(router.query("using") else "")
+
   <header>
     <span class="brand"><Icon name={icons.shopping_basket}/>{app_name}</span>
     <nav aria-label="Main">
-      <NavLink href="/" section=""><Icon name={icons.store}/>"Stores"</NavLink>
+      <NavLink href={links.home(@using)} section=""><Icon name={icons.store}/>"Stores"</NavLink>
       if me?.is_moderator == true {
         <NavLink href="/manage" section="manage"><Icon name={icons.list_checks}/>"Manage"</NavLink>
       }

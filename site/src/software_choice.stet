@@ -2,6 +2,7 @@
 import widgets/toasts
 import ../../share/software { Software }
 import ../../src/profile
+import ./links
 
 pub view SoftwareOptions() {
   <option value="">"Choose one"</option>
@@ -26,4 +27,13 @@ pub view OwnSoftwareForm(saved: Software?) {
     </div>
     <footer><button class="primary">"Save screen reader"</button></footer>
   </form>
+}
+
+// Links to the stores as they are for each screen reader. Following one saves nothing.
+pub view SoftwareLinks() {
+  <ul class="software-links" role="list">
+    for choice in Software.all {
+      <li><a href={links.home(choice)}>{choice.label}</a> <small>{choice.runs_on}</small></li>
+    }
+  </ul>
 }

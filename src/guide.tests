@@ -1,0 +1,94 @@
+import test_tabs { BrowserTab, css, open_tab }
+import server/scenarios { TestClient }
+import ./account { joined, signed_in }
+import ./main { play }
+import ./profile { shopper }
+import ./reports { filed }
+import ./stores { listed_store, take_off_list }
+
+with scenarios, test_tabs
+
+// Returns Ann, who uses NVDA. Each store would be in another group for her if JAWS counted.
+fn five_stores() -> TestClient {
+  (ann, bo) = (shopper("ann", :nvda), shopper("bo", :jaws))
+  for (name, with_nvda, with_jaws) in [
+    ("Quill", "easy easy easy easy", "easy impossible - -"),
+    ("fern", "easy awkward easy easy", "easy - - -"),
+    ("Volt", "easy easy impossible easy", "easy easy easy easy"),
+    ("Paws", "easy easy easy -", "easy easy easy easy"),
+    ("Gone", "easy easy easy easy", "easy easy easy easy"),
+  ] {
+    id = listed_store(name)
+    _ = (filed(ann, id, :nvda, with_nvda), filed(bo, id, :jaws, with_jaws))
+    if name == "Gone" { take_off_list(signed_in("admin"), id) }
+  }
+
+  ann
+}
+
+// The stores that are passable, those that aren't known, and those with a barrier.
+pub fn groups(tab: BrowserTab) -> List<Text> {
+  ["passable", "unknown", "blocked"].map(name => tab.texts(css(".outlook-{name} h3")).join(" "))
+}
+
+test "the listed stores are grouped by the reports with the reader's own software" {
+  play(() => {
+    tab = five_stores().open_tab("/")
+    expect tab.is_visible("You can probably finish alone at 2 of 4 stores.")
+    expect groups(tab) == ["fern Quill", "Paws", "Volt"]
+    expect tab.texts(css("h2")) == [
+      "You can probably finish alone: 2 stores",
+      "Too early to say: 1 store",
+      "You'll meet a barrier: 1 store",
+    ]
+    expect tab.texts(css(".outlook-blocked .forecast")) == [
+      "With NVDA, the first barrier is the basket. You can expect to get through search and the product page. The basket is impossible.",
+    ]
+    expect tab.texts(css(".outlook-blocked .stop-verdict"))
+      == ["Easy", "Easy", "Impossible", "Easy"]
+    expect tab.texts(css(".outlook-blocked .passed .stop-name")) == ["Search", "Product page"]
+  })
+}
+
+test "checking another screen reader doesn't change the one that's recorded" {
+  play(() => {
+    tab = five_stores().open_tab("/")
+    tab.click("Check another screen reader")
+    tab.click("JAWS")
+    expect tab.is_focused(css("h1", text: "Where you can shop with JAWS"))
+    expect groups(tab) == ["Paws Volt", "fern", "Quill"]
+    tab.visit("/")
+    expect groups(tab) == ["fern Quill", "Paws", "Volt"]
+  })
+}
+
+test "a visitor picks a screen reader, and one with no reports is promised nothing" {
+  play(() => {
+    (_, tab) = (five_stores(), open_tab("/"))
+    tab.click("Orca")
+    expect tab.is_visible("No store is known to work from search to payment yet.")
+    tab.click("Stores")
+    expect groups(tab) == ["", "fern Paws Quill Volt", ""]
+  })
+}
+
+test "a new shopper is asked for their screen reader" {
+  play(() => {
+    tab = joined("cy").open_tab("/")
+    tab.type("The screen reader you use", "TalkBack")
+    tab.click("Save screen reader")
+    expect tab.is_focused(css("h1", text: "Where you can shop with TalkBack"))
+    expect tab.is_visible("No stores are on the list yet.")
+  })
+}
+
+test "a search narrows the groups, and says how many stores it found" {
+  play(() => {
+    tab = five_stores().open_tab("/")
+    tab.type("Find a store by name or by what it sells", "books VOL")
+    expect groups(tab) == ["", "", "Volt"] and tab.is_visible("1 store matches.")
+    tab.type("Find a store by name or by what it sells", "groceries")
+    expect groups(tab) == ["", "", ""] and tab.is_visible("0 stores match.")
+    expect tab.is_visible("You can probably finish alone at 2 of 4 stores.")
+  })
+}
