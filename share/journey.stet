@@ -16,7 +16,7 @@ pub table Verdict | label: Str {
 
 pub data PerStep<T> { search: T, product: T, basket: T, payment: T }
 
-pub fn per_step<T: Owned>(value_for: fn(Step) -> T) -> PerStep<T> {
+pub fn per_step<T: Owned, E>(value_for: fn(Step) -> T fails E) -> PerStep<T> {
   PerStep {
     search: value_for(:search),
     product: value_for(:product),

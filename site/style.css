@@ -95,6 +95,15 @@ main { overflow-wrap: anywhere }
 .stop-verdict { color: var(--tone); font-weight: 650 }
 @media (width < 30rem) { .track { font-size: 0.8rem } }
 
+/* One store */
+.answer strong { display: block; margin-block-end: 0.35rem; font-size: 1.5rem; line-height: 1.25 }
+.steps { display: grid; grid-template-columns: repeat(auto-fit, minmax(min(26rem, 100%), 1fr)); gap: 1rem }
+.step { display: grid; align-content: start; gap: 0.6rem }
+.step > * { margin: 0 }
+.verdict { color: var(--tone); font-weight: 650 }
+.typed { white-space: pre-line }
+.workaround { padding: 0.6rem 0.9rem; border-radius: 0.5rem; background: color-mix(in srgb, var(--primary) 10%, var(--card)) }
+
 /* Signing in */
 .sign-in { width: 100%; max-width: 28rem; margin-inline: auto }
 .signed-out { visibility: hidden }

@@ -4,6 +4,7 @@ import calls
 import server/backend { User }
 import server/private_rows { Private }
 import ../share/software { Software }
+import ./account
 import ./roles { Role }
 import ./state { Report, State, Store }
 
@@ -63,4 +64,10 @@ pub fn own_report(db: State, user: User, id: Str) -> Report {
   }
 
   saved
+}
+
+// A report says that its author uses a screen reader, so their name is kept from the open web.
+pub fn author_name(db: State, user: User?, saved: Report) -> Text {
+  reader = user else return "a shopper"
+  if saved.author_id == reader.id { "you" } else { account.name_of(db, saved.author_id) }
 }

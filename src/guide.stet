@@ -1,9 +1,10 @@
 // What a reader is told about the stores. Visitors may ask too. `using` is the screen reader to
 // answer for, and without it that's the one which the reader has recorded.
 import server/backend { Now, User }
-import ../share/journey { Step, Verdicts }
+import ../share/journey { PerStep, Step, Verdicts, per_step }
 import ../share/software { Software }
 import ./access
+import ./advice { Advice }
 import ./latest
 import ./state { State }
 import ./stores { StoreEntry }
@@ -22,6 +23,8 @@ fn Forecast.new(db: State, now: Moment, store_id: Str, software: Software) -> Fo
   Forecast { software, verdicts: latest.verdicts(db, store_id, software), is_dated }
 }
 
+fn Forecast.has_verdict(self) -> Bool { Step.all.any(step => @verdicts.at(step) is not none) }
+
 fn software_for(db: State, user: User?, using: Software?) -> Software? {
   if using is not none { using } else { access.own_software(db, try user) }
 }
@@ -38,4 +41,29 @@ export query overview(user: User?, db: State, now: Now, using: Software?) -> Ove
   })
 
   Overview { software, stores: rated }
+}
+
+pub data StoreGuide {
+  entry: StoreEntry,
+  forecast: Forecast?,
+  advice: PerStep<Advice?>,
+  others: List<Forecast>,  // for each other screen reader that has a report
+}
+
+export query store(
+  user: User?,
+  db: State,
+  now: Now,
+  id: Text,
+  using: Software?,
+) -> StoreGuide by anyone {
+  entry = StoreEntry(id, access.store(db, id))
+  software = software_for(db, user, using)
+  forecasts = Software.all.map(it => Forecast(db, now, id, it))
+  StoreGuide {
+    entry,
+    forecast: forecasts.first_where(it => it.software == software),
+    advice: per_step(step => advice.on_step(db, user, id, try software, step)),
+    others: forecasts.filter(it => it.software != software and it.has_verdict()),
+  }
 }

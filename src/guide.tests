@@ -3,7 +3,8 @@ import server/scenarios { TestClient }
 import ./account { joined, signed_in }
 import ./main { play }
 import ./profile { shopper }
-import ./reports { filed }
+import ./reports { filed, rated }
+import ./state { Report }
 import ./stores { listed_store, take_off_list }
 
 with scenarios, test_tabs
@@ -91,4 +92,28 @@ test "a search narrows the groups, and says how many stores it found" {
     expect groups(tab) == ["", "", ""] and tab.is_visible("0 stores match.")
     expect tab.is_visible("You can probably finish alone at 2 of 4 stores.")
   })
+}
+
+fn add_report(edit db: State, day: Int, verdicts: Str) {
+  (filed_at, findings) = (Moment.epoch() + 24h * day, rated(:nvda, verdicts).findings())
+  db.reports.insert(day.zero_pad(4), Report {
+    author_id: "ann",
+    store_id: "quill",
+    filed_at,
+    software: :nvda,
+    findings,
+  })
+}
+
+fn is_dated_on(db: State, day: Int) -> Bool {
+  Forecast(db, Moment.epoch() + 24h * day, "quill", :nvda).is_dated
+}
+
+test "a forecast is dated while any step rests on a report that's over a year old" {
+  var db = State {}
+  add_report(edit db, 0, "easy easy easy easy")
+  add_report(edit db, 300, "easy easy easy -")
+  expect not is_dated_on(db, 365) and is_dated_on(db, 366)
+  add_report(edit db, 366, "- - - easy")
+  expect not is_dated_on(db, 366)
 }

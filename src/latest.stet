@@ -14,6 +14,21 @@ spec fn says(db: State, id: Text, store_id: Str, software: Software, step: Step)
   }
 }
 
+// The ids of up to `count` reports on a step, newest first.
+pub fn reports_on(
+  db: State,
+  store_id: Str,
+  software: Software,
+  step: Step,
+  count: Int,
+) -> List<Text> {
+  db.reports
+    .all_with_key(it => it.step, (store_id, software.name, Int(step)))
+    .reversed()
+    .limit(count)
+    .keys()
+}
+
 // The id of the latest report on a step.
 pub fn report_on(db: State, store_id: Str, software: Software, step: Step) -> Text? {
   claim if result is some(latest) { says(db, latest, store_id, software, step) is not none }
@@ -23,12 +38,7 @@ pub fn report_on(db: State, store_id: Str, software: Software, step: Step) -> Te
     }
   }
 
-  db.reports
-    .all_with_key(it => it.step, (store_id, software.name, Int(step)))
-    .reversed()
-    .limit(1)
-    .keys()
-    .first()
+  reports_on(db, store_id, software, step, 1).first()
 }
 
 pub fn verdict_on(db: State, store_id: Str, software: Software, step: Step) -> Verdict? {

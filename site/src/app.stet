@@ -9,6 +9,7 @@ import ./manage_screens
 import ./people_screen
 import ./reset_screens
 import ./sign_in { SignInForm }
+import ./store_screen
 
 // The page's settings, which an ordinary app leaves as they are.
 const config = site.Config {}

@@ -1,0 +1,82 @@
+// One store: the answer first, then each step, and then how it goes with other software.
+import icons { Icon }
+import ../../share/journey { Step }
+import ../../share/software { Software }
+import ../../src/advice { Advice }
+import ../../src/guide
+import ./comparison { Comparison }
+import ./finding_text { FindingText, day }
+import ./forecast { ForecastText, Track, verdict_class, verdict_label }
+import ./layout { Heading, Layout }
+
+view StoreScreen(id: Text, using: Software? = none) at "/stores/{id}" in Layout {
+  live store = await Server.guide.store(id, using)
+  live listing = @store.entry.listing
+
+  <header>
+    <Heading text={@listing.name} key={using}/>
+    if @store.entry.is_listed and safe_href("https://{@listing.website}") is some(website) {
+      <a class="button" href={website} rel="external noreferrer">
+        <Icon name={icons.external_link}/>"Shop at {@listing.website}"
+      </a>
+    }
+  </header>
+  if not @store.entry.is_listed {
+    <p class="alert warning">
+      "A moderator has taken this store off the list. It takes no new reports."
+    </p>
+  }
+  if @store.forecast is some(expected) {
+    <div class="card store-card answer outlook-{journey.outlook(expected.verdicts).name}">
+      <ForecastText forecast={expected}/>
+      <Track verdicts={expected.verdicts}/>
+    </div>
+    <section>
+      <h2>"Step by step with {expected.software.label}"</h2>
+      <div class="steps">
+        for step in Step.all { <StepAdvice step={step} said={@store.advice.at(step)}/> }
+      </div>
+    </section>
+  }
+  <section>
+    <h2>
+      if @store.forecast is none {
+        "Choose your screen reader"
+      } else {
+        "With other screen readers"
+      }
+    </h2>
+    <Comparison store_id={id} forecasts={@store.others}/>
+  </section>
+}
+
+view StepAdvice(step: Step, said: Advice?) {
+  live verdict = said?.deciding.finding.verdict
+
+  <div class="card step {verdict_class(@verdict)}">
+    <h3>"{step.label}: " <span class="verdict">{verdict_label(@verdict)}</span></h3>
+    if said is some(found) {
+      <Evidence said={found}/>
+    } else {
+      <p class="muted">"If you try this step, your report will be the first."</p>
+    }
+  </div>
+}
+
+view Evidence(said: Advice) {
+  deciding = said.deciding
+
+  <FindingText finding={deciding.finding}/>
+  <p class="muted">
+    "Reported by {deciding.author} on {day(deciding.filed_at)}."
+    if said.previous_verdict is some(previous) and previous != deciding.finding.verdict {
+      " The report before that found it {previous.name}."
+    }
+  </p>
+  for earlier in said.earlier_workarounds {
+    <p class="workaround typed">
+      <strong>"Earlier workaround, from {earlier.author} on {day(earlier.filed_at)}: "</strong>
+      {earlier.finding.workaround}
+    </p>
+  }
+}

@@ -1,0 +1,87 @@
+// Reads back a store's screen.
+import test_tabs { css, open_tab }
+import server/scenarios { TestClient, wait }
+import ./account { signed_in }
+import ./main { play }
+import ./profile { shopper }
+import ./reports { correct_to, filed, rated }
+import ./stores { listed_store, take_off_list }
+
+with scenarios, test_tabs
+
+fn file_workaround(author: TestClient, store_id: Str, software: Software, workaround: Str) {
+  var answers = rated(software, "- - awkward -")
+  answers.steps.basket.workaround = workaround
+  _ = author.send(Server.reports.file(store_id, answers))
+}
+
+test "each step shows its latest report, and earlier workarounds with the same software" {
+  play(() => {
+    (ann, bo, quill) = (shopper("ann", :nvda), shopper("bo", :nvda), listed_store("Quill"))
+    _ = filed(bo, quill, :nvda, "easy easy - -")
+    file_workaround(bo, quill, :nvda, "Press B.")
+    wait(24h)
+    _ = filed(ann, quill, :nvda, "- easy impossible -")
+    file_workaround(bo, quill, :jaws, "Use the JAWS cursor.")
+
+    tab = ann.open_tab("/")
+    tab.click("Quill")
+    expect tab.texts(css(".step :is(h3, p)")) == [
+      "Search: Easy",
+      "Reported by bo on March 1, 2027.",
+      "Product page: Easy",
+      "Reported by you on March 2, 2027.",
+      "Basket: Impossible",
+      "Reported by you on March 2, 2027. The report before that found it awkward.",
+      "Earlier workaround, from bo on March 1, 2027: Press B.",
+      "Payment: No report",
+      "If you try this step, your report will be the first.",
+    ]
+    expect tab.is_visible("With NVDA, the first barrier is the basket.")
+    expect tab.texts(css("tbody td")) == ["JAWS", "No report", "No report", "Awkward", "No report"]
+    expect tab.attribute("Shop at quill.example", "href") == "https://quill.example"
+  })
+}
+
+test "only the three newest of the earlier workarounds are shown" {
+  play(() => {
+    (ann, quill) = (shopper("ann", :nvda), listed_store("Quill"))
+    for number in 1..=5 { file_workaround(ann, quill, :nvda, "#{number}") }
+    shown = ann.open_tab("/stores/{quill}").texts(css(".workaround"))
+    expect shown.map(text => Text(text.cut('#').1 else "")) == ["5", "4", "3", "2"]
+  })
+}
+
+test "a visitor gets the verdicts and workarounds, but no names" {
+  play(() => {
+    quill = listed_store("Quill")
+    file_workaround(shopper("bo", :jaws), quill, :jaws, "Press B.")
+    tab = open_tab("/stores/{quill}")
+    tab.click("JAWS")
+    expect tab.texts(css(".step.awkward p"))
+      == ["Workaround: Press B.", "Reported by a shopper on March 1, 2027."]
+  })
+}
+
+test "correcting an old report doesn't put it ahead of a newer one" {
+  play(() => {
+    (ann, bo, quill) = (shopper("ann", :nvda), shopper("bo", :nvda), listed_store("Quill"))
+    older = filed(ann, quill, :nvda, "easy easy easy easy")
+    _ = filed(bo, quill, :nvda, "- - - impossible")
+    correct_to(ann, older, rated(:nvda, "awkward easy easy awkward"))
+    expect ann.open_tab("/stores/{quill}").texts(css(".stop-verdict"))
+      == ["Awkward", "Easy", "Easy", "Impossible"]
+  })
+}
+
+test "a store that's off the list says so, and isn't linked to" {
+  play(() => {
+    quill = listed_store("Quill")
+    take_off_list(signed_in("admin"), quill)
+    tab = open_tab("/stores/{quill}")
+    expect tab.has_text(css(".alert"), "off the list")
+      and not tab.is_visible("Shop at quill.example")
+    tab.visit("/stores/nowhere")
+    expect tab.is_visible("There's no such store.")
+  })
+}
