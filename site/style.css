@@ -104,6 +104,17 @@ main { overflow-wrap: anywhere }
 .typed { white-space: pre-line }
 .workaround { padding: 0.6rem 0.9rem; border-radius: 0.5rem; background: color-mix(in srgb, var(--primary) 10%, var(--card)) }
 
+/* The report form */
+.full-width { max-width: none }
+.short-field { max-width: 28rem }
+.step-fields legend { float: inline-start; margin: 0; padding: 0 }
+.step-fields h2 span { font-size: 1.125rem; font-weight: 400 }
+.choices { display: grid; grid-template-columns: repeat(auto-fit, minmax(min(13rem, 100%), 1fr)); gap: 0.6rem }
+.choices label { width: auto; align-items: start; padding: 0.75rem; border: 2px solid var(--border); border-radius: var(--radius) }
+.choices label:has(:checked) { border-color: var(--tone); background: color-mix(in srgb, var(--tone) 8%, var(--card)) }
+.choices strong { color: var(--tone) }
+.choices small { display: block }
+
 /* Signing in */
 .sign-in { width: 100%; max-width: 28rem; margin-inline: auto }
 .signed-out { visibility: hidden }

@@ -18,6 +18,7 @@ test "each route keeps users apart" with scenarios {
     :shared("/_calls/reset/*"),
     :shared("/_calls/guide/*"),
     :shared("/_calls/stores/one"),
+    :shared_input("/_calls/reports/start", "store_id"),
     :shared_input("/_calls/reports/file", "store_id"),
   ])
 }

@@ -27,6 +27,14 @@ fn OwnReport.new(db: State, id: Str, saved: Report) -> OwnReport {
   OwnReport { report: ShownReport(id, saved), store_id: saved.store_id, store_name }
 }
 
+// What the form for a new report starts from.
+pub data ReportStart { store_name: Text, software: Software? }
+
+export query start(user: User, db: State, store_id: Text) -> ReportStart {
+  store_name = access.store_to_report_on(db, store_id).listing.name
+  ReportStart { store_name, software: access.own_software(db, user) }
+}
+
 export query own(user: User, db: State, id: Text) -> OwnReport {
   OwnReport(db, id, access.own_report(db, user, id))
 }

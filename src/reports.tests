@@ -1,8 +1,10 @@
+import test_tabs { BrowserTab, css, open_tab }
 import server/scenarios { TestClient, anonymous, wait }
 import ../share/findings { Answer, Finding }
 import ../share/journey { Verdict, per_step }
-import ./account { joined, signed_in }
+import ./account { joined, sign_in_by_form, signed_in }
 import ./main { play }
+import ./profile { shopper }
 import ./stores { listed_store, take_off_list }
 
 // Reads a verdict for each step, as in "easy awkward - -", where a dash is a step that wasn't
@@ -95,4 +97,78 @@ test "text is trimmed, and is dropped from a step that wasn't tried" {
   findings = answers.findings()
   expect findings.search == Finding { verdict: :awkward, workaround: "Press B." }
   expect findings.basket is none
+}
+
+// ## Through the page
+
+fn choice(step: Str, verdict: Str) -> Text { css("#step-{step} .{verdict} input") }
+
+pub fn rate(tab: BrowserTab, step: Str, verdict: Str) { tab.click(choice(step, verdict)) }
+
+test "a shopper reports on a store, and hears the new verdict" with scenarios, test_tabs {
+  play(() => {
+    tab = shopper("ann", :nvda).open_tab("/stores/{listed_store("Quill")}")
+    tab.click("Report on this store")
+    expect tab.is_checked(choice("search", "untried"))
+    tab.click("File report")
+    expect tab.is_visible("Rate at least one step as easy, awkward or impossible.")
+
+    rate(tab, "search", "easy")
+    rate(tab, "product", "awkward")
+    tab.type("What happened at the product page? (optional)", "Sizes have no labels.")
+    tab.type("Workaround for the product page (optional)", "Count them.")
+    rate(tab, "basket", "impossible")
+    rate(tab, "payment", "easy")
+    rate(tab, "payment", "untried")
+    tab.click("File report")
+    expect tab.texts(css(".stop-verdict")) == ["Easy", "Awkward", "Impossible", "No report"]
+    expect tab.texts(css(".step.awkward .typed"))
+      == ["Sizes have no labels.", "Workaround: Count them."]
+    expect tab.is_visible("With NVDA, the first barrier is the basket.")
+  })
+}
+
+test "a visitor signs in to report, and can name other software than their own"
+    with scenarios, test_tabs {
+  play(() => {
+    (_, tab) = (shopper("ann", :nvda), open_tab("/stores/{listed_store("Quill")}"))
+    tab.click("Report on this store")
+    sign_in_by_form(tab, "ann", "a-password")
+    tab.type("The screen reader you used", "TalkBack")
+    rate(tab, "search", "impossible")
+    tab.click("File report")
+    expect tab.is_visible("With TalkBack, the first barrier is search.")
+  })
+}
+
+test "a half-written report outlasts a reload, and a text that's too long is explained"
+    with scenarios, test_tabs {
+  play(() => {
+    tab = shopper("ann", :nvda).open_tab("/stores/{listed_store("Quill")}/report")
+    rate(tab, "search", "awkward")
+    tab.type("Workaround for search (optional)", "x".repeat(1_001))
+    wait(2s)
+    tab.reload()
+    expect tab.is_checked(choice("search", "awkward"))
+    tab.click("File report")
+    expect tab.is_visible("Keep this to 1,000 characters.")
+    expect tab.is_focused("Workaround for search (optional)")
+  })
+}
+
+test "edits from two devices are both kept" with scenarios, test_tabs {
+  play(() => {
+    ann = shopper("ann", :nvda)
+    id = filed(ann, listed_store("Quill"), :nvda, "easy easy - -")
+    (laptop, phone) =
+      (ann.open_tab("/reports/{id}"), ann.open_tab("/reports/{id}", browser: "phone"))
+    rate(laptop, "search", "untried")
+    rate(phone, "basket", "awkward")
+    laptop.click("Save changes")
+    phone.click("Save changes")
+    expect phone.has_text(css("form"), "while you were editing")
+    wait(1s)
+    phone.click("Save changes")
+    expect shown(ann, id).findings == rated(:nvda, "- easy awkward -").findings()
+  })
 }

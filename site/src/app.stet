@@ -7,6 +7,7 @@ import ./account_screen
 import ./home_screen
 import ./manage_screens
 import ./people_screen
+import ./report_screens
 import ./reset_screens
 import ./sign_in { SignInForm }
 import ./store_screen

@@ -1,4 +1,5 @@
 // The frame around every screen, and the small parts that screens share.
+import drafts
 import icons { Icon }
 import router
 import widgets/dialog
@@ -23,7 +24,7 @@ pub view Layout(children: view()) {
     <a class="skip-link" href="#content">"Skip to the content"</a>
     <div class="shell">
       <TopBar me={@me}/>
-      <main id="content" class="flow" tabindex="-1">children()</main>
+      <main id="content" class="flow" tabindex="-1">children() <drafts.UnsavedDrafts/></main>
     </div>
   </div>
   <dialog.ConfirmDialog/>

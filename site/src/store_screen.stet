@@ -20,6 +20,9 @@ view StoreScreen(id: Text, using: Software? = none) at "/stores/{id}" in Layout 
         <Icon name={icons.external_link}/>"Shop at {@listing.website}"
       </a>
     }
+    if @store.entry.is_listed {
+      <a class="button primary" href="/stores/{id}/report">"Report on this store"</a>
+    }
   </header>
   if not @store.entry.is_listed {
     <p class="alert warning">
