@@ -104,6 +104,15 @@ main { overflow-wrap: anywhere }
 .typed { white-space: pre-line }
 .workaround { padding: 0.6rem 0.9rem; border-radius: 0.5rem; background: color-mix(in srgb, var(--primary) 10%, var(--card)) }
 
+/* Whole reports */
+.report { display: grid; gap: 0.6rem }
+.report > * { margin: 0 }
+.report dl { display: grid; grid-template-columns: 9rem minmax(0, 1fr); gap: 0.6rem 1rem; margin-block-end: 0.4rem }
+.report dt { color: inherit; font-size: inherit; font-weight: 650 }
+.report dd { display: grid; gap: 0.4rem; margin: 0 }
+.report dd p { margin: 0 }
+@media (width < 40rem) { .report dl { grid-template-columns: 1fr; gap: 0.2rem } .report dd { margin-block-end: 0.5rem } }
+
 /* The report form */
 .full-width { max-width: none }
 .short-field { max-width: 28rem }

@@ -54,12 +54,14 @@ pub fn report(db: State, id: Str) -> Report {
   db.reports.get(id) else fail calls.not_found("That report has been deleted or taken down.")
 }
 
+pub fn is_author(user: User, saved: Report) -> Bool { saved.author_id == user.id }
+
 pub fn own_report(db: State, user: User, id: Str) -> Report {
   // The rules would hold if everyone were refused, so this says that an author never is.
   claim succeeds == (db.reports.get(id)?.author_id == user.id)
 
   saved = report(db, id)
-  if saved.author_id != user.id {
+  if not is_author(user, saved) {
     fail calls.forbidden("You can only change your own reports.")
   }
 
@@ -69,5 +71,5 @@ pub fn own_report(db: State, user: User, id: Str) -> Report {
 // A report says that its author uses a screen reader, so their name is kept from the open web.
 pub fn author_name(db: State, user: User?, saved: Report) -> Text {
   reader = user else return "a shopper"
-  if saved.author_id == reader.id { "you" } else { account.name_of(db, saved.author_id) }
+  if is_author(reader, saved) { "you" } else { account.name_of(db, saved.author_id) }
 }

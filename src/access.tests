@@ -5,7 +5,7 @@ import ./account { joined, signed_in }
 import ./main { play }
 import ./people { invited }
 import ./reports { correct_to, filed, rated }
-import ./stores { listing_for }
+import ./stores { listed_store, listing_for }
 import ./profile
 
 // This fails if a user can see or change what's another's, or use what's only for staff. It finds
@@ -17,6 +17,7 @@ test "each route keeps users apart" with scenarios {
     :shared("/_calls/account/join"),
     :shared("/_calls/reset/*"),
     :shared("/_calls/guide/*"),
+    :shared("/_calls/history/of_store"),
     :shared("/_calls/stores/one"),
     :shared_input("/_calls/reports/start", "store_id"),
     :shared_input("/_calls/reports/file", "store_id"),
@@ -48,6 +49,20 @@ test "nobody else can tell which screen reader a shopper has recorded" with scen
       outsiders: [signed_in("admin"), anonymous()],
       () => ann.post_call(Server.profile.set_software(:jaws)),
       () => ann.post_call(Server.profile.set_software(:orca)),
+    )
+  })
+}
+
+test "a visitor can't tell who wrote a report" with scenarios {
+  set_time_limit(5m)
+  two_worlds.run(play, worlds => {
+    (ann, bo) = (joined("ann"), joined("bo"))
+    filing = Server.reports.file(listed_store("Quill"), rated(:jaws, "easy - - -"))
+    _ = worlds.secretly_either(
+      owner: ann,
+      outsiders: [anonymous()],
+      () => ann.post_call(filing),
+      () => bo.post_call(filing),
     )
   })
 }

@@ -48,6 +48,7 @@ pub data StoreGuide {
   forecast: Forecast?,
   advice: PerStep<Advice?>,
   others: List<Forecast>,  // for each other screen reader that has a report
+  report_count: Int,
 }
 
 export query store(
@@ -65,5 +66,6 @@ export query store(
     forecast: forecasts.first_where(it => it.software == software),
     advice: per_step(step => advice.on_step(db, user, id, try software, step)),
     others: forecasts.filter(it => it.software != software and it.has_verdict()),
+    report_count: db.reports.count_by(it => it.store, id),
   }
 }

@@ -4,6 +4,7 @@ import server/http
 import ./account
 import ./account_mail
 import ./guide
+import ./history
 import ./people
 import ./profile
 import ./reports
@@ -22,6 +23,7 @@ pub fn config() -> http.Config {
 pub fn add(edit router: backend.Router) {
   account.add_routes(edit router)
   guide.add_routes(edit router)
+  history.add_routes(edit router)
   people.add_routes(edit router)
   profile.add_routes(edit router)
   reports.add_routes(edit router)

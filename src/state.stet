@@ -41,11 +41,17 @@ pub data Report {
 } where rates_a_step(findings)
 
 // `step` is by store, screen reader and step, and has each step that a report rates.
-pub data ReportIndexes { step: store.Index<(Text, Text, Int)> }
+pub data ReportIndexes {
+  author: store.Index<Text>,
+  store: store.Index<Text>,
+  step: store.Index<(Text, Text, Int)>,
+}
 
 pub ReportIndexes is store.Indexes<Text, Report> {
   fn add_keys(edit self, _id: Text, report: Report) {
     Report { store_id, software, findings, .. } = report
+    @author.add(report.author_id)
+    @store.add(store_id)
 
     // The proofs in latest.stet can follow these, as they couldn't a loop.
     if findings.search is not none { @step.add((store_id, software.name, Int(Step.search))) }

@@ -4,6 +4,7 @@ import calls { CallError }
 import site
 import ./layout { Heading, Layout }
 import ./account_screen
+import ./history_screens
 import ./home_screen
 import ./manage_screens
 import ./people_screen

@@ -41,6 +41,11 @@ view TopBar(me: Me?) {
     <span class="brand"><Icon name={icons.shopping_basket}/>{app_name}</span>
     <nav aria-label="Main">
       <NavLink href={links.home(@using)} section=""><Icon name={icons.store}/>"Stores"</NavLink>
+      if me is not none {
+        <NavLink href="/reports" section="reports">
+          <Icon name={icons.notebook_pen}/>"My reports"
+        </NavLink>
+      }
       if me?.is_moderator == true {
         <NavLink href="/manage" section="manage"><Icon name={icons.list_checks}/>"Manage"</NavLink>
       }

@@ -8,3 +8,11 @@ pub fn home(using: Software?) -> Href {
 pub fn store(id: Str, using: Software?) -> Href {
   if using is some(software) { "/stores/{id}?using={software.name}" } else { "/stores/{id}" }
 }
+
+pub fn store_reports(id: Str, using: Software?) -> Href {
+  if using is some(software) {
+    "/stores/{id}/reports?using={software.name}"
+  } else {
+    "/stores/{id}/reports"
+  }
+}

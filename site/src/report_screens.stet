@@ -71,13 +71,13 @@ view CorrectReportScreen(id: Text) at "/reports/{id}" in Layout {
     on.submit={
       await Server.reports.correct(id, form)
       toasts.show("Your changes are saved.", kind: :success)
-      router.push("/stores/{@own.store_id}")
+      router.push(links.store(@own.store_id, @own.report.software))
     }
   >
     <ReportFields answers={edit @draft}/>
     <footer>
       <button class="primary">"Save changes"</button>
-      <button type="button" on.click={router.push("/stores/{@own.store_id}")}>"Cancel"</button>
+      <button type="button" on.click={router.push("/reports")}>"Cancel"</button>
     </footer>
   </form>
 }

@@ -8,6 +8,7 @@ import ./comparison { Comparison }
 import ./finding_text { FindingText, day }
 import ./forecast { ForecastText, Track, verdict_class, verdict_label }
 import ./layout { Heading, Layout }
+import ./links
 
 view StoreScreen(id: Text, using: Software? = none) at "/stores/{id}" in Layout {
   live store = await Server.guide.store(id, using)
@@ -51,6 +52,13 @@ view StoreScreen(id: Text, using: Software? = none) at "/stores/{id}" in Layout 
     </h2>
     <Comparison store_id={id} forecasts={@store.others}/>
   </section>
+  if @store.report_count > 0 {
+    <p>
+      <a href={links.store_reports(id, using)}>
+        "Read {@store.report_count.with_noun("report", "reports")} in full"
+      </a>
+    </p>
+  }
 }
 
 view StepAdvice(step: Step, said: Advice?) {

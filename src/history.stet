@@ -1,0 +1,47 @@
+// Lists of reports, newest first: those on one store, and a shopper's own.
+import server/backend { User }
+import ./access
+import ./reports { ShownReport }
+import ./state { Report, State }
+
+pub data ListedReport {
+  report: ShownReport,
+  store_id: Text,
+  store_name: Text,
+  author: Text,
+  may_change: Bool,
+}
+
+fn ListedReport.new(db: State, user: User?, id: Str, saved: Report) -> ListedReport {
+  ListedReport {
+    report: ShownReport(id, saved),
+    store_id: saved.store_id,
+    store_name: access.store(db, saved.store_id).listing.name,
+    author: access.author_name(db, user, saved),
+    may_change: user is some(reader) and access.is_author(reader, saved),
+  }
+}
+
+// `next` is what to pass as `before` for the following page, if there is one.
+pub data ReportPage { items: List<ListedReport>, next: Text? }
+
+const page_size = 20
+
+export query of_store(
+  user: User?,
+  db: State,
+  store_id: Text,
+  before: Text?,
+) -> ReportPage by anyone {
+  newest_first = db.reports.all_with_key(it => it.store, store_id).reversed()
+  page =
+    newest_first.page(before else "", page_size, (id, saved) => ListedReport(db, user, id, saved))
+  ReportPage { items: page.items, next: page.next }
+}
+
+export query mine(user: User, db: State, before: Text?) -> ReportPage {
+  newest_first = db.reports.all_with_key(it => it.author, user.id).reversed()
+  page =
+    newest_first.page(before else "", page_size, (id, saved) => ListedReport(db, user, id, saved))
+  ReportPage { items: page.items, next: page.next }
+}

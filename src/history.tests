@@ -1,0 +1,69 @@
+import test_tabs { css, open_tab }
+import server/scenarios { wait }
+import ./main { play }
+import ./profile { shopper }
+import ./reports { filed, rate }
+import ./stores { listed_store }
+
+with scenarios, test_tabs
+
+test "a store's reports are listed newest first, with buttons on one's own alone" {
+  play(() => {
+    (ann, bo, quill) = (shopper("ann", :nvda), shopper("bo", :jaws), listed_store("Quill"))
+    _ = (filed(ann, quill, :nvda, "easy - awkward -"), filed(bo, quill, :jaws, "- - - impossible"))
+    _ = filed(ann, listed_store("Fern"), :nvda, "easy - - -")
+
+    tab = ann.open_tab("/stores/{quill}")
+    tab.click("Read 2 reports in full")
+    expect tab.texts(css(".report :is(h2, dt, dd)")) == [
+      "By bo, with JAWS", "Payment", "Impossible",
+      "By you, with NVDA", "Search", "Easy", "Basket", "Awkward",
+    ]
+    expect tab.count(css(".report button")) == 1
+      and tab.count(css(".report:last-child button")) == 1
+
+    tab.click("My reports")
+    expect tab.texts(css("h2")) == ["Fern, with NVDA", "Quill, with NVDA"]
+  })
+}
+
+test "an edit is dated, and deleting a report lets the one before it decide again" {
+  play(() => {
+    (ann, quill) = (shopper("ann", :nvda), listed_store("Quill"))
+    _ = filed(shopper("bo", :nvda), quill, :nvda, "easy easy easy impossible")
+    _ = filed(ann, quill, :nvda, "- - - easy")
+    wait(24h)
+
+    tab = ann.open_tab("/reports")
+    tab.click("Edit your report of March 1, 2027 on Quill")
+    rate(tab, "payment", "awkward")
+    tab.click("Save changes")
+    expect tab.is_visible("With NVDA, you can probably finish alone.")
+    expect tab.has_text(css(".forecast"), "Payment is awkward.")
+
+    tab.click("My reports")
+    expect tab.is_visible("Filed on March 1, 2027. Edited on March 2, 2027.")
+    tab.click("Delete your report of March 1, 2027 on Quill")
+    tab.click("Delete it")
+    expect tab.count(css(".report")) == 0 and tab.is_focused(css("[role=group]"))
+    tab.visit("/stores/{quill}")
+    expect tab.is_visible("With NVDA, the first barrier is payment.")
+  })
+}
+
+test "older reports are on the next page, and a visitor's screen reader is kept" {
+  play(() => {
+    (ann, quill) = (shopper("ann", :nvda), listed_store("Quill"))
+    _ = filed(ann, quill, :orca, "impossible - - -")
+    for _ in 0..20 { _ = filed(ann, quill, :nvda, "easy - - -") }
+
+    tab = open_tab("/stores/{quill}?using=orca")
+    tab.click("Read 21 reports in full")
+    tab.click("Older reports")
+    expect tab.texts(css("h2")) == ["By a shopper, with Orca"]
+    tab.click("Newest reports")
+    expect tab.count(css(".report")) == 20
+    tab.click("Back to Quill")
+    expect tab.is_visible("With Orca, the first barrier is search.")
+  })
+}
