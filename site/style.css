@@ -110,6 +110,7 @@ main { overflow-wrap: anywhere }
 .report dl { display: grid; grid-template-columns: 9rem minmax(0, 1fr); gap: 0.6rem 1rem; margin-block-end: 0.4rem }
 .report dt { color: inherit; font-size: inherit; font-weight: 650 }
 .report dd { display: grid; gap: 0.4rem; margin: 0 }
+.takedown { display: flex; flex-wrap: wrap; align-items: center; justify-content: space-between; gap: 0.5rem 1rem }
 .report dd p { margin: 0 }
 @media (width < 40rem) { .report dl { grid-template-columns: 1fr; gap: 0.2rem } .report dd { margin-block-end: 0.5rem } }
 

@@ -1,12 +1,14 @@
+import calls { Seen }
 import server/access_test { Customer }
 import server/scenarios { anonymous }
 import server/two_worlds
 import ./account { joined, signed_in }
 import ./main { play }
 import ./people { invited }
-import ./reports { correct_to, filed, rated }
+import ./reports { correct_to, filed, rated, shown }
 import ./stores { listed_store, listing_for }
 import ./profile
+import ./takedowns
 
 // This fails if a user can see or change what's another's, or use what's only for staff. It finds
 // each export by itself, so keep it when you replace the example. If the app is meant to share
@@ -83,10 +85,17 @@ fn set_up_users(name: Str) -> Customer {
   store_id = admin.send(Server.stores.add(listing_for("{name} books")))
   correct_to(user, filed(user, store_id, :nvda, "easy - - -"), rated(:nvda, "easy easy - -"))
   _ = filed(leaver, store_id, :jaws, "easy - - -")
+  untrue = shown(user, filed(user, store_id, :orca, "impossible - - -"))
+  admin.send(Server.takedowns.take_down(Seen.of(untrue), "{name} made it up."))
   Customer {
     people: [user],
     staff: [copy admin, copy clerk],  // They may see every user's data.
-    staff_only: ["/_calls/people/*", "/_calls/stores/* except /_calls/stores/one"],
+    staff_only: [
+      "/_calls/history/everyones",
+      "/_calls/takedowns/take_down",
+      "/_calls/people/*",
+      "/_calls/stores/* except /_calls/stores/one",
+    ],
     refused: [(signed_out, "/_calls/account/my_name"), (clerk, only_for_admins)],
     leavers: [(leaver, admin.new_call(Server.people.set_disabled(leaver_id, true)))],
   }

@@ -1,5 +1,5 @@
-// Lists of reports, newest first: those on one store, and a shopper's own.
-import server/backend { User }
+// Lists of reports, newest first: those on one store, a shopper's own, and all of them.
+import server/backend { Staff, User }
 import ./access
 import ./reports { ShownReport }
 import ./state { Report, State }
@@ -10,6 +10,7 @@ pub data ListedReport {
   store_name: Text,
   author: Text,
   may_change: Bool,
+  may_take_down: Bool,
 }
 
 fn ListedReport.new(db: State, user: User?, id: Str, saved: Report) -> ListedReport {
@@ -19,6 +20,7 @@ fn ListedReport.new(db: State, user: User?, id: Str, saved: Report) -> ListedRep
     store_name: access.store(db, saved.store_id).listing.name,
     author: access.author_name(db, user, saved),
     may_change: user is some(reader) and access.is_author(reader, saved),
+    may_take_down: user is some(reader) and access.is_moderator(reader),
   }
 }
 
@@ -41,6 +43,13 @@ export query of_store(
 
 export query mine(user: User, db: State, before: Text?) -> ReportPage {
   newest_first = db.reports.all_with_key(it => it.author, user.id).reversed()
+  page =
+    newest_first.page(before else "", page_size, (id, saved) => ListedReport(db, user, id, saved))
+  ReportPage { items: page.items, next: page.next }
+}
+
+export query everyones(staff: Staff, db: State, before: Text?) -> ReportPage {
+  (user, newest_first) = (User.of_staff(staff), db.reports.all().reversed())
   page =
     newest_first.page(before else "", page_size, (id, saved) => ListedReport(db, user, id, saved))
   ReportPage { items: page.items, next: page.next }

@@ -15,6 +15,10 @@ import ./roles { Role }
 pub type UserName = Text
   where not it.is_blank() and it.char_count() <= 100, "Enter a name of up to 100 characters."
 
+// What a moderator tells a shopper about a decision.
+pub type Reason = Text
+  where not it.is_blank() and it.char_count() <= 500, "Give a reason, in up to 500 characters."
+
 pub data Profile { software: Software }
 
 // A store that's taken off the list keeps its row, and so its reports.
@@ -61,6 +65,9 @@ pub ReportIndexes is store.Indexes<Text, Report> {
   }
 }
 
+// What's left of a report that a moderator took down, until its author dismisses it.
+pub data Takedown { store_id: Text, filed_at: Moment, reason: Reason }
+
 pub type State {
   // By user id. Show these to others, and not email addresses.
   pub names: store.Table<Text, UserName> = store.Table(),
@@ -69,6 +76,9 @@ pub type State {
 
   // By id. An id sorts after all the earlier ones, so the latest report has the greatest.
   pub reports: store.Table<Text, Report, store.InMemory, ReportIndexes> = store.Table(),
+
+  // By the author's id and the report's.
+  pub takedowns: store.Table<(Text, Text), Private<Takedown>> = store.Table(),
 }
 
 pub State is store.Tables
@@ -95,7 +105,7 @@ pub State is saved_state.Stored {
   // nothing is saved. To add a rule, copy one of these, and test it in state.tests.
   fn rules(before: State, after: State, edit tx: saved_state.Tx) {
     // A new table won't compile until it's listed here. Give it a rule, or write `name: _`.
-    State { names, profiles, stores, reports } = after
+    State { names, profiles, stores, reports, takedowns } = after
 
     only_own_name = names.all_changes(before.names, (member_id, _, _) => member_id == tx.user_id)
     tx.guard_rule(
@@ -144,12 +154,23 @@ pub State is saved_state.Stored {
     )
     proved require kept_only_author_edits
 
-    removed_fairly = reports.all_changes(before.reports, (_, old_report, new_report) => {
+    removed_fairly = reports.all_changes(before.reports, (id, old_report, new_report) => {
       (some(report), none) = (old_report, new_report) else return true
-      report.author_id == tx.user_id
+      report.author_id == tx.user_id or (is_moderator and takedowns.has((report.author_id, id)))
     })
 
-    kept_removed_fairly = tx.keeps_rule("only its author removes a report", removed_fairly)
+    kept_removed_fairly =
+      tx.keeps_rule("only its author removes a report, or a moderator who says why", removed_fairly)
     proved require kept_removed_fairly
+
+    notices_are_real = takedowns.all_changes(before.takedowns, (key, _, takedown) => {
+      if takedown is none { key.0 == tx.user_id } else { is_moderator }
+    })
+
+    kept_notices_are_real = tx.keeps_rule(
+      "only a moderator leaves a notice, and only its reader dismisses it",
+      notices_are_real,
+    )
+    proved require kept_notices_are_real
   }
 }

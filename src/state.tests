@@ -24,6 +24,7 @@ fn is_allowed(user_id: Str, role: Int = 0, make_edit: fn(edit State)) -> Bool {
   before.stores.insert("quill", sample_store("quill"))
   before.stores.insert("gone", Store { ..sample_store("gone"), is_listed: false })
   before.reports.insert("1", report_by("ann"))
+  leave_notice(edit before, "0")
   var after = copy before, tx = saved_state.fake_tx(user_id, Moment.epoch(), role)
   make_edit(edit after)
   saved_state.run_rules(before, after, edit tx)
@@ -80,7 +81,29 @@ test "a report keeps its author, store and date" {
   expect not is_allowed("ann", current => current.reports.put("1", moved))
 }
 
-test "only its author removes a report" {
+fn leave_notice(edit current: State, report_id: Str) {
+  takedown = Takedown { store_id: "quill", filed_at: Moment.epoch(), reason: "Spam." }
+  current.takedowns.put(("ann", report_id), Private("ann", takedown))
+}
+
+fn take_down(edit current: State) {
+  current.reports.remove("1")
+  leave_notice(edit current, "1")
+}
+
+test "only its author removes a report, or a moderator who says why" {
   expect is_allowed("ann", current => current.reports.remove("1"))
   expect not is_allowed("bo", each(0, Role.admin.rank()), current => current.reports.remove("1"))
+  expect is_allowed("mo", Role.moderator.rank(), current => take_down(edit current))
+  expect not is_allowed("bo", current => take_down(edit current))
+}
+
+test "only a moderator leaves a notice, and only its reader dismisses it" {
+  expect not is_allowed("bo", current => leave_notice(edit current, "2"))
+  expect is_allowed("ann", current => current.takedowns.remove(("ann", "0")))
+  expect not is_allowed(
+    "mo",
+    Role.moderator.rank(),
+    current => current.takedowns.remove(("ann", "0")),
+  )
 }

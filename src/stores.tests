@@ -95,7 +95,9 @@ test "a shopper isn't offered the moderators' screens, and can't open them"
   play(() => {
     tab = joined("ann").open_tab("/")
     expect not tab.is_visible("Manage")
-    tab.visit(each("/manage", "/manage/{listed_store("Quill")}", "/people"))
+    tab.visit(
+      each("/manage", "/manage/reports", "/manage/stores/{listed_store("Quill")}", "/people")
+    )
     expect tab.texts(css("h1")) == ["You don't have permission to do that."]
   })
 }

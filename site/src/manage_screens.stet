@@ -13,7 +13,11 @@ import ./listing_fields { ListingFields }
 view ManageScreen() at "/manage" in Layout {
   live entries = await Server.stores.all()
 
-  <Heading text="Manage the store list"/>
+  <header>
+    <Heading text="Manage the store list"/>
+    <a class="button" href="/manage/reports">"Read the latest reports"</a>
+    <a class="button" href="/people">"Manage people"</a>
+  </header>
   <section>
     <h2>"Add a store"</h2>
     <NewStoreForm/>
@@ -81,7 +85,7 @@ view StoreActions(entry: StoreEntry) {
   live name = entry.listing.name
   live verb = if entry.is_listed { "Take off" } else { "Put back" }
 
-  <a class="button" href="/manage/{entry.id}" aria-label="Edit {@name}">"Edit"</a>
+  <a class="button" href="/manage/stores/{entry.id}" aria-label="Edit {@name}">"Edit"</a>
   <button
     aria-label="{@verb} {@name}"
     on.click={
@@ -94,7 +98,7 @@ view StoreActions(entry: StoreEntry) {
   </button>
 }
 
-view EditStoreScreen(id: Text) at "/manage/{id}" in Layout {
+view EditStoreScreen(id: Text) at "/manage/stores/{id}" in Layout {
   live entry = await Server.stores.to_edit(id)
   var draft = Draft.of(@entry.listing)
 

@@ -6,6 +6,7 @@ import ../../share/journey { Step }
 import ../../src/history { ListedReport }
 import ../../src/reports
 import ./finding_text { FindingText, day }
+import ./takedown_views { TakeDownButton }
 
 pub view ReportCard(listed: ListedReport, title: Str) {
   report = listed.report
@@ -26,7 +27,11 @@ pub view ReportCard(listed: ListedReport, title: Str) {
         </dd>
       }
     </dl>
-    if listed.may_change { <OwnActions listed={listed}/> }
+    if listed.may_change {
+      <OwnActions listed={listed}/>
+    } else if listed.may_take_down {
+      <TakeDownButton listed={listed}/>
+    }
   </article>
 }
 

@@ -1,0 +1,49 @@
+// Taking a report down, and telling its author.
+import calls
+import widgets/dialog
+import widgets/toasts
+import ../../src/history { ListedReport }
+import ../../src/takedowns { Notice }
+import ./finding_text { day }
+
+pub view TakeDownButton(listed: ListedReport) {
+  live decision = calls.deciding_on(listed.report)
+  live task_name = "Take down {listed.author}'s report on {listed.store_name}"
+  var is_asking = false
+
+  <div><button aria-label={@task_name} on.click={@is_asking = true}>"Take down"</button></div>
+  if @is_asking {
+    <dialog.Dialog aria-label={@task_name} on.close={@is_asking = false}>
+      <form
+        on.submit={
+          await Server.takedowns.take_down(@decision.seen, form)
+          toasts.show("The report has been taken down.")
+        }
+      >
+        <h2>"{@task_name}?"</h2>
+        <label>
+          "Why? Its author will read this, and it can't be undone."
+          <textarea name="reason" required autofocus></textarea>
+        </label>
+        <footer>
+          <button class="danger">"Take it down"</button>
+          <button type="button" on.click={@is_asking = false}>"Cancel"</button>
+        </footer>
+      </form>
+    </dialog.Dialog>
+  }
+}
+
+pub view TakedownNotice(notice: Notice) {
+  <div class="alert warning takedown">
+    <p>
+      "A moderator took down your report of {day(notice.filed_at)} on {notice.store_name}, and said: {notice.reason}"
+    </p>
+    <button
+      aria-label="Dismiss the notice about {notice.store_name}"
+      on.click={await Server.takedowns.dismiss(notice.report_id)}
+    >
+      "Dismiss"
+    </button>
+  </div>
+}

@@ -1,0 +1,49 @@
+import test_tabs { css }
+import server/scenarios
+import ./account { joined, signed_in }
+import ./main { play }
+import ./people { invited }
+import ./profile { shopper }
+import ./reports { correct_to, filed, rated, shown }
+import ./stores { listed_store }
+
+with scenarios, test_tabs
+
+test "a report that's taken down stops counting, and only its author is told why" {
+  play(() => {
+    (ann, bo, quill) = (shopper("ann", :nvda), joined("bo"), listed_store("Quill"))
+    _ = (
+      filed(ann, quill, :nvda, "easy easy easy impossible"),
+      filed(bo, quill, :nvda, "- - - easy"),
+    )
+
+    office = invited("mo", :moderator).0.open_tab("/manage")
+    office.click("Read the latest reports")
+    expect office.texts(css("h2")) == ["Quill by bo, with NVDA", "Quill by ann, with NVDA"]
+    office.click("Take down bo's report on Quill")
+    office.type(css("dialog textarea"), "It's an advert.")
+    office.click("Take it down")
+    expect office.texts(css("h2")) == ["Quill by ann, with NVDA"]
+    expect ann.open_tab("/").is_visible("With NVDA, the first barrier is payment.")
+    expect ann.send(Server.takedowns.mine()).is_empty()
+
+    tab = bo.open_tab("/reports")
+    expect tab.texts(css(".takedown p"))
+      == ["A moderator took down your report of March 1, 2027 on Quill, and said: It's an advert."]
+    tab.click("Dismiss the notice about Quill")
+    expect tab.count(css(".takedown")) == 0
+  })
+}
+
+test "a shopper can't take a report down, and nor can a moderator who hasn't read its correction" {
+  play(() => {
+    (ann, bo, quill) = (joined("ann"), joined("bo"), listed_store("Quill"))
+    id = filed(ann, quill, :nvda, "easy - - -")
+    taking_down = Server.takedowns.take_down(Seen.of(shown(ann, id)), "Untrue.")
+    expect bo.open_tab("/stores/{quill}/reports").count(css(".report button")) == 0
+    expect bo.send(taking_down) fails e and e.kind is :forbidden
+
+    correct_to(ann, id, rated(:nvda, "awkward - - -"))
+    expect signed_in("admin").send(taking_down) fails e and e.code == "changed_elsewhere"
+  })
+}
