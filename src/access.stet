@@ -3,6 +3,8 @@
 import calls
 import server/backend { User }
 import server/private_rows { Private }
+import server/store { InMemory, Indexes, Table }
+import ../share/catalog { Listing }
 import ../share/software { Software }
 import ./account
 import ./roles { Role }
@@ -20,6 +22,17 @@ pub fn own<T>(user: User, stored: Private<T>) -> read T? {
   claim if result is not none { stored.owner == user.id }
 
   stored.read(private_rows.read_as(user.id))
+}
+
+// The user's rows in a table that's keyed by owner and id, with their ids.
+pub fn own_rows<T: Copy + Owned, By: Indexes<(Text, Text), Private<T>>>(
+  user: User,
+  rows: Table<(Text, Text), Private<T>, InMemory, By>,
+) -> List<(Text, T)> {
+  rows.all()
+    .under(user.id)
+    .to_list()
+    .filter_map(((key, stored)) => (copy key.1, copy try own(user, stored)))
 }
 
 pub fn own_software(db: State, user: User) -> Software? {
@@ -72,4 +85,20 @@ pub fn own_report(db: State, user: User, id: Str) -> Report {
 pub fn author_name(db: State, user: User?, saved: Report) -> Text {
   reader = user else return "a shopper"
   if is_author(reader, saved) { "you" } else { account.name_of(db, saved.author_id) }
+}
+
+// ## Suggestions
+
+// Returns the id of the shopper who made it, and what they suggested.
+pub fn suggestion_to_answer(db: State, user: User, id: Str) -> (Text, Listing) {
+  claim if succeeds { user.role >= Role.moderator.rank() }
+
+  if not is_moderator(user) {
+    fail calls.forbidden("Only a moderator can answer a suggestion.")
+  }
+
+  (_, stored) = db.suggestions.find(it => it.id, id)
+    else fail calls.not_found("That suggestion has already been answered.")
+  suggestion = stored.read(private_rows.read_as(stored.owner)) else panic("it's read as its owner")
+  (stored.owner, suggestion.listing)
 }

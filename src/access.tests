@@ -8,6 +8,7 @@ import ./people { invited }
 import ./reports { correct_to, filed, rated, shown }
 import ./stores { listed_store, listing_for }
 import ./profile
+import ./suggestions { suggested }
 import ./takedowns
 
 // This fails if a user can see or change what's another's, or use what's only for staff. It finds
@@ -87,10 +88,13 @@ fn set_up_users(name: Str) -> Customer {
   _ = filed(leaver, store_id, :jaws, "easy - - -")
   untrue = shown(user, filed(user, store_id, :orca, "impossible - - -"))
   admin.send(Server.takedowns.take_down(Seen.of(untrue), "{name} made it up."))
+  admin.send(Server.suggestions.accept(suggested(user, "{name} pets")))
+  _ = suggested(user, "{name} toys")
   Customer {
     people: [user],
     staff: [copy admin, copy clerk],  // They may see every user's data.
     staff_only: [
+      "/_calls/suggestions/* except /_calls/suggestions/suggest /_calls/suggestions/mine",
       "/_calls/history/everyones",
       "/_calls/takedowns/take_down",
       "/_calls/people/*",

@@ -18,7 +18,7 @@ import ./routes
 import ./state { database }
 
 // Nothing else can look inside a private row.
-claim never uses private_rows.read_as except [access.own]
+claim never uses private_rows.read_as except [access.own, access.suggestion_to_answer]
 
 fn main() {
   system.private_file_modes()  // so that this machine's other users can't read what it saves

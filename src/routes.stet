@@ -11,6 +11,7 @@ import ./reports
 import ./reset
 import ./state { database }
 import ./stores
+import ./suggestions
 import ./takedowns
 
 // To keep one user from filling the server, add `calls_per_tenant` (`stet doc OVERLOAD`).
@@ -30,6 +31,7 @@ pub fn add(edit router: backend.Router) {
   reports.add_routes(edit router)
   reset.add_routes(edit router)
   stores.add_routes(edit router)
+  suggestions.add_routes(edit router)
   takedowns.add_routes(edit router)
   backend.add_sign_out(edit router, database)
   router.background(() => account_mail.send_codes(database))

@@ -68,6 +68,21 @@ pub ReportIndexes is store.Indexes<Text, Report> {
 // What's left of a report that a moderator took down, until its author dismisses it.
 pub data Takedown { store_id: Text, filed_at: Moment, reason: Reason }
 
+pub data Suggestion { listing: Listing }
+
+pub data SuggestionIndexes { id: store.Index<Text> }
+
+pub SuggestionIndexes is store.Indexes<(Text, Text), Private<Suggestion>> {
+  fn add_keys(edit self, key: (Text, Text), _suggestion: Private<Suggestion>) {
+    @id.add_unique(key.1)
+  }
+}
+
+pub type Outcome = added(store_id: Text) | declined(reason: Reason)
+
+// A moderator's answer to a suggestion.
+pub data Reply { store_name: Text, outcome: Outcome }
+
 pub type State {
   // By user id. Show these to others, and not email addresses.
   pub names: store.Table<Text, UserName> = store.Table(),
@@ -79,6 +94,13 @@ pub type State {
 
   // By the author's id and the report's.
   pub takedowns: store.Table<(Text, Text), Private<Takedown>> = store.Table(),
+
+  // By the shopper's id and the suggestion's. A suggestion waits here until a reply replaces it.
+  pub suggestions: store.Table<(
+    Text,
+    Text,
+  ), Private<Suggestion>, store.InMemory, SuggestionIndexes> = store.Table(),
+  pub replies: store.Table<(Text, Text), Private<Reply>> = store.Table(),
 }
 
 pub State is store.Tables
@@ -105,7 +127,7 @@ pub State is saved_state.Stored {
   // nothing is saved. To add a rule, copy one of these, and test it in state.tests.
   fn rules(before: State, after: State, edit tx: saved_state.Tx) {
     // A new table won't compile until it's listed here. Give it a rule, or write `name: _`.
-    State { names, profiles, stores, reports, takedowns } = after
+    State { names, profiles, stores, reports, takedowns, suggestions, replies } = after
 
     only_own_name = names.all_changes(before.names, (member_id, _, _) => member_id == tx.user_id)
     tx.guard_rule(
@@ -172,5 +194,19 @@ pub State is saved_state.Stored {
       notices_are_real,
     )
     proved require kept_notices_are_real
+
+    suggested_honestly = suggestions.all_changes(before.suggestions, (key, _, suggestion) => {
+      if suggestion is none { replies.has(key) } else { key.0 == tx.user_id }
+    })
+
+    kept_suggested_honestly = tx.keeps_rule(
+      "a suggestion is made in one's own name, and waits for its reply",
+      suggested_honestly,
+    )
+    proved require kept_suggested_honestly
+
+    moderators_reply = replies.all_changes(before.replies, (_, _, _) => is_moderator)
+    kept_moderators_reply = tx.keeps_rule("only a moderator answers a suggestion", moderators_reply)
+    proved require kept_moderators_reply
   }
 }

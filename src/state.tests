@@ -25,6 +25,10 @@ fn is_allowed(user_id: Str, role: Int = 0, make_edit: fn(edit State)) -> Bool {
   before.stores.insert("gone", Store { ..sample_store("gone"), is_listed: false })
   before.reports.insert("1", report_by("ann"))
   leave_notice(edit before, "0")
+  before.suggestions.insert(("ann", "1"), Private("ann", Suggestion {
+    listing: sample_store("fern").listing,
+  }))
+
   var after = copy before, tx = saved_state.fake_tx(user_id, Moment.epoch(), role)
   make_edit(edit after)
   saved_state.run_rules(before, after, edit tx)
@@ -106,4 +110,25 @@ test "only a moderator leaves a notice, and only its reader dismisses it" {
     Role.moderator.rank(),
     current => current.takedowns.remove(("ann", "0")),
   )
+}
+
+test "a suggestion is made in one's own name, and waits for its reply" {
+  suggestion = Private("ann", Suggestion { listing: sample_store("volt").listing })
+  expect is_allowed("ann", current => current.suggestions.put(("ann", "2"), suggestion))
+  expect not is_allowed("bo", current => current.suggestions.put(("ann", "2"), suggestion))
+  expect not is_allowed(
+    "mo",
+    Role.moderator.rank(),
+    current => current.suggestions.remove(("ann", "1")),
+  )
+}
+
+test "only a moderator answers a suggestion" {
+  reply = Private("ann", Reply { store_name: "fern", outcome: :declined("No.") })
+  expect is_allowed(
+    "mo",
+    Role.moderator.rank(),
+    current => current.replies.put(("ann", "1"), reply),
+  )
+  expect not is_allowed("ann", current => current.replies.put(("ann", "1"), reply))
 }

@@ -20,10 +20,10 @@ export mutation take_down(_: Staff, edit db: State, seen: Seen<ShownReport>, rea
 pub data Notice { key report_id: Text, store_name: Text, filed_at: Moment, reason: Text }
 
 export query mine(user: User, db: State) -> List<Notice> {
-  db.takedowns.all().under(user.id).to_list().filter_map(((key, stored)) => {
-    Takedown { store_id, filed_at, reason } = try access.own(user, stored)
+  access.own_rows(user, db.takedowns).map(((report_id, takedown)) => {
+    Takedown { store_id, filed_at, reason } = takedown
     store_name = access.store(db, store_id).listing.name
-    Notice { report_id: key.1, store_name, filed_at, reason }
+    Notice { report_id, store_name, filed_at, reason }
   })
 }
 
