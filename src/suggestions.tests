@@ -1,4 +1,5 @@
 import tasks
+import test_tabs { css }
 import server/scenarios { TestClient }
 import ./account { joined, signed_in }
 import ./main { play }
@@ -61,5 +62,30 @@ test "of two moderators who answer at once, one decides and the other is told" w
       expect replies.map(it => it.contains("already been answered")) == [not was_added, was_added]
       expect admin.send(Server.stores.all()).is_empty() != was_added
     })
+  })
+}
+
+test "a shopper suggests stores, and reads what became of each" with scenarios, test_tabs {
+  play(() => {
+    ann = joined("ann")
+    _ = (suggested(ann, "Quill"), suggested(ann, "Fern"), suggested(joined("bo"), "Paws"))
+    tab = ann.open_tab("/suggest")
+    tab.type("Store name", "Volt")
+    tab.type("Website", "volt.example")
+    tab.click("Send suggestion")
+
+    office = signed_in("admin").open_tab("/manage")
+    expect office.texts(css("h3")) == ["Quill", "Fern", "Paws", "Volt"]
+    office.click("Add Quill")
+    office.type("Reason to decline Fern", "It has closed.")
+    office.click("Decline Fern")
+    expect office.is_visible("Suggestions: 2 waiting")
+
+    tab.reload()
+    expect tab.texts(css(".list li")) == [
+      "Volt is waiting for a moderator.",
+      "Fern wasn't added. The moderator said: It has closed.",
+      "Quill was added.",
+    ]
   })
 }

@@ -12,6 +12,7 @@ import ./report_screens
 import ./reset_screens
 import ./sign_in { SignInForm }
 import ./store_screen
+import ./suggestion_views
 
 // The page's settings, which an ordinary app leaves as they are.
 const config = site.Config {}

@@ -46,6 +46,7 @@ view TopBar(me: Me?) {
           <Icon name={icons.notebook_pen}/>"My reports"
         </NavLink>
       }
+      <NavLink href="/suggest" section="suggest"><Icon name={icons.plus}/>"Suggest"</NavLink>
       if me?.is_moderator == true {
         <NavLink href="/manage" section="manage"><Icon name={icons.list_checks}/>"Manage"</NavLink>
       }

@@ -7,17 +7,21 @@ import extra/data_table
 import widgets/toasts
 import ../../share/catalog { Listing }
 import ../../src/stores { StoreEntry }
+import ../../src/suggestions
 import ./layout { Heading, Layout }
 import ./listing_fields { ListingFields }
+import ./suggestion_views { WaitingSuggestions }
 
 view ManageScreen() at "/manage" in Layout {
   live entries = await Server.stores.all()
+  live waiting = await Server.suggestions.waiting()
 
   <header>
     <Heading text="Manage the store list"/>
     <a class="button" href="/manage/reports">"Read the latest reports"</a>
     <a class="button" href="/people">"Manage people"</a>
   </header>
+  <WaitingSuggestions waiting={@waiting}/>
   <section>
     <h2>"Add a store"</h2>
     <NewStoreForm/>
@@ -32,7 +36,7 @@ view NewStoreForm() {
   var draft = Draft<Listing>.blank()
 
   <form
-    class="card"
+    class="card full-width"
     edits={edit @draft}
     key={1}
     on.submit={
@@ -107,7 +111,7 @@ view EditStoreScreen(id: Text) at "/manage/stores/{id}" in Layout {
     <p>"Its reports stay with it, so add a new store for a different shop."</p>
   </hgroup>
   <form
-    class="card"
+    class="card full-width"
     edits={edit @draft}
     key={@entry.id}
     on.submit={
