@@ -19,7 +19,7 @@ main { overflow-wrap: anywhere }
   border-radius: var(--radius);
   background: var(--card);
 }
-.skip-link:not(:focus) { translate: 0 -200% }
+.skip-link:not(:focus) { clip-path: inset(50%) }
 
 .lead { max-width: 46rem; font-size: 1.25rem; color: var(--foreground) }
 .welcome { padding-block: 2rem 1rem }
@@ -33,7 +33,7 @@ main { overflow-wrap: anywhere }
 /* Choosing a screen reader */
 .software-links {
   display: grid;
-  grid-template-columns: repeat(auto-fill, minmax(min(17rem, 100%), 1fr));
+  grid-template-columns: repeat(auto-fill, minmax(min(19rem, 100%), 1fr));
   gap: 0.75rem;
   padding: 0;
   list-style: none;
@@ -97,11 +97,16 @@ main { overflow-wrap: anywhere }
 
 /* One store */
 .answer strong { display: block; margin-block-end: 0.35rem; font-size: 1.5rem; line-height: 1.25 }
-.steps { display: grid; grid-template-columns: repeat(auto-fit, minmax(min(26rem, 100%), 1fr)); gap: 1rem }
-.step { display: grid; align-content: start; gap: 0.6rem }
+.steps { display: grid; gap: 0.75rem }
+.step { display: grid; align-items: baseline; gap: 0.6rem 1.5rem }
+@media (width >= 50rem) {
+  .step { grid-template-columns: 16rem minmax(0, 1fr) }
+  .step > p { grid-column: 2 }
+}
 .step > * { margin: 0 }
 .verdict { color: var(--tone); font-weight: 650 }
 .typed { white-space: pre-line }
+a.button { max-width: 100%; white-space: normal }
 .workaround { padding: 0.6rem 0.9rem; border-radius: 0.5rem; background: color-mix(in srgb, var(--primary) 10%, var(--card)) }
 
 /* Whole reports */

@@ -4,7 +4,7 @@ import ../../share/catalog { Category, Listing }
 import ./layout { Field }
 
 pub view ListingFields(edit listing: Draft<Listing>) {
-  <div class="columns listing-fields">
+  <div class="columns">
     <Field label="Store name" value={edit @listing.name} required autocomplete="off"/>
     <Field
       label="Website"

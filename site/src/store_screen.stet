@@ -12,19 +12,8 @@ import ./links
 
 view StoreScreen(id: Text, using: Software? = none) at "/stores/{id}" in Layout {
   live store = await Server.guide.store(id, using)
-  live listing = @store.entry.listing
 
-  <header>
-    <Heading text={@listing.name} key={using}/>
-    if @store.entry.is_listed and safe_href("https://{@listing.website}") is some(website) {
-      <a class="button" href={website} rel="external noreferrer">
-        <Icon name={icons.external_link}/>"Shop at {@listing.website}"
-      </a>
-    }
-    if @store.entry.is_listed {
-      <a class="button primary" href="/stores/{id}/report">"Report on this store"</a>
-    }
-  </header>
+  <Heading text={@store.entry.listing.name} key={using}/>
   if not @store.entry.is_listed {
     <p class="alert warning">
       "A moderator has taken this store off the list. It takes no new reports."
@@ -35,6 +24,11 @@ view StoreScreen(id: Text, using: Software? = none) at "/stores/{id}" in Layout 
       <ForecastText forecast={expected}/>
       <Track verdicts={expected.verdicts}/>
     </div>
+  }
+  if @store.entry.is_listed {
+    <StoreLinks id={id} host={@store.entry.listing.website}/>
+  }
+  if @store.forecast is some(expected) {
     <section>
       <h2>"Step by step with {expected.software.label}"</h2>
       <div class="steps">
@@ -59,6 +53,17 @@ view StoreScreen(id: Text, using: Software? = none) at "/stores/{id}" in Layout 
       </a>
     </p>
   }
+}
+
+view StoreLinks(id: Str, host: Str) {
+  <div class="row">
+    <a class="button primary" href="/stores/{id}/report">"Report on this store"</a>
+    if safe_href("https://{host}") is some(website) {
+      <a class="button" href={website} rel="external noreferrer">
+        <Icon name={icons.external_link}/>"Shop at {host}"
+      </a>
+    }
+  </div>
 }
 
 view StepAdvice(step: Step, said: Advice?) {
