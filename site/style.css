@@ -130,6 +130,9 @@ a.button { max-width: 100%; white-space: normal }
 .choices strong { color: var(--tone) }
 .choices small { display: block }
 
+/* The moderators' table */
+td .button + button { margin-inline-start: 0.5rem }
+
 /* Signing in */
 .sign-in { width: 100%; max-width: 28rem; margin-inline: auto }
 .signed-out { visibility: hidden }
