@@ -17,7 +17,7 @@ Start reading at share/journey.stet and src/latest.stet, which decide the verdic
 - Only a moderator changes the store list or answers a suggestion, and no store is deleted. Nobody changes another's screen reader.
 
 ## What's only tested
-- Everything on the page, including the sentences, and that the queries pass the right store and screen reader to the proved code.
+- Everything on the page, including the sentences, and that the queries pass the right store and screen reader to the proved code. So is `PerStep.at`, which picks out a step for both the code and its claims.
 - That visitors can't tell who wrote a report, and that private rows stay private. The compiler checks that just two functions can look inside those.
 - That no store is listed twice, the limit on suggestions, and screens that are out of date.
 
