@@ -8,6 +8,12 @@ pub table Step | label: Str     | phrase: Str {
   payment      | "Payment"      | "payment"
 }
 
+// The code and its claims both take "earlier" from the order of those rows, so this fixes it.
+pub proof fn steps_are_in_order() {
+  claim Step.all == [Step.search, :product, :basket, :payment]
+  claim Int(Step.search) < Int(Step.product) < Int(Step.basket) < Int(Step.payment)
+}
+
 pub table Verdict | label: Str {
   easy            | "Easy"
   awkward         | "Awkward"
@@ -26,6 +32,12 @@ pub fn per_step<T: Owned, E>(value_for: fn(Step) -> T fails E) -> PerStep<T> {
 }
 
 pub fn PerStep.at<T>(self, step: Step) -> read T {
+  // Other claims pick out a step with this, as the code does, so they wouldn't notice a slip here.
+  claim if step is :search { identical(result, @search) }
+  claim if step is :product { identical(result, @product) }
+  claim if step is :basket { identical(result, @basket) }
+  claim if step is :payment { identical(result, @payment) }
+
   match step {
     :search => @search
     :product => @product
