@@ -31,12 +31,62 @@ test "a store with an untried step is promised to nobody" {
     == "With NVDA, it's too early to say. There are no reports with this screen reader yet."
 }
 
-test "of all 256 sets of verdicts, just the passable ones say that you can finish" {
+// ## All 256 sets of verdicts
+// What's expected is worked out from a list of four, with none of journey.stet's functions.
+
+const step_names: List<Text> = ["search", "the product page", "the basket", "payment"]
+
+// Calls `check` with each set of verdicts, in the steps' order, and with what's said of it.
+fn for_all_verdicts(check: fn([Verdict?], Str)) {
   choices: [Verdict?] = [none, some(:easy), some(:awkward), some(:impossible)]
   for number in 0..256 {
-    picks = [1, 4, 16, 64].map(place => number / place % 4)
-    text = said(choices[picks[0]], choices[picks[1]], choices[picks[2]], choices[picks[3]])
-    expect text.contains("finish alone") == picks.all(pick => pick is 1 | 2)
-    expect text.contains("barrier") == picks.has(3)
+    verdicts = [1, 4, 16, 64].map(place => choices[number / place % 4])
+    check(verdicts, said(verdicts[0], verdicts[1], verdicts[2], verdicts[3]))
   }
+}
+
+// The positions of the steps that are named by the sentences which contain `words`.
+fn named_with(words: Str, text: Str) -> List<Int> {
+  heard = text.split('.').list().filter(it => it.contains(words)).join(".").lower_ascii()
+  [0, 1, 2, 3].filter(i => heard.contains(step_names[i]))
+}
+
+test "just the passable sets say that you can finish, and just the blocked ones name a barrier" {
+  for_all_verdicts((verdicts, text) => {
+    expect text.contains("finish alone") == verdicts.all(it => it is some(:easy | :awkward))
+    expect text.contains("barrier") == verdicts.has(:impossible)
+    expect text.contains("too early") == (verdicts.has(none) and not verdicts.has(:impossible))
+  })
+}
+
+test "the barrier that's named is always the earliest impossible step" {
+  for_all_verdicts((verdicts, text) => {
+    first = verdicts.find(:impossible) else return
+    kind = if verdicts[..first].has(none) { "known barrier" } else { "barrier" }
+    expect text.starts_with("With NVDA, the first {kind} is {step_names[first]}. ")
+    expect named_with("barrier", text) == [first]
+  })
+}
+
+test "you're told that you can get through just the steps before one that's impossible or untried" {
+  for_all_verdicts((verdicts, text) => {
+    // With no such step, the headline has already said that you can finish.
+    stop = verdicts.find_where(it => it is none | some(:impossible)) else 0
+    expect named_with("get through", text) == [0, 1, 2, 3][..stop]
+    expect text.contains("get through") == (stop > 0)
+  })
+}
+
+test "each awkward, impossible or untried step is named as that, and no other is" {
+  for_all_verdicts((verdicts, text) => {
+    are_all_untried = verdicts.all(it => it is none)
+    expect text.contains("There are no reports") == are_all_untried
+    expect text.contains("Every step is easy") == verdicts.all(it => it is some(:easy))
+
+    steps = [0, 1, 2, 3]
+    expect named_with("awkward", text) == steps.filter(i => verdicts[i] is some(:awkward))
+    expect named_with("impossible", text) == steps.filter(i => verdicts[i] is some(:impossible))
+    expect named_with("no report yet", text)
+      == steps.filter(i => verdicts[i] is none and not are_all_untried)
+  })
 }
