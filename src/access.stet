@@ -36,6 +36,8 @@ pub fn own_rows<T: Copy + Owned, By: Indexes<(Text, Text), Private<T>>>(
 }
 
 pub fn own_software(db: State, user: User) -> Software? {
+  claim result == db.profiles.row(user.id)?.read(private_rows.read_as(user.id))?.software
+
   stored = try db.profiles.get(user.id)
   own(user, stored)?.software
 }
@@ -45,6 +47,12 @@ pub fn own_software(db: State, user: User) -> Software? {
 
 // The stores that are on the list, with their ids.
 pub fn listed_stores(db: State) -> List<(Text, Store)> {
+  claim every id: Text {
+    if db.stores.row(id)?.is_listed == true {
+      any listed in result { listed.0 == id }
+    }
+  }
+
   db.stores.all().to_list().filter(((_, saved)) => saved.is_listed)
 }
 

@@ -14,7 +14,26 @@ pub data Forecast { software: Software, verdicts: Verdicts, is_dated: Bool }
 
 const year = 24h * 365
 
+// Whether a forecast is for this screen reader, and has this store's verdicts with it.
+spec fn Forecast.is_for(self, db: State, store_id: Str, software: Software) -> Bool {
+  @software == software and @verdicts == latest.verdicts(db, store_id, software)
+}
+
+// Whether this is what a reader should be told. One who has named no screen reader gets nothing.
+spec fn is_readers(forecast: Forecast?, db: State, store_id: Str, software: Software?) -> Bool {
+  chosen = software else return forecast is none
+  forecast is some(given) and given.is_for(db, store_id, chosen)
+}
+
 fn Forecast.new(db: State, now: Moment, store_id: Str, software: Software) -> Forecast {
+  claim succeeds and result.is_for(db, store_id, software)
+  claim succeeds
+    and result.is_dated == any step: Step {
+      latest.report_on(db, store_id, software, step) is some(id)
+        and db.reports.row(id) is some(report)
+        and now - report.filed_at > 24h * 365
+    }
+
   is_dated = Step.all.any(step => {
     id = latest.report_on(db, store_id, software, step) else return false
     now - access.report(db, id).filed_at > year
@@ -26,6 +45,10 @@ fn Forecast.new(db: State, now: Moment, store_id: Str, software: Software) -> Fo
 fn Forecast.has_verdict(self) -> Bool { Step.all.any(step => @verdicts.at(step) is not none) }
 
 fn software_for(db: State, user: User?, using: Software?) -> Software? {
+  claim if using is not none { result == using }
+  claim if using is none and user is none { result is none }
+  claim if using is none and user is some(reader) { result == access.own_software(db, reader) }
+
   if using is not none { using } else { access.own_software(db, try user) }
 }
 
@@ -34,6 +57,23 @@ pub data RatedStore { entry: StoreEntry, forecast: Forecast? }
 pub data Overview { software: Software?, stores: List<RatedStore> }
 
 export query overview(user: User?, db: State, now: Now, using: Software?) -> Overview by anyone {
+  claim succeeds and result.software == software_for(db, user, using)
+  claim succeeds and every rated in result.stores {
+    is_readers(rated.forecast, db, rated.entry.id, result.software)
+  }
+
+  // It has each listed store once, and no other.
+  claim succeeds and every id: Text {
+    if db.stores.row(id)?.is_listed == true {
+      any rated in result.stores { rated.entry.id == id }
+    }
+  }
+
+  claim succeeds
+    and every rated in result.stores { rated.entry.is_saved_in(db) and rated.entry.is_listed }
+
+  claim succeeds and result.stores.size == db.stores.entries().count(row => row.1.is_listed)
+
   software = software_for(db, user, using)
   rated = stores.by_name(access.listed_stores(db)).map(entry => RatedStore {
     entry,
@@ -58,6 +98,26 @@ export query store(
   id: Text,
   using: Software?,
 ) -> StoreGuide by anyone {
+  spec own = software_for(db, user, using)
+  claim succeeds == (db.stores.row(id) is not none)
+  claim if succeeds { result.entry.id == id and result.entry.is_saved_in(db) }
+  claim if succeeds { is_readers(result.forecast, db, id, own) }
+
+  // The comparison has just the other screen readers that have a verdict here.
+  claim if succeeds {
+    every other in result.others {
+      other.is_for(db, id, other.software) and other.software != own and other.has_verdict()
+    }
+  }
+
+  claim if succeeds {
+    every other: Software {
+      if other != own and any step: Step { latest.verdict_on(db, id, other, step) is not none } {
+        any shown in result.others { shown.software == other }
+      }
+    }
+  }
+
   entry = StoreEntry(id, access.store(db, id))
   software = software_for(db, user, using)
   forecasts = Software.all.map(it => Forecast(db, now, id, it))

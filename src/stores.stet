@@ -13,7 +13,17 @@ pub fn StoreEntry.new(id: Str, saved: Store) -> StoreEntry {
   StoreEntry { id, listing: saved.listing, is_listed: saved.is_listed }
 }
 
+// Whether an entry shows what's saved under its id.
+pub spec fn StoreEntry.is_saved_in(self, db: State) -> Bool {
+  db.stores.row(@id) is some(saved) and saved.listing == @listing and saved.is_listed == @is_listed
+}
+
 pub fn by_name(rows: [(Text, Store)]) -> List<StoreEntry> {
+  claim is_permutation(result, rows.map(((id, saved)) => StoreEntry(id, saved)))
+  claim every row in rows {
+    any entry in result { entry.id == row.0 }
+  }
+
   var entries = rows.map(((id, saved)) => StoreEntry(id, saved))
   text_order.sort_by(edit entries, entry => entry.listing.name)
   entries
