@@ -40,6 +40,7 @@ Privacy:
 - The list of screen readers is fixed, and has no "other", which would pool software that behaves differently. VoiceOver on a Mac and on an iPhone count as two.
 - A report starts with its author's screen reader, but can name another. Changing the recorded one leaves earlier reports alone.
 - A step that a report didn't try keeps its verdict from an earlier report. Anything typed under such a step isn't saved.
+- Under a step's latest report are up to three earlier workarounds, newest first. They come from the twenty latest reports on that step, at that store, with that screen reader.
 - When a report is deleted or taken down, the one before it decides again. A disabled shopper's reports still count.
 - A store that's off the list is in none of a shopper's lists and takes no new reports. Its page can still be read, and its reports corrected.
 - A website is saved as its host name alone, and "www." makes no difference to whether it's taken.

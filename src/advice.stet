@@ -17,21 +17,55 @@ pub data Advice {
   earlier_workarounds: List<Testimony>,
 }
 
+// Whether this quotes its report faithfully, and that report is on this store with this software.
+spec fn Testimony.is_from(self, db: State, store_id: Str, software: Software, step: Step) -> Bool {
+  report = db.reports.row(@report_id) else return false
+  report.store_id == store_id
+    and report.software == software
+    and report.findings.at(step) == @finding
+    and report.filed_at == @filed_at
+}
+
+// Whether it quotes the report that decides the step, and workarounds from older ones on the same.
+pub spec fn is_about(
+  said: Advice?,
+  db: State,
+  store_id: Str,
+  software: Software,
+  step: Step,
+) -> Bool {
+  deciding_id = latest.report_on(db, store_id, software, step) else return said is none
+  said is some(found)
+    and found.deciding.report_id == deciding_id
+    and found.deciding.is_from(db, store_id, software, step)
+    and every earlier in found.earlier_workarounds {
+      earlier.is_from(db, store_id, software, step)
+        and earlier.report_id < deciding_id
+        and not earlier.finding.workaround.is_empty()
+    }
+}
+
 const reports_to_search = 20
 const max_earlier_workarounds = 3
 
 // Returns none if nobody has reported on the step.
 pub fn on_step(db: State, user: User?, store_id: Str, software: Software, step: Step) -> Advice? {
+  claim succeeds and is_about(result, db, store_id, software, step)
+  claim succeeds
+    and result?.deciding.finding.verdict == latest.verdict_on(db, store_id, software, step)
+
   ids = latest.reports_on(db, store_id, software, step, reports_to_search)
-  newest_first = ids.filter_map(id => testimony(db, user, id, step))
+  prove ids.first() == latest.report_on(db, store_id, software, step)
+  newest_first = ids.map(id => testimony(db, user, id, step))
   deciding = try newest_first.first()
   var earlier_workarounds = newest_first[1..].filter(it => not it.finding.workaround.is_empty())
   earlier_workarounds.truncate(max_earlier_workarounds)
   Advice { deciding, previous_verdict: newest_first.get(1)?.finding.verdict, earlier_workarounds }
 }
 
-fn testimony(db: State, user: User?, report_id: Str, step: Step) -> Testimony? {
+fn testimony(db: State, user: User?, report_id: Str, step: Step) -> Testimony {
   report = access.report(db, report_id)
+  finding = report.findings.at(step) else panic("the index only has the steps that a report rates")
   author = access.author_name(db, user, report)
-  Testimony { report_id, author, filed_at: report.filed_at, finding: try report.findings.at(step) }
+  Testimony { report_id, author, filed_at: report.filed_at, finding }
 }

@@ -6,6 +6,7 @@ import ./main { play }
 import ./profile { shopper }
 import ./reports { correct_to, filed, rated }
 import ./stores { listed_store, take_off_list }
+import ./guide
 
 with scenarios, test_tabs
 
@@ -49,6 +50,20 @@ test "only the three newest of the earlier workarounds are shown" {
     for number in 1..=5 { file_workaround(ann, quill, :nvda, "#{number}") }
     shown = ann.open_tab("/stores/{quill}").texts(css(".workaround"))
     expect shown.map(text => Text(text.cut('#').1 else "")) == ["5", "4", "3", "2"]
+  })
+}
+
+test "a workaround is shown until twenty newer reports have rated its step" {
+  play(() => {
+    (ann, quill) = (shopper("ann", :nvda), listed_store("Quill"))
+    asking = Server.guide.store(quill, none)
+    file_workaround(ann, quill, :nvda, "Press B.")
+    for _ in 0..19 { _ = filed(ann, quill, :nvda, "- - easy -") }
+    _ = (filed(ann, quill, :jaws, "- - easy -"), filed(ann, quill, :nvda, "easy - - -"))
+    expect ann.send(asking).advice.basket?.earlier_workarounds.size == 1
+
+    _ = filed(ann, quill, :nvda, "- - easy -")
+    expect ann.send(asking).advice.basket?.earlier_workarounds.size == 0
   })
 }
 

@@ -103,6 +103,23 @@ export query store(
   claim if succeeds { result.entry.id == id and result.entry.is_saved_in(db) }
   claim if succeeds { is_readers(result.forecast, db, id, own) }
 
+  claim if succeeds {
+    every step: Step {
+      if own is some(chosen) {
+        advice.is_about(result.advice.at(step), db, id, chosen, step)
+      } else {
+        result.advice.at(step) is none
+      }
+    }
+  }
+
+  // The page never gives one verdict at its top and another under the step.
+  claim if succeeds {
+    every step: Step {
+      result.advice.at(step)?.deciding.finding.verdict == result.forecast?.verdicts.at(step)
+    }
+  }
+
   // The comparison has just the other screen readers that have a verdict here.
   claim if succeeds {
     every other in result.others {

@@ -5,7 +5,7 @@ import ./state { State }
 
 // What the report `id` says of this step, if it's about this store and was made with this software.
 // The claims are in terms of this, which doesn't use the index.
-spec fn says(db: State, id: Text, store_id: Str, software: Software, step: Step) -> Verdict? {
+pub spec fn says(db: State, id: Text, store_id: Str, software: Software, step: Step) -> Verdict? {
   report = try db.reports.row(id)
   if report.store_id == store_id and report.software == software {
     report.findings.at(step)?.verdict
@@ -22,6 +22,19 @@ pub fn reports_on(
   step: Step,
   count: Int,
 ) -> List<Text> {
+  claim result.size <= max(count, 0)
+  claim every id in result { says(db, id, store_id, software, step) is not none }
+  claim every i in 0..result.size {
+    every j in i + 1..result.size { result[j] < result[i] }
+  }
+
+  // One is only left out if the list is full of newer ones.
+  claim every id: Text {
+    if says(db, id, store_id, software, step) is not none {
+      result.has(id) or (result.size >= count and every newer in result { id < newer })
+    }
+  }
+
   db.reports
     .all_with_key(it => it.step, (store_id, software.name, Int(step)))
     .reversed()
