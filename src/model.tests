@@ -1,0 +1,221 @@
+// Runs generated actions on the real server and on a plain list, and compares what each person is
+// told. The list is written from NOTES.md, and uses none of the server's functions.
+import calls { CallError, Edit, Seen }
+import server/scenarios { TestClient, anonymous, kill, start }
+import ../share/findings { Answer, Answers }
+import ../share/journey { PerStep, Verdict }
+import ../share/software { Software }
+import ./account { joined }
+import ./guide { Forecast }
+import ./history
+import ./main { play }
+import ./people { invited }
+import ./profile
+import ./reports { ShownReport }
+import ./stores { listed_store }
+import ./takedowns
+
+// There are few of each, so that actions often meet. Mo is a moderator.
+type Person = ann | bo | mo
+type Shop = fern | quill
+
+table Reader | software: Software {
+  mac        | :voiceover_mac
+  iphone     | :voiceover_iphone
+}
+
+data Rating { reader: Reader, verdicts: PerStep<Verdict?>, has_workaround: Bool }
+
+// A u8 picks one of the reports, counting round from the oldest.
+type Action =
+  | file(Person, Shop, Rating)
+  | correct(Person, u8, Rating)
+  | delete(Person, u8)
+  | take_down(Person, u8)
+  | switch_listing(Person, Shop)
+  | record(Person, Reader)
+  | crash
+
+type Actions = List<Action> where it.size <= 12
+
+data PlainReport { id: Text, author: Person, shop: Shop, rating: Rating }
+
+data World {
+  clients: List<TestClient>,
+  store_ids: List<Text>,
+  is_listed: List<Bool> = [true, true],
+  recorded: List<Reader?> = [none, none, none],
+  reports: List<PlainReport> = [],  // oldest first
+  notices: List<Int> = [0, 0, 0],
+}
+
+fn in_order<T: Copy + Owned>(steps: PerStep<T>) -> List<T> {
+  [steps.search, steps.product, steps.basket, steps.payment]
+}
+
+fn Rating.is_blank(self) -> Bool { in_order(@verdicts).all(it => it is none) }
+
+fn Rating.answers(self) -> Answers {
+  [search, product, basket, payment] = in_order(@verdicts).map(verdict => Answer {
+    verdict,
+    workaround: if @has_workaround and verdict is not none { "Press B." } else { "" },
+  }) else panic("there are four steps")
+
+  Answers { software: @reader.software, steps: PerStep { search, product, basket, payment } }
+}
+
+// ## Acting
+
+// A refusal of any other kind, such as a broken rule's 500, fails the test.
+fn is_accepted(send: fn() fails CallError) -> Bool {
+  send() catch refusal {
+    expect refusal.kind is :forbidden | :invalid
+    return false
+  }
+
+  true
+}
+
+fn World.client(self, person: Person) -> TestClient { @clients[Int(person)] }
+
+fn World.seen(self, report: PlainReport) -> Seen<ShownReport> {
+  Seen.of(@client(report.author).send(Server.reports.own(report.id)).report)
+}
+
+fn World.act(edit self, action: Action) {
+  match action {
+    :file(person, shop, rating) => {
+      filing = Server.reports.file(@store_ids[Int(shop)], rating.answers())
+      id = @client(person).send(filing) catch _ { "" }
+      expect (id != "") == (@is_listed[Int(shop)] and not rating.is_blank())
+      if id != "" {
+        @reports.push(PlainReport { id, author: person, shop, rating })
+      }
+    }
+    :correct(person, pick, rating) => if not @reports.is_empty() {
+      at = Int(pick) % @reports.size
+      report = copy @reports[at]
+      correcting =
+        Server.reports.correct(report.id, Edit.of(report.rating.answers(), rating.answers()))
+      may = person == report.author and not rating.is_blank()
+      expect is_accepted(() => { _ = @client(person).send(correcting) }) == may
+      if may { @reports[at].rating = rating }
+    }
+    :delete(person, pick) => if not @reports.is_empty() {
+      at = Int(pick) % @reports.size
+      deleting = Server.reports.delete(@seen(@reports[at]))
+      may = person == @reports[at].author
+      expect is_accepted(() => @client(person).send(deleting)) == may
+      if may { _ = @reports.remove(at) }
+    }
+    :take_down(person, pick) => if not @reports.is_empty() {
+      at = Int(pick) % @reports.size
+      taking_down = Server.takedowns.take_down(@seen(@reports[at]), "Untrue.")
+      expect is_accepted(() => @client(person).send(taking_down)) == (person is :mo)
+      if person is :mo {
+        author = @reports.remove(at).author
+        @notices[Int(author)] += 1
+      }
+    }
+    :switch_listing(person, shop) => {
+      entry = anonymous().send(Server.stores.one(@store_ids[Int(shop)]))
+      switching = Server.stores.set_listed(Seen.of(entry), not @is_listed[Int(shop)])
+      expect is_accepted(() => @client(person).send(switching)) == (person is :mo)
+      if person is :mo { @is_listed[Int(shop)] = not @is_listed[Int(shop)] }
+    }
+    :record(person, reader) => {
+      @client(person).send(Server.profile.set_software(reader.software))
+      @recorded[Int(person)] = reader
+    }
+    :crash => {
+      kill()
+      start([])
+    }
+  }
+}
+
+// ## Comparing
+
+// The reports that rate a step, newest first.
+fn World.reports_on(self, shop: Shop, reader: Reader?, step: Int) -> List<PlainReport> {
+  @reports.reversed().filter(it => {
+    it.shop == shop
+      and it.rating.reader == reader
+      and in_order(it.rating.verdicts)[step] is not none
+  })
+}
+
+fn verdict_of(report: PlainReport?, step: Int) -> Verdict? {
+  in_order((try report).rating.verdicts)[step]
+}
+
+fn World.check_forecast(self, told: Forecast?, shop: Shop, reader: Reader?) {
+  expect told?.software == reader?.software
+  forecast = told else return
+  expect in_order(forecast.verdicts)
+    == [0, 1, 2, 3].map(step => verdict_of(@reports_on(shop, reader, step).first(), step))
+}
+
+// Compares the store list and each store's page. `person` is none for a visitor.
+fn World.check_guide(self, person: Person?, using: Reader?) {
+  client = if person is some(known) { @client(known) } else { anonymous() }
+  reader = if using is none and person is some(known) { @recorded[Int(known)] } else { using }
+
+  listed = Shop.all.filter(shop => @is_listed[Int(shop)])
+  overview = client.send(Server.guide.overview(using?.software))
+  expect overview.stores.map(it => it.entry.listing.name) == listed.map(it => Text(it.name))
+  for i, shop in listed { @check_forecast(overview.stores[i].forecast, shop, reader) }
+
+  for shop in Shop.all {
+    page = client.send(Server.guide.store(@store_ids[Int(shop)], using?.software))
+    @check_forecast(page.forecast, shop, reader)
+    expect page.report_count == @reports.count(it => it.shop == shop)
+    for step, advice in in_order(page.advice) {
+      newest_first = @reports_on(shop, reader, step)
+      expect advice?.deciding.report_id == newest_first.first()?.id
+      said = advice else continue
+      expect said.deciding.author == name_heard(person, newest_first[0].author)
+      expect said.previous_verdict == verdict_of(newest_first.get(1), step)
+
+      var earlier = newest_first[1..].filter(it => it.rating.has_workaround)
+      earlier.truncate(3)
+      expect said.earlier_workarounds.map(it => (it.report_id, it.author))
+        == earlier.map(it => (it.id, name_heard(person, it.author)))
+    }
+  }
+}
+
+fn name_heard(person: Person?, author: Person) -> Text {
+  if person is none { "a shopper" } else if person == author { "you" } else { author.name }
+}
+
+fn World.check_own(self, person: Person) {
+  own = @reports.reversed().filter(it => it.author == person)
+  expect @client(person).send(Server.history.mine(none)).items.map(it => it.report.id)
+    == own.map(it => it.id)
+  expect @client(person).send(Server.takedowns.mine()).size == @notices[Int(person)]
+}
+
+test "the server agrees with a plain list of reports" (first: [Rating; 3], actions: Actions)
+    with scenarios {
+  set_time_limit(3m)
+  play(() => {
+    var world = World {
+      clients: [joined("ann"), joined("bo"), invited("mo", :moderator).0],
+      store_ids: Shop.all.map(shop => listed_store(shop.name)),
+    }
+
+    // So that there's something to correct, delete and overrule from the start.
+    for i, person in Person.all { world.act(:file(person, :quill, first[i])) }
+    for action in actions {
+      world.act(action)
+      for reader in Reader.all { world.check_guide(none, reader) }
+    }
+
+    for person in Person.all {
+      world.check_guide(person, none)
+      world.check_guide(person, :mac)
+      world.check_own(person)
+    }
+  })
+}
