@@ -163,6 +163,14 @@ pub State is saved_state.Stored {
     )
     proved require kept_filed_honestly
 
+    // The greatest id decides a step, so a report with a made-up one could stay on top or never
+    // count. A proof doesn't know the order of new ids, so this is only checked as it runs.
+    filed_last = reports.all_changes(before.reports, (id, old_report, _) => {
+      old_report is not none or before.reports.all().after(id).limit(1).keys().is_empty()
+    })
+
+    tx.guard_rule("a new report comes after all the others", filed_last)
+
     only_author_edits = reports.all_changes(before.reports, (_, old_report, new_report) => {
       (some(was), some(now)) = (old_report, new_report) else return true
       was.author_id == tx.user_id
@@ -209,4 +217,22 @@ pub State is saved_state.Stored {
     kept_moderators_reply = tx.keeps_rule("only a moderator answers a suggestion", moderators_reply)
     proved require kept_moderators_reply
   }
+
+  // These are true of every row, so a start tests the saved ones too.
+  fn invariants(before: State, after: State, edit checks: saved_state.Checks) {
+    State { names: _, profiles, stores: _, reports: _, takedowns, suggestions, replies } = after
+
+    // The rules go by a row's key, and reading goes by its owner. If the two differed, a notice
+    // could be left where its author can't read it, or a row be shown to someone else.
+    owners_match = profiles.all_changes(before.profiles, (id, _, row) => is_owner(id, row))
+      and takedowns.all_changes(before.takedowns, (key, _, row) => is_owner(key.0, row))
+      and suggestions.all_changes(before.suggestions, (key, _, row) => is_owner(key.0, row))
+      and replies.all_changes(before.replies, (key, _, row) => is_owner(key.0, row))
+    kept_owners_match =
+      checks.keeps_rule("a private row belongs to the person it's filed under", owners_match)
+    proved require kept_owners_match
+  }
 }
+
+// A row that has been removed is none, and passes.
+fn is_owner<T>(user_id: Str, row: Private<T>?) -> Bool { row is none or row?.owner == user_id }

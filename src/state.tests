@@ -55,6 +55,16 @@ test "a store is never deleted" {
   expect not is_allowed("admin", Role.admin.rank(), current => current.stores.remove("quill"))
 }
 
+test "the table itself refuses a second store with a name or a website, even one off the list" {
+  var current = State {}
+  current.stores.insert("1", Store { ..sample_store("quill"), is_listed: each(true, false) })
+  other = sample_store("fern").listing
+  clashing =
+    each(Listing { ..other, name: "QUILL" }, Listing { ..other, website: "www.quill.example" })
+  expect current.stores.has_conflict("2", Store { listing: clashing })
+  expect not current.stores.has_conflict("2", Store { listing: other })
+}
+
 test "only a shopper can record their own screen reader" {
   profile = Private("ann", Profile { software: :orca })
   expect is_allowed("ann", current => current.profiles.put("ann", profile))
@@ -66,6 +76,11 @@ test "a report is filed in one's own name, dated now, on a listed store" {
   postdated = Report { ..report_by("bo"), filed_at: Moment.epoch() + 24h }
   bad = each(report_by("ann"), report_by("bo", "gone"), report_by("bo", "nowhere"), postdated)
   expect not is_allowed("bo", current => current.reports.put("2", bad))
+}
+
+test "a new report comes after all the others" {
+  expect is_allowed("bo", current => current.reports.put("10", report_by("bo")))
+  expect not is_allowed("bo", current => current.reports.put("09", report_by("bo")))
 }
 
 test "only its author edits a report" {
@@ -131,4 +146,19 @@ test "only a moderator answers a suggestion" {
     current => current.replies.put(("ann", "1"), reply),
   )
   expect not is_allowed("ann", current => current.replies.put(("ann", "1"), reply))
+}
+
+test "a private row belongs to the person it's filed under" {
+  (owner, rank) = (each("ann", "bo"), Role.moderator.rank())
+  key = ("ann", "2")
+  profile = Private(owner, Profile { software: :orca })
+  takedown = Private(owner, Takedown { store_id: "quill", filed_at: Moment.epoch(), reason: "No." })
+  suggestion = Private(owner, Suggestion { listing: sample_store("volt").listing })
+  reply = Private(owner, Reply { store_name: "volt", outcome: :declined("No.") })
+
+  is_anns = owner == "ann"
+  expect is_allowed("ann", current => current.profiles.put("ann", profile)) == is_anns
+  expect is_allowed("mo", rank, current => current.takedowns.put(key, takedown)) == is_anns
+  expect is_allowed("ann", current => current.suggestions.put(key, suggestion)) == is_anns
+  expect is_allowed("mo", rank, current => current.replies.put(key, reply)) == is_anns
 }
