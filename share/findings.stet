@@ -12,6 +12,9 @@ pub data Finding { verdict: Verdict, note: Remark = "", workaround: Remark = "" 
 pub type Findings = PerStep<Finding?>
 
 pub fn rates_a_step(findings: Findings) -> Bool {
+  claim result
+    != (findings == Findings { search: none, product: none, basket: none, payment: none })
+
   Step.all.any(step => findings.at(step) is not none)
 }
 
@@ -29,7 +32,11 @@ pub fn Answers.new(software: Software, findings: Findings) -> Answers {
   Answers { software, steps }
 }
 
-pub fn Answers.findings(self) -> Findings { per_step(step => @steps.at(step).finding()) }
+pub fn Answers.findings(self) -> Findings {
+  claim every step: Step { result.at(step)?.verdict == @steps.at(step).verdict }
+
+  per_step(step => @steps.at(step).finding())
+}
 
 fn Answer.finding(self) -> Finding? {
   Finding { verdict: try @verdict, note: trimmed(@note), workaround: trimmed(@workaround) }

@@ -2,6 +2,7 @@
 import calls { Edit, Seen }
 import server/backend { Tx, User }
 import ../share/findings { Answers, Findings, rates_a_step }
+import ../share/journey { Step }
 import ../share/software { Software }
 import ./access
 import ./state { Report, State }
@@ -39,6 +40,13 @@ export query own(user: User, db: State, id: Text) -> OwnReport {
   OwnReport(db, id, access.own_report(db, user, id))
 }
 
+// Whether the report `id` is saved with the screen reader and the verdicts that were chosen.
+spec fn is_saved_as(db: State, id: Text, answers: Answers) -> Bool {
+  db.reports.row(id) is some(saved) and saved.software == answers.software and every step: Step {
+    saved.findings.at(step)?.verdict == answers.steps.at(step).verdict
+  }
+}
+
 export mutation file(
   user: User,
   edit db: State,
@@ -46,6 +54,15 @@ export mutation file(
   store_id: Text,
   answers: Answers,
 ) -> Text {
+  // The rules would hold if every report were refused, so this says that a fair one never is.
+  spec is_listed = (old db).stores.row(store_id)?.is_listed == true
+  claim succeeds == (is_listed and any step: Step { answers.steps.at(step).verdict is not none })
+  claim if succeeds {
+    is_saved_as(db, result, answers) and db.reports.row(result)?.store_id == store_id
+  }
+
+  claim if succeeds { db.reports.differs_only_at((old db).reports, result) }
+
   _ = access.store_to_report_on(db, store_id)
   report = Report {
     author_id: user.id,
@@ -68,6 +85,10 @@ export mutation correct(
   id: Text,
   change: Edit<Answers>,
 ) -> Answers {
+  claim if succeeds {
+    is_saved_as(db, id, result) and db.reports.differs_only_at((old db).reports, id)
+  }
+
   saved = access.own_report(db, user, id)
   answers = change.over(Answers(saved.software, saved.findings))
   corrected = Report { ..saved, software: answers.software, findings: checked_findings(answers) }
@@ -79,6 +100,11 @@ export mutation correct(
 }
 
 export mutation delete(user: User, edit db: State, seen: Seen<ShownReport>) {
+  claim if succeeds {
+    db.reports.row(seen.value.id) is none
+      and db.reports.differs_only_at((old db).reports, seen.value.id)
+  }
+
   id = seen.value.id
   seen.check_unchanged(ShownReport(id, access.own_report(db, user, id)))
   db.reports.remove(id)

@@ -9,6 +9,21 @@ import ./state { State, Takedown }
 pub type Reason = state.Reason
 
 export mutation take_down(_: Staff, edit db: State, seen: Seen<ShownReport>, reason: Reason) {
+  // Just that report goes, and its author's notice has the reason that was given.
+  spec report_id = seen.value.id
+  claim if succeeds {
+    db.reports.row(report_id) is none and db.reports.differs_only_at((old db).reports, report_id)
+  }
+
+  claim if succeeds {
+    (old db).reports.row(report_id) is some(report)
+      and db.takedowns.row((report.author_id, report_id)) == Private(report.author_id, Takedown {
+        store_id: report.store_id,
+        filed_at: report.filed_at,
+        reason,
+      })
+  }
+
   id = seen.value.id
   saved = access.report(db, id)
   seen.check_unchanged(ShownReport(id, saved))
