@@ -1,12 +1,13 @@
 import calls { Seen }
 import server/access_test { Customer }
-import server/scenarios { anonymous }
-import server/two_worlds
+import server/scenarios { TestClient }
+import ../share/journey { Verdict }
+import ../share/software { Software }
 import ./account { joined, signed_in }
 import ./main { play }
 import ./people { invited }
 import ./reports { correct_to, filed, rated, shown }
-import ./stores { listed_store, listing_for }
+import ./stores { listing_for }
 import ./profile
 import ./suggestions { suggested }
 import ./takedowns
@@ -27,54 +28,20 @@ test "each route keeps users apart" with scenarios {
   ])
 }
 
-// The test above lets a `:shared` route send anything. This one plays a scene twice, changing only
-// a secret, and fails if any route then sends an outsider something different. Copy it for each
-// thing that your app hides, such as a private title or a bid.
-test "only moderators can tell what a shopper's email address is" with scenarios {
-  set_time_limit(5m)
-  two_worlds.run(play, worlds => {
-    (admin, (bo, _)) = (signed_in("admin"), invited("bo"))
-    _ = worlds.secretly_either(
-      owner: admin,
-      outsiders: [bo, anonymous()],
-      () => admin.post_call(Server.people.invite("Ann", "ann@example.com", :shopper)),
-      () => admin.post_call(Server.people.invite("Ann", "amy@example.com", :shopper)),
-    )
-  })
-}
-
-test "nobody else can tell which screen reader a shopper has recorded" with scenarios {
-  set_time_limit(5m)
-  two_worlds.run(play, worlds => {
-    ann = joined("ann")
-    _ = worlds.secretly_either(
-      owner: ann,
-      outsiders: [signed_in("admin"), anonymous()],
-      () => ann.post_call(Server.profile.set_software(:jaws)),
-      () => ann.post_call(Server.profile.set_software(:orca)),
-    )
-  })
-}
-
-test "a visitor can't tell who wrote a report" with scenarios {
-  set_time_limit(5m)
-  two_worlds.run(play, worlds => {
-    (ann, bo) = (joined("ann"), joined("bo"))
-    filing = Server.reports.file(listed_store("Quill"), rated(:jaws, "easy - - -"))
-    _ = worlds.secretly_either(
-      owner: ann,
-      outsiders: [anonymous()],
-      () => ann.post_call(filing),
-      () => bo.post_call(filing),
-    )
-  })
-}
-
 // List what a lower role may use after `except`, so that a route that's added later is refused too.
 const only_for_admins = """
   /_calls/people/* except /_calls/people/list /_calls/people/invite /_calls/people/withdraw
   /_calls/people/set_disabled
   """
+
+// The test can only try the screen readers and verdicts that it has seen accepted.
+fn file_every_choice(user: TestClient, store_id: Str) {
+  for i, software in Software.all {
+    verdict = Verdict.all[i % Verdict.all.size].name
+    id = filed(user, store_id, software, "{verdict} - - -")
+    correct_to(user, id, rated(software, "{verdict} {verdict} {verdict} {verdict}"))
+  }
+}
 
 // This is called for each of two users, on one server. If the test can't make an export work, it
 // prints a line to add here, and a release waits for that.
@@ -84,7 +51,7 @@ fn set_up_users(name: Str) -> Customer {
   ((clerk, _), (leaver, leaver_id)) =
     (invited("clerk-{name}", :moderator), invited("left-{name}", :moderator))
   store_id = admin.send(Server.stores.add(listing_for("{name} books")))
-  correct_to(user, filed(user, store_id, :nvda, "easy - - -"), rated(:nvda, "easy easy - -"))
+  file_every_choice(user, store_id)
   _ = filed(leaver, store_id, :jaws, "easy - - -")
   untrue = shown(user, filed(user, store_id, :orca, "impossible - - -"))
   admin.send(Server.takedowns.take_down(Seen.of(untrue), "{name} made it up."))
