@@ -29,6 +29,12 @@ pub fn own_rows<T: Copy + Owned, By: Indexes<(Text, Text), Private<T>>>(
   user: User,
   rows: Table<(Text, Text), Private<T>, InMemory, By>,
 ) -> List<(Text, T)> {
+  claim every found in result {
+    rows.row((user.id, found.0)) is some(stored)
+      and own(user, stored) is some(row)
+      and identical(row, found.1)
+  }
+
   rows.all()
     .under(user.id)
     .to_list()
@@ -91,6 +97,8 @@ pub fn own_report(db: State, user: User, id: Str) -> Report {
 
 // A report says that its author uses a screen reader, so their name is kept from the open web.
 pub fn author_name(db: State, user: User?, saved: Report) -> Text {
+  claim if user is none { result == "a shopper" }
+
   reader = user else return "a shopper"
   if is_author(reader, saved) { "you" } else { account.name_of(db, saved.author_id) }
 }

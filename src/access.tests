@@ -8,7 +8,6 @@ import ./main { play }
 import ./people { invited }
 import ./reports { correct_to, filed, rated, shown }
 import ./stores { listing_for }
-import ./profile
 import ./suggestions { suggested }
 import ./takedowns
 

@@ -45,6 +45,11 @@ pub spec fn is_about(
     }
 }
 
+pub spec fn Advice.names_nobody(self) -> Bool {
+  @deciding.author == "a shopper"
+    and every earlier in @earlier_workarounds { earlier.author == "a shopper" }
+}
+
 const reports_to_search = 20
 const max_earlier_workarounds = 3
 
@@ -53,6 +58,7 @@ pub fn on_step(db: State, user: User?, store_id: Str, software: Software, step: 
   claim succeeds and is_about(result, db, store_id, software, step)
   claim succeeds
     and result?.deciding.finding.verdict == latest.verdict_on(db, store_id, software, step)
+  claim succeeds and if user is none and result is some(said) { said.names_nobody() }
 
   ids = latest.reports_on(db, store_id, software, step, reports_to_search)
   prove ids.first() == latest.report_on(db, store_id, software, step)

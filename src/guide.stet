@@ -120,6 +120,12 @@ export query store(
     }
   }
 
+  claim if succeeds and user is none {
+    every step: Step {
+      if result.advice.at(step) is some(said) { said.names_nobody() }
+    }
+  }
+
   // The comparison has just the other screen readers that have a verdict here.
   claim if succeeds {
     every other in result.others {

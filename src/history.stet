@@ -35,6 +35,10 @@ export query of_store(
   store_id: Text,
   before: Text?,
 ) -> ReportPage by anyone {
+  claim if succeeds and user is none {
+    every item in result.items { item.author == "a shopper" }
+  }
+
   newest_first = db.reports.all_with_key(it => it.store, store_id).reversed()
   page =
     newest_first.page(before else "", page_size, (id, saved) => ListedReport(db, user, id, saved))
