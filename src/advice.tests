@@ -41,6 +41,31 @@ test "each step shows its latest report, and earlier workarounds with the same s
     expect tab.is_visible("With NVDA, the first barrier is the basket.")
     expect tab.texts(css("tbody td")) == ["JAWS", "No report", "No report", "Awkward", "No report"]
     expect tab.attribute("Shop at quill.example", "href") == "https://quill.example"
+
+    // A store that was told where its visitor came from would learn that they're blind.
+    expect tab.attribute("Shop at quill.example", "rel")?.contains("noreferrer") == true
+  })
+}
+
+test "the comparison names each step and screen reader, and leads to that one's page" {
+  play(() => {
+    (ann, quill) = (shopper("ann", :nvda), listed_store("Quill"))
+    _ = filed(ann, quill, :orca, "easy awkward impossible -")
+
+    tab = ann.open_tab("/stores/{quill}")
+    expect tab.texts(css("h2")) == ["Step by step with NVDA", "With other screen readers"]
+    expect tab.texts(css("thead th"))
+      == ["Screen reader", "Search", "Product page", "Basket", "Payment"]
+    expect tab.texts(css("tbody td")) == ["Orca", "Easy", "Awkward", "Impossible", "No report"]
+    expect tab.is_visible("Read 1 report in full")
+
+    // The focus goes back to the top, or nothing would say that the page had changed.
+    tab.click("Orca")
+    expect tab.texts(css("h2")) == ["Step by step with Orca", "With other screen readers"]
+    expect tab.is_focused(css("h1"))
+      and tab.is_visible("With Orca, the first barrier is the basket.")
+    expect open_tab("/stores/{quill}", browser: "visitor").texts(css("h2"))
+      == ["Choose your screen reader"]
   })
 }
 

@@ -1,5 +1,5 @@
 import test_tabs { BrowserTab, css, open_tab }
-import server/scenarios { TestClient }
+import server/scenarios { TestClient, wait }
 import ./account { joined, signed_in }
 import ./main { play }
 import ./profile { shopper }
@@ -48,6 +48,11 @@ test "the listed stores are grouped by the reports with the reader's own softwar
     expect tab.texts(css(".outlook-blocked .stop-verdict"))
       == ["Easy", "Easy", "Impossible", "Easy"]
     expect tab.texts(css(".outlook-blocked .passed .stop-name")) == ["Search", "Product page"]
+    expect tab.texts(css(".outlook-blocked .impossible .stop-name")) == ["Basket"]
+    expect tab.texts(css(".outlook-blocked .muted")) == ["Books and music, at volt.example"]
+
+    // The picture only repeats the sentences, so it isn't read aloud.
+    expect tab.attribute(css(".outlook-blocked .track"), "aria-hidden") == "true"
   })
 }
 
@@ -58,6 +63,8 @@ test "checking another screen reader doesn't change the one that's recorded" {
     tab.click("JAWS")
     expect tab.is_focused(css("h1", text: "Where you can shop with JAWS"))
     expect groups(tab) == ["Paws Volt", "fern", "Quill"]
+    tab.click("Quill")
+    expect tab.is_visible("With JAWS, the first barrier is the product page.")
     tab.visit("/")
     expect groups(tab) == ["fern Quill", "Paws", "Volt"]
   })
@@ -70,6 +77,56 @@ test "a visitor picks a screen reader, and one with no reports is promised nothi
     expect tab.is_visible("No store is known to work from search to payment yet.")
     tab.click("Stores")
     expect groups(tab) == ["", "fern Paws Quill Volt", ""]
+  })
+}
+
+test "each screen reader's link leads to its own verdicts" {
+  play(() => {
+    tab = open_tab("/")
+    for software in Software.all {
+      tab.click(software.label)
+      expect tab.texts(css("h1")) == ["Where you can shop with {software.label}"]
+      tab.back()
+    }
+  })
+}
+
+test "a reader is warned of a verdict once it's over a year old" {
+  play(() => {
+    quill = listed_store("Quill")
+    _ = filed(joined("ann"), quill, :nvda, "easy easy easy easy")
+    answer = "With NVDA, you can probably finish alone. Every step is easy."
+    wait(24h * 364)
+    expect open_tab("/?using=nvda").texts(css(".forecast")) == [answer]
+
+    wait(24h * 2)
+    for address in ["/?using=nvda", "/stores/{quill}?using=nvda"] {
+      expect open_tab(address).texts(css(".forecast"))
+        == ["{answer} Some of this is over a year old, so the store may have changed."]
+    }
+  })
+}
+
+test "a screen doesn't change while it's being read, and catches up on coming back to its tab" {
+  play(() => {
+    (ann, bo, quill) = (shopper("ann", :nvda), joined("bo"), listed_store("Quill"))
+    tab = ann.open_tab("/")
+    _ = filed(bo, quill, :nvda, "impossible - - -")
+    wait(10m)
+    expect groups(tab) == ["", "Quill", ""]
+
+    tab.hide()
+    wait(10m)
+    tab.show()
+    expect groups(tab) == ["", "", "Quill"]
+  })
+}
+
+test "the skip link leads past the menu, to the screen's own content" {
+  play(() => {
+    tab = open_tab("/")
+    target = tab.attribute("Skip to the content", "href") else ""
+    expect tab.count(css("{target} h1")) == 1 and tab.count(css("{target} nav")) == 0
   })
 }
 
@@ -88,6 +145,8 @@ test "a search narrows the groups, and says how many stores it found" {
     tab = five_stores().open_tab("/")
     tab.type("Find a store by name or by what it sells", "books VOL")
     expect groups(tab) == ["", "", "Volt"] and tab.is_visible("1 store matches.")
+    tab.type("Find a store by name or by what it sells", "paws.example")
+    expect groups(tab) == ["", "Paws", ""]
     tab.type("Find a store by name or by what it sells", "groceries")
     expect groups(tab) == ["", "", ""] and tab.is_visible("0 stores match.")
     expect tab.is_visible("You can probably finish alone at 2 of 4 stores.")
