@@ -6,6 +6,7 @@ import ./account { joined, sign_in_by_form, signed_in }
 import ./main { play }
 import ./profile { shopper }
 import ./stores { listed_store, take_off_list }
+import ./history
 
 // Reads a verdict for each step, as in "easy awkward - -", where a dash is a step that wasn't
 // tried.
@@ -125,6 +126,69 @@ test "a shopper reports on a store, and hears the new verdict" with scenarios, t
     expect tab.texts(css(".step.awkward .typed"))
       == ["Sizes have no labels.", "Workaround: Count them."]
     expect tab.is_visible("With NVDA, the first barrier is the basket.")
+  })
+}
+
+// The other tests find a choice by its class, which a shopper never hears.
+test "each choice is saved as the step and the verdict that its words name"
+    with scenarios, test_tabs {
+  play(() => {
+    ann = shopper("ann", :jaws)
+    tab = ann.open_tab("/stores/{listed_store("Quill")}/report")
+    for (step, words) in [
+      ("Search: finding what you wanted", "Easy. It just worked."),
+      (
+        "Product page: getting the price and choosing options",
+        "Didn't try. This step stays as it's rated.",
+      ),
+      ("Basket: checking and changing your order", "Awkward. I managed alone, with effort."),
+      ("Payment: giving your address and paying", "Impossible. I couldn't without sighted help."),
+    ] {
+      position = tab.texts(css("legend")).find(step) else panic("no step is called {step}")
+      group = "fieldset:nth-of-type({position + 1})"
+      tab.click(css("{group} label", text: words))
+
+      // One name makes the four a group, for the arrow keys and for "2 of 4".
+      name = tab.attribute(css("{group} input:checked"), "name") else ""
+      expect tab.count(css("input[name={name}]")) == 4
+    }
+
+    tab.click("File report")
+    expect ann.send(Server.history.mine(none)).items is [only]
+      and only.report.software is :jaws
+      and only.report.findings == rated(:jaws, "easy - awkward impossible").findings()
+  })
+}
+
+test "canceling a report saves nothing, and leaves no draft" with scenarios, test_tabs {
+  play(() => {
+    ann = shopper("ann", :nvda)
+    tab = ann.open_tab("/stores/{listed_store("Quill")}/report")
+    rate(tab, "search", "awkward")
+    wait(2s)
+    tab.click("Cancel")
+    tab.click("Report on this store")
+    expect tab.is_checked(choice("search", "untried"))
+    expect ann.send(Server.history.mine(none)).items.is_empty()
+  })
+}
+
+test "a correction can be canceled, and a saved one leads to the verdict for its screen reader"
+    with scenarios, test_tabs {
+  play(() => {
+    (ann, quill) = (shopper("ann", :nvda), listed_store("Quill"))
+    id = filed(ann, quill, :orca, "easy - - -")
+    before = shown(ann, id)
+    tab = ann.open_tab("/reports/{id}")
+    expect tab.attribute("file a new report", "href") == "/stores/{quill}/report"
+    rate(tab, "search", "awkward")
+    tab.click("Cancel")
+    expect tab.address() == "/reports" and shown(ann, id) == before
+
+    tab.visit("/reports/{id}")
+    rate(tab, "search", "impossible")
+    tab.click("Save changes")
+    expect tab.is_visible("With Orca, the first barrier is search.")
   })
 }
 
