@@ -1,8 +1,9 @@
 import test_tabs { css, open_tab }
 import server/scenarios { wait }
+import ./account { signed_in }
 import ./main { play }
 import ./profile { shopper }
-import ./reports { filed, rate }
+import ./reports { filed, rate, rated }
 import ./stores { listed_store }
 
 with scenarios, test_tabs
@@ -27,6 +28,20 @@ test "a store's reports are listed newest first, with buttons on one's own alone
   })
 }
 
+test "a listed report has what its author wrote, and a link to its store" {
+  play(() => {
+    (ann, quill) = (shopper("ann", :nvda), listed_store("Quill"))
+    var answers = rated(:nvda, "- - awkward -")
+    answers.steps.basket.note = "It's silent."
+    answers.steps.basket.workaround = "Press B."
+    _ = ann.send(Server.reports.file(quill, answers))
+
+    tab = ann.open_tab("/reports")
+    expect tab.texts(css(".report dd p")) == ["It's silent.", "Workaround: Press B."]
+    expect tab.attribute("Go to Quill", "href") == "/stores/{quill}"
+  })
+}
+
 test "an edit is dated, and deleting a report lets the one before it decide again" {
   play(() => {
     (ann, quill) = (shopper("ann", :nvda), listed_store("Quill"))
@@ -43,6 +58,9 @@ test "an edit is dated, and deleting a report lets the one before it decide agai
 
     tab.click("My reports")
     expect tab.is_visible("Filed on March 1, 2027. Edited on March 2, 2027.")
+    tab.click("Delete your report of March 1, 2027 on Quill")
+    tab.click("Cancel")
+    expect tab.count(css(".report")) == 1
     tab.click("Delete your report of March 1, 2027 on Quill")
     tab.click("Delete it")
     expect tab.count(css(".report")) == 0 and tab.is_focused(css("[role=group]"))
@@ -65,5 +83,17 @@ test "older reports are on the next page, and a visitor's screen reader is kept"
     expect tab.count(css(".report")) == 20
     tab.click("Back to Quill")
     expect tab.is_visible("With Orca, the first barrier is search.")
+  })
+}
+
+test "one's own reports and everyone's have a next page too" {
+  play(() => {
+    (admin, quill) = (signed_in("admin"), listed_store("Quill"))
+    _ = filed(admin, quill, :orca, "impossible - - -")
+    for _ in 0..20 { _ = filed(admin, quill, :nvda, "easy - - -") }
+
+    tab = admin.open_tab(each("/reports", "/manage/reports"))
+    tab.click("Older reports")
+    expect tab.texts(css(".report dd")) == ["Impossible"]
   })
 }

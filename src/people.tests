@@ -1,4 +1,4 @@
-import test_tabs { open_tab }
+import test_tabs { css, open_tab }
 import server/scenarios { TestClient, anonymous, checkpoint }
 import ./account { mailed_code, signed_in }
 import ./main { play }
@@ -36,6 +36,16 @@ test "an admin invites someone as a moderator, demotes them, and disables them"
     expect ann.send(Server.people.list()) fails e and e.kind is :forbidden
     office.click("Disable ann@example.com")
     expect ann.send(Server.people.list()) fails e and e.kind is :signed_out
+    office.click("Enable ann@example.com")
+    expect signed_in("ann").send(Server.account.my_name()) == "ann"
+  })
+}
+
+test "a moderator can disable a shopper, but can't give them a role" with scenarios, test_tabs {
+  play(() => {
+    ((mo, _), (_, ann_id)) = (invited("mo", :moderator), invited("ann"))
+    expect mo.open_tab("/people").texts(css(".list button")) == ["Disable"]
+    expect mo.send(Server.people.set_role(ann_id, :moderator)) fails e and e.kind is :forbidden
   })
 }
 

@@ -3,6 +3,7 @@ import server/scenarios { TestClient, anonymous }
 import ./account { joined, signed_in }
 import ./main { play }
 import ./people { invited }
+import ./roles { Role }
 
 pub fn listing_for(name: Str) -> Listing {
   Listing { name, website: "{name.lower_ascii().replace(" ", "-")}.example", category: :books }
@@ -67,7 +68,7 @@ test "a moderator whose screen is behind doesn't undo another's edit" with scena
 
 test "a moderator adds a store, edits it, takes it off and puts it back" with scenarios, test_tabs {
   play(() => {
-    tab = signed_in("admin").open_tab("/")
+    tab = invited("mo", each(Role.moderator, :admin)).0.open_tab("/")
     cells = css("tbody td:not(:last-child)")
     tab.click("Manage")
     tab.type("Store name", "Quill")
@@ -81,12 +82,18 @@ test "a moderator adds a store, edits it, takes it off and puts it back" with sc
     expect tab.value("Store name") == ""
 
     tab.click("Edit Quill")
+    tab.type("Store name", "Nib")
+    tab.click("Cancel")
+    tab.click("Edit Quill")
     tab.type("What it sells", "Pets")
     tab.click("Save changes")
     tab.click("Take off Quill")
     expect tab.texts(cells) == ["Quill", "quill.example", "Pets", "Off the list"]
+    expect tab.is_visible("Quill is off the list.")
     tab.click("Put back Quill")
     expect tab.is_visible("Quill is back on the list.") and tab.is_visible("On the list")
+    tab.click(css("tbody a", text: "Quill"))
+    expect tab.texts(css("h1")) == ["Quill"]
   })
 }
 

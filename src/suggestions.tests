@@ -73,9 +73,11 @@ test "a shopper suggests stores, and reads what became of each" with scenarios, 
     tab.type("Store name", "Volt")
     tab.type("Website", "volt.example")
     tab.click("Send suggestion")
+    expect tab.value("Store name") == ""
 
     office = signed_in("admin").open_tab("/manage")
     expect office.texts(css("h3")) == ["Quill", "Fern", "Paws", "Volt"]
+    expect office.is_visible("Books and music, at paws.example. Suggested by bo.")
     office.click("Add Quill")
     office.type("Reason to decline Fern", "It has closed.")
     office.click("Decline Fern")
@@ -87,5 +89,7 @@ test "a shopper suggests stores, and reads what became of each" with scenarios, 
       "Fern wasn't added. The moderator said: It has closed.",
       "Quill was added.",
     ]
+    tab.click("Quill")
+    expect tab.texts(css("h1")) == ["Quill"]
   })
 }

@@ -21,6 +21,11 @@ test "a report that's taken down stops counting, and only its author is told why
     office.click("Read the latest reports")
     expect office.texts(css("h2")) == ["Quill by bo, with NVDA", "Quill by ann, with NVDA"]
     office.click("Take down bo's report on Quill")
+    office.type(css("dialog textarea"), "On second thoughts, no.")
+    office.click("Cancel")
+    expect office.count(css(".report")) == 2 and office.count(css("dialog")) == 0
+
+    office.click("Take down bo's report on Quill")
     office.type(css("dialog textarea"), "It's an advert.")
     office.click("Take it down")
     expect office.texts(css("h2")) == ["Quill by ann, with NVDA"]
@@ -32,6 +37,22 @@ test "a report that's taken down stops counting, and only its author is told why
       == ["A moderator took down your report of March 1, 2027 on Quill, and said: It's an advert."]
     tab.click("Dismiss the notice about Quill")
     expect tab.count(css(".takedown")) == 0
+  })
+}
+
+test "an author is told of each report that's taken down, and dismisses one notice at a time" {
+  play(() => {
+    (admin, ann) = (signed_in("admin"), joined("ann"))
+    for name in ["Quill", "Fern"] {
+      report = shown(ann, filed(ann, listed_store(name), :nvda, "easy - - -"))
+      admin.send(Server.takedowns.take_down(Seen.of(report), "{name} has no search."))
+    }
+
+    tab = ann.open_tab("/reports")
+    expect tab.count(css(".takedown")) == 2
+    tab.click("Dismiss the notice about Quill")
+    expect tab.texts(css(".takedown p")) is [only]
+      and only.ends_with("on Fern, and said: Fern has no search.")
   })
 }
 

@@ -2,6 +2,8 @@
 // import that file here.
 import calls { CallError }
 import site
+import widgets/dialog
+import ../../src/reports
 import ./layout { Heading, Layout }
 import ./account_screen
 import ./history_screens
@@ -13,6 +15,9 @@ import ./reset_screens
 import ./sign_in { SignInForm }
 import ./store_screen
 import ./suggestion_views
+
+// A deletion can't be undone, so a stray key press mustn't be enough.
+claim before Server.reports.delete(_) { dialog.confirm returned true }
 
 // The page's settings, which an ordinary app leaves as they are.
 const config = site.Config {}
