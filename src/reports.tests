@@ -220,6 +220,18 @@ test "a half-written report outlasts a reload, and a text that's too long is exp
   })
 }
 
+test "a half-written report outlasts closing its tab" with scenarios, test_tabs {
+  play(() => {
+    (ann, quill) = (shopper("ann", :nvda), listed_store("Quill"))
+    first = ann.open_tab("/stores/{quill}/report")
+    rate(first, "basket", "awkward")
+    wait(2s)
+    first.close()
+    tab = ann.open_tab("/stores/{quill}/report")
+    expect tab.is_checked(choice("basket", "awkward"))
+  })
+}
+
 test "edits from two devices are both kept" with scenarios, test_tabs {
   play(() => {
     ann = shopper("ann", :nvda)
