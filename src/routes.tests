@@ -1,12 +1,13 @@
 // What happens between people, and when the network or the server lets them down.
+import calls { Edit, Seen }
 import tasks
 import test_tabs { css }
 import server/scenarios { anonymous, kill, start, wait }
-import ./account { signed_in }
+import ./account { joined, signed_in }
 import ./main { play }
 import ./profile { shopper }
-import ./reports { filed, rate }
-import ./stores { listed_store, take_off_list }
+import ./reports { filed, rate, rated, shown }
+import ./stores { listed_store, listing_for, take_off_list }
 
 with scenarios, test_tabs
 
@@ -33,6 +34,46 @@ test "reports that are filed at once are all kept, and the one that's listed fir
       told = anonymous().send(Server.guide.store(quill, :nvda))
       expect listed.size == 3
       expect told.forecast?.verdicts.payment == listed[0].report.findings.payment?.verdict
+    })
+  })
+}
+
+test "of a correction and a take-down that are sent at once, just one is saved" {
+  play(() => {
+    simulate(only: [], () => {
+      (admin, ann) = (signed_in("admin"), joined("ann"))
+      id = filed(ann, admin.send(Server.stores.add(listing_for("Quill"))), :nvda, "easy - - -")
+      taking_down = Server.takedowns.take_down(Seen.of(shown(ann, id)), "Untrue.")
+      correcting = Server.reports.correct(
+        id,
+        Edit.of(rated(:nvda, "easy - - -"), rated(:nvda, "awkward - - -")),
+      )
+      replies = tasks.map_index(2, i => if i == 0 {
+        admin.post_call(taking_down)
+      } else {
+        ann.post_call(correcting)
+      })
+
+      // A moderator never takes down words that they haven't read, and a correction never brings a
+      // report back.
+      was_taken_down = ann.send(Server.takedowns.mine()).size == 1
+      expect replies[0].contains("changed_elsewhere") == not was_taken_down
+      expect replies[1].contains("deleted or taken down") == was_taken_down
+      left = ann.send(Server.history.mine(none)).items.map(it => it.report.findings.search?.verdict)
+      expect if was_taken_down { left.is_empty() } else { left is [some(:awkward)] }
+    })
+  })
+}
+
+test "a store that's added three times at once is listed once" {
+  play(() => {
+    simulate(only: [], () => {
+      admin = signed_in("admin")
+      spellings = ["Quill", "QUILL", "quill"]
+      replies =
+        tasks.map_index(3, i => admin.post_call(Server.stores.add(listing_for(spellings[i]))))
+      expect replies.count(it => it.contains("already has that name")) == 2
+      expect admin.send(Server.stores.all()).size == 1
     })
   })
 }
