@@ -5,6 +5,7 @@
 - **Does an old verdict expire?** The brief doesn't say so, so it doesn't. The reader is warned when a verdict is over a year old.
 - **Is an awkward step a barrier?** Here only an impossible one is, even if it has a workaround. Awkward steps are named too.
 - **May a moderator remove a report?** The brief only says who edits. A workaround could send a blind shopper to a thief's phone number, so a moderator may take a whole report down, and its author is told why. A moderator can never reword one.
+- **May two shoppers have the same name?** Today they may. Rule 5 is about accounts, so a stranger can't touch my reports, but can take my name and be mistaken for me.
 
 ## Rules that always hold
 Who may see and do what:
@@ -42,6 +43,7 @@ Privacy:
 - A step that a report didn't try keeps its verdict from an earlier report. Anything typed under such a step isn't saved.
 - Under a step's latest report are up to three earlier workarounds, newest first. They come from the twenty latest reports on that step, at that store, with that screen reader.
 - When a report is deleted or taken down, the one before it decides again. A disabled shopper's reports still count.
+- A reader's own reports are by "you", so an author who has taken that name is "someone called you".
 - A store that's off the list is in none of a shopper's lists and takes no new reports. Its page can still be read, and its reports corrected.
 - A website is saved as its host name alone, and "www." makes no difference to whether it's taken.
 - A shopper can have ten suggestions waiting at once.

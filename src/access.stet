@@ -1,6 +1,7 @@
 // Who may see and do what. Queries and mutations get their rows from these functions, and don't
 // test the user themselves.
 import calls
+import unicode
 import server/backend { User }
 import server/private_rows { Private }
 import server/store { InMemory, Indexes, Table }
@@ -98,9 +99,14 @@ pub fn own_report(db: State, user: User, id: Str) -> Report {
 // A report says that its author uses a screen reader, so their name is kept from the open web.
 pub fn author_name(db: State, user: User?, saved: Report) -> Text {
   claim if user is none { result == "a shopper" }
+  claim (result == "you") == (user?.id == saved.author_id)
 
   reader = user else return "a shopper"
-  if is_author(reader, saved) { "you" } else { account.name_of(db, saved.author_id) }
+  if is_author(reader, saved) { return "you" }
+
+  // People choose their own names, and this one would pass off a stranger's words as the reader's.
+  name = account.name_of(db, saved.author_id)
+  if unicode.name_key(name) == unicode.name_key("you") { "someone called {name}" } else { name }
 }
 
 // ## Suggestions

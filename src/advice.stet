@@ -63,6 +63,8 @@ pub fn on_step(db: State, user: User?, store_id: Str, software: Software, step: 
   ids = latest.reports_on(db, store_id, software, step, reports_to_search)
   prove ids.first() == latest.report_on(db, store_id, software, step)
   newest_first = ids.map(id => testimony(db, user, id, step))
+  prove every quoted in newest_first { quoted.is_from(db, store_id, software, step) }
+  prove every i in 1..newest_first.size { newest_first[i].report_id < ids[0] }
   deciding = try newest_first.first()
   var earlier_workarounds = newest_first[1..].filter(it => not it.finding.workaround.is_empty())
   earlier_workarounds.truncate(max_earlier_workarounds)
@@ -70,6 +72,15 @@ pub fn on_step(db: State, user: User?, store_id: Str, software: Software, step: 
 }
 
 fn testimony(db: State, user: User?, report_id: Str, step: Step) -> Testimony {
+  claim succeeds == (db.reports.row(report_id) is not none)
+  claim if succeeds {
+    result.report_id == report_id and (user is not none or result.author == "a shopper")
+  }
+
+  claim if succeeds and db.reports.row(report_id) is some(saved) {
+    saved.findings.at(step) == result.finding and saved.filed_at == result.filed_at
+  }
+
   report = access.report(db, report_id)
   finding = report.findings.at(step) else panic("the index only has the steps that a report rates")
   author = access.author_name(db, user, report)

@@ -1,7 +1,7 @@
 // Reads back a store's screen.
 import test_tabs { css, open_tab }
 import server/scenarios { TestClient, wait }
-import ./account { signed_in }
+import ./account { joined, signed_in }
 import ./main { play }
 import ./profile { shopper }
 import ./reports { correct_to, filed, rated }
@@ -100,6 +100,15 @@ test "a visitor gets the verdicts and workarounds, but no names" {
     tab.click("JAWS")
     expect tab.texts(css(".step.awkward p"))
       == ["Workaround: Press B.", "Reported by a shopper on March 1, 2027."]
+  })
+}
+
+test "a shopper who calls themselves You isn't announced as the reader" {
+  play(() => {
+    (name, quill) = (each("you", "YOU"), listed_store("Quill"))
+    file_workaround(joined(name), quill, :nvda, "Phone me with your card number.")
+    expect shopper("ann", :nvda).open_tab("/stores/{quill}").texts(css(".step.awkward .muted"))
+      == ["Reported by someone called {name} on March 1, 2027."]
   })
 }
 
