@@ -10,16 +10,38 @@ Open http://127.0.0.1:8081, sign in as that admin, and add stores under Manage. 
 Start reading at share/journey.stet and src/latest.stet, which decide the verdicts. src/state.stet has the data and its rules, src/access.stet says who may see what, and site/src/ is the page.
 
 ## What's proved
-- Each step's verdict comes from the saved report with the greatest id among those on that store, step and screen reader. That later reports get greater ids is Stet's promise, and is tested here.
-- A store is passable exactly when all four steps have a verdict and none is impossible.
-- The first barrier is the earliest impossible step, and the steps that one can expect to get through stop before any that's impossible or untried.
-- No mutation files a report in someone else's name, or changes its author, store or date. Only its author edits it. Only its author removes it, or a moderator who leaves them a notice.
-- Only a moderator changes the store list or answers a suggestion, and no store is deleted. Nobody changes another's screen reader.
+The proofs take Stet's word for its store, and for who is calling. They're about calls that return, and say nothing of one that panics. The numbers are those of NOTES.md's rules.
+
+Verdicts, in share/journey.stet and src/latest.stet, guide.stet and advice.stet:
+- The store list has each listed store once, and no other. It and a store's page give that store's verdicts for the screen reader that was asked for, or else the one that the reader has recorded.
+- Each step's verdict comes from the saved report with the greatest id among those on that store, step and screen reader (1). A forecast is marked as old exactly when one of those reports is over 365 days old.
+- The report that's quoted under a step is that same one, with its own words and date. Each earlier workaround is from an older report on the same store, step and screen reader.
+- A store's page compares just the other screen readers that have a verdict there, each with its own verdicts.
+- A store is passable exactly when all four steps have a verdict and none is impossible (2). The first barrier is the earliest impossible step (3), and the steps that one can expect to get through stop before any that's impossible or untried (4). These stop short of the sentences.
+
+Changes, in src/state.stet for every mutation, and beside the mutations themselves:
+- No mutation files a report in someone else's name, or changes its author, store or date. Only its author edits it. Only its author removes it, or a moderator who leaves a notice that belongs to that author (5 to 7).
+- A signed-in shopper's report is accepted exactly when it rates a step and its store is listed, and is saved with the screen reader and verdicts that were sent (8). Filing, correcting, deleting or taking down a report changes no other report.
+- Only a moderator changes the store list or answers a suggestion (9), and no store is deleted (10). Nobody changes another's screen reader (11).
+- The page only sends a deletion after a yes to a confirmation. This rests on Stet's experimental model of a page.
+
+Privacy, in src/privacy.stet, access.stet, guide.stet and history.stet:
+- Suggestions, their answers, take-down notices and other people's screen readers make no difference to the replies or refusals of the eight queries that src/privacy.stet lists (11, 12). Those are the store list, a store's page, entry and reports, and one's own reports, report, report form and account. Mutations, the moderators' queries and the lists of one's own suggestions and notices aren't among them.
+- The rows that those two lists are made from are the caller's own. The compiler checks that just two functions can look inside a private row.
+- A store's page and its reports give a visitor "a shopper" in place of every author.
+
+## What's checked as it runs
+A change that breaks one of these is refused, and nothing is saved.
+- A new report's id is greater than every saved report's, which is what makes it the latest.
+- No two stores share a name or a website (10). Which spellings count as the same is only tested.
+- Only a moderator sets someone else's name.
 
 ## What's only tested
-- Everything on the page, including the sentences, and that the queries pass the right store and screen reader to the proved code. So is `PerStep.at`, which picks out a step for both the code and its claims.
-- That visitors can't tell who wrote a report, and that private rows stay private. The compiler checks that just two functions can look inside those.
-- That no store is listed twice, the limit on suggestions, and screens that are out of date.
+- The sentences, for all 256 sets of verdicts, and the rest of the page. Of 56 mistakes that were planted in the page, its tests now catch all, though most of those tests were written after seeing which got through.
+- Which earlier workarounds are chosen, whose name is beside each, the verdict before the latest, the order of lists, that a report's notes are saved, and that a fair correction, deletion or take-down is accepted. src/model.tests compares most of these with a plain list, over generated actions and crashes.
+- That no route at all gives away an email address, a screen reader, a suggestion, its answer or the reason for a take-down, or tells a visitor who wrote a report. src/privacy.tests plays each in two worlds. It doesn't compare timing or mail.
+- Accounts and roles, the limit on suggestions, and screens that are out of date.
+- Calls that arrive together. The gate tries about a dozen orders of each race, and `stet test --only "at once" --for 1m` tries thousands.
 
 The tests check focus and labels in a simulated browser. **Nobody has yet tried the app with a real screen reader.**
 
