@@ -144,6 +144,7 @@ export query store(
   entry = StoreEntry(id, access.store(db, id))
   software = software_for(db, user, using)
   forecasts = Software.all.map(it => Forecast(db, now, id, it))
+  prove every other: Software { forecasts[Int(other)].is_for(db, id, other) }
   StoreGuide {
     entry,
     forecast: forecasts.first_where(it => it.software == software),
