@@ -91,6 +91,27 @@ test "a correction keeps the report's date, and only counts if it changes someth
   })
 }
 
+// Fifty is a long day's work for the keenest tester, at ten minutes a store.
+test "a shopper can file fifty reports in any 24 hours, and no more" with scenarios {
+  play(() => {
+    (ann, bo, quill) = (joined("ann"), joined("bo"), listed_store("Quill"))
+    first = filed(ann, quill, :nvda, "easy - - -")
+    wait(23h)
+    for _ in 1..50 { _ = filed(ann, quill, :nvda, "easy - - -") }
+    expect filed(ann, listed_store("Fern"), :jaws, "easy - - -") fails e
+      and e.message
+        == "You've filed 50 reports in the last 24 hours. Please file this one tomorrow."
+
+    // That stops nobody else, and Ann can still mend what she has written.
+    _ = filed(bo, quill, :nvda, "easy - - -")
+    correct_to(ann, first, rated(:nvda, "awkward - - -"))
+
+    wait(1h)
+    _ = filed(ann, quill, :nvda, "easy - - -")
+    expect filed(ann, quill, :nvda, "easy - - -") fails e and e.kind is :invalid
+  })
+}
+
 test "text is trimmed, and is dropped from a step that wasn't tried" {
   var answers = rated(:nvda, "awkward - - -")
   answers.steps.search.workaround = " Press B.\n"
