@@ -105,6 +105,20 @@ pub type State {
 
 pub State is store.Tables
 
+// Anyone can join, so these keep one account from filling the server or swamping the moderators.
+pub const max_daily_reports = 50
+pub const max_waiting_suggestions = 10
+
+// The ids of an author's reports from the last 24 hours. It stops looking at one over the limit.
+pub fn recent_reports(db: State, author_id: Str, now: Moment) -> List<Text> {
+  db.reports
+    .all_with_key(it => it.author, author_id)
+    .reversed()
+    .limit(max_daily_reports + 1)
+    .keys()
+    .filter(id => db.reports.get(id) is some(report) and now - report.filed_at < 24h)
+}
+
 pub const database = saved_state.Database<State>.new()
 
 // Users sign in with an email address that they've shown is theirs. Their session is in a cookie.
@@ -216,6 +230,19 @@ pub State is saved_state.Stored {
     moderators_reply = replies.all_changes(before.replies, (_, _, _) => is_moderator)
     kept_moderators_reply = tx.keeps_rule("only a moderator answers a suggestion", moderators_reply)
     proved require kept_moderators_reply
+
+    // These are the only tables in which a shopper can have more than one row of their own making.
+    few_reports = reports.all_new_values(
+      before.reports,
+      report => report.author_id,
+      author_id => recent_reports(after, author_id, tx.now).size <= max_daily_reports,
+    )
+
+    few_suggestions = suggestions.all_changes(before.suggestions, (key, _, suggestion) => {
+      suggestion is none or suggestions.all().under(key.0).count() <= max_waiting_suggestions
+    })
+
+    tx.guard_rule("one account can only add so much", few_reports and few_suggestions)
   }
 
   // These are true of every row, so a start tests the saved ones too.

@@ -148,6 +148,18 @@ test "only a moderator answers a suggestion" {
   expect not is_allowed("ann", current => current.replies.put(("ann", "1"), reply))
 }
 
+test "one account can only add so much" {
+  over = each(0, 1)
+  suggestion = Private("bo", Suggestion { listing: sample_store("volt").listing })
+  expect is_allowed("bo", current => {
+    for i in 0..50 + over { current.reports.put("2{i}", report_by("bo")) }
+  }) == (over == 0)
+
+  expect is_allowed("bo", current => {
+    for i in 0..10 + over { current.suggestions.put(("bo", "2{i}"), suggestion) }
+  }) == (over == 0)
+}
+
 test "a private row belongs to the person it's filed under" {
   (owner, rank) = (each("ann", "bo"), Role.moderator.rank())
   key = ("ann", "2")

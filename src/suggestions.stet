@@ -6,12 +6,10 @@ import ../share/catalog { Listing }
 import ./access
 import ./account
 import ./listings
-import ./state { Reply, State, Store, Suggestion, website_key }
+import ./state { Reply, State, Store, Suggestion, max_waiting_suggestions, website_key }
 
 pub type Reason = state.Reason
 pub type Outcome = state.Outcome
-
-const max_waiting = 10
 
 // ## For shoppers
 
@@ -24,9 +22,9 @@ export mutation suggest(user: User, edit db: State, edit tx: Tx, typed: Listing)
     fail calls.invalid("You've already suggested that website.", field: "website")
   }
 
-  if earlier.size >= max_waiting {
+  if earlier.size >= max_waiting_suggestions {
     fail calls.invalid(
-      "You have {max_waiting} suggestions waiting. Send more once they're answered."
+      "You have {max_waiting_suggestions} suggestions waiting. Send more once they're answered."
     )
   }
 
