@@ -46,5 +46,5 @@ Privacy:
 - A reader's own reports are by "you", so an author who has taken that name is "someone called you".
 - A store that's off the list is in none of a shopper's lists and takes no new reports. Its page can still be read, and its reports corrected.
 - A website is saved as its host name alone, and "www." makes no difference to whether it's taken.
-- A shopper can have ten suggestions waiting at once.
+- A shopper can have 50 reports from the last 24 hours, and ten suggestions waiting. Corrections don't count, and nor do reports that have gone.
 - A screen doesn't change while it's being read, since that would lose a screen reader's place. It catches up at the next link or save, or on coming back to its tab.

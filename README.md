@@ -21,7 +21,7 @@ Verdicts, in share/journey.stet and src/latest.stet, guide.stet and advice.stet:
 
 Changes, in src/state.stet for every mutation, and beside the mutations themselves:
 - No mutation files a report in someone else's name, or changes its author, store or date. Only its author edits it. Only its author removes it, or a moderator who leaves a notice that belongs to that author (5 to 7).
-- A signed-in shopper's report is accepted exactly when it rates a step and its store is listed, and is saved with the screen reader and verdicts that were sent (8). Filing, correcting, deleting or taking down a report changes no other report.
+- A signed-in shopper's report is accepted exactly when it rates a step, its store is listed and fewer than 50 of their reports are found from the last 24 hours. Those that are found really are theirs and that recent, but finding them all is only tested. It's saved with the screen reader and verdicts that were sent (8). Filing, correcting, deleting or taking down a report changes no other report.
 - Only a moderator changes the store list or answers a suggestion (9), and no store is deleted (10). Nobody changes another's screen reader (11).
 - The page only sends a deletion after a yes to a confirmation. This rests on Stet's experimental model of a page.
 
@@ -35,12 +35,13 @@ A change that breaks one of these is refused, and nothing is saved.
 - A new report's id is greater than every saved report's, which is what makes it the latest.
 - No two stores share a name or a website (10). Which spellings count as the same is only tested.
 - Only a moderator sets someone else's name.
+- One account has at most 50 reports from the last 24 hours, counted in the same way as above, and ten suggestions waiting.
 
 ## What's only tested
 - The sentences, for all 256 sets of verdicts, and the rest of the page. Of 56 mistakes that were planted in the page, its tests now catch all, though most of those tests were written after seeing which got through.
 - Which earlier workarounds are chosen, whose name is beside each, the verdict before the latest, the order of lists, that a report's notes are saved, and that a fair correction, deletion or take-down is accepted. src/model.tests compares most of these with a plain list, over generated actions and crashes.
 - That no route at all gives away an email address, a screen reader, a suggestion, its answer or the reason for a take-down, or tells a visitor who wrote a report. src/privacy.tests plays each in two worlds. It doesn't compare timing or mail.
-- Accounts and roles, the limit on suggestions, and screens that are out of date.
+- Accounts and roles, and screens that are out of date.
 - Calls that arrive together. The gate tries about a dozen orders of each race, and `stet test --only "at once" --for 1m` tries thousands.
 
 The tests check focus and labels in a simulated browser. **Nobody has yet tried the app with a real screen reader.**

@@ -5,7 +5,7 @@ import ../share/findings { Answers, Findings, rates_a_step }
 import ../share/journey { Step }
 import ../share/software { Software }
 import ./access
-import ./state { Report, State }
+import ./state { Report, State, max_daily_reports, recent_reports }
 
 // A report as it's shown. A deletion passes this back, and is refused if any of it has changed.
 pub data ShownReport {
@@ -56,7 +56,9 @@ export mutation file(
 ) -> Text {
   // The rules would hold if every report were refused, so this says that a fair one never is.
   spec is_listed = (old db).stores.row(store_id)?.is_listed == true
-  claim succeeds == (is_listed and any step: Step { answers.steps.at(step).verdict is not none })
+  spec is_rated = any step: Step { answers.steps.at(step).verdict is not none }
+  spec has_room = recent_reports(old db, user.id, (old tx).now).size < 50
+  claim succeeds == (is_listed and is_rated and has_room)
   claim if succeeds {
     is_saved_as(db, result, answers) and db.reports.row(result)?.store_id == store_id
   }
@@ -64,6 +66,12 @@ export mutation file(
   claim if succeeds { db.reports.differs_only_at((old db).reports, result) }
 
   _ = access.store_to_report_on(db, store_id)
+  if recent_reports(db, user.id, tx.now).size >= max_daily_reports {
+    fail calls.invalid(
+      "You've filed {max_daily_reports} reports in the last 24 hours. Please file this one tomorrow."
+    )
+  }
+
   report = Report {
     author_id: user.id,
     store_id,

@@ -111,6 +111,17 @@ pub const max_waiting_suggestions = 10
 
 // The ids of an author's reports from the last 24 hours. It stops looking at one over the limit.
 pub fn recent_reports(db: State, author_id: Str, now: Moment) -> List<Text> {
+  // Nobody is held back by someone else's report, an old one, or one that's counted twice.
+  claim every id in result {
+    db.reports.row(id) is some(report)
+      and report.author_id == author_id
+      and now - report.filed_at < 24h
+  }
+
+  claim every i in 0..result.size {
+    every j in i + 1..result.size { result[j] != result[i] }
+  }
+
   db.reports
     .all_with_key(it => it.author, author_id)
     .reversed()
