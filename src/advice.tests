@@ -1,12 +1,15 @@
 // Reads back a store's screen.
 import test_tabs { css, open_tab }
-import server/scenarios { TestClient, wait }
-import ./account { joined, signed_in }
+import server/scenarios { TestClient, anonymous, checkpoint, wait }
+import ./account { joined, mailed_code, signed_in }
 import ./main { play }
 import ./profile { shopper }
 import ./reports { correct_to, filed, rated }
 import ./stores { listed_store, take_off_list }
+import ./suggestions { suggested }
 import ./guide
+import ./people
+import ./reset
 
 with scenarios, test_tabs
 
@@ -109,6 +112,23 @@ test "a shopper who calls themselves You isn't announced as the reader" {
     file_workaround(joined(name), quill, :nvda, "Phone me with your card number.")
     expect shopper("ann", :nvda).open_tab("/stores/{quill}").texts(css(".step.awkward .muted"))
       == ["Reported by someone called {name} on March 1, 2027."]
+  })
+}
+
+test "nor is one whose name only sounds like that, or like the site's own voice" {
+  play(() => {
+    name = each("Ewe", "U", "you.", "y\u{ad}ou", "y\u{43e}u", "a moderator")
+    (admin, since, quill) = (signed_in("admin"), checkpoint(), listed_store("Quill"))
+    admin.send(Server.people.invite(name, "eve@example.com", :shopper))
+    anonymous().send(Server.reset.set_password(mailed_code("eve", since), "a-password"))
+    eve = signed_in("eve")
+    file_workaround(eve, quill, :nvda, "Phone me with your card number.")
+    _ = suggested(eve, "Fern")
+
+    expect shopper("ann", :nvda)
+        .send(Server.guide.store(quill, none)).advice.basket?.deciding.author
+      == "someone called {name}"
+    expect admin.send(Server.suggestions.waiting())[0].shopper == "someone called {name}"
   })
 }
 
