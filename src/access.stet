@@ -101,6 +101,11 @@ pub fn author_name(db: State, user: User?, saved: Report) -> Text {
   claim if user is none { result == "a shopper" }
   claim (result == "you") == (user?.id == saved.author_id)
 
+  // No name can pass for the reader's or the site's own words, however it's spelled or spoken.
+  claim if user is some(reader) and reader.id != saved.author_id {
+    result.starts_with("someone called ")
+  }
+
   reader = user else return "a shopper"
   if is_author(reader, saved) { return "you" }
 

@@ -13,6 +13,7 @@ import server/http
 import server/private_rows
 import server/saved_state
 import ./access
+import ./account
 import ./people
 import ./privacy  // so that its claims are proved
 import ./routes
@@ -20,6 +21,9 @@ import ./state { database }
 
 // Nothing else can look inside a private row.
 claim never uses private_rows.read_as except [access.own, access.suggestion_to_answer]
+
+// A bare name only goes to its owner, or beside its email address in the moderators' list.
+claim never uses account.name_of except [access.author_name, account.my_name, people.list]
 
 fn main() {
   system.private_file_modes()  // so that this machine's other users can't read what it saves
