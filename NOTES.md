@@ -43,7 +43,7 @@ Privacy:
 - A step that a report didn't try keeps its verdict from an earlier report. Anything typed under such a step isn't saved.
 - Under a step's latest report are up to three earlier workarounds, newest first. They come from the twenty latest reports on that step, at that store, with that screen reader.
 - When a report is deleted or taken down, the one before it decides again. A disabled shopper's reports still count.
-- A reader's own reports are by "you", so an author who has taken that name is "someone called you".
+- A reader's own reports are by "you", and anyone else's by "someone called" their name, so that no name can sound like "you" or "a moderator".
 - A store that's off the list is in none of a shopper's lists and takes no new reports. Its page can still be read, and its reports corrected.
 - A website is saved as its host name alone, and "www." makes no difference to whether it's taken.
 - A shopper can have 50 reports from the last 24 hours, and ten suggestions waiting. Corrections don't count, and nor do reports that have gone.

@@ -29,6 +29,7 @@ Privacy, in src/privacy.stet, access.stet, guide.stet and history.stet:
 - Suggestions, their answers, take-down notices and other people's screen readers make no difference to the replies or refusals of the eight queries that src/privacy.stet lists (11, 12). Those are the store list, a store's page, entry and reports, and one's own reports, report, report form and account. Mutations, the moderators' queries and the lists of one's own suggestions and notices aren't among them.
 - `access.own_rows`, which those last two lists use, gives only the caller's own rows. The compiler checks that just two functions can look inside a private row.
 - A store's page and its reports give a visitor "a shopper" in place of every author.
+- `access.author_name` says "you" of the reader alone, and to a signed-in reader begins anyone else's name with "someone called". The compiler checks that `account.name_of` gives a bare name only to one's own account and the list of people, but new code could still read `db.names` itself.
 
 ## What's checked as it runs
 A change that breaks one of these is refused, and nothing is saved.

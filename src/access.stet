@@ -1,7 +1,6 @@
 // Who may see and do what. Queries and mutations get their rows from these functions, and don't
 // test the user themselves.
 import calls
-import unicode
 import server/backend { User }
 import server/private_rows { Private }
 import server/store { InMemory, Indexes, Table }
@@ -107,11 +106,7 @@ pub fn author_name(db: State, user: User?, saved: Report) -> Text {
   }
 
   reader = user else return "a shopper"
-  if is_author(reader, saved) { return "you" }
-
-  // People choose their own names, and this one would pass off a stranger's words as the reader's.
-  name = account.name_of(db, saved.author_id)
-  if unicode.name_key(name) == unicode.name_key("you") { "someone called {name}" } else { name }
+  if is_author(reader, saved) { "you" } else { account.introduce(db, saved.author_id) }
 }
 
 // ## Suggestions

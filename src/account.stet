@@ -11,6 +11,10 @@ pub type UserName = state.UserName
 
 pub fn name_of(db: State, user_id: Str) -> Text { db.names.get(user_id) else "" }
 
+// How someone is named to others. People choose their own names, and a bare "Ewe" or "a moderator"
+// would mislead whoever heard it.
+pub fn introduce(db: State, user_id: Str) -> Text { "someone called {name_of(db, user_id)}" }
+
 export query my_name(user: User, db: State) -> Text { name_of(db, user.id) }
 
 pub data Me { software: Software?, is_moderator: Bool, is_admin: Bool }

@@ -32,12 +32,12 @@ test "each step shows its latest report, and earlier workarounds with the same s
     tab.click("Quill")
     expect tab.texts(css(".step :is(h3, p)")) == [
       "Search: Easy",
-      "Reported by bo on March 1, 2027.",
+      "Reported by someone called bo on March 1, 2027.",
       "Product page: Easy",
       "Reported by you on March 2, 2027.",
       "Basket: Impossible",
       "Reported by you on March 2, 2027. The report before that found it awkward.",
-      "Earlier workaround, from bo on March 1, 2027: Press B.",
+      "Earlier workaround, from someone called bo on March 1, 2027: Press B.",
       "Payment: No report",
       "If you try this step, your report will be the first.",
     ]

@@ -17,7 +17,7 @@ test "a store's reports are listed newest first, with buttons on one's own alone
     tab = ann.open_tab("/stores/{quill}")
     tab.click("Read 2 reports in full")
     expect tab.texts(css(".report :is(h2, dt, dd)")) == [
-      "By bo, with JAWS", "Payment", "Impossible",
+      "By someone called bo, with JAWS", "Payment", "Impossible",
       "By you, with NVDA", "Search", "Easy", "Basket", "Awkward",
     ]
     expect tab.count(css(".report button")) == 1

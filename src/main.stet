@@ -23,7 +23,7 @@ import ./state { database }
 claim never uses private_rows.read_as except [access.own, access.suggestion_to_answer]
 
 // A bare name only goes to its owner, or beside its email address in the moderators' list.
-claim never uses account.name_of except [access.author_name, account.my_name, people.list]
+claim never uses account.name_of except [account.introduce, account.my_name, people.list]
 
 fn main() {
   system.private_file_modes()  // so that this machine's other users can't read what it saves

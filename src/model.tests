@@ -186,7 +186,8 @@ fn World.check_guide(self, person: Person?, using: Reader?) {
 }
 
 fn name_heard(person: Person?, author: Person) -> Text {
-  if person is none { "a shopper" } else if person == author { "you" } else { author.name }
+  if person is none { return "a shopper" }
+  if person == author { "you" } else { "someone called {author.name}" }
 }
 
 fn World.check_own(self, person: Person) {

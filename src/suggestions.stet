@@ -56,7 +56,7 @@ pub data Waiting { key id: Text, listing: Listing, shopper: Text }
 export query waiting(staff: Staff, db: State) -> List<Waiting> {
   db.suggestions.all_by(it => it.id).keys().map(((_, id)) => {
     (shopper_id, listing) = access.suggestion_to_answer(db, User.of_staff(staff), id)
-    Waiting { id, listing, shopper: account.name_of(db, shopper_id) }
+    Waiting { id, listing, shopper: account.introduce(db, shopper_id) }
   })
 }
 

@@ -19,16 +19,17 @@ test "a report that's taken down stops counting, and only its author is told why
 
     office = invited("mo", :moderator).0.open_tab("/manage")
     office.click("Read the latest reports")
-    expect office.texts(css("h2")) == ["Quill by bo, with NVDA", "Quill by ann, with NVDA"]
-    office.click("Take down bo's report on Quill")
+    expect office.texts(css("h2"))
+      == ["Quill by someone called bo, with NVDA", "Quill by someone called ann, with NVDA"]
+    office.click("Take down the report on Quill by someone called bo")
     office.type(css("dialog textarea"), "On second thoughts, no.")
     office.click("Cancel")
     expect office.count(css(".report")) == 2 and office.count(css("dialog")) == 0
 
-    office.click("Take down bo's report on Quill")
+    office.click("Take down the report on Quill by someone called bo")
     office.type(css("dialog textarea"), "It's an advert.")
     office.click("Take it down")
-    expect office.texts(css("h2")) == ["Quill by ann, with NVDA"]
+    expect office.texts(css("h2")) == ["Quill by someone called ann, with NVDA"]
     expect ann.open_tab("/").is_visible("With NVDA, the first barrier is payment.")
     expect ann.send(Server.takedowns.mine()).is_empty()
 

@@ -8,7 +8,7 @@ import ./finding_text { day }
 
 pub view TakeDownButton(listed: ListedReport) {
   live decision = calls.deciding_on(listed.report)
-  live task_name = "Take down {listed.author}'s report on {listed.store_name}"
+  live task_name = "Take down the report on {listed.store_name} by {listed.author}"
   var is_asking = false
 
   <div><button aria-label={@task_name} on.click={@is_asking = true}>"Take down"</button></div>
