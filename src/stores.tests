@@ -4,6 +4,7 @@ import ./account { joined, signed_in }
 import ./main { play }
 import ./people { invited }
 import ./roles { Role }
+import ./suggestions
 
 pub fn listing_for(name: Str) -> Listing {
   Listing { name, website: "{name.lower_ascii().replace(" ", "-")}.example", category: :books }
@@ -49,6 +50,26 @@ test "a store isn't listed twice, however its name or website is spelled" with s
     take_off_list(admin, quill)
     expect admin.send(Server.stores.add(same_site)) fails e
       and e.message == "Quill already has that website, but a moderator has taken it off the list."
+  })
+}
+
+test "a second store can't take a name that only differs in what nobody hears" with scenarios {
+  play(() => {
+    (admin, _) = (signed_in("admin"), listed_store("Quill Books"))
+    name = each("Quill  Books", "Quill\u{a0}Books", "Quill Books\u{200b}", "Quill-Books.")
+    copycat = Listing { name, website: "thief.example" }
+    expect admin.send(Server.stores.add(copycat)) fails e
+      and e.message == "Quill Books already has that name."
+    expect joined("eve").send(Server.suggestions.suggest(copycat)) fails e
+      and e.message == "Quill Books already has that name."
+  })
+}
+
+test "a store's name has something to read aloud" with scenarios {
+  play(() => {
+    silent = Listing { name: each("\u{ad}", "\u{200e}", "\u{3164}", "."), website: "quill.example" }
+    expect signed_in("admin").send(Server.stores.add(silent)) fails e
+      and e.message == "Enter the store's name."
   })
 }
 
