@@ -45,6 +45,7 @@ Privacy:
 - When a report is deleted or taken down, the one before it decides again. A disabled shopper's reports still count.
 - A reader's own reports are by "you", and anyone else's by "someone called" their name, so that no name can sound like "you" or "a moderator".
 - A store that's off the list is in none of a shopper's lists and takes no new reports. Its page can still be read, and its reports corrected.
+- A store's name needs something to read aloud. Case, spacing, invisible characters and punctuation other than &, + and @ make no difference to whether it's taken. Look-alike letters and names that only sound alike are left to the moderator.
 - A website is saved as its host name alone, and "www." makes no difference to whether it's taken.
 - A shopper can have 50 reports from the last 24 hours, and ten suggestions waiting. Corrections don't count, and nor do reports that have gone.
 - A screen doesn't change while it's being read, since that would lose a screen reader's place. It catches up at the next link or save, or on coming back to its tab.

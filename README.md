@@ -34,7 +34,7 @@ Privacy, in src/privacy.stet, access.stet, guide.stet and history.stet:
 ## What's checked as it runs
 A change that breaks one of these is refused, and nothing is saved.
 - A new report's id is greater than every saved report's, which is what makes it the latest.
-- No two stores share a name or a website (10). Which spellings count as the same is only tested.
+- No store takes another's name or website (10). Which spellings count as the same is only tested.
 - Only a moderator sets someone else's name.
 - One account has at most 50 reports from the last 24 hours, counted in the same way as above, and ten suggestions waiting.
 

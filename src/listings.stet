@@ -3,18 +3,23 @@ import calls
 import unicode
 import url
 import ../share/catalog { Listing, StoreName, Website }
-import ./state { State, Store, website_key }
+import ./state { State, Store, name_key, website_key }
 
 // Returns the listing as it should be saved, or refuses it. `own_id` is the store that it's for, if
 // that's already saved.
 pub fn checked(db: State, typed: Listing, own_id: Str = "") -> Listing {
-  name = StoreName.of(unicode.trim(typed.name))
-    else fail calls.invalid("Enter the store's name.", field: "name")
+  if name_key(typed.name).is_empty() {
+    fail calls.invalid("Enter the store's name.", field: "name")
+  }
+
+  name = StoreName.of(unicode.trim(typed.name)) else panic("trimming only removes spaces")
   website = host_of(typed.website)
     else fail calls.invalid("Enter a website, such as shop.example.", field: "website")
 
-  if db.stores.find(it => it.name, unicode.name_key(name)) is some((id, other)) and id != own_id {
-    fail calls.invalid(already_has("name", other), field: "name")
+  for (id, other) in db.stores.all_with_key(it => it.name, name_key(name)).to_list() {
+    if id != own_id {
+      fail calls.invalid(already_has("name", other), field: "name")
+    }
   }
 
   if db.stores.find(it => it.website, website_key(website)) is some((id, other)) and id != own_id {

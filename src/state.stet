@@ -28,9 +28,23 @@ pub data StoreIndexes { name: store.Index<Text>, website: store.Index<Text> }
 
 pub StoreIndexes is store.Indexes<Text, Store> {
   fn add_keys(edit self, _id: Text, saved: Store) {
-    @name.add_unique(unicode.name_key(saved.listing.name))
+    // A rule keeps names apart, since a unique key would stop the server from starting on data that
+    // was saved when fewer spellings counted as the same.
+    @name.add(name_key(saved.listing.name))
     @website.add_unique(website_key(saved.listing.website))
   }
+}
+
+// What a listener hears of a name, which leaves out case, spacing, silent punctuation and invisible
+// characters.
+pub fn name_key(name: Str) -> Text {
+  var heard = ""
+  for char in unicode.nfkc(name).chars {
+    is_spoken = unicode.is_word_char(char) or char is '&' | '+' | '@'
+    if is_spoken and not unicode.is_default_ignorable(char) { heard.push_char(char) }
+  }
+
+  unicode.name_key(heard)
 }
 
 pub fn website_key(host: Str) -> Text { host.strip_prefix("www.") else host }
@@ -174,6 +188,14 @@ pub State is saved_state.Stored {
     none_deleted = stores.all_changes(before.stores, (_, _, saved) => saved is not none)
     kept_none_deleted = tx.keeps_rule("a store is never deleted", none_deleted)
     proved require kept_none_deleted
+
+    names_differ = stores.all_new_values(
+      before.stores,
+      saved => name_key(saved.listing.name),
+      key => stores.count_by(it => it.name, key) == 1,
+    )
+
+    tx.guard_rule("a store can't take another's name", names_differ)
 
     filed_honestly = reports.all_changes(before.reports, (_, old_report, new_report) => {
       (none, some(report)) = (old_report, new_report) else return true

@@ -55,12 +55,28 @@ test "a store is never deleted" {
   expect not is_allowed("admin", Role.admin.rank(), current => current.stores.remove("quill"))
 }
 
-test "the table itself refuses a second store with a name or a website, even one off the list" {
+test "a store can't take another's name, even one off the list" {
+  (id, name) = (each("quill", "new"), each("GONE", "go ne", "fern"))
+  renamed = Store { listing: Listing { name, website: "other.example" } }
+  expect is_allowed("mo", Role.moderator.rank(), current => current.stores.put(id, renamed))
+    == (name == "fern")
+}
+
+test "of two stores that were saved with one name, either can be taken off the list" {
+  var before = State {}
+  before.stores.insert("1", sample_store("quill-books"))
+  before.stores.insert("2", sample_store("quillbooks"))
+  var after = copy before, tx = saved_state.fake_tx("mo", Moment.epoch(), Role.moderator.rank())
+  _ = after.stores.update(each("1", "2"), saved => { saved.is_listed = false })
+  saved_state.run_rules(before, after, edit tx)
+  expect tx.broken_rule is none
+}
+
+test "the table itself refuses a second store with a website, even one off the list" {
   var current = State {}
   current.stores.insert("1", Store { ..sample_store("quill"), is_listed: each(true, false) })
   other = sample_store("fern").listing
-  clashing =
-    each(Listing { ..other, name: "QUILL" }, Listing { ..other, website: "www.quill.example" })
+  clashing = Listing { ..other, website: "www.quill.example" }
   expect current.stores.has_conflict("2", Store { listing: clashing })
   expect not current.stores.has_conflict("2", Store { listing: other })
 }
