@@ -253,6 +253,20 @@ test "a half-written report outlasts closing its tab" with scenarios, test_tabs 
   })
 }
 
+test "a half-made correction outlasts a reload" with scenarios, test_tabs {
+  play(() => {
+    ann = shopper("ann", :nvda)
+    tab = ann.open_tab("/reports/{filed(ann, listed_store("Quill"), :nvda, "easy easy - -")}")
+    rate(tab, "product", "untried")
+    rate(tab, "basket", "awkward")
+    tab.type("Workaround for the basket (optional)", "Press B.")
+    wait(2s)
+    tab.reload()
+    expect tab.is_checked(choice("product", "untried"))
+    expect tab.value("Workaround for the basket (optional)") == "Press B."
+  })
+}
+
 test "edits from two devices are both kept" with scenarios, test_tabs {
   play(() => {
     ann = shopper("ann", :nvda)
