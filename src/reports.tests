@@ -283,3 +283,80 @@ test "edits from two devices are both kept" with scenarios, test_tabs {
     expect shown(ann, id).findings == rated(:nvda, "- easy awkward -").findings()
   })
 }
+
+// ## Any way of filling in either form
+
+type Form = filing | correcting
+type Interruption = reload | reopen
+
+// A verdict is chosen for a step, and then something may be typed under it.
+data Entry { step: Step, verdict: Verdict?, has_note: Bool, has_workaround: Bool }
+
+// Opens a form whose search and product page are easy, with nothing else filled in.
+fn open_form(author: TestClient, form: Form) -> BrowserTab {
+  quill = listed_store("Quill")
+  if form is :correcting {
+    return author.open_tab("/reports/{filed(author, quill, :nvda, "easy easy - -")}")
+  }
+
+  tab = author.open_tab("/stores/{quill}/report")
+  for step in ["search", "product"] { rate(tab, step, "easy") }
+  tab
+}
+
+// Makes the entry on the page, and in what its author means to say of that step.
+fn enter(tab: BrowserTab, entry: Entry, edit meant: Answer) {
+  rate(tab, entry.step.name, entry.verdict?.name else "untried")
+  meant.verdict = entry.verdict
+  if entry.verdict is none { return }
+  if entry.has_note {
+    meant.note = "It's silent."
+    tab.type("What happened at {entry.step.phrase}? (optional)", meant.note)
+  }
+
+  if entry.has_workaround {
+    meant.workaround = "Press B."
+    tab.type("Workaround for {entry.step.phrase} (optional)", meant.workaround)
+  }
+}
+
+fn interrupted(author: TestClient, tab: BrowserTab, how: Interruption) -> BrowserTab {
+  wait(2s)
+  if how is :reload {
+    tab.reload()
+    return tab
+  }
+
+  address = tab.address()
+  tab.close()
+  author.open_tab(address)
+}
+
+test "a report is saved as it was filled in, however that was interrupted" (
+  earlier: [Entry; 4],
+  last: Entry,
+) with scenarios, test_tabs {
+  set_time_limit(2m)
+  play(() => {
+    ann = shopper("ann", :nvda)
+    first_tab = open_form(ann, each(Form.filing, :correcting))
+    easy = Answer { verdict: :easy }
+    var meant: List<Answer> = [easy, easy, Answer {}, Answer {}]
+    for entry in earlier { enter(first_tab, entry, edit meant[Int(entry.step)]) }
+    tab = interrupted(ann, first_tab, each(Interruption.reload, :reopen))
+    enter(tab, last, edit meant[Int(last.step)])
+
+    tab.click(css("form .primary"))
+    if meant.all(it => it.verdict is none) {
+      expect tab.is_visible("Rate at least one step as easy, awkward or impossible.")
+      return
+    }
+
+    expect tab.texts(css("h1")) == ["Quill"]
+    saved = ann.send(Server.history.mine(none)).items[0].report.findings
+    for step in Step.all {
+      Answer { verdict, note, workaround } = meant[Int(step)]
+      expect saved.at(step) == verdict.map(chosen => Finding { verdict: chosen, note, workaround })
+    }
+  })
+}
