@@ -203,10 +203,12 @@ test "a correction can be canceled, and a saved one leads to the verdict for its
     tab = ann.open_tab("/reports/{id}")
     expect tab.attribute("file a new report", "href") == "/stores/{quill}/report"
     rate(tab, "search", "awkward")
+    wait(2s)
     tab.click("Cancel")
     expect tab.address() == "/reports" and shown(ann, id) == before
 
     tab.visit("/reports/{id}")
+    expect tab.is_checked(choice("search", "easy"))
     rate(tab, "search", "impossible")
     tab.click("Save changes")
     expect tab.is_visible("With Orca, the first barrier is search.")

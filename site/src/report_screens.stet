@@ -74,10 +74,19 @@ view CorrectReportScreen(id: Text) at "/reports/{id}" in Layout {
       router.push(links.store(@own.store_id, @own.report.software))
     }
   >
+    <drafts.Autosave name="correction"/>
     <ReportFields answers={edit @draft}/>
     <footer>
       <button class="primary">"Save changes"</button>
-      <button type="button" on.click={router.push("/reports")}>"Cancel"</button>
+      <button
+        type="button"
+        on.click={
+          form.reset()
+          router.push("/reports")
+        }
+      >
+        "Cancel"
+      </button>
     </footer>
   </form>
 }
