@@ -243,6 +243,19 @@ test "a half-written report outlasts a reload, and a text that's too long is exp
   })
 }
 
+test "a text that's too long doesn't hold a report up once its step is left out"
+    with scenarios, test_tabs {
+  play(() => {
+    tab = shopper("ann", :nvda).open_tab("/stores/{listed_store("Quill")}/report")
+    rate(tab, "search", "impossible")
+    rate(tab, "basket", "awkward")
+    tab.type("Workaround for the basket (optional)", "x".repeat(1_001))
+    rate(tab, "basket", "untried")
+    tab.click("File report")
+    expect tab.is_visible("With NVDA, the first barrier is search.")
+  })
+}
+
 test "a half-written report outlasts closing its tab" with scenarios, test_tabs {
   play(() => {
     (ann, quill) = (shopper("ann", :nvda), listed_store("Quill"))
