@@ -375,3 +375,26 @@ test "a report is saved as it was filled in, however that was interrupted" (
     }
   })
 }
+
+test "a field holds up either form just while it's on the page" with scenarios, test_tabs {
+  set_time_limit(2m)
+  play(() => {
+    ann = shopper("ann", :nvda)
+    tab = open_form(ann, each(Form.filing, :correcting))
+    step = Step.all[each(0..4)]
+    field =
+      each("What happened at {step.phrase}? (optional)", "Workaround for {step.phrase} (optional)")
+    rate(tab, step.name, "awkward")
+    tab.type(field, "x".repeat(1_001))
+
+    // The arrow keys pass through "Didn't try", so that alone mustn't lose the text.
+    for verdict in ["untried", "awkward"] { rate(tab, step.name, verdict) }
+    tab.click(css("form .primary"))
+    expect tab.is_focused(field) and tab.value(field).size == 1_001
+
+    rate(tab, step.name, "untried")
+    tab.click(css("form .primary"))
+    expect tab.texts(css("h1")) == ["Quill"]
+    expect ann.send(Server.history.mine(none)).items[0].report.findings.at(step) is none
+  })
+}
