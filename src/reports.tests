@@ -249,7 +249,7 @@ test "a text that's too long doesn't hold a report up once its step is left out"
     tab = shopper("ann", :nvda).open_tab("/stores/{listed_store("Quill")}/report")
     rate(tab, "search", "impossible")
     rate(tab, "basket", "awkward")
-    tab.type("Workaround for the basket (optional)", "x".repeat(1_001))
+    tab.paste("Workaround for the basket (optional)", "x".repeat(1_001))
     rate(tab, "basket", "untried")
     tab.click("File report")
     expect tab.is_visible("With NVDA, the first barrier is search.")
@@ -385,7 +385,7 @@ test "a field holds up either form just while it's on the page" with scenarios, 
     field =
       each("What happened at {step.phrase}? (optional)", "Workaround for {step.phrase} (optional)")
     rate(tab, step.name, "awkward")
-    tab.type(field, "x".repeat(1_001))
+    tab.paste(field, "x".repeat(1_001))
 
     // The arrow keys pass through "Didn't try", so that alone mustn't lose the text.
     for verdict in ["untried", "awkward"] { rate(tab, step.name, verdict) }

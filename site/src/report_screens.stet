@@ -8,7 +8,7 @@ import ../../src/reports
 import ./finding_text { day }
 import ./layout { Heading, Layout }
 import ./links
-import ./report_fields { ReportFields }
+import ./report_fields { ReportFields, drop_hidden_overflow }
 
 view NewReportScreen(id: Text) at "/stores/{id}/report" in Layout {
   live start = await Server.reports.start(id)
@@ -27,6 +27,7 @@ view NewReportScreen(id: Text) at "/stores/{id}/report" in Layout {
     edits={edit @draft}
     key={id}
     on.submit={
+      drop_hidden_overflow(edit @draft)
       used = @draft.software.value()
       _ = await Server.reports.file(id, form)
       toasts.show("Thank you. Your report is filed.", kind: :success)
@@ -69,6 +70,7 @@ view CorrectReportScreen(id: Text) at "/reports/{id}" in Layout {
     edits={edit @draft}
     key={@own.report.id}
     on.submit={
+      drop_hidden_overflow(edit @draft)
       await Server.reports.correct(id, form)
       toasts.show("Your changes are saved.", kind: :success)
       router.push(links.store(@own.store_id, @own.report.software))
