@@ -155,12 +155,12 @@ test "each choice is saved as the step and the verdict that its words name"
     with scenarios, test_tabs {
   play(() => {
     ann = shopper("ann", :jaws)
-    tab = ann.open_tab("/stores/{listed_store("Quill")}/report")
+    tab = open_form(ann, each(Form.filing, :correcting))
     for (step, words) in [
       ("Search: finding what you wanted", "Easy. It just worked."),
       (
         "Product page: getting the price and choosing options",
-        "Didn't try. This step stays as it's rated.",
+        "Didn't try. Leave this step out of my report.",
       ),
       ("Basket: checking and changing your order", "Awkward. I managed alone, with effort."),
       ("Payment: giving your address and paying", "Impossible. I couldn't without sighted help."),
@@ -174,7 +174,7 @@ test "each choice is saved as the step and the verdict that its words name"
       expect tab.count(css("input[name={name}]")) == 4
     }
 
-    tab.click("File report")
+    tab.click(css("form .primary"))
     expect ann.send(Server.history.mine(none)).items is [only]
       and only.report.software is :jaws
       and only.report.findings == rated(:jaws, "easy - awkward impossible").findings()
@@ -325,7 +325,8 @@ data Entry { step: Step, verdict: Verdict?, has_note: Bool, has_workaround: Bool
 fn open_form(author: TestClient, form: Form) -> BrowserTab {
   quill = listed_store("Quill")
   if form is :correcting {
-    return author.open_tab("/reports/{filed(author, quill, :nvda, "easy easy - -")}")
+    software = author.send(Server.account.me())?.software else panic("it's been recorded")
+    return author.open_tab("/reports/{filed(author, quill, software, "easy easy - -")}")
   }
 
   tab = author.open_tab("/stores/{quill}/report")
