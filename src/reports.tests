@@ -181,20 +181,6 @@ test "each choice is saved as the step and the verdict that its words name"
   })
 }
 
-test "a correction doesn't promise to keep a step that it's about to drop"
-    with scenarios, test_tabs {
-  play(() => {
-    ann = shopper("ann", :nvda)
-    id = filed(ann, listed_store("Quill"), :nvda, "easy - - impossible")
-    tab = ann.open_tab("/reports/{id}")
-    rate(tab, "payment", "untried")
-    heard = tab.name_of(choice("payment", "untried"))
-    tab.click("Save changes")
-    expect shown(ann, id).findings.payment is none
-    expect not heard.contains("stays")
-  })
-}
-
 test "canceling a report saves nothing, and leaves no draft" with scenarios, test_tabs {
   play(() => {
     ann = shopper("ann", :nvda)

@@ -50,7 +50,7 @@ view StepFields(step: Step, edit answer: Draft<Answer>) {
     <legend><h2>"{step.label}: " <span>{task_of(step)}</span></h2></legend>
     // The shared name makes these one group, for the arrow keys and for "2 of 4".
     <div class="choices">
-      <Choice label="Didn't try" hint="This step stays as it's rated." class="untried">
+      <Choice label="Didn't try" hint="Leave this step out of my report." class="untried">
         <input
           type="radio"
           name="rating-{step.name}"
