@@ -1,6 +1,7 @@
 import test_tabs { css, open_tab }
 import server/scenarios { wait }
-import ./account { signed_in }
+import ../share/software { Software }
+import ./account { joined, signed_in }
 import ./main { play }
 import ./profile { shopper }
 import ./reports { filed, rate, rated }
@@ -66,6 +67,17 @@ test "an edit is dated, and deleting a report lets the one before it decide agai
     expect tab.count(css(".report")) == 0 and tab.is_focused(css("[role=group]"))
     tab.visit("/stores/{quill}")
     expect tab.is_visible("With NVDA, the first barrier is payment.")
+  })
+}
+
+test "a shopper who tried a store with two screen readers can hear which report they're deleting" {
+  play(() => {
+    (ann, quill) = (joined("ann"), listed_store("Quill"))
+    for software in [Software.nvda, :jaws] { _ = filed(ann, quill, software, "easy - - -") }
+    tab = ann.open_tab("/reports")
+    expect tab.name_of(css(".report:last-child button")).contains("NVDA")
+    tab.click(css(".report:first-child button"))
+    expect tab.has_text(css("dialog"), "JAWS")
   })
 }
 
