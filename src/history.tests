@@ -1,11 +1,15 @@
+import calls { Seen }
 import test_tabs { css, open_tab }
-import server/scenarios { wait }
+import server/scenarios { TestClient, wait }
+import ../share/catalog { Listing }
 import ../share/software { Software }
 import ./account { joined, signed_in }
 import ./main { play }
 import ./profile { shopper }
-import ./reports { filed, rate, rated }
+import ./reports { filed, rate, rated, shown }
 import ./stores { listed_store }
+import ./suggestions
+import ./takedowns
 
 with scenarios, test_tabs
 
@@ -107,5 +111,67 @@ test "one's own reports and everyone's have a next page too" {
     tab = admin.open_tab(each("/reports", "/manage/reports"))
     tab.click("Older reports")
     expect tab.texts(css(".report dd")) == ["Impossible"]
+  })
+}
+
+// Fills each list with rows that are alike in all but one way, and returns an admin who has some of
+// each kind.
+fn near_twins() -> TestClient {
+  (admin, ann, bo) = (signed_in("admin"), joined("ann"), joined("bo"))
+  (quill, fern) = (listed_store("Quill"), listed_store("Fern"))
+  for _ in 0..2 {
+    for store_id in [quill, fern] {
+      untrue = shown(admin, filed(admin, store_id, :orca, "impossible - - -"))
+      admin.send(Server.takedowns.take_down(Seen.of(untrue), "Untrue."))
+    }
+
+    for author in [admin, ann, bo] {
+      for (store_id, software) in [
+        (quill, Software.nvda),
+        (quill, Software.jaws),
+        (fern, Software.nvda),
+      ] {
+        _ = filed(author, store_id, software, "easy - - -")
+      }
+    }
+
+    wait(1m)
+  }
+
+  for (suggester, website) in [
+    (ann, "volt.example"),
+    (ann, "thief.example"),
+    (bo, "volt.example"),
+  ] {
+    suggester.send(Server.suggestions.suggest(Listing { name: "Volt", website }))
+  }
+
+  admin
+}
+
+// A screen reader can list a screen's buttons, with nothing of the rows that they're in.
+test "no two rows on a screen have a button of the same name" {
+  play(() => {
+    admin = near_twins()
+    for (address, row, button, row_count) in [
+      ("/reports", ".report", "button", 6),
+      ("/reports", ".report", "a.button", 6),
+      ("/reports", ".takedown", "button", 4),
+      ("/manage/reports", ".report", "button", 18),
+      ("/manage", "section > .columns", ".stack button", 3),
+      ("/manage", "section > .columns", "form button", 3),
+      ("/manage", "tbody tr", "button", 2),
+      ("/people", ".list li:has(button)", "button:last-of-type", 2),
+    ] {
+      tab = admin.open_tab(address)
+      var names = Set<Text>()
+      for position in 1..=20 {
+        target = css("{row}:nth-child({position}) {button}")
+        if tab.count(target) > 0 { names.add(tab.name_of(target)) }
+      }
+
+      expect (address, button, names.size) == (address, button, row_count)
+      tab.close()
+    }
   })
 }
