@@ -55,18 +55,18 @@ test "an edit is dated, and deleting a report lets the one before it decide agai
     wait(24h)
 
     tab = ann.open_tab("/reports")
-    tab.click("Edit your report of March 1, 2027 on Quill")
+    tab.click("Edit your NVDA report of March 1, 2027 at 9:00 AM on Quill")
     rate(tab, "payment", "awkward")
     tab.click("Save changes")
     expect tab.is_visible("With NVDA, you can probably finish alone.")
     expect tab.has_text(css(".forecast"), "Payment is awkward.")
 
     tab.click("My reports")
-    expect tab.is_visible("Filed on March 1, 2027. Edited on March 2, 2027.")
-    tab.click("Delete your report of March 1, 2027 on Quill")
+    expect tab.is_visible("Filed on March 1, 2027 at 9:00 AM. Edited on March 2, 2027.")
+    tab.click("Delete your NVDA report of March 1, 2027 at 9:00 AM on Quill")
     tab.click("Cancel")
     expect tab.count(css(".report")) == 1
-    tab.click("Delete your report of March 1, 2027 on Quill")
+    tab.click("Delete your NVDA report of March 1, 2027 at 9:00 AM on Quill")
     tab.click("Delete it")
     expect tab.count(css(".report")) == 0 and tab.is_focused(css("[role=group]"))
     tab.visit("/stores/{quill}")

@@ -21,12 +21,16 @@ test "a report that's taken down stops counting, and only its author is told why
     office.click("Read the latest reports")
     expect office.texts(css("h2"))
       == ["Quill by someone called bo, with NVDA", "Quill by someone called ann, with NVDA"]
-    office.click("Take down the report on Quill by someone called bo")
+    office.click(
+      "Take down the NVDA report of March 1, 2027 at 9:00 AM on Quill by someone called bo"
+    )
     office.type(css("dialog textarea"), "On second thoughts, no.")
     office.click("Cancel")
     expect office.count(css(".report")) == 2 and office.count(css("dialog")) == 0
 
-    office.click("Take down the report on Quill by someone called bo")
+    office.click(
+      "Take down the NVDA report of March 1, 2027 at 9:00 AM on Quill by someone called bo"
+    )
     office.type(css("dialog textarea"), "It's an advert.")
     office.click("Take it down")
     expect office.texts(css("h2")) == ["Quill by someone called ann, with NVDA"]
@@ -34,9 +38,10 @@ test "a report that's taken down stops counting, and only its author is told why
     expect ann.send(Server.takedowns.mine()).is_empty()
 
     tab = bo.open_tab("/reports")
-    expect tab.texts(css(".takedown p"))
-      == ["A moderator took down your report of March 1, 2027 on Quill, and said: It's an advert."]
-    tab.click("Dismiss the notice about Quill")
+    expect tab.texts(css(".takedown p")) == [
+      "A moderator took down your report of March 1, 2027 at 9:00 AM on Quill, and said: It's an advert.",
+    ]
+    tab.click("Dismiss the notice about your report of March 1, 2027 at 9:00 AM on Quill")
     expect tab.count(css(".takedown")) == 0
   })
 }
@@ -51,7 +56,7 @@ test "an author is told of each report that's taken down, and dismisses one noti
 
     tab = ann.open_tab("/reports")
     expect tab.count(css(".takedown")) == 2
-    tab.click("Dismiss the notice about Quill")
+    tab.click("Dismiss the notice about your report of March 1, 2027 at 9:00 AM on Quill")
     expect tab.texts(css(".takedown p")) is [only]
       and only.ends_with("on Fern, and said: Fern has no search.")
   })

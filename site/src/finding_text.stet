@@ -1,6 +1,8 @@
 // What a shopper wrote about a step, and when.
 import locale
 import ../../share/findings { Finding }
+import ../../src/history { ListedReport }
+import ../../src/reports { ShownReport }
 
 pub view FindingText(finding: Finding) {
   if not finding.note.is_empty() { <p class="typed">{finding.note}</p> }
@@ -11,3 +13,12 @@ pub view FindingText(finding: Finding) {
 
 // The month is spelled out, since "Mar" is read aloud as a word.
 pub fn day(moment: Moment) -> Text { locale.moment_date(moment, style: :long) }
+
+// One store may get several reports in a day, so a button for one gives its time too.
+pub fn day_and_time(moment: Moment) -> Text { "{day(moment)} at {locale.moment_time(moment)}" }
+
+// Tells a report from others by the same author, as in "NVDA report of … on Quill".
+pub fn describe(listed: ListedReport) -> Text {
+  ShownReport { software, filed_at, .. } = listed.report
+  "{software.label} report of {day_and_time(filed_at)} on {listed.store_name}"
+}

@@ -5,7 +5,7 @@ import widgets/toasts
 import ../../share/journey { Step }
 import ../../src/history { ListedReport }
 import ../../src/reports
-import ./finding_text { FindingText, day }
+import ./finding_text { FindingText, day, day_and_time, describe }
 import ./takedown_views { TakeDownButton }
 
 pub view ReportCard(listed: ListedReport, title: Str) {
@@ -14,7 +14,7 @@ pub view ReportCard(listed: ListedReport, title: Str) {
   <article class="card report">
     <h2>"{title}, with {report.software.label}"</h2>
     <p class="muted">
-      "Filed on {day(report.filed_at)}."
+      "Filed on {day_and_time(report.filed_at)}."
       if report.corrected_at is some(moment) { " Edited on {day(moment)}." }
     </p>
     <dl>
@@ -37,7 +37,7 @@ pub view ReportCard(listed: ListedReport, title: Str) {
 
 view OwnActions(listed: ListedReport) {
   live decision = calls.deciding_on(listed.report)
-  live which = "your report of {day(listed.report.filed_at)} on {listed.store_name}"
+  live which = "your {describe(listed)}"
 
   fn delete() {
     detail = "Any step that it decides will go back to the report before it, if there is one."

@@ -17,8 +17,8 @@ pub view ReportFields(edit answers: Draft<Answers>) {
   <StepFields step={:payment} answer={edit @answers.steps.payment}/>
 }
 
-// Call this before sending. Text that's too long stops a form even while its field is hidden, though
-// it wouldn't be saved. It's kept until now, since the arrow keys pass through "Didn't try".
+// Call this before sending. Text that's too long stops a form even while its field is hidden,
+// though it wouldn't be saved. It's kept until now, since the arrow keys pass through "Didn't try".
 pub fn drop_hidden_overflow(edit answers: Draft<Answers>) {
   drop_if_hidden(edit answers.steps.search)
   drop_if_hidden(edit answers.steps.product)

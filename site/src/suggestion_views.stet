@@ -62,6 +62,9 @@ pub view WaitingSuggestions(waiting: List<Waiting>) {
 view WaitingCard(suggestion: Waiting) {
   live name = suggestion.listing.name
 
+  // Two shoppers may suggest one name, and only one of their websites be the real store's.
+  live which = "{@name} at {suggestion.listing.website}, from {suggestion.shopper}"
+
   fn accept() {
     message = "{@name} is on the list."
     await Server.suggestions.accept(suggestion.id)
@@ -74,11 +77,11 @@ view WaitingCard(suggestion: Waiting) {
       <p>
         "{suggestion.listing.category.label}, at {suggestion.listing.website}. Suggested by {suggestion.shopper}."
       </p>
-      <div><button aria-label="Add {@name}" on.click={await accept()}>"Add"</button></div>
+      <div><button aria-label="Add {@which}" on.click={await accept()}>"Add"</button></div>
     </div>
     <form on.submit={await Server.suggestions.decline(suggestion.id, form)}>
       <Field label="Reason to decline {@name}" name="reason" required autocomplete="off"/>
-      <div><button aria-label="Decline {@name}">"Decline"</button></div>
+      <div><button aria-label="Decline {@which}">"Decline"</button></div>
     </form>
   </div>
 }

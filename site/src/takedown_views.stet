@@ -4,11 +4,11 @@ import widgets/dialog
 import widgets/toasts
 import ../../src/history { ListedReport }
 import ../../src/takedowns { Notice }
-import ./finding_text { day }
+import ./finding_text { day_and_time, describe }
 
 pub view TakeDownButton(listed: ListedReport) {
   live decision = calls.deciding_on(listed.report)
-  live task_name = "Take down the report on {listed.store_name} by {listed.author}"
+  live task_name = "Take down the {describe(listed)} by {listed.author}"
   var is_asking = false
 
   <div><button aria-label={@task_name} on.click={@is_asking = true}>"Take down"</button></div>
@@ -35,12 +35,12 @@ pub view TakeDownButton(listed: ListedReport) {
 }
 
 pub view TakedownNotice(notice: Notice) {
+  live which = "your report of {day_and_time(notice.filed_at)} on {notice.store_name}"
+
   <div class="alert warning takedown">
-    <p>
-      "A moderator took down your report of {day(notice.filed_at)} on {notice.store_name}, and said: {notice.reason}"
-    </p>
+    <p>"A moderator took down {@which}, and said: {notice.reason}"</p>
     <button
-      aria-label="Dismiss the notice about {notice.store_name}"
+      aria-label="Dismiss the notice about {@which}"
       on.click={await Server.takedowns.dismiss(notice.report_id)}
     >
       "Dismiss"
