@@ -107,6 +107,15 @@ test "a reader is warned of a verdict once it's over a year old" {
   })
 }
 
+test "a visitor who opens a store's page is warned of an old verdict in its table" {
+  play(() => {
+    quill = listed_store("Quill")
+    _ = filed(joined("ann"), quill, :nvda, "easy easy easy easy")
+    wait(24h * 366)
+    expect open_tab("/stores/{quill}").has_text(css("tbody tr"), "over a year old")
+  })
+}
+
 test "a screen doesn't change while it's being read, and catches up on coming back to its tab" {
   play(() => {
     (ann, bo, quill) = (shopper("ann", :nvda), joined("bo"), listed_store("Quill"))
