@@ -116,6 +116,20 @@ test "a visitor who opens a store's page is warned of an old verdict in its tabl
   })
 }
 
+test "wherever a screen reader's verdicts are given, there's a warning just if they're old" {
+  play(() => {
+    quill = listed_store("Quill")
+    _ = filed(joined("ann"), quill, :nvda, "easy easy easy easy")
+    wait(24h * 366)
+    _ = filed(signed_in("ann"), quill, :jaws, "easy easy easy easy")
+
+    (path, using) = (each("/", "/stores/{quill}"), each("", "nvda", "jaws", "orca"))
+    for said in open_tab("{path}?using={using}").texts(css(".forecast, tbody tr")) {
+      expect said.contains("over a year old") == said.contains("NVDA")
+    }
+  })
+}
+
 test "a screen doesn't change while it's being read, and catches up on coming back to its tab" {
   play(() => {
     (ann, bo, quill) = (shopper("ann", :nvda), joined("bo"), listed_store("Quill"))
