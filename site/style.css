@@ -105,6 +105,7 @@ main { overflow-wrap: anywhere }
 }
 .step > * { margin: 0 }
 .verdict { color: var(--tone); font-weight: 650 }
+.dated { display: block; white-space: normal }
 .typed { white-space: pre-line }
 a.button { max-width: 100%; white-space: normal }
 .workaround { padding: 0.6rem 0.9rem; border-radius: 0.5rem; background: color-mix(in srgb, var(--primary) 10%, var(--card)) }
