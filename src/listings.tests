@@ -36,6 +36,8 @@ test "a website is cut down to its host" {
     "HTTPS://quill.example/basket?id=1#top",
     "quill.example/a",
     "http://quill.example:80",
+    "https://quill.example/bücher",
+    "quill.example/sign-in?next=https://quill.example/basket",
   )
   expect host_of(typed) == "quill.example"
 }
