@@ -42,6 +42,13 @@ test "a website is cut down to its host" {
   expect host_of(typed) == "quill.example"
 }
 
+test "nothing after the host makes a difference" (tail: Text) {
+  (start, mark) = (each("", "https://"), each("/", "?", "#"))
+  expect host_of("{start}quill.example{mark}{tail}") == "quill.example"
+  expect host_of("{start}quill.example{mark}{tail}://thief.example") == "quill.example"
+  expect host_of("{start}quill.example{mark}{tail}@thief.example") == "quill.example"
+}
+
 test "what isn't a website is refused" {
   typed = each(
     "quill",
