@@ -36,15 +36,22 @@ fn already_has(what: Str, other: Store) -> Text {
 
 const max_host_size = 253
 
-// People paste whole addresses, with or without the "https://".
+// People paste whole addresses, with or without the "https://". A browser allows more in a path
+// than `url.parse` does, so that's cut off first.
 fn host_of(typed: Str) -> Website? {
   text = unicode.trim(typed)
-  address: Text = if text.contains("://") { text } else { "https://{text}" }
-  parts = try url.parse(address)
+  (scheme, rest) = match text.cut_text("://") {
+    (before, some(after)) if before == before_path(before) => (before, after)
+    else => ("https", text)
+  }
+
+  parts = try url.parse("{scheme}://{before_path(rest)}")
   host = try parts.normalized_host()
   is_web = parts.normalized_scheme() is some("http" | "https") and parts.userinfo is none
   if is_web and is_domain(host) { Website.of(host) } else { none }
 }
+
+fn before_path(text: Str) -> Str { text.cut('/').0.cut('?').0.cut('#').0 }
 
 fn is_domain(host: Str) -> Bool {
   labels = host.split('.').list()
