@@ -349,17 +349,19 @@ fn interrupted(author: TestClient, tab: BrowserTab, how: Interruption) -> Browse
 }
 
 test "a report is saved as it was filled in, however that was interrupted" (
+  form: Form,
   earlier: [Entry; 4],
+  interruption: Interruption,
   last: Entry,
 ) with scenarios, test_tabs {
   set_time_limit(2m)
   play(() => {
     ann = shopper("ann", :nvda)
-    first_tab = open_form(ann, each(Form.filing, :correcting))
+    first_tab = open_form(ann, form)
     easy = Answer { verdict: :easy }
     var meant: List<Answer> = [easy, easy, Answer {}, Answer {}]
     for entry in earlier { enter(first_tab, entry, edit meant[Int(entry.step)]) }
-    tab = interrupted(ann, first_tab, each(Interruption.reload, :reopen))
+    tab = interrupted(ann, first_tab, interruption)
     enter(tab, last, edit meant[Int(last.step)])
 
     tab.click(css("form .primary"))
