@@ -20,9 +20,9 @@ Verdicts, in share/journey.stet and src/latest.stet, guide.stet and advice.stet:
 - A store is passable exactly when all four steps have a verdict and none is impossible (2). The first barrier is the earliest impossible step (3), and the steps that one can expect to get through stop before any that's impossible or untried (4). These stop short of the sentences.
 
 Changes, in src/state.stet for every mutation, and beside the mutations themselves:
-- No mutation files a report in someone else's name, or changes its author, store or date. Only its author edits it. Only its author removes it, or a moderator who leaves a notice that belongs to that author (5 to 7).
+- No mutation files a report in someone else's name, or changes its author, store or date. Only its author edits it, and it then has the time of that edit. Only its author removes it, or a moderator who leaves a notice that belongs to that author (5 to 7).
 - A signed-in shopper's report is accepted exactly when it rates a step, its store is listed and fewer than 50 of their reports are found from the last 24 hours. Those that are found really are theirs and that recent, but finding them all is only tested. It's saved with the screen reader and verdicts that were sent (8). Filing, correcting, deleting or taking down a report changes no other report.
-- Only a moderator changes the store list or answers a suggestion (9), and no store is deleted (10). Nobody changes another's screen reader (11).
+- Only a moderator changes the store list or answers a suggestion (9), a suggestion can't be changed while it waits, and no store is deleted (10). Nobody changes another's screen reader (11).
 - The page only sends a deletion after a yes to a confirmation. This rests on Stet's experimental model of a page.
 
 Privacy, in src/privacy.stet, access.stet, guide.stet and history.stet:

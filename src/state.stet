@@ -231,6 +231,14 @@ pub State is saved_state.Stored {
     )
     proved require kept_only_author_edits
 
+    edits_show = reports.all_changes(before.reports, (_, old_report, new_report) => {
+      (some(was), some(now)) = (old_report, new_report) else return true
+      now == was or now.corrected_at == tx.now
+    })
+
+    kept_edits_show = tx.keeps_rule("an edited report says when it was edited", edits_show)
+    proved require kept_edits_show
+
     removed_fairly = reports.all_changes(before.reports, (id, old_report, new_report) => {
       (some(report), none) = (old_report, new_report) else return true
       report.author_id == tx.user_id or (is_moderator and takedowns.has((report.author_id, id)))
@@ -250,12 +258,12 @@ pub State is saved_state.Stored {
     )
     proved require kept_notices_are_real
 
-    suggested_honestly = suggestions.all_changes(before.suggestions, (key, _, suggestion) => {
-      if suggestion is none { replies.has(key) } else { key.0 == tx.user_id }
+    suggested_honestly = suggestions.all_changes(before.suggestions, (key, was, suggestion) => {
+      if suggestion is none { replies.has(key) } else { was is none and key.0 == tx.user_id }
     })
 
     kept_suggested_honestly = tx.keeps_rule(
-      "a suggestion is made in one's own name, and waits for its reply",
+      "a suggestion is made in one's own name, and waits unchanged for its reply",
       suggested_honestly,
     )
     proved require kept_suggested_honestly

@@ -99,21 +99,32 @@ test "a new report comes after all the others" {
   expect not is_allowed("bo", current => current.reports.put("09", report_by("bo")))
 }
 
+fn marked_as_edited(report: Report) -> Report { Report { ..report, corrected_at: Moment.epoch() } }
+
 test "only its author edits a report" {
-  edited = Report { ..report_by("ann"), software: :jaws }
+  edited = marked_as_edited(Report { ..report_by("ann"), software: :jaws })
   expect is_allowed("ann", current => current.reports.put("1", edited))
   expect not is_allowed(
     "bo",
     each(0, Role.admin.rank()),
     current => current.reports.put("1", edited),
   )
-  expect not is_allowed("bo", current => current.reports.put("1", report_by("bo")))
+  expect not is_allowed(
+    "bo",
+    current => current.reports.put("1", marked_as_edited(report_by("bo"))),
+  )
 }
 
 test "a report keeps its author, store and date" {
   redated = Report { ..report_by("ann"), filed_at: Moment.epoch() + 24h }
   moved = each(report_by("bo"), report_by("ann", "gone"), redated)
-  expect not is_allowed("ann", current => current.reports.put("1", moved))
+  expect not is_allowed("ann", current => current.reports.put("1", marked_as_edited(moved)))
+}
+
+test "an edited report says when it was edited" {
+  corrected_at = each(none, some(Moment.epoch() + 24h))
+  edited = Report { ..report_by("ann"), software: :jaws, corrected_at }
+  expect not is_allowed("ann", current => current.reports.put("1", edited))
 }
 
 fn leave_notice(edit current: State, report_id: Str) {
@@ -143,10 +154,11 @@ test "only a moderator leaves a notice, and only its reader dismisses it" {
   )
 }
 
-test "a suggestion is made in one's own name, and waits for its reply" {
+test "a suggestion is made in one's own name, and waits unchanged for its reply" {
   suggestion = Private("ann", Suggestion { listing: sample_store("volt").listing })
   expect is_allowed("ann", current => current.suggestions.put(("ann", "2"), suggestion))
   expect not is_allowed("bo", current => current.suggestions.put(("ann", "2"), suggestion))
+  expect not is_allowed("ann", current => current.suggestions.put(("ann", "1"), suggestion))
   expect not is_allowed(
     "mo",
     Role.moderator.rank(),
