@@ -365,10 +365,9 @@ test "a report is saved as it was filled in, however that was interrupted" (
     enter(tab, last, edit meant[Int(last.step)])
 
     tab.click(css("form .primary"))
-    if meant.all(it => it.verdict is none) {
-      expect tab.is_visible("Rate at least one step as easy, awkward or impossible.")
-      return
-    }
+    is_blank = meant.all(it => it.verdict is none)
+    expect tab.is_visible("Rate at least one step as easy, awkward or impossible.") == is_blank
+    if is_blank { return }
 
     expect tab.texts(css("h1")) == ["Quill"]
     saved = ann.send(Server.history.mine(none)).items[0].report.findings
