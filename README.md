@@ -14,7 +14,7 @@ The proofs take Stet's word for its store, and for who is calling. They're about
 
 Verdicts, in share/journey.stet and src/latest.stet, guide.stet and advice.stet:
 - The store list has each listed store once, and no other. It and a store's page give that store's verdicts for the screen reader that was asked for, or else the one that the reader has recorded.
-- Each step's verdict comes from the saved report with the greatest id among those on that store, step and screen reader (1). A forecast is marked as old exactly when one of those reports is over 365 days old, though that the queries pass it the current time is only tested.
+- Each step's verdict comes from the saved report with the greatest id among those on that store, step and screen reader (1). A forecast is marked as old exactly when one of those reports is over 365 days old.
 - The report that's quoted under a step is that same one, with its own words and date. Each earlier workaround is from an older report on the same store, step and screen reader.
 - A store's page compares just the other screen readers that have a verdict there, each with its own verdicts.
 - A store is passable exactly when all four steps have a verdict and none is impossible (2). The first barrier is the earliest impossible step (3), and the steps that one can expect to get through stop before any that's impossible or untried (4). These stop short of the sentences.

@@ -14,25 +14,36 @@ pub data Forecast { software: Software, verdicts: Verdicts, is_dated: Bool }
 
 const year = 24h * 365
 
-// Whether a forecast is for this screen reader, and has this store's verdicts with it.
-spec fn Forecast.is_for(self, db: State, store_id: Str, software: Software) -> Bool {
-  @software == software and @verdicts == latest.verdicts(db, store_id, software)
+spec fn has_old_verdict(db: State, now: Moment, store_id: Str, software: Software) -> Bool {
+  any step: Step {
+    latest.report_on(db, store_id, software, step) is some(id)
+      and db.reports.row(id) is some(report)
+      and now - report.filed_at > 24h * 365
+  }
+}
+
+// Whether a forecast is for this screen reader, has this store's verdicts with it, and is marked
+// just if one of them is old.
+spec fn Forecast.is_for(self, db: State, now: Moment, store_id: Str, software: Software) -> Bool {
+  @software == software
+    and @verdicts == latest.verdicts(db, store_id, software)
+    and @is_dated == has_old_verdict(db, now, store_id, software)
 }
 
 // Whether this is what a reader should be told. One who has named no screen reader gets nothing.
-spec fn is_readers(forecast: Forecast?, db: State, store_id: Str, software: Software?) -> Bool {
+spec fn is_readers(
+  forecast: Forecast?,
+  db: State,
+  now: Moment,
+  store_id: Str,
+  software: Software?,
+) -> Bool {
   chosen = software else return forecast is none
-  forecast is some(given) and given.is_for(db, store_id, chosen)
+  forecast is some(given) and given.is_for(db, now, store_id, chosen)
 }
 
 fn Forecast.new(db: State, now: Moment, store_id: Str, software: Software) -> Forecast {
-  claim succeeds and result.is_for(db, store_id, software)
-  claim succeeds
-    and result.is_dated == any step: Step {
-      latest.report_on(db, store_id, software, step) is some(id)
-        and db.reports.row(id) is some(report)
-        and now - report.filed_at > 24h * 365
-    }
+  claim succeeds and result.is_for(db, now, store_id, software)
 
   is_dated = Step.all.any(step => {
     id = latest.report_on(db, store_id, software, step) else return false
@@ -59,7 +70,7 @@ pub data Overview { software: Software?, stores: List<RatedStore> }
 export query overview(user: User?, db: State, now: Now, using: Software?) -> Overview by anyone {
   claim succeeds and result.software == software_for(db, user, using)
   claim succeeds and every rated in result.stores {
-    is_readers(rated.forecast, db, rated.entry.id, result.software)
+    is_readers(rated.forecast, db, now, rated.entry.id, result.software)
   }
 
   // It has each listed store once, and no other.
@@ -101,7 +112,7 @@ export query store(
   spec own = software_for(db, user, using)
   claim succeeds == (db.stores.row(id) is not none)
   claim if succeeds { result.entry.id == id and result.entry.is_saved_in(db) }
-  claim if succeeds { is_readers(result.forecast, db, id, own) }
+  claim if succeeds { is_readers(result.forecast, db, now, id, own) }
 
   claim if succeeds {
     every step: Step {
@@ -129,7 +140,7 @@ export query store(
   // The comparison has just the other screen readers that have a verdict here.
   claim if succeeds {
     every other in result.others {
-      other.is_for(db, id, other.software) and other.software != own and other.has_verdict()
+      other.is_for(db, now, id, other.software) and other.software != own and other.has_verdict()
     }
   }
 
@@ -144,7 +155,7 @@ export query store(
   entry = StoreEntry(id, access.store(db, id))
   software = software_for(db, user, using)
   forecasts = Software.all.map(it => Forecast(db, now, id, it))
-  prove every other: Software { forecasts[Int(other)].is_for(db, id, other) }
+  prove every other: Software { forecasts[Int(other)].is_for(db, now, id, other) }
   StoreGuide {
     entry,
     forecast: forecasts.first_where(it => it.software == software),

@@ -26,7 +26,9 @@ pub view Comparison(store_id: Text, forecasts: List<Forecast>) {
         <span class="verdict {verdict_class(verdict)}">{verdict_label(verdict)}</span>
       } else {
         <a href={links.store(store_id, row.forecast.software)}>{row.software}</a>
-        if row.forecast.is_dated { <small class="dated">" Some of this is over a year old."</small> }
+        if row.forecast.is_dated {
+          <small class="dated">" Some of this is over a year old."</small>
+        }
       }
     }
   </data_table.Table>
