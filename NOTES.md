@@ -5,7 +5,10 @@
 - **Does an old verdict expire?** The brief doesn't say so, so it doesn't. The reader is warned when a verdict is over a year old.
 - **Is an awkward step a barrier?** Here only an impossible one is, even if it has a workaround. Awkward steps are named too.
 - **May a moderator remove a report?** The brief only says who edits. A workaround could send a blind shopper to a thief's phone number, so a moderator may take a whole report down, and its author is told why. A moderator can never reword one.
-- **May two shoppers have the same name?** Today they may. Rule 5 is about accounts, so a stranger can't touch my reports, but can take my name and be mistaken for me.
+- **May two shoppers have the same name?** Today they may. Rule 5 is about accounts, so a stranger can't touch my reports, but can take my name and be mistaken for me. A moderator can't tell our reports apart either, and so may disable the wrong one of us. Names could be made unique, or moderators be shown each author's email address.
+- **Should an edit come back before the moderators?** Today it doesn't. Their list is in the order of filing, and a store's page gives the filing date alone, so a thief's phone number can be added to an old report unnoticed. Their list could go by the latest edit instead.
+- **Should a disabled shopper's reports still count?** Today they do. Anyone who joins can make 50 stores a day look passable, or push a workaround off a page with 20 reports, and a moderator has to take each one down. Disabling could remove them all, but would also lose an honest leaver's.
+- **Is 50 reports a day the right limit?** The brief has none, but without one a single account can fill the server. It's for each account, so someone with many email addresses gets more.
 
 ## Rules that always hold
 Who may see and do what:
@@ -47,6 +50,6 @@ Privacy:
 - A button names its report by screen reader, store, and time to the minute, and its suggestion by website and shopper.
 - A store that's off the list is in none of a shopper's lists and takes no new reports. Its page can still be read, and its reports corrected.
 - A store's name needs something to read aloud. Case, spacing, invisible characters and punctuation other than &, + and @ make no difference to whether it's taken. Look-alike letters and names that only sound alike are left to the moderator.
-- A website is saved as its host name alone, and "www." makes no difference to whether it's taken.
+- A website is saved as its host name alone, and "www." makes no difference to whether it's taken. A host with letters outside ASCII has to be typed in its "xn--" form.
 - A shopper can have 50 reports from the last 24 hours, and ten suggestions waiting. Corrections don't count, and nor do reports that have gone.
 - A screen doesn't change while it's being read, since that would lose a screen reader's place. It catches up at the next link or save, or on coming back to its tab.

@@ -5,7 +5,7 @@ Blind shoppers rate an online store's search, product page, basket and payment, 
     ADMIN_EMAIL=you@example.com ADMIN_PASSWORD=a-long-password stet run --watch
     stet prove --thorough && stet test --thorough --scripts
 
-Open http://127.0.0.1:8081, sign in as that admin, and add stores under Manage. Anyone can join, with a mailed code that `stet run` prints. Admins appoint moderators, and can demote or disable each other. The tests and `--watch` need Node 22.15 or later.
+Open http://127.0.0.1:8081, sign in as that admin, and add stores under Manage. Anyone can join, with a mailed code that `stet run` prints. Admins appoint moderators, and can demote or disable each other. An invitation outlasts whoever sent it, so after disabling an admin, look under People for any that they left. The tests and `--watch` need Node 22.15 or later.
 
 Start reading at share/journey.stet and src/latest.stet, which decide the verdicts. src/state.stet has the data and its rules, src/access.stet says who may see what, and site/src/ is the page.
 
@@ -23,11 +23,11 @@ Changes, in src/state.stet for every mutation, and beside the mutations themselv
 - No mutation files a report in someone else's name, or changes its author, store or date. Only its author edits it, and it then has the time of that edit. Only its author removes it, or a moderator who leaves a notice that belongs to that author (5 to 7).
 - A signed-in shopper's report is accepted exactly when it rates a step, its store is listed and fewer than 50 of their reports are found from the last 24 hours. Those that are found really are theirs and that recent, but finding them all is only tested. It's saved with the screen reader and verdicts that were sent (8). Filing, correcting, deleting or taking down a report changes no other report.
 - Only a moderator changes the store list or answers a suggestion (9), a suggestion can't be changed while it waits, and no store is deleted (10). Nobody changes another's screen reader (11).
-- The page only sends a deletion after a yes to a confirmation. This rests on Stet's experimental model of a page.
+- The page only sends a report's deletion after a yes to a confirmation. That the question names the right report is only tested. This rests on Stet's experimental model of a page.
 
 Privacy, in src/privacy.stet, access.stet, guide.stet and history.stet:
 - Suggestions, their answers, take-down notices and other people's screen readers make no difference to the replies or refusals of the eight queries that src/privacy.stet lists (11, 12). Those are the store list, a store's page, entry and reports, and one's own reports, report, report form and account. Mutations, the moderators' queries and the lists of one's own suggestions and notices aren't among them.
-- `access.own_rows`, which those last two lists use, gives only the caller's own rows. The compiler checks that just two functions can look inside a private row.
+- `access.own_rows`, which those last two lists use, gives only the caller's own rows, though that it gives all of them is only tested. The compiler checks that just two functions can look inside a private row.
 - A store's page and its reports give a visitor "a shopper" in place of every author.
 - `access.author_name` says "you" of the reader alone, and to a signed-in reader begins anyone else's name with "someone called". The compiler checks that `account.name_of` gives a bare name only to one's own account and the list of people, but new code could still read `db.names` itself.
 
@@ -42,8 +42,9 @@ A change that breaks one of these is refused, and nothing is saved.
 - The sentences, for all 256 sets of verdicts, and the rest of the page. Of 56 mistakes that were planted in the page, its tests now catch all, though most of those tests were written after seeing which got through.
 - Which earlier workarounds are chosen, whose name is beside each, the verdict before the latest, the order of lists, that a report's notes are saved, and that a fair correction, deletion or take-down is accepted. src/model.tests compares most of these with a plain list, over generated actions and crashes.
 - That no route at all gives away an email address, a screen reader, a suggestion, its answer or the reason for a take-down, or tells a visitor who wrote a report. src/privacy.tests plays each in two worlds. It doesn't compare timing or mail.
+- Which reports are in a store's, one's own and the moderators' lists of whole reports, and what those lists say of each.
 - Accounts and roles, and screens that are out of date.
-- Calls that arrive together. The gate tries about a dozen orders of each race, and `stet test --only "at once" --for 1m` tries thousands.
+- Calls that arrive together. The gate tries about a dozen orders of each race, and `stet test src/routes.tests --only "at once" --for 1m` tries thousands.
 
 The tests check focus and labels in a simulated browser. **Nobody has yet tried the app with a real screen reader.**
 
