@@ -1,14 +1,9 @@
 # Notes
 
 ## Open questions
-- **What makes a report the latest?** Here it's the order in which reports were filed. Nobody types a date, so nobody can hold the top place with one in the future, and there are no ties. Correcting a report doesn't move it. The cost is that a report filed today about last year's visit counts as today's.
-- **Does an old verdict expire?** The brief doesn't say so, so it doesn't. The reader is warned when a verdict is over a year old.
-- **Is an awkward step a barrier?** Here only an impossible one is, even if it has a workaround. Awkward steps are named too.
-- **May a moderator remove a report?** The brief only says who edits. A workaround could send a blind shopper to a thief's phone number, so a moderator may take a whole report down, and its author is told why. A moderator can never reword one.
 - **May two shoppers have the same name?** Today they may. Rule 5 is about accounts, so a stranger can't touch my reports, but can take my name and be mistaken for me. A moderator can't tell our reports apart either, and so may disable the wrong one of us. Names could be made unique, or moderators be shown each author's email address.
 - **Should an edit come back before the moderators?** Today it doesn't. Their list is in the order of filing, and a store's page gives the filing date alone, so a thief's phone number can be added to an old report unnoticed. Their list could go by the latest edit instead.
 - **Should a disabled shopper's reports still count?** Today they do. Anyone who joins can make 50 stores a day look passable, or push a workaround off a page with 20 reports, and a moderator has to take each one down. Disabling could remove them all, but would also lose an honest leaver's.
-- **Is 50 reports a day the right limit?** The brief has none, but without one a single account can fill the server. It's for each account, so someone with many email addresses gets more.
 
 ## Rules that always hold
 Who may see and do what:
@@ -18,15 +13,15 @@ Who may see and do what:
 - An **admin** is a moderator who also gives out roles.
 
 Verdicts:
-1. Each step takes its verdict from the latest report on that step, at that store, with my screen reader. Reports with other software never count.
+1. Each step takes its verdict from the latest report on that step, at that store, with my screen reader. The latest is the last that was filed, and an edit never changes which of two reports is the later. Reports with other software never count.
 2. A store is called passable only when all four steps have such a report and none is impossible. Every such store is called passable.
-3. The first barrier that I'm told of is the earliest impossible step.
+3. The first barrier that I'm told of is the earliest impossible step. Only an impossible step is a barrier, and it's one even if it has a workaround.
 4. I'm never told that I can get through a step that's impossible, or that nobody has tried.
 
 Reports:
 
 5. Nobody can file a report in my name, and nobody but me can edit it.
-6. Only I can delete my report, unless a moderator takes it down and tells me why.
+6. Only I can delete my report, unless a moderator takes it down and tells me why. A moderator can never reword it.
 7. A report keeps its author, its store and its date, and can't be backdated.
 8. A report rates at least one step, and is filed on a store that's on the list.
 
@@ -44,6 +39,7 @@ Privacy:
 - The list of screen readers is fixed, and has no "other", which would pool software that behaves differently. VoiceOver on a Mac and on an iPhone count as two.
 - A report starts with its author's screen reader, but can name another. Changing the recorded one leaves earlier reports alone.
 - A step that a report didn't try keeps its verdict from an earlier report. Anything typed under such a step isn't saved.
+- A verdict never expires. The reader is warned when its report was filed over a year ago.
 - Under a step's latest report are up to three earlier workarounds, newest first. They come from the twenty latest reports on that step, at that store, with that screen reader.
 - When a report is deleted or taken down, the one before it decides again. A disabled shopper's reports still count.
 - A reader's own reports are by "you", and anyone else's by "someone called" their name, so that no name can sound like "you" or "a moderator".
@@ -51,5 +47,5 @@ Privacy:
 - A store that's off the list is in none of a shopper's lists and takes no new reports. Its page can still be read, and its reports corrected.
 - A store's name needs something to read aloud. Case, spacing, invisible characters and punctuation other than &, + and @ make no difference to whether it's taken. Look-alike letters and names that only sound alike are left to the moderator.
 - A website is saved as its host name alone, and "www." makes no difference to whether it's taken. A host with letters outside ASCII has to be typed in its "xn--" form.
-- A shopper can have 50 reports from the last 24 hours, and ten suggestions waiting. Corrections don't count, and nor do reports that have gone.
+- A shopper can have 50 reports from the last 24 hours, and ten suggestions waiting. Reports that have gone don't count. Nor do corrections, which have no limit of their own.
 - A screen doesn't change while it's being read, since that would lose a screen reader's place. It catches up at the next link or save, or on coming back to its tab.
