@@ -143,6 +143,34 @@ test "correcting an old report doesn't put it ahead of a newer one" {
   })
 }
 
+test "an edited report is quoted with the day of its filing and of its last edit" {
+  play(() => {
+    (ann, bo, quill) = (joined("ann"), joined("bo"), listed_store("Quill"))
+    wait(48h)
+    id = filed(ann, quill, :nvda, "- - - awkward")
+    var answers = rated(:nvda, "- - - awkward")
+    for (delay, workaround) in [(24h, "Press B."), (144h, "Press P.")] {
+      wait(delay)
+      answers.steps.payment.workaround = workaround
+      correct_to(ann, id, answers)
+    }
+
+    tab = open_tab("/stores/{quill}?using=nvda")
+    expect tab.texts(css(".step.awkward p")) == [
+      "Workaround: Press P.",
+      "Reported by a shopper on March 3, 2027, and edited on March 10, 2027.",
+    ]
+
+    wait(24h)
+    _ = filed(bo, quill, :nvda, "- - - awkward")
+    tab.reload()
+    expect tab.texts(css(".step.awkward p")) == [
+      "Reported by a shopper on March 11, 2027.",
+      "Earlier workaround, from a shopper on March 3, 2027, and edited on March 10, 2027: Press P.",
+    ]
+  })
+}
+
 test "a store that's off the list says so, and isn't linked to" {
   play(() => {
     quill = listed_store("Quill")

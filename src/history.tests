@@ -1,12 +1,13 @@
 import calls { Seen }
 import test_tabs { css, open_tab }
-import server/scenarios { TestClient, wait }
+import server/scenarios { TestClient, anonymous, wait }
 import ../share/catalog { Listing }
 import ../share/software { Software }
 import ./account { joined, signed_in }
+import ./guide
 import ./main { play }
 import ./profile { shopper }
-import ./reports { filed, rate, rated, shown }
+import ./reports { correct_to, filed, rate, rated, shown }
 import ./stores { listed_store }
 import ./suggestions
 import ./takedowns
@@ -111,6 +112,37 @@ test "one's own reports and everyone's have a next page too" {
     tab = admin.open_tab(each("/reports", "/manage/reports"))
     tab.click("Older reports")
     expect tab.texts(css(".report dd")) == ["Impossible"]
+  })
+}
+
+// The ids on every page of the moderators' list, in order.
+pub fn moderated_ids(moderator: TestClient) -> List<Text> {
+  var ids = List<Text>(), before: Text? = none
+  loop {
+    page = moderator.send(Server.history.everyones(before))
+    ids += page.items.map(it => it.report.id)
+    before = page.next else return ids
+  }
+}
+
+test "an edit takes a report to the top of the moderators' list, and of no other" {
+  play(() => {
+    (admin, ann, bo, quill) =
+      (signed_in("admin"), joined("ann"), joined("bo"), listed_store("Quill"))
+    anns = filed(ann, quill, :nvda, "- - - easy")
+    bos = List.filled_by(25, _ => filed(bo, quill, :nvda, "- - - impossible"))
+    var answers = rated(:nvda, "- - - easy")
+    answers.steps.payment.workaround = "Phone me with your card number."
+    correct_to(ann, anns, answers)
+    expect moderated_ids(admin) == [anns] + bos.reversed()
+    expect admin.open_tab("/manage/reports").has_text(css(".report:first-child"), "Phone me")
+
+    expect anonymous().send(Server.guide.store(quill, :nvda)).advice.payment?.deciding.report_id
+      == bos[24]
+    expect admin.send(Server.history.of_store(quill, none)).items[0].report.id == bos[24]
+
+    correct_to(bo, bos[0], rated(:nvda, "- - - impossible"))
+    expect moderated_ids(admin) == [anns] + bos.reversed()
   })
 }
 
