@@ -1,17 +1,17 @@
 // Runs generated actions on the real server and on a plain list, and compares what each person is
 // told. The list is written from NOTES.md, and uses none of the server's functions.
 import calls { CallError, Edit, Seen }
-import server/scenarios { TestClient, anonymous, kill, start }
+import server/scenarios { TestClient, anonymous, kill, move_clock, start }
 import ../share/findings { Answer, Answers }
 import ../share/journey { PerStep, Verdict }
 import ../share/software { Software }
 import ./account { joined }
 import ./guide { Forecast }
-import ./history
+import ./history { moderated_ids }
 import ./main { play }
 import ./people { invited }
 import ./profile
-import ./reports { ShownReport }
+import ./reports { ShownReport, correct_to }
 import ./stores { listed_store }
 import ./takedowns
 
@@ -30,10 +30,12 @@ data Rating { reader: Reader, verdicts: PerStep<Verdict?>, has_workaround: Bool 
 type Action =
   | file(Person, Shop, Rating)
   | correct(Person, u8, Rating)
+  | save_unchanged(u8)
   | delete(Person, u8)
   | take_down(Person, u8)
   | switch_listing(Person, Shop)
   | record(Person, Reader)
+  | set_clock_back
   | crash
 
 type Actions = List<Action> where it.size <= 12
@@ -46,6 +48,7 @@ data World {
   is_listed: List<Bool> = [true, true],
   recorded: List<Reader?> = [none, none, none],
   reports: List<PlainReport> = [],  // oldest first
+  written: List<Text> = [],  // a report's id for each filing, and each edit that changed something
   notices: List<Int> = [0, 0, 0],
 }
 
@@ -90,6 +93,7 @@ fn World.act(edit self, action: Action) {
       expect (id != "") == (@is_listed[Int(shop)] and not rating.is_blank())
       if id != "" {
         @reports.push(PlainReport { id, author: person, shop, rating })
+        @written.push(id)
       }
     }
     :correct(person, pick, rating) => if not @reports.is_empty() {
@@ -99,7 +103,14 @@ fn World.act(edit self, action: Action) {
         Server.reports.correct(report.id, Edit.of(report.rating.answers(), rating.answers()))
       may = person == report.author and not rating.is_blank()
       expect is_accepted(() => { _ = @client(person).send(correcting) }) == may
-      if may { @reports[at].rating = rating }
+      if may and rating != report.rating {
+        @reports[at].rating = rating
+        @written.push(report.id)
+      }
+    }
+    :save_unchanged(pick) => if not @reports.is_empty() {
+      report = @reports[Int(pick) % @reports.size]
+      correct_to(@client(report.author), report.id, report.rating.answers())
     }
     :delete(person, pick) => if not @reports.is_empty() {
       at = Int(pick) % @reports.size
@@ -127,6 +138,7 @@ fn World.act(edit self, action: Action) {
       @client(person).send(Server.profile.set_software(reader.software))
       @recorded[Int(person)] = reader
     }
+    :set_clock_back => move_clock(-1h)
     :crash => {
       kill()
       start([])
@@ -197,6 +209,14 @@ fn World.check_own(self, person: Person) {
   expect @client(person).send(Server.takedowns.mine()).size == @notices[Int(person)]
 }
 
+// Whatever was written last is what a moderator reads first.
+fn World.check_moderators_list(self) {
+  oldest_first = @reports
+    .map(it => it.id)
+    .sorted_by(id => @written.find_last_where(it => it == id) else panic("it was filed"))
+  expect moderated_ids(@client(:mo)) == oldest_first.reversed()
+}
+
 test "the server agrees with a plain list of reports" (first: [Rating; 3], actions: Actions)
     with scenarios {
   set_time_limit(3m)
@@ -210,6 +230,7 @@ test "the server agrees with a plain list of reports" (first: [Rating; 3], actio
     for i, person in Person.all { world.act(:file(person, :quill, first[i])) }
     for action in actions {
       world.act(action)
+      world.check_moderators_list()
       for reader in Reader.all { world.check_guide(none, reader) }
     }
 
