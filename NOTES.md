@@ -2,7 +2,6 @@
 
 ## Open questions
 - **May two shoppers have the same name?** Today they may. Rule 5 is about accounts, so a stranger can't touch my reports, but can take my name and be mistaken for me. A moderator can't tell our reports apart either, and so may disable the wrong one of us. Names could be made unique, or moderators be shown each author's email address.
-- **Should an edit come back before the moderators?** Today it doesn't. Their list is in the order of filing, and a store's page gives the filing date alone, so a thief's phone number can be added to an old report unnoticed. Their list could go by the latest edit instead.
 - **Should a disabled shopper's reports still count?** Today they do. Anyone who joins can make 50 stores a day look passable, or push a workaround off a page with 20 reports, and a moderator has to take each one down. Disabling could remove them all, but would also lose an honest leaver's.
 
 ## Rules that always hold
@@ -41,6 +40,8 @@ Privacy:
 - A step that a report didn't try keeps its verdict from an earlier report. Anything typed under such a step isn't saved.
 - A verdict never expires. The reader is warned when its report was filed over a year ago.
 - Under a step's latest report are up to three earlier workarounds, newest first. They come from the twenty latest reports on that step, at that store, with that screen reader.
+- The moderators' list of all reports goes by when each was last filed or edited, newest first. A save that changes nothing doesn't move it. The other lists of reports go by filing.
+- Wherever a store's page quotes an edited report, it gives the day of the last edit as well as the day of filing.
 - When a report is deleted or taken down, the one before it decides again. A disabled shopper's reports still count.
 - A reader's own reports are by "you", and anyone else's by "someone called" their name, so that no name can sound like "you" or "a moderator".
 - A button names its report by screen reader, store, and time to the minute, and its suggestion by website and shopper.

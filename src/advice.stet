@@ -7,7 +7,13 @@ import ./access
 import ./latest
 import ./state { State }
 
-pub data Testimony { key report_id: Text, author: Text, filed_at: Moment, finding: Finding }
+pub data Testimony {
+  key report_id: Text,
+  author: Text,
+  filed_at: Moment,
+  corrected_at: Moment?,
+  finding: Finding,
+}
 
 pub data Advice {
   deciding: Testimony,
@@ -24,6 +30,7 @@ spec fn Testimony.is_from(self, db: State, store_id: Str, software: Software, st
     and report.software == software
     and report.findings.at(step) == @finding
     and report.filed_at == @filed_at
+    and report.corrected_at == @corrected_at
 }
 
 // Whether it quotes the report that decides the step, and workarounds from older ones on the same.
@@ -78,11 +85,19 @@ fn testimony(db: State, user: User?, report_id: Str, step: Step) -> Testimony {
   }
 
   claim if succeeds and db.reports.row(report_id) is some(saved) {
-    saved.findings.at(step) == result.finding and saved.filed_at == result.filed_at
+    saved.findings.at(step) == result.finding
+      and saved.filed_at == result.filed_at
+      and saved.corrected_at == result.corrected_at
   }
 
   report = access.report(db, report_id)
   finding = report.findings.at(step) else panic("the index only has the steps that a report rates")
   author = access.author_name(db, user, report)
-  Testimony { report_id, author, filed_at: report.filed_at, finding }
+  Testimony {
+    report_id,
+    author,
+    filed_at: report.filed_at,
+    corrected_at: report.corrected_at,
+    finding,
+  }
 }

@@ -52,8 +52,9 @@ export query mine(user: User, db: State, before: Text?) -> ReportPage {
   ReportPage { items: page.items, next: page.next }
 }
 
+// This goes by when each was last filed or edited, so that no edit escapes the moderators.
 export query everyones(staff: Staff, db: State, before: Text?) -> ReportPage {
-  (user, newest_first) = (User.of_staff(staff), db.reports.all().reversed())
+  (user, newest_first) = (User.of_staff(staff), db.reports.all_by(it => it.write_order).reversed())
   page =
     newest_first.page(before else "", page_size, (id, saved) => ListedReport(db, user, id, saved))
   ReportPage { items: page.items, next: page.next }

@@ -5,6 +5,7 @@ import ../share/findings { Answers, Findings, rates_a_step }
 import ../share/journey { Step }
 import ../share/software { Software }
 import ./access
+import ./latest
 import ./state { Report, State, max_daily_reports, recent_reports }
 
 // A report as it's shown. A deletion passes this back, and is refused if any of it has changed.
@@ -72,15 +73,16 @@ export mutation file(
     )
   }
 
+  id = tx.new_id()
   report = Report {
     author_id: user.id,
     store_id,
     filed_at: tx.now,
+    write_id: id,
     software: answers.software,
     findings: checked_findings(answers),
   }
 
-  id = tx.new_id()
   db.reports.insert(id, report)
   id
 }
@@ -97,11 +99,20 @@ export mutation correct(
     is_saved_as(db, id, result) and db.reports.differs_only_at((old db).reports, id)
   }
 
+  // A step only passes to another report if the edit adds this one to it, or takes this one off it.
+  claim every store_id: Text, software: Software, step: Step {
+    if (latest.says(db, id, store_id, software, step) is none)
+        == (latest.says(old db, id, store_id, software, step) is none) {
+      latest.report_on(db, store_id, software, step)
+        == latest.report_on(old db, store_id, software, step)
+    }
+  }
+
   saved = access.own_report(db, user, id)
   answers = change.over(Answers(saved.software, saved.findings))
   corrected = Report { ..saved, software: answers.software, findings: checked_findings(answers) }
   if corrected != saved {
-    db.reports.put(id, Report { ..corrected, corrected_at: tx.now })
+    db.reports.put(id, Report { ..corrected, corrected_at: tx.now, write_id: tx.new_id() })
   }
 
   Answers(corrected.software, corrected.findings)

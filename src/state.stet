@@ -54,15 +54,22 @@ pub data Report {
   store_id: Text,
   filed_at: Moment,
   corrected_at: Moment? = none,
+  // new at each filing and edit, or "" if the last was before these were saved
+  write_id: Text = "",
   software: Software,
   findings: Findings,
 } where rates_a_step(findings)
+
+// The moderators read the greatest first. Ids keep their order when times tie or the clock is set
+// back, so the time only places the reports that have no `write_id`.
+fn Report.write_order(self) -> (Text, Moment) { (@write_id, @corrected_at else @filed_at) }
 
 // `step` is by store, screen reader and step, and has each step that a report rates.
 pub data ReportIndexes {
   author: store.Index<Text>,
   store: store.Index<Text>,
   step: store.Index<(Text, Text, Int)>,
+  write_order: store.Index<(Text, Moment)>,
 }
 
 pub ReportIndexes is store.Indexes<Text, Report> {
@@ -70,6 +77,7 @@ pub ReportIndexes is store.Indexes<Text, Report> {
     Report { store_id, software, findings, .. } = report
     @author.add(report.author_id)
     @store.add(store_id)
+    @write_order.add(report.write_order())
 
     // The proofs in latest.stet can follow these, as they couldn't a loop.
     if findings.search is not none { @step.add((store_id, software.name, Int(Step.search))) }
@@ -238,6 +246,18 @@ pub State is saved_state.Stored {
 
     kept_edits_show = tx.keeps_rule("an edited report says when it was edited", edits_show)
     proved require kept_edits_show
+
+    moderators_see_writes = reports.all_changes(before.reports, (_, _, new_report) => {
+      report = new_report else return true
+      before.reports
+        .all_by(it => it.write_order)
+        .after(report.write_order())
+        .limit(1)
+        .keys()
+        .is_empty()
+    })
+
+    tx.guard_rule("a new or edited report comes first for the moderators", moderators_see_writes)
 
     removed_fairly = reports.all_changes(before.reports, (id, old_report, new_report) => {
       (some(report), none) = (old_report, new_report) else return true

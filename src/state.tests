@@ -127,6 +127,37 @@ test "an edited report says when it was edited" {
   expect not is_allowed("ann", current => current.reports.put("1", edited))
 }
 
+test "a new or edited report comes first for the moderators" {
+  var before = State {}
+  before.stores.insert("quill", sample_store("quill"))
+  for id in ["1", "3"] {
+    before.reports.insert(id, Report { ..report_by("ann"), write_id: id })
+  }
+
+  var after = copy before, tx = saved_state.fake_tx("ann", Moment.epoch())
+  (id, write_id) = (each("1", "4"), each("", "1", "2", "4"))
+  after.reports.put(id, marked_as_edited(Report { ..report_by("ann"), write_id }))
+  saved_state.run_rules(before, after, edit tx)
+  expect (tx.broken_rule is none) == (write_id == "4")
+}
+
+test "reports that were saved without a write_id go by their last edit, behind the rest" {
+  var current = State {}
+  saved: List<(Text, Duration, Duration?)> = [
+    ("1", 1h, 5h),
+    ("2", 2h, 3h),
+    ("3", 4h, none),
+    ("4", 4h, none),
+  ]
+  for (id, filed, edited) in saved {
+    (filed_at, corrected_at) = (Moment.epoch() + filed, edited.map(it => Moment.epoch() + it))
+    current.reports.insert(id, Report { ..report_by("ann"), filed_at, corrected_at })
+  }
+
+  current.reports.insert("5", Report { ..report_by("ann"), write_id: "5" })
+  expect current.reports.all_by(it => it.write_order).reversed().keys() == ["5", "1", "4", "3", "2"]
+}
+
 fn leave_notice(edit current: State, report_id: Str) {
   takedown = Takedown { store_id: "quill", filed_at: Moment.epoch(), reason: "Spam." }
   current.takedowns.put(("ann", report_id), Private("ann", takedown))

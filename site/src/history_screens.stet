@@ -42,7 +42,10 @@ view MyReportsScreen(before: Text? = none) at "/reports" in Layout {
 view LatestReportsScreen(before: Text? = none) at "/manage/reports" in Layout {
   live page = await Server.history.everyones(before)
 
-  <Heading text="The latest reports" key={before}/>
+  <hgroup>
+    <Heading text="The latest reports" key={before}/>
+    <p>"A report comes back to the top whenever it's edited."</p>
+  </hgroup>
   if @page.items.is_empty() { <p class="empty">"There are no reports here."</p> }
   <ReportList page={@page} scope={:all}/>
 }

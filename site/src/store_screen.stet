@@ -2,7 +2,7 @@
 import icons { Icon }
 import ../../share/journey { Step }
 import ../../share/software { Software }
-import ../../src/advice { Advice }
+import ../../src/advice { Advice, Testimony }
 import ../../src/guide
 import ./comparison { Comparison }
 import ./finding_text { FindingText, day }
@@ -84,15 +84,22 @@ view Evidence(said: Advice) {
 
   <FindingText finding={deciding.finding}/>
   <p class="muted">
-    "Reported by {deciding.author} on {day(deciding.filed_at)}."
+    "Reported by {byline(deciding)}."
     if said.previous_verdict is some(previous) and previous != deciding.finding.verdict {
       " The report before that found it {previous.name}."
     }
   </p>
   for earlier in said.earlier_workarounds {
     <p class="workaround typed">
-      <strong>"Earlier workaround, from {earlier.author} on {day(earlier.filed_at)}: "</strong>
+      <strong>"Earlier workaround, from {byline(earlier)}: "</strong>
       {earlier.finding.workaround}
     </p>
   }
+}
+
+// Who said it and when. An edit is dated too, or new words would pass for old ones.
+fn byline(quoted: Testimony) -> Text {
+  filing = "{quoted.author} on {day(quoted.filed_at)}"
+  edited_at = quoted.corrected_at else return filing
+  "{filing}, and edited on {day(edited_at)}"
 }
