@@ -1,5 +1,5 @@
 import test_tabs { css, open_tab }
-import server/scenarios { TestClient, anonymous, checkpoint }
+import server/scenarios { TestClient, anonymous, checkpoint, wait }
 import ./account { mailed_code, signed_in }
 import ./main { play }
 import ./people
@@ -8,10 +8,20 @@ import ./roles { Role }
 
 // Returns someone whom the admin has invited, and their account's id.
 pub fn invited(name: Str, role: Role = :shopper) -> (TestClient, Text) {
-  (admin, since) = (signed_in("admin"), checkpoint())
-  admin.send(Server.people.invite(name, "{name}@example.com", role))
-  anonymous().send(Server.reset.set_password(mailed_code(name, since), "a-password"))
+  admin = signed_in("admin")
+  accept(link_from(admin, name, role))
   (signed_in(name), id_of(admin, name))
+}
+
+// Sends an invitation, and returns the code in its link.
+fn link_from(sender: TestClient, name: Str, role: Role = :shopper) -> Text {
+  since = checkpoint()
+  sender.send(Server.people.invite(name, "{name}@example.com", role))
+  mailed_code(name, since)
+}
+
+fn accept(code: Str) {
+  anonymous().send(Server.reset.set_password(code, "a-password"))
 }
 
 fn id_of(staff: TestClient, name: Str) -> Text {
@@ -66,5 +76,48 @@ test "an admin can disable another, even the first, but not themselves" with sce
     ann.send(Server.people.set_disabled(id_of(ann, "admin"), true))
     expect first.send(Server.people.list()) fails e and e.kind is :signed_out
     expect ann.send(Server.people.set_disabled(ann_id, true)) fails e and e.kind is :forbidden
+  })
+}
+
+// ## Invitations that haven't been accepted
+
+fn names_listed(staff: TestClient) -> List<Text> {
+  staff.send(Server.people.list()).map(it => it.name)
+}
+
+test "a disabled admin can't get back in by an invitation that they left" with scenarios {
+  play(() => {
+    (admin, (bo, bo_id)) = (signed_in("admin"), invited("bo", :admin))
+    code = link_from(bo, "spare", :admin)
+    admin.send(Server.people.set_disabled(bo_id, true))
+    expect accept(code) fails _
+    expect names_listed(admin) == ["Admin", "bo"]
+
+    // For ten minutes after a mail, nobody would be sent another anyway.
+    wait(11m)
+    since = checkpoint()
+    anonymous().send(Server.reset.send_link("spare@example.com"))
+    wait(1m)
+    expect since.outgoing_calls("MAIL").is_empty()
+
+    admin.send(Server.people.set_disabled(bo_id, false))
+    expect accept(code) fails _
+    expect names_listed(admin) == ["Admin", "bo"]
+    expect invited("spare").0.send(Server.account.my_name()) == "spare"
+  })
+}
+
+test "a demotion ends just the waiting invitations that its subject was the last to send"
+    with scenarios {
+  play(() => {
+    (admin, (mo, mo_id)) = (signed_in("admin"), invited("mo", :moderator))
+    (cys, _, eds) = (link_from(mo, "cy"), link_from(mo, "di"), link_from(mo, "ed"))
+    accept(cys)
+    dis = link_from(admin, "di")
+    admin.send(Server.people.set_role(mo_id, :shopper))
+
+    expect signed_in("cy").send(Server.account.my_name()) == "cy"
+    accept(dis)
+    expect accept(eds) fails _
   })
 }
