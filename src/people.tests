@@ -14,17 +14,17 @@ pub fn invited(name: Str, role: Role = :shopper) -> (TestClient, Text) {
 }
 
 // Sends an invitation, and returns the code in its link.
-fn link_from(sender: TestClient, name: Str, role: Role = :shopper) -> Text {
+pub fn link_from(sender: TestClient, name: Str, role: Role = :shopper) -> Text {
   since = checkpoint()
   sender.send(Server.people.invite(name, "{name}@example.com", role))
   mailed_code(name, since)
 }
 
-fn accept(code: Str) {
+pub fn accept(code: Str) {
   anonymous().send(Server.reset.set_password(code, "a-password"))
 }
 
-fn id_of(staff: TestClient, name: Str) -> Text {
+pub fn id_of(staff: TestClient, name: Str) -> Text {
   everyone = staff.send(Server.people.list())
   copy (everyone.first_where(it => it.email == "{name}@example.com") else panic("not listed")).id
 }
