@@ -34,6 +34,10 @@ Privacy:
 11. Only I can see or change the screen reader that's recorded for me. A report shows the one that it was made with.
 12. Only I and the moderators can see my suggestions, my email address, or why my report was taken down.
 
+Accounts:
+
+13. An invitation that hasn't been accepted ends, just as if it had been withdrawn, when whoever sent it last is disabled or given a lower role. Enabling or promoting them doesn't bring it back.
+
 ## Other rules
 - The list of screen readers is fixed, and has no "other", which would pool software that behaves differently. VoiceOver on a Mac and on an iPhone count as two.
 - A report starts with its author's screen reader, but can name another. Changing the recorded one leaves earlier reports alone.

@@ -5,7 +5,7 @@ Blind shoppers rate an online store's search, product page, basket and payment, 
     ADMIN_EMAIL=you@example.com ADMIN_PASSWORD=a-long-password stet run --watch
     stet prove --thorough && stet test --thorough --scripts
 
-Open http://127.0.0.1:8081, sign in as that admin, and add stores under Manage. Anyone can join, with a mailed code that `stet run` prints. Admins appoint moderators, and can demote or disable each other. An invitation outlasts whoever sent it, so after disabling an admin, look under People for any that they left. The tests and `--watch` need Node 22.15 or later.
+Open http://127.0.0.1:8081, sign in as that admin, and add stores under Manage. Anyone can join, with a mailed code that `stet run` prints. Admins appoint moderators, and can demote or disable each other. Disabling or demoting someone ends the invitations that they sent, unless those have been accepted. An invitation from before the app saved senders has none, so it stays: look under People for any, and delete it or send it again. The tests and `--watch` need Node 22.15 or later.
 
 Start reading at share/journey.stet and src/latest.stet, which decide the verdicts. src/state.stet has the data and its rules, src/access.stet says who may see what, and site/src/ is the page.
 

@@ -10,6 +10,7 @@ import server/compression
 import server/config
 import server/earlier_pages
 import server/http
+import server/members
 import server/private_rows
 import server/saved_state
 import ./access
@@ -24,6 +25,10 @@ claim never uses private_rows.read_as except [access.own, access.suggestion_to_a
 
 // A bare name only goes to its owner, or beside its email address in the moderators' list.
 claim never uses account.name_of except [account.introduce, account.my_name, people.list]
+
+// Nobody is disabled or demoted without their invitations ending. An invitee has sent none.
+claim never uses members.disable except [people.set_disabled]
+claim never uses members.set_role except [people.set_role, people.Invitation.save]
 
 fn main() {
   system.private_file_modes()  // so that this machine's other users can't read what it saves

@@ -19,6 +19,12 @@ pub type UserName = Text
 pub type Reason = Text
   where not it.is_blank() and it.char_count() <= 500, "Give a reason, in up to 500 characters."
 
+pub data InviterIndexes { sender: store.Index<Text> }
+
+pub InviterIndexes is store.Indexes<Text, Text> {
+  fn add_keys(edit self, _invitee_id: Text, sender_id: Text) { @sender.add(sender_id) }
+}
+
 pub data Profile { software: Software }
 
 // A store that's taken off the list keeps its row, and so its reports.
@@ -111,6 +117,9 @@ pub type State {
   pub profiles: store.Table<Text, Private<Profile>> = store.Table(),                   // by user id
   pub stores: store.Table<Text, Store, store.InMemory, StoreIndexes> = store.Table(),  // by id
 
+  // By an invitee's id, the id of whoever invited them last. They may have accepted since.
+  pub inviters: store.Table<Text, Text, store.InMemory, InviterIndexes> = store.Table(),
+
   // By id. An id sorts after all the earlier ones, so the latest report has the greatest.
   pub reports: store.Table<Text, Report, store.InMemory, ReportIndexes> = store.Table(),
 
@@ -174,7 +183,7 @@ pub State is saved_state.Stored {
   // nothing is saved. To add a rule, copy one of these, and test it in state.tests.
   fn rules(before: State, after: State, edit tx: saved_state.Tx) {
     // A new table won't compile until it's listed here. Give it a rule, or write `name: _`.
-    State { names, profiles, stores, reports, takedowns, suggestions, replies } = after
+    State { names, profiles, stores, inviters, reports, takedowns, suggestions, replies } = after
 
     only_own_name = names.all_changes(before.names, (member_id, _, _) => member_id == tx.user_id)
     tx.guard_rule(
@@ -204,6 +213,16 @@ pub State is saved_state.Stored {
     )
 
     tx.guard_rule("a store can't take another's name", names_differ)
+
+    invited_honestly = inviters.all_changes(before.inviters, (_, _, sender_id) => {
+      is_moderator and (sender_id is none or sender_id == tx.user_id)
+    })
+
+    kept_invited_honestly = tx.keeps_rule(
+      "only a moderator sends or ends an invitation, and sends it in their own name",
+      invited_honestly,
+    )
+    proved require kept_invited_honestly
 
     filed_honestly = reports.all_changes(before.reports, (_, old_report, new_report) => {
       (none, some(report)) = (old_report, new_report) else return true
@@ -308,7 +327,16 @@ pub State is saved_state.Stored {
 
   // These are true of every row, so a start tests the saved ones too.
   fn invariants(before: State, after: State, edit checks: saved_state.Checks) {
-    State { names: _, profiles, stores: _, reports: _, takedowns, suggestions, replies } = after
+    State {
+      names: _,
+      profiles,
+      stores: _,
+      inviters: _,
+      reports: _,
+      takedowns,
+      suggestions,
+      replies,
+    } = after
 
     // The rules go by a row's key, and reading goes by its owner. If the two differed, a notice
     // could be left where its author can't read it, or a row be shown to someone else.

@@ -24,6 +24,7 @@ fn is_allowed(user_id: Str, role: Int = 0, make_edit: fn(edit State)) -> Bool {
   before.stores.insert("quill", sample_store("quill"))
   before.stores.insert("gone", Store { ..sample_store("gone"), is_listed: false })
   before.reports.insert("1", report_by("ann"))
+  before.inviters.insert("cy", "bo")
   leave_notice(edit before, "0")
   before.suggestions.insert(("ann", "1"), Private("ann", Suggestion {
     listing: sample_store("fern").listing,
@@ -85,6 +86,15 @@ test "only a shopper can record their own screen reader" {
   profile = Private("ann", Profile { software: :orca })
   expect is_allowed("ann", current => current.profiles.put("ann", profile))
   expect not is_allowed("admin", Role.admin.rank(), current => current.profiles.put("ann", profile))
+}
+
+test "only a moderator sends or ends an invitation, and sends it in their own name" {
+  rank = Role.moderator.rank()
+  expect is_allowed("mo", rank, current => current.inviters.put("cy", "mo"))
+  expect not is_allowed("mo", rank, current => current.inviters.put("cy", "admin"))
+  expect not is_allowed("ann", current => current.inviters.put("cy", "ann"))
+  expect is_allowed("mo", rank, current => current.inviters.remove("cy"))
+  expect not is_allowed("ann", current => current.inviters.remove("cy"))
 }
 
 test "a report is filed in one's own name, dated now, on a listed store" {
