@@ -3,13 +3,14 @@ import test_tabs { css, open_tab }
 import server/scenarios { TestClient, anonymous, wait }
 import ../share/catalog { Listing }
 import ../share/software { Software }
-import ./account { joined, signed_in }
+import ./account { joined, joined_as, signed_in }
 import ./guide
 import ./main { play }
+import ./people { invited }
 import ./profile { shopper }
 import ./reports { correct_to, filed, rate, rated, shown }
 import ./stores { listed_store }
-import ./suggestions
+import ./suggestions { suggested }
 import ./takedowns
 
 with scenarios, test_tabs
@@ -143,6 +144,39 @@ test "an edit takes a report to the top of the moderators' list, and of no other
 
     correct_to(bo, bos[0], rated(:nvda, "- - - impossible"))
     expect moderated_ids(admin) == [anns] + bos.reversed()
+  })
+}
+
+test "a moderator tells two shoppers of one name apart by their addresses" {
+  play(() => {
+    (mo, bo, quill) = (invited("mo", :moderator).0, joined("bo"), listed_store("Quill"))
+    for (mailbox, verdict, store_name) in [("ann", "impossible", "Fern"), ("imp", "easy", "Volt")] {
+      ann_lee = joined_as("Ann Lee", mailbox)
+      _ = (filed(ann_lee, quill, :nvda, "- - - {verdict}"), suggested(ann_lee, store_name))
+    }
+
+    office = mo.open_tab("/manage/reports")
+    expect office.texts(css(".report :is(.email, dd)")) == [
+      "Author's email: imp@example.com", "Easy",
+      "Author's email: ann@example.com", "Impossible",
+    ]
+    office.visit("/manage")
+    expect office.texts(css(".card :is(h3, .email)")) == [
+      "Fern", "Shopper's email: ann@example.com",
+      "Volt", "Shopper's email: imp@example.com",
+    ]
+
+    for reader in [mo, bo, anonymous()] {
+      expect not reader.post_call(Server.history.of_store(quill, none)).contains("@")
+      expect not reader.post_call(Server.guide.store(quill, :nvda)).contains("@")
+    }
+
+    for outsider in [bo, anonymous()] {
+      expect outsider.send(Server.history.everyones(none)) fails e
+        and e.kind is :forbidden | :signed_out
+      expect outsider.send(Server.suggestions.waiting()) fails e
+        and e.kind is :forbidden | :signed_out
+    }
   })
 }
 
