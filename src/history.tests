@@ -183,7 +183,7 @@ test "a moderator tells two shoppers of one name apart by their addresses" {
 // Fills each list with rows that are alike in all but one way, and returns an admin who has some of
 // each kind.
 fn near_twins() -> TestClient {
-  (admin, ann, bo) = (signed_in("admin"), joined("ann"), joined("bo"))
+  (admin, ann, bo) = (signed_in("admin"), joined_as("Lee", "ann"), joined_as("Lee", "bo"))
   (quill, fern) = (listed_store("Quill"), listed_store("Fern"))
   for _ in 0..2 {
     for store_id in [quill, fern] {

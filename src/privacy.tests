@@ -3,7 +3,7 @@
 import calls { Seen }
 import server/scenarios { Reply, TestClient, anonymous, checkpoint }
 import server/two_worlds
-import ./account { joined, mailed_code, signed_in }
+import ./account { joined, joined_as, mailed_code, signed_in }
 import ./main { play }
 import ./people { invited }
 import ./profile
@@ -44,6 +44,33 @@ test "only moderators can tell what a shopper's email address is" {
     )
     pry(outsiders)
   })
+}
+
+fn join_and_write(mailbox: Str, store_id: Str) -> Reply {
+  ann = joined_as("Ann", mailbox)
+  _ = (filed(ann, store_id, :jaws, "easy - - -"), suggested(ann, "Quill"))
+  ann.post_call(Server.account.my_name())
+}
+
+test "nor does a report or a suggestion give its author's address to anyone else" {
+  set_time_limit(5m)
+
+  // two_worlds would join and sign in with Ann's own mailed code and password. The next test tries
+  // those two routes.
+  two_worlds.run(
+    play,
+    worlds => {
+      (fern, outsiders) = (listed_store("Fern"), [joined("bo"), anonymous()])
+      _ = worlds.secretly_either(
+        owner: signed_in("admin"),
+        outsiders: outsiders,
+        () => join_and_write("ann", fern),
+        () => join_and_write("amy", fern),
+      )
+      pry(outsiders)
+    },
+    except: ["POST /_calls/account/join", "POST /_calls/account/sign_in"],
+  )
 }
 
 fn join_and_ask(name: Str) -> Reply { joined(name).post_call(Server.account.my_name()) }
