@@ -1,7 +1,6 @@
 # Notes
 
 ## Open questions
-- **May two shoppers have the same name?** Today they may. Rule 5 is about accounts, so a stranger can't touch my reports, but can take my name and be mistaken for me. A moderator can't tell our reports apart either, and so may disable the wrong one of us. Names could be made unique, or moderators be shown each author's email address.
 - **Should a disabled shopper's reports still count?** Today they do. Anyone who joins can make 50 stores a day look passable, or push a workaround off a page with 20 reports, and a moderator has to take each one down. Disabling could remove them all, but would also lose an honest leaver's.
 
 ## Rules that always hold
@@ -48,7 +47,8 @@ Accounts:
 - Wherever a store's page quotes an edited report, it gives the day of the last edit as well as the day of filing.
 - When a report is deleted or taken down, the one before it decides again. A disabled shopper's reports still count.
 - A reader's own reports are by "you", and anyone else's by "someone called" their name, so that no name can sound like "you" or "a moderator".
-- A button names its report by screen reader, store, and time to the minute, and its suggestion by website and shopper.
+- Shoppers may share a name. To tell them apart, moderators get the email address with each report in their list of all reports, with each waiting suggestion, and under People. No other screen has it.
+- A button names its report by screen reader, store, and time to the minute, and its suggestion by website and shopper. On a screen that gives the shopper's email address, it says that too.
 - A store that's off the list is in none of a shopper's lists and takes no new reports. Its page can still be read, and its reports corrected.
 - A store's name needs something to read aloud. Case, spacing, invisible characters and punctuation other than &, + and @ make no difference to whether it's taken. Look-alike letters and names that only sound alike are left to the moderator.
 - A website is saved as its host name alone, and "www." makes no difference to whether it's taken. A host with letters outside ASCII has to be typed in its "xn--" form.

@@ -1,19 +1,24 @@
 // Who may see and do what. Queries and mutations get their rows from these functions, and don't
 // test the user themselves.
 import calls
-import server/backend { User }
+import server/backend { Staff, User }
 import server/private_rows { Private }
 import server/store { InMemory, Indexes, Table }
 import ../share/catalog { Listing }
 import ../share/software { Software }
 import ./account
 import ./roles { Role }
-import ./state { Report, State, Store }
+import ./state { Report, State, Store, database }
 
 // ## People
 
 pub fn is_moderator(user: User) -> Bool { user.role >= Role.moderator.rank() }
 pub fn is_admin(user: User) -> Bool { user.role >= Role.admin.rank() }
+
+// People may share a name, so this is how a moderator tells them apart.
+pub fn email_of(_: Staff, user_id: Str) -> Text {
+  database.members().get(user_id)?.name else panic("only an invitee's account is ever removed")
+}
 
 // Returns none if the row is someone else's.
 pub fn own<T>(user: User, stored: Private<T>) -> read T? {

@@ -2,13 +2,14 @@
 import server/backend { Staff, User }
 import ./access
 import ./reports { ShownReport }
-import ./state { Report, State }
+import ./state { Report, State, database }
 
 pub data ListedReport {
   report: ShownReport,
   store_id: Text,
   store_name: Text,
   author: Text,
+  author_email: Text? = none,  // only in the moderators' list of all reports
   may_change: Bool,
   may_take_down: Bool,
 }
@@ -39,6 +40,10 @@ export query of_store(
     every item in result.items { item.author == "a shopper" }
   }
 
+  claim if succeeds {
+    every item in result.items { item.author_email is none }
+  }
+
   newest_first = db.reports.all_with_key(it => it.store, store_id).reversed()
   page =
     newest_first.page(before else "", page_size, (id, saved) => ListedReport(db, user, id, saved))
@@ -53,9 +58,13 @@ export query mine(user: User, db: State, before: Text?) -> ReportPage {
 }
 
 // This goes by when each was last filed or edited, so that no edit escapes the moderators.
-export query everyones(staff: Staff, db: State, before: Text?) -> ReportPage {
-  (user, newest_first) = (User.of_staff(staff), db.reports.all_by(it => it.write_order).reversed())
-  page =
-    newest_first.page(before else "", page_size, (id, saved) => ListedReport(db, user, id, saved))
+export query everyones(staff: Staff, before: Text?) -> ReportPage {
+  db = database.state()  // A query that takes `db` can't read the accounts.
+  newest_first = db.reports.all_by(it => it.write_order).reversed()
+  page = newest_first.page(before else "", page_size, (id, saved) => ListedReport {
+    ..ListedReport(db, User.of_staff(staff), id, saved),
+    author_email: access.email_of(staff, saved.author_id),
+  })
+
   ReportPage { items: page.items, next: page.next }
 }

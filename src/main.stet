@@ -15,16 +15,21 @@ import server/private_rows
 import server/saved_state
 import ./access
 import ./account
+import ./history
 import ./people
 import ./privacy  // so that its claims are proved
 import ./routes
 import ./state { database }
+import ./suggestions
 
 // Nothing else can look inside a private row.
 claim never uses private_rows.read_as except [access.own, access.suggestion_to_answer]
 
 // A bare name only goes to its owner, or beside its email address in the moderators' list.
 claim never uses account.name_of except [account.introduce, account.my_name, people.list]
+
+// An email address only goes with the moderators' lists of all reports and of waiting suggestions.
+claim never uses access.email_of except [history.everyones, suggestions.waiting]
 
 // Nobody is disabled or demoted without their invitations ending. An invitee has sent none.
 claim never uses members.disable except [people.set_disabled]

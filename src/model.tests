@@ -209,12 +209,16 @@ fn World.check_own(self, person: Person) {
   expect @client(person).send(Server.takedowns.mine()).size == @notices[Int(person)]
 }
 
-// Whatever was written last is what a moderator reads first.
+// Whatever was written last is what a moderator reads first, beside its author's address.
 fn World.check_moderators_list(self) {
   oldest_first = @reports
     .map(it => it.id)
     .sorted_by(id => @written.find_last_where(it => it == id) else panic("it was filed"))
   expect moderated_ids(@client(:mo)) == oldest_first.reversed()
+  for listed in @client(:mo).send(Server.history.everyones(none)).items {
+    author = @reports.first_where(it => it.id == listed.report.id)?.author
+    expect listed.author_email == author.map(it => "{it.name}@example.com")
+  }
 }
 
 test "the server agrees with a plain list of reports" (first: [Rating; 3], actions: Actions)

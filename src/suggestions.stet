@@ -6,7 +6,7 @@ import ../share/catalog { Listing }
 import ./access
 import ./account
 import ./listings
-import ./state { Reply, State, Store, Suggestion, max_waiting_suggestions, website_key }
+import ./state { Reply, State, Store, Suggestion, database, max_waiting_suggestions, website_key }
 
 pub type Reason = state.Reason
 pub type Outcome = state.Outcome
@@ -50,13 +50,19 @@ export query mine(user: User, db: State) -> List<OwnSuggestion> {
 // ## For moderators
 // A suggestion never changes, so its id is enough to say what was decided on.
 
-pub data Waiting { key id: Text, listing: Listing, shopper: Text }
+pub data Waiting { key id: Text, listing: Listing, shopper: Text, shopper_email: Text }
 
 // The oldest comes first.
-export query waiting(staff: Staff, db: State) -> List<Waiting> {
+export query waiting(staff: Staff) -> List<Waiting> {
+  db = database.state()  // A query that takes `db` can't read the accounts.
   db.suggestions.all_by(it => it.id).keys().map(((_, id)) => {
     (shopper_id, listing) = access.suggestion_to_answer(db, User.of_staff(staff), id)
-    Waiting { id, listing, shopper: account.introduce(db, shopper_id) }
+    Waiting {
+      id,
+      listing,
+      shopper: account.introduce(db, shopper_id),
+      shopper_email: access.email_of(staff, shopper_id),
+    }
   })
 }
 

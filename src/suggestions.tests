@@ -78,9 +78,9 @@ test "a shopper suggests stores, and reads what became of each" with scenarios, 
     office = signed_in("admin").open_tab("/manage")
     expect office.texts(css("h3")) == ["Quill", "Fern", "Paws", "Volt"]
     expect office.is_visible("Books and music, at paws.example. Suggested by someone called bo.")
-    office.click("Add Quill at quill.example, from someone called ann")
+    office.click("Add Quill at quill.example, from someone called ann (ann@example.com)")
     office.type("Reason to decline Fern", "It has closed.")
-    office.click("Decline Fern at fern.example, from someone called ann")
+    office.click("Decline Fern at fern.example, from someone called ann (ann@example.com)")
     expect office.is_visible("Suggestions: 2 waiting")
 
     tab.reload()

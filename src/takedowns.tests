@@ -22,14 +22,14 @@ test "a report that's taken down stops counting, and only its author is told why
     expect office.texts(css("h2"))
       == ["Quill by someone called bo, with NVDA", "Quill by someone called ann, with NVDA"]
     office.click(
-      "Take down the NVDA report of March 1, 2027 at 9:00 AM on Quill by someone called bo"
+      "Take down the NVDA report of March 1, 2027 at 9:00 AM on Quill by someone called bo (bo@example.com)"
     )
     office.type(css("dialog textarea"), "On second thoughts, no.")
     office.click("Cancel")
     expect office.count(css(".report")) == 2 and office.count(css("dialog")) == 0
 
     office.click(
-      "Take down the NVDA report of March 1, 2027 at 9:00 AM on Quill by someone called bo"
+      "Take down the NVDA report of March 1, 2027 at 9:00 AM on Quill by someone called bo (bo@example.com)"
     )
     office.type(css("dialog textarea"), "It's an advert.")
     office.click("Take it down")

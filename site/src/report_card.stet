@@ -13,6 +13,7 @@ pub view ReportCard(listed: ListedReport, title: Str) {
 
   <article class="card report">
     <h2>"{title}, with {report.software.label}"</h2>
+    if listed.author_email is some(email) { <p class="email">"Author's email: {email}"</p> }
     <p class="muted">
       "Filed on {day_and_time(report.filed_at)}."
       if report.corrected_at is some(moment) { " Edited on {day(moment)}." }

@@ -63,7 +63,7 @@ view WaitingCard(suggestion: Waiting) {
   live name = suggestion.listing.name
 
   // Two shoppers may suggest one name, and only one of their websites be the real store's.
-  live which = "{@name} at {suggestion.listing.website}, from {suggestion.shopper}"
+  live which = "{@name} at {suggestion.listing.website}, from {suggestion.shopper} ({suggestion.shopper_email})"
 
   fn accept() {
     message = "{@name} is on the list."
@@ -77,6 +77,7 @@ view WaitingCard(suggestion: Waiting) {
       <p>
         "{suggestion.listing.category.label}, at {suggestion.listing.website}. Suggested by {suggestion.shopper}."
       </p>
+      <p class="email">"Shopper's email: {suggestion.shopper_email}"</p>
       <div><button aria-label="Add {@which}" on.click={await accept()}>"Add"</button></div>
     </div>
     <form on.submit={await Server.suggestions.decline(suggestion.id, form)}>

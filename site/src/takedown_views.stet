@@ -8,7 +8,8 @@ import ./finding_text { day_and_time, describe }
 
 pub view TakeDownButton(listed: ListedReport) {
   live decision = calls.deciding_on(listed.report)
-  live task_name = "Take down the {describe(listed)} by {listed.author}"
+  live author = listed.author_email.map(email => "{listed.author} ({email})") else listed.author
+  live task_name = "Take down the {describe(listed)} by {@author}"
   var is_asking = false
 
   <div><button aria-label={@task_name} on.click={@is_asking = true}>"Take down"</button></div>
