@@ -1,11 +1,12 @@
 import test_tabs { css }
-import server/scenarios
-import ./account { joined, signed_in }
+import server/scenarios { kill, start }
+import ./account { joined, joined_as, signed_in }
+import ./history
 import ./main { play }
 import ./people { invited }
 import ./profile { shopper }
 import ./reports { correct_to, filed, rated, shown }
-import ./stores { listed_store }
+import ./stores { listed_store, take_off_list }
 
 with scenarios, test_tabs
 
@@ -72,5 +73,48 @@ test "a shopper can't take a report down, and nor can a moderator who hasn't rea
 
     correct_to(ann, id, rated(:nvda, "awkward - - -"))
     expect signed_in("admin").send(taking_down) fails e and e.code == "changed_elsewhere"
+  })
+}
+
+// ## All of one person's reports
+
+test "a moderator takes down all of a vandal's reports at once, for one reason" {
+  play(() => {
+    (ann, imp) = (shopper("ann", :nvda), joined_as("Ann Lee", "imp"))
+    (mo, quill, fern) = (invited("mo", :moderator).0, listed_store("Quill"), listed_store("Fern"))
+    anns = shown(ann, filed(ann, quill, :nvda, "easy easy easy impossible"))
+    _ = (filed(imp, quill, :nvda, "- - - easy"), filed(imp, quill, :jaws, "easy - - -"))
+    _ = filed(imp, fern, :nvda, "easy - - -")
+    take_off_list(mo, fern)
+    expect ann.open_tab("/").is_visible("With NVDA, you can probably finish alone.")
+
+    office = mo.open_tab("/people")
+    office.click("Take down all reports by imp@example.com")
+    expect office.name_of(css("dialog"))
+      == "Take down the 3 reports by someone called Ann Lee (imp@example.com)"
+    office.type(css("dialog textarea"), "On second thoughts, no.")
+    office.click("Cancel")
+    expect imp.send(Server.history.mine(none)).items.size == 3 and office.count(css("dialog")) == 0
+
+    office.click("Take down all reports by imp@example.com")
+    office.type(css("dialog textarea"), "These are false.")
+    office.click("Take them down")
+    expect office.is_visible("You took down 3 reports by imp@example.com.")
+    expect not office.is_visible("Take down all reports by imp@example.com")
+    expect office.is_focused(css(".list li:nth-child(3)"))
+      and office.has_text(css(".list li:nth-child(3)"), "imp@")
+
+    if each(false, true) {
+      kill()
+      start([])
+    }
+
+    expect ann.open_tab("/").is_visible("With NVDA, the first barrier is payment.")
+    expect shown(ann, anns.id) == anns
+    tab = signed_in("imp").open_tab("/reports")
+    expect tab.count(css(".report")) == 0
+    expect tab.texts(css(".takedown p")) == ["Quill", "Quill", "Fern"].map(name => {
+      "A moderator took down your report of March 1, 2027 at 9:00 AM on {name}, and said: These are false."
+    })
   })
 }
