@@ -4,6 +4,7 @@ import ./account { joined, joined_as, signed_in }
 import ./history
 import ./main { play }
 import ./people { invited }
+import ./roles { Role }
 import ./profile { shopper }
 import ./reports { correct_to, filed, rated, shown }
 import ./stores { listed_store, take_off_list }
@@ -116,5 +117,25 @@ test "a moderator takes down all of a vandal's reports at once, for one reason" 
     expect tab.texts(css(".takedown p")) == ["Quill", "Quill", "Fern"].map(name => {
       "A moderator took down your report of March 1, 2027 at 9:00 AM on {name}, and said: These are false."
     })
+  })
+}
+
+test "that's offered for just those who have reports and whom the reader may disable" {
+  play(() => {
+    (own_role, their_role) = (each(Role.moderator, :admin), Role.all[each(0..3)])
+    ((mo, _), (imp, imp_id), _) =
+      (invited("mo", own_role), invited("imp", their_role), invited("quiet"))
+    quill = listed_store("Quill")
+    _ = (filed(mo, quill, :nvda, "easy - - -"), filed(imp, quill, :nvda, "easy - - -"))
+    if each(false, true) {
+      signed_in("admin").send(Server.people.set_disabled(imp_id, true))
+    }
+
+    office = mo.open_tab("/people")
+    offered = ["admin", "mo", "imp", "quiet"].filter(
+      name => office.is_visible("Take down all reports by {name}@example.com")
+    )
+    may_disable = mo.post_call(Server.people.set_disabled(imp_id, true)).status() == 200
+    expect offered.join(" ") == if may_disable { "imp" } else { "" }
   })
 }
