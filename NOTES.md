@@ -1,7 +1,6 @@
 # Notes
 
 ## Open questions
-- **Should a disabled shopper's reports still count?** Today they do. Anyone who joins can make 50 stores a day look passable, or push a workaround off a page with 20 reports, and a moderator has to take each one down. Disabling could remove them all, but would also lose an honest leaver's.
 
 ## Rules that always hold
 Who may see and do what:
@@ -36,6 +35,7 @@ Privacy:
 Accounts:
 
 13. An invitation that hasn't been accepted ends, just as if it had been withdrawn, when whoever sent it last is disabled or given a lower role. Enabling or promoting them doesn't bring it back.
+14. Only someone who may disable me can take down all of my reports at once. That leaves none of mine, even on stores that are off the list, and changes nobody else's. If any can't go, none does.
 
 ## Other rules
 - The list of screen readers is fixed, and has no "other", which would pool software that behaves differently. VoiceOver on a Mac and on an iPhone count as two.
@@ -46,6 +46,7 @@ Accounts:
 - The moderators' list of all reports goes by when each was last filed or edited, newest first. A save that changes nothing doesn't move it. The other lists of reports go by filing.
 - Wherever a store's page quotes an edited report, it gives the day of the last edit as well as the day of filing.
 - When a report is deleted or taken down, the one before it decides again. A disabled shopper's reports still count.
+- Taking down all of someone's reports is offered under People, if they have any, whether or not they're disabled, and doesn't disable them. The moderator is told whose they are and how many, gives one reason and confirms. Those that the person has at that moment go, even one that was filed while the question was open, and the moderator is told how many went. The author gets a notice for each.
 - A reader's own reports are by "you", and anyone else's by "someone called" their name, so that no name can sound like "you" or "a moderator".
 - Shoppers may share a name. To tell them apart, moderators get the email address with each report in their list of all reports, with each waiting suggestion, and under People. No other screen has it.
 - A button names its report by screen reader, store, and time to the minute, and its suggestion by website and shopper. On a screen that gives the shopper's email address, it says that too.

@@ -2,6 +2,7 @@
 // test the user themselves.
 import calls
 import server/backend { Staff, User }
+import server/members { Member, Members }
 import server/private_rows { Private }
 import server/store { InMemory, Indexes, Table }
 import ../share/catalog { Listing }
@@ -14,6 +15,12 @@ import ./state { Report, State, Store, database }
 
 pub fn is_moderator(user: User) -> Bool { user.role >= Role.moderator.rank() }
 pub fn is_admin(user: User) -> Bool { user.role >= Role.admin.rank() }
+
+// Whether they may disable this person, and take down all of that person's reports.
+pub fn may_manage(staff: Staff, member: Member) -> Bool {
+  member.role < staff.role
+    or (member.role == staff.role and staff.role >= Role.admin.rank() and member.id != staff.id)
+}
 
 // People may share a name, so this is how a moderator tells them apart.
 pub fn email_of(_: Staff, user_id: Str) -> Text {
@@ -98,6 +105,21 @@ pub fn own_report(db: State, user: User, id: Str) -> Report {
   }
 
   saved
+}
+
+// The ids of all of someone's reports, on any store.
+pub fn reports_to_take_down(
+  db: State,
+  staff: Staff,
+  accounts: Members,
+  author_id: Str,
+) -> List<Text> {
+  member = accounts.get(author_id) else fail calls.not_found("There's no such person.")
+  if not may_manage(staff, member) {
+    fail calls.forbidden("You can only take down all the reports of someone whom you may disable.")
+  }
+
+  db.reports.all_with_key(it => it.author, author_id).keys()
 }
 
 // A report says that its author uses a screen reader, so their name is kept from the open web.

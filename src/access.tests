@@ -63,6 +63,7 @@ fn set_up_users(name: Str) -> Customer {
       "/_calls/suggestions/* except /_calls/suggestions/suggest /_calls/suggestions/mine",
       "/_calls/history/everyones",
       "/_calls/takedowns/take_down",
+      "/_calls/takedowns/take_down_all",
       "/_calls/people/*",
       "/_calls/stores/* except /_calls/stores/one",
     ],

@@ -1,32 +1,70 @@
-// A moderator may take down a report that's abusive or false. Its author is told why.
+// A moderator may take down a report that's abusive or false, or all of one person's. The author
+// is told why.
 import calls { Seen }
-import server/backend { Staff, User }
+import server/backend { Staff, Tx, User }
 import server/private_rows { Private }
 import ./access
 import ./reports { ShownReport }
-import ./state { State, Takedown }
+import ./state { Report, State, Takedown }
 
 pub type Reason = state.Reason
 
-export mutation take_down(_: Staff, edit db: State, seen: Seen<ShownReport>, reason: Reason) {
-  // Just that report goes, and its author's notice has the reason that was given.
-  spec report_id = seen.value.id
-  claim if succeeds {
-    db.reports.row(report_id) is none and db.reports.differs_only_at((old db).reports, report_id)
-  }
+// Whether a report has gone, and its author has a notice of it with this reason.
+spec fn is_taken_down(db: State, id: Text, report: Report, reason: Reason) -> Bool {
+  db.reports.row(id) is none
+    and db.takedowns.row((report.author_id, id)) == Private(report.author_id, Takedown {
+      store_id: report.store_id,
+      filed_at: report.filed_at,
+      reason,
+    })
+}
 
+export mutation take_down(_: Staff, edit db: State, seen: Seen<ShownReport>, reason: Reason) {
+  // Just that report goes.
+  spec report_id = seen.value.id
+  claim if succeeds { db.reports.differs_only_at((old db).reports, report_id) }
   claim if succeeds {
-    (old db).reports.row(report_id) is some(report)
-      and db.takedowns.row((report.author_id, report_id)) == Private(report.author_id, Takedown {
-        store_id: report.store_id,
-        filed_at: report.filed_at,
-        reason,
-      })
+    (old db).reports.row(report_id) is some(report) and is_taken_down(db, report_id, report, reason)
   }
 
   id = seen.value.id
   saved = access.report(db, id)
   seen.check_unchanged(ShownReport(id, saved))
+  replace_with_notice(edit db, id, saved, reason)
+}
+
+// Returns how many went. This takes no `Seen`, or a vandal could hold it off by going on writing.
+export mutation take_down_all(
+  staff: Staff,
+  edit db: State,
+  edit tx: Tx,
+  id: Text,
+  reason: Reason,
+) -> Int {
+  claim succeeds == ((old tx).members.get(id) is some(member) and access.may_manage(staff, member))
+
+  // None of theirs is left, they're told of each, and nobody else's changes.
+  claim if succeeds {
+    every report_id: Text {
+      if (old db).reports.row(report_id) is some(report) and report.author_id == id {
+        is_taken_down(db, report_id, report, reason)
+      } else {
+        db.reports.row(report_id) == (old db).reports.row(report_id)
+      }
+    }
+  }
+
+  claim if succeeds { result == (old db).reports.size() - db.reports.size() }
+
+  report_ids = access.reports_to_take_down(db, staff, tx.members, id)
+  for report_id in report_ids {
+    replace_with_notice(edit db, report_id, access.report(db, report_id), reason)
+  }
+
+  report_ids.size
+}
+
+fn replace_with_notice(edit db: State, id: Str, saved: Report, reason: Reason) {
   takedown = Takedown { store_id: saved.store_id, filed_at: saved.filed_at, reason }
   db.reports.remove(id)
   db.takedowns.put((saved.author_id, id), Private(saved.author_id, takedown))

@@ -1,9 +1,9 @@
 import test_tabs { css }
-import server/scenarios { kill, start }
+import server/scenarios { becomes_true, kill, start }
 import ./account { joined, joined_as, signed_in }
 import ./history
 import ./main { play }
-import ./people { invited }
+import ./people { id_of, invited }
 import ./roles { Role }
 import ./profile { shopper }
 import ./reports { correct_to, filed, rated, shown }
@@ -135,7 +135,62 @@ test "that's offered for just those who have reports and whom the reader may dis
     offered = ["admin", "mo", "imp", "quiet"].filter(
       name => office.is_visible("Take down all reports by {name}@example.com")
     )
+    was_accepted = mo.post_call(Server.takedowns.take_down_all(imp_id, "Untrue.")).status() == 200
     may_disable = mo.post_call(Server.people.set_disabled(imp_id, true)).status() == 200
+    expect was_accepted == may_disable
     expect offered.join(" ") == if may_disable { "imp" } else { "" }
+  })
+}
+
+test "it's refused without a reason, to a shopper, and to a moderator for an admin or themselves" {
+  play(() => {
+    (admin, (mo, mo_id), (ann, ann_id)) =
+      (signed_in("admin"), invited("mo", :moderator), invited("ann"))
+    (everyone, quill) = ([admin, mo, ann], listed_store("Quill"))
+    for author in everyone { _ = filed(author, quill, :nvda, "easy - - -") }
+    before = admin.send(Server.history.everyones(none))
+
+    office = mo.open_tab("/people")
+    office.click("Take down all reports by ann@example.com")
+    office.type(css("dialog textarea"), "  ")
+    office.click("Take them down")
+    expect office.is_visible("Give a reason, in up to 500 characters.")
+    for reason in ["", " "] {
+      body = "\{\"id\":\"{ann_id}\",\"reason\":\"{reason}\"}"
+      expect mo.post("/_calls/takedowns/take_down_all", body).contains("Give a reason")
+    }
+
+    for (asker, id) in [
+      (joined("bo"), ann_id),
+      (ann, ann_id),
+      (mo, id_of(mo, "admin")),
+      (mo, mo_id),
+      (admin, id_of(mo, "admin")),
+    ] {
+      expect asker.send(Server.takedowns.take_down_all(id, "Untrue.")) fails e
+        and e.kind is :forbidden
+    }
+
+    expect mo.send(Server.takedowns.take_down_all("nobody", "Untrue.")) fails e
+      and e.kind is :not_found
+    expect admin.send(Server.history.everyones(none)) == before
+    expect everyone.all(it => it.send(Server.takedowns.mine()).is_empty())
+  })
+}
+
+test "a report that was filed while the moderator typed goes too, and is counted just once" {
+  play(() => {
+    (imp, quill) = (joined("imp"), listed_store("Quill"))
+    _ = filed(imp, quill, :nvda, "easy - - -")
+    office = signed_in("admin").open_tab("/people")
+    office.click("Take down all reports by imp@example.com")
+    expect office.has_text(css("dialog h2"), "Take down the 1 report by")
+    office.type(css("dialog textarea"), "These are false.")
+    _ = filed(imp, quill, :nvda, "- easy - -")
+
+    office.set_network(each(:ok, :lost_reply(1)))
+    office.click("Take them down")
+    expect becomes_true(45s, () => office.is_visible("You took down 2 reports by imp@example.com."))
+    expect imp.send(Server.history.mine(none)).items.is_empty()
   })
 }

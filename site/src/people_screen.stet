@@ -4,6 +4,7 @@ import ../../src/account
 import ../../src/people { Person }
 import ../../src/roles { Role }
 import ./layout { Field, Heading, Layout }
+import ./takedown_views { TakeDownAllButton }
 
 view PeopleScreen() at "/people" in Layout {
   live everyone = await Server.people.list()
@@ -64,6 +65,7 @@ view PersonRow(person: Person, is_admin: Bool) {
       >
         {verb}
       </button>
+      if person.report_count > 0 { <TakeDownAllButton person={person}/> }
       if person.is_invited {
         <button
           aria-label="Delete {person.email}"

@@ -1,8 +1,9 @@
-// Taking a report down, and telling its author.
+// Taking reports down, and telling their author.
 import calls
 import widgets/dialog
 import widgets/toasts
 import ../../src/history { ListedReport }
+import ../../src/people { Person }
 import ../../src/takedowns { Notice }
 import ./finding_text { day_and_time, describe }
 
@@ -34,6 +35,39 @@ pub view TakeDownButton(listed: ListedReport) {
     </dialog.Dialog>
   }
 }
+
+pub view TakeDownAllButton(person: Person) {
+  live task_name = "Take down the {report_count(person.report_count)} by someone called {person.name} ({person.email})"
+  var is_asking = false
+
+  <button aria-label="Take down all reports by {person.email}" on.click={@is_asking = true}>
+    "Take down all reports"
+  </button>
+  if @is_asking {
+    <dialog.Dialog aria-label={@task_name} on.close={@is_asking = false}>
+      <form
+        on.submit={
+          count = await Server.takedowns.take_down_all(person.id, form)
+          @is_asking = false
+          toasts.show("You took down {report_count(count)} by {person.email}.")
+        }
+      >
+        <h2>"{@task_name}?"</h2>
+        <label>
+          "Why? Their author will read this, and it can't be undone."
+          <textarea name="reason" required autofocus></textarea>
+          <small>"Any that they've filed since will go too. This doesn't disable them."</small>
+        </label>
+        <footer>
+          <button class="danger">"Take them down"</button>
+          <button type="button" on.click={@is_asking = false}>"Cancel"</button>
+        </footer>
+      </form>
+    </dialog.Dialog>
+  }
+}
+
+fn report_count(count: Int) -> Text { count.with_noun("report", "reports") }
 
 pub view TakedownNotice(notice: Notice) {
   live which = "your report of {day_and_time(notice.filed_at)} on {notice.store_name}"
