@@ -9,7 +9,7 @@ import ./account { joined }
 import ./guide { Forecast }
 import ./history { moderated_ids }
 import ./main { play }
-import ./people { invited }
+import ./people { id_of, invited }
 import ./profile
 import ./reports { ShownReport, correct_to }
 import ./stores { listed_store }
@@ -33,6 +33,7 @@ type Action =
   | save_unchanged(u8)
   | delete(Person, u8)
   | take_down(Person, u8)
+  | take_down_all(by: Person, author: Person)
   | switch_listing(Person, Shop)
   | record(Person, Reader)
   | set_clock_back
@@ -128,6 +129,20 @@ fn World.act(edit self, action: Action) {
         @notices[Int(author)] += 1
       }
     }
+    :take_down_all(person, author) => {
+      taking_down = Server.takedowns.take_down_all(id_of(@client(:mo), author.name), "Untrue.")
+      (may, count) =
+        (person is :mo and author is not :mo, @reports.count(it => it.author == author))
+      expect is_accepted(() => {
+        told = @client(person).send(taking_down)
+        expect told == count
+      }) == may
+
+      if may {
+        @reports.retain(it => it.author != author)
+        @notices[Int(author)] += count
+      }
+    }
     :switch_listing(person, shop) => {
       entry = anonymous().send(Server.stores.one(@store_ids[Int(shop)]))
       switching = Server.stores.set_listed(Seen.of(entry), not @is_listed[Int(shop)])
@@ -207,6 +222,8 @@ fn World.check_own(self, person: Person) {
   expect @client(person).send(Server.history.mine(none)).items.map(it => it.report.id)
     == own.map(it => it.id)
   expect @client(person).send(Server.takedowns.mine()).size == @notices[Int(person)]
+  listed = @client(:mo).send(Server.people.list()).first_where(it => it.name == person.name)
+  expect listed?.report_count == own.size
 }
 
 // Whatever was written last is what a moderator reads first, beside its author's address.

@@ -184,3 +184,19 @@ test "other shoppers can't tell why a report went, or that a moderator took it d
     pry(outsiders)
   })
 }
+
+test "nor why all of someone's reports went" {
+  set_time_limit(5m)
+  two_worlds.run(play, worlds => {
+    (admin, (ann, ann_id), outsiders) =
+      (signed_in("admin"), invited("ann"), [joined("bo"), anonymous()])
+    seen = Seen.of(shown(ann, filed(ann, listed_store("Fern"), :jaws, "easy - - -")))
+    _ = worlds.secretly_either(
+      owner: ann,
+      outsiders: outsiders,
+      () => admin.post_call(Server.takedowns.take_down_all(ann_id, "They're adverts.")),
+      () => ann.post_call(Server.reports.delete(seen)),
+    )
+    pry(outsiders)
+  })
+}

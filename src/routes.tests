@@ -2,9 +2,10 @@
 import calls { Edit, Seen }
 import tasks
 import test_tabs { css }
-import server/scenarios { anonymous, kill, start, wait }
+import server/scenarios { anonymous, kill, power_loss, set_disk_fault, start, wait }
 import ./account { joined, signed_in }
 import ./main { play }
+import ./people { invited }
 import ./profile { shopper }
 import ./reports { filed, rate, rated, shown }
 import ./stores { listed_store, listing_for, take_off_list }
@@ -62,6 +63,47 @@ test "of a correction and a take-down that are sent at once, just one is saved" 
       left = ann.send(Server.history.mine(none)).items.map(it => it.report.findings.search?.verdict)
       expect if was_taken_down { left.is_empty() } else { left is [some(:awkward)] }
     })
+  })
+}
+
+test "if two moderators take down all of someone's reports at once, each is counted once" {
+  play(() => {
+    simulate(only: [], () => {
+      (admin, (mo, _), (imp, imp_id)) =
+        (signed_in("admin"), invited("mo", :moderator), invited("imp"))
+      (moderators, quill) = ([admin, mo], listed_store("Quill"))
+      for _ in 0..2 { _ = filed(imp, quill, :nvda, "easy - - -") }
+      counts = tasks.map_index(3, i => {
+        if i < 2 {
+          return moderators[i].send(Server.takedowns.take_down_all(imp_id, "Untrue."))
+        }
+
+        _ = filed(imp, quill, :jaws, "easy - - -")
+        0
+      })
+
+      // Only the new one can be left, if it came last.
+      left = imp.send(Server.history.mine(none)).items.map(it => it.report.software)
+      expect left is [] | [:jaws]
+      expect counts.sum() == 3 - left.size
+      expect imp.send(Server.takedowns.mine()).size == counts.sum()
+    })
+  })
+}
+
+test "if the disk fails as all of someone's reports are taken down, all go or none does" {
+  play(() => {
+    (admin, (imp, imp_id), quill) = (signed_in("admin"), invited("imp"), listed_store("Quill"))
+    for _ in 0..3 { _ = filed(imp, quill, :nvda, "easy - - -") }
+    set_disk_fault(:error_after(each(0..4)), optional: true)
+    reply = admin.post_call(Server.takedowns.take_down_all(imp_id, "Untrue."))
+    power_loss()
+    set_disk_fault(:ok)
+    start([])
+
+    counts =
+      (imp.send(Server.history.mine(none)).items.size, imp.send(Server.takedowns.mine()).size)
+    expect counts == (0, 3) or (counts == (3, 0) and reply.status() != 200)
   })
 }
 
