@@ -57,7 +57,16 @@ export mutation take_down_all(
   claim if succeeds { result == (old db).reports.size() - db.reports.size() }
 
   report_ids = access.reports_to_take_down(db, staff, tx.members, id)
-  for report_id in report_ids {
+  for done, report_id in report_ids {
+    invariant db.reports.size() == (old db).reports.size() - done
+    invariant every other: Text {
+      if report_ids[..done].has(other) {
+        (old db).reports.row(other) is some(report) and is_taken_down(db, other, report, reason)
+      } else {
+        db.reports.row(other) == (old db).reports.row(other)
+      }
+    }
+
     replace_with_notice(edit db, report_id, access.report(db, report_id), reason)
   }
 
