@@ -31,7 +31,8 @@ claim never uses account.name_of except [account.introduce, account.my_name, peo
 // An email address only goes with the moderators' lists of all reports and of waiting suggestions.
 claim never uses access.email_of except [history.everyones, suggestions.waiting]
 
-// Nobody is disabled or demoted without their invitations ending. An invitee has sent none.
+// So that nobody is disabled or demoted without their invitations ending. `Invitation.save` only
+// sets an invitee's role, and they've sent none.
 claim never uses members.disable except [people.set_disabled]
 claim never uses members.set_role except [people.set_role, people.Invitation.save]
 

@@ -60,7 +60,8 @@ pub data Report {
   store_id: Text,
   filed_at: Moment,
   corrected_at: Moment? = none,
-  // new at each filing and edit, or "" if the last was before these were saved
+
+  // A new id for each filing and each edit. It's "" in a report from an earlier release.
   write_id: Text = "",
   software: Software,
   findings: Findings,
