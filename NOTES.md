@@ -1,12 +1,13 @@
 # Notes
 
 ## Open questions
+- **Should there be a limit on the invitations that one person has waiting?** Today there's none. A rogue moderator or admin with a script can send 140,000 in a minute. Ending them all is then too much for one change, so disabling or demoting that person is refused, and People is over 50 MB. With 100,000, disabling works. A limit of 1,000 would prevent both.
 
 ## Rules that always hold
 Who may see and do what:
 - A **visitor** can read every store, verdict and report, but never who wrote a report. They can change nothing.
 - A **shopper** also sees authors' names, records their screen reader, files reports, corrects and deletes their own, and suggests stores.
-- A **moderator** is a shopper who also keeps the store list, answers suggestions, takes reports down, and invites and disables shoppers.
+- A **moderator** is a shopper who also keeps the store list, answers suggestions, takes reports down, invites and disables shoppers, and can take down all of a shopper's reports at once.
 - An **admin** is a moderator who also gives out roles.
 
 Verdicts:
@@ -32,9 +33,9 @@ Privacy:
 11. Only I can see or change the screen reader that's recorded for me. A report shows the one that it was made with.
 12. Only I and the moderators can see my suggestions, my email address, or why my report was taken down.
 
-Accounts:
+Undoing a bad actor's work:
 
-13. An invitation that hasn't been accepted ends, just as if it had been withdrawn, when whoever sent it last is disabled or given a lower role. Enabling or promoting them doesn't bring it back.
+13. An invitation that hasn't been accepted ends, just as if it had been withdrawn, when whoever sent it last is disabled or given a lower role. Enabling or promoting them doesn't bring it back. One from before senders were saved has none, and stays.
 14. Only someone who may disable me can take down all of my reports at once. That leaves none of mine, even on stores that are off the list, and changes nobody else's. If any can't go, none does.
 
 ## Other rules
@@ -49,7 +50,7 @@ Accounts:
 - Taking down all of someone's reports is offered under People, if they have any, whether or not they're disabled, and doesn't disable them. The moderator is told whose they are and how many, gives one reason and confirms. Those that the person has at that moment go, even one that was filed while the question was open, and the moderator is told how many went. The author gets a notice for each.
 - A reader's own reports are by "you", and anyone else's by "someone called" their name, so that no name can sound like "you" or "a moderator".
 - Shoppers may share a name. To tell them apart, moderators get the email address with each report in their list of all reports, with each waiting suggestion, and under People. No other screen has it.
-- A button names its report by screen reader, store, and time to the minute, and its suggestion by website and shopper. On a screen that gives the shopper's email address, it says that too.
+- A button names its report by screen reader, store, and time to the minute, and its suggestion by website and shopper. In the moderators' lists, one that names a shopper gives their email address too.
 - A store that's off the list is in none of a shopper's lists and takes no new reports. Its page can still be read, and its reports corrected.
 - A store's name needs something to read aloud. Case, spacing, invisible characters and punctuation other than &, + and @ make no difference to whether it's taken. Look-alike letters and names that only sound alike are left to the moderator.
 - A website is saved as its host name alone, and "www." makes no difference to whether it's taken. A host with letters outside ASCII has to be typed in its "xn--" form.

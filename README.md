@@ -5,7 +5,9 @@ Blind shoppers rate an online store's search, product page, basket and payment, 
     ADMIN_EMAIL=you@example.com ADMIN_PASSWORD=a-long-password stet run --watch
     stet prove --thorough && stet test --thorough --scripts
 
-Open http://127.0.0.1:8081, sign in as that admin, and add stores under Manage. Anyone can join, with a mailed code that `stet run` prints. Admins appoint moderators, and can demote or disable each other. Disabling or demoting someone ends the invitations that they sent, unless those have been accepted. An invitation from before the app saved senders has none, so it stays: look under People for any, and delete it or send it again. The tests and `--watch` need Node 22.15 or later.
+Open http://127.0.0.1:8081, sign in as that admin, and add stores under Manage. Anyone can join, with a mailed code that `stet run` prints. Admins appoint moderators, and can demote or disable each other. The tests and `--watch` need Node 22.15 or later.
+
+Disabling or demoting someone ends the invitations that they were the last to send, unless those have been accepted. **An invitation that was sent before the app saved senders stays,** so look under People for any, and delete it or send it again. Roles that the person gave to others stay too.
 
 Start reading at share/journey.stet and src/latest.stet, which decide the verdicts. src/state.stet has the data and its rules, src/access.stet says who may see what, and site/src/ is the page.
 
@@ -15,13 +17,16 @@ The proofs take Stet's word for its store, and for who is calling. They're about
 Verdicts, in share/journey.stet and src/latest.stet, guide.stet and advice.stet:
 - The store list has each listed store once, and no other. It and a store's page give that store's verdicts for the screen reader that was asked for, or else the one that the reader has recorded.
 - Each step's verdict comes from the saved report with the greatest id among those on that store, step and screen reader (1). A forecast is marked as old exactly when one of those reports is over 365 days old.
-- The report that's quoted under a step is that same one, with its own words and date. Each earlier workaround is from an older report on the same store, step and screen reader.
+- The report that's quoted under a step is that same one, with its own words, date and time of last edit. Each earlier workaround is quoted in the same way, from an older report on the same store, step and screen reader.
 - A store's page compares just the other screen readers that have a verdict there, each with its own verdicts.
 - A store is passable exactly when all four steps have a verdict and none is impossible (2). The first barrier is the earliest impossible step (3), and the steps that one can expect to get through stop before any that's impossible or untried (4). These stop short of the sentences.
 
 Changes, in src/state.stet for every mutation, and beside the mutations themselves:
 - No mutation files a report in someone else's name, or changes its author, store or date. Only its author edits it, and it then has the time of that edit. Only its author removes it, or a moderator who leaves a notice that belongs to that author (5 to 7).
+- An edit doesn't change which report decides a step, unless it adds that report to the step or takes it off, as by changing its screen reader (1).
 - A signed-in shopper's report is accepted exactly when it rates a step, its store is listed and fewer than 50 of their reports are found from the last 24 hours. Those that are found really are theirs and that recent, but finding them all is only tested. It's saved with the screen reader and verdicts that were sent (8). Filing, correcting, deleting or taking down a report changes no other report.
+- Taking down all of someone's reports leaves none of theirs and changes nobody else's. It gives them a notice of each with the reason, and returns how many went (14). It's accepted exactly when `access.may_manage` allows it. That this means whoever may disable them is only tested, for every pair of roles.
+- Only a moderator changes who is saved as an invitation's sender, and can't name anyone but themselves. The compiler checks that only src/people.stet disables someone or sets their role, but that their invitations then end (13) is only tested.
 - Only a moderator changes the store list or answers a suggestion (9), a suggestion can't be changed while it waits, and no store is deleted (10). Nobody changes another's screen reader (11).
 - The page only sends a report's deletion after a yes to a confirmation. That the question names the right report is only tested. This rests on Stet's experimental model of a page.
 
@@ -29,11 +34,13 @@ Privacy, in src/privacy.stet, access.stet, guide.stet and history.stet:
 - Suggestions, their answers, take-down notices and other people's screen readers make no difference to the replies or refusals of the eight queries that src/privacy.stet lists (11, 12). Those are the store list, a store's page, entry and reports, and one's own reports, report, report form and account. Mutations, the moderators' queries and the lists of one's own suggestions and notices aren't among them.
 - `access.own_rows`, which those last two lists use, gives only the caller's own rows, though that it gives all of them is only tested. The compiler checks that just two functions can look inside a private row.
 - A store's page and its reports give a visitor "a shopper" in place of every author.
+- A store's reports have no author's email address beside them, even for a moderator. The compiler checks that only the moderators' lists of all reports and of waiting suggestions call `access.email_of`, but new code could still read the accounts itself, as People does.
 - `access.author_name` says "you" of the reader alone, and to a signed-in reader begins anyone else's name with "someone called". The compiler checks that `account.name_of` gives a bare name only to one's own account and the list of people, but new code could still read `db.names` itself.
 
 ## What's checked as it runs
 A change that breaks one of these is refused, and nothing is saved.
 - A new report's id is greater than every saved report's, which is what makes it the latest.
+- A report that's filed or edited goes behind no other in the order of the moderators' list.
 - No store takes another's name or website (10). Which spellings count as the same is only tested.
 - Only a moderator sets someone else's name.
 - One account has at most 50 reports from the last 24 hours, counted in the same way as above, and ten suggestions waiting.
@@ -42,7 +49,9 @@ A change that breaks one of these is refused, and nothing is saved.
 - The sentences, for all 256 sets of verdicts, and the rest of the page. Of 56 mistakes that were planted in the page, its tests now catch all, though most of those tests were written after seeing which got through.
 - Which earlier workarounds are chosen, whose name is beside each, the verdict before the latest, the order of lists, that a report's notes are saved, and that a fair correction, deletion or take-down is accepted. src/model.tests compares most of these with a plain list, over generated actions and crashes.
 - That no route at all gives away an email address, a screen reader, a suggestion, its answer or the reason for a take-down, or tells a visitor who wrote a report. src/privacy.tests plays each in two worlds. It doesn't compare timing or mail.
-- Which reports are in a store's, one's own and the moderators' lists of whole reports, and what those lists say of each.
+- Which reports are in a store's, one's own and the moderators' lists of whole reports, and what those lists say of each, including whose email address is beside a report or a suggestion.
+- That an invitation ends just when its last sender is disabled or demoted. src/invitations.tests compares that with a plain list, over generated actions and crashes.
+- That a failing disk leaves all of someone's reports taken down or none.
 - Accounts and roles, and screens that are out of date.
 - Calls that arrive together. The gate tries about a dozen orders of each race, and `stet test src/routes.tests --only "at once" --for 1m` tries thousands.
 
