@@ -56,7 +56,9 @@ pub view TakeDownAllButton(person: Person) {
         <label>
           "Why? Their author will read this, and it can't be undone."
           <textarea name="reason" required autofocus></textarea>
-          <small>"Any that they've filed since this count will go too. This doesn't disable them."</small>
+          <small>
+            "Any that they've filed since this count will go too. This doesn't disable them."
+          </small>
         </label>
         <footer>
           <button class="danger">"Take them down"</button>
