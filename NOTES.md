@@ -1,12 +1,12 @@
 # Notes
 
 ## Open questions
-- **Should there be a limit on the invitations that one person has waiting?** Today there's none. A rogue moderator or admin with a script can send 140,000 in a minute. Ending them all is then too much for one change, so disabling or demoting that person is refused, and People is over 50 MB. With 100,000, disabling works. A limit of 1,000 would prevent both.
+None.
 
 ## Rules that always hold
 Who may see and do what:
 - A **visitor** can read every store, verdict and report, but never who wrote a report. They can change nothing.
-- A **shopper** also sees authors' names, records their screen reader, files reports, corrects and deletes their own, and suggests stores.
+- A **shopper** also sees authors' names, records their screen reader, files reports, corrects and deletes their own, suggests stores, and follows them.
 - A **moderator** is a shopper who also keeps the store list, answers suggestions, takes reports down, invites and disables shoppers, and can take down all of a shopper's reports at once.
 - An **admin** is a moderator who also gives out roles.
 
@@ -37,6 +37,20 @@ Undoing a bad actor's work:
 
 13. An invitation that hasn't been accepted ends, just as if it had been withdrawn, when whoever sent it last is disabled or given a lower role. Enabling or promoting them doesn't bring it back. One from before senders were saved has none, and stays.
 14. Only someone who may disable me can take down all of my reports at once. That leaves none of mine, even on stores that are off the list, and changes nobody else's. If any can't go, none does.
+15. Nobody can send a new invitation while they have 1,000 waiting, so that ending them all never stands in the way of disabling that person.
+
+Following:
+
+16. A follow has news exactly when its answer differs from the one that I was last told. An answer is passable, too early to say, first barrier at a named step, or off the list. I'm told:
+    - the answer that the page showed, when I begin following;
+    - the answer beside "Got it", when I press that, even if there's a newer one;
+    - the new answer, when my own filing, edit or deletion changes it;
+    - the answer in an email, when the mail relay accepts that.
+17. Nobody else, not even a moderator, can see or change what I follow.
+18. The new answer in any news or email is what the store's page said at that moment, for that screen reader.
+19. No email of news goes while I'm disabled or have it turned off, or within 24 hours of the last. A crash may repeat one, but never loses news.
+20. Such an email never has a report's words or author, and its subject names no store or screen reader.
+21. However many follow a store, no report, take-down or change to the list is refused or kept waiting because of them.
 
 ## Other rules
 - The list of screen readers is fixed, and has no "other", which would pool software that behaves differently. VoiceOver on a Mac and on an iPhone count as two.
@@ -51,8 +65,13 @@ Undoing a bad actor's work:
 - A reader's own reports are by "you", and anyone else's by "someone called" their name, so that no name can sound like "you" or "a moderator".
 - Shoppers may share a name. To tell them apart, moderators get the email address with each report in their list of all reports, with each waiting suggestion, and under People. No other screen has it.
 - A button names its report by screen reader, store, and time to the minute, and its suggestion by website and shopper. In the moderators' lists, one that names a shopper gives their email address too.
-- A store that's off the list is in none of a shopper's lists and takes no new reports. Its page can still be read, and its reports corrected.
+- A store that's off the list is in none of a shopper's lists but Following, and takes no new reports or follows. Its page can still be read, and its reports corrected.
 - A store's name needs something to read aloud. Case, spacing, invisible characters and punctuation other than &, + and @ make no difference to whether it's taken. Look-alike letters and names that only sound alike are left to the moderator.
 - A website is saved as its host name alone, and "www." makes no difference to whether it's taken. A host with letters outside ASCII has to be typed in its "xn--" form.
 - A shopper can have 50 reports from the last 24 hours, and ten suggestions waiting. Reports that have gone don't count. Nor do corrections, which have no limit of their own.
+- Sending one's own waiting invitation again doesn't add to one's 1,000, but sending someone else's does. One whose link has expired waits until it's deleted.
+- A follow is of one store with one screen reader, and a shopper can have 100, counting those that are off the list. Following again changes nothing, and nor does recording another screen reader.
+- Following lists those with news first, and then goes by the names of the store and the screen reader. The store list says how many have news.
+- A moderator gets news of their own take-downs and changes to the list, like anyone else.
+- Email is off until it's turned on under Following. One email then gives all of a shopper's news as it stands, within an hour of there being any or of the 24 hours ending. Turning it off and on doesn't shorten those. One that fails is tried again for as long as there's news.
 - A screen doesn't change while it's being read, since that would lose a screen reader's place. It catches up at the next link or save, or on coming back to its tab.
