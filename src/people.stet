@@ -4,6 +4,7 @@
 //
 // Nothing here sets a password or an address, since whoever can do that can sign in as anyone, and
 // read what's private to them. People choose their own passwords, by a link that's mailed to them.
+import calls
 import server/backend { After, Staff, Tx }
 import server/members
 import server/password_reset
@@ -13,7 +14,7 @@ import ./account { UserName }
 import ./account_mail
 import ./roles
 import ./roles { Role }
-import ./state { database, State }
+import ./state { database, max_waiting_invitations, State }
 
 // If the role went to whoever joined first, a stranger could take over a new server. If no admin
 // can sign in, a new ADMIN_EMAIL adds another, who can then disable the old ones.
@@ -66,8 +67,23 @@ Invitation is backend.Change {
     if @role is not :shopper { roles.check_at_least(staff.role, :admin) }
     member = password_reset.invite(edit tx, @email, members.as_staff(staff), database)
     members.set_role(edit tx, member.id, @role.rank(), members.as_staff(staff), database)
+    if db.inviters.get(member.id) != tx.user_id { make_room_to_invite(edit db, tx) }
     db.names.put(member.id, @name)
     db.inviters.put(member.id, tx.user_id)
+  }
+}
+
+// Forgets who has accepted the caller's invitations, and fails if too many are still waiting.
+fn make_room_to_invite(edit db: State, tx: Tx) {
+  if db.inviters.count_by(it => it.sender, tx.user_id) < max_waiting_invitations { return }
+  for id in db.inviters.all_with_key(it => it.sender, tx.user_id).keys() {
+    if tx.members.get(id)?.invited != true { db.inviters.remove(id) }
+  }
+
+  if db.inviters.count_by(it => it.sender, tx.user_id) >= max_waiting_invitations {
+    fail calls.invalid(
+      "You can only have {max_waiting_invitations.with_commas()} invitations waiting. Send more once some are accepted or deleted."
+    )
   }
 }
 

@@ -1,3 +1,4 @@
+import tasks
 import test_tabs { css, open_tab }
 import server/scenarios { TestClient, anonymous, checkpoint, wait }
 import ./account { mailed_code, signed_in }
@@ -119,5 +120,43 @@ test "a demotion ends just the waiting invitations that its subject was the last
     expect signed_in("cy").send(Server.account.my_name()) == "cy"
     accept(dis)
     expect accept(eds) fails _
+  })
+}
+
+fn invite_guest(sender: TestClient, number: Int) {
+  sender.send(Server.people.invite("Guest", "guest-{number}@example.com", :shopper))
+}
+
+test "one person can have 1,000 invitations waiting, and disabling them ends them all"
+    with scenarios, test_tabs {
+  set_time_limit(5m)
+  play(() => {
+    (admin, (mo, mo_id)) = (signed_in("admin"), invited("mo", :moderator))
+    office = mo.open_tab("/people")
+    (_, _) = (link_from(admin, "cy"), link_from(mo, "di"))
+    for number in 2..=1_000 { invite_guest(mo, number) }
+
+    office.type("Their name", "ed")
+    office.type("Their email", "ed@example.com")
+    office.click("Invite")
+    expect office.is_visible(
+      "You can only have 1,000 invitations waiting. Send more once some are accepted or deleted."
+    )
+
+    // Sending the admin's again would make it Mo's.
+    expect link_from(mo, "cy") fails e and e.kind is :invalid
+    wait(1h)
+    accept(link_from(mo, "DI"))
+
+    // That left room for just one, even if several are sent at once.
+    replies = tasks.map_index(
+      3,
+      i => mo.post_call(Server.people.invite("Late", "late-{i}@example.com", :shopper)),
+    )
+    expect replies.count(it => it.contains("1,000 invitations waiting")) == 2
+    expect admin.send(Server.people.list()).count(it => it.is_invited) == 1_001
+
+    admin.send(Server.people.set_disabled(mo_id, true))
+    expect names_listed(admin) == ["Admin", "mo", "cy", "DI"]
   })
 }

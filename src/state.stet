@@ -141,6 +141,9 @@ pub State is store.Tables
 pub const max_daily_reports = 50
 pub const max_waiting_suggestions = 10
 
+// Disabling someone ends all of their waiting invitations, which has to fit in one change.
+pub const max_waiting_invitations = 1_000
+
 // The ids of an author's reports from the last 24 hours. It stops looking at one over the limit.
 pub fn recent_reports(db: State, author_id: Str, now: Moment) -> List<Text> {
   // Nobody is held back by someone else's report, an old one, or one that's counted twice.
@@ -224,6 +227,14 @@ pub State is saved_state.Stored {
       invited_honestly,
     )
     proved require kept_invited_honestly
+
+    few_invitations = inviters.all_new_values(
+      before.inviters,
+      sender_id => copy sender_id,
+      sender_id => inviters.count_by(it => it.sender, sender_id) <= max_waiting_invitations,
+    )
+
+    tx.guard_rule("one person can only have so many invitations waiting", few_invitations)
 
     filed_honestly = reports.all_changes(before.reports, (_, old_report, new_report) => {
       (none, some(report)) = (old_report, new_report) else return true

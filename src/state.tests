@@ -97,6 +97,23 @@ test "only a moderator sends or ends an invitation, and sends it in their own na
   expect not is_allowed("ann", current => current.inviters.remove("cy"))
 }
 
+test "one person can only have so many invitations waiting" {
+  over = each(0, 1)
+  expect is_allowed("mo", Role.moderator.rank(), current => {
+    for i in 0..1_000 + over { current.inviters.put("guest-{i}", "mo") }
+  }) == (over == 0)
+}
+
+test "someone who had more from before the limit can still send one again, or end one" {
+  var before = State {}
+  for i in 0..1_002 { before.inviters.insert("guest-{i}", "mo") }
+  var after = copy before, tx = saved_state.fake_tx("mo", Moment.epoch(), Role.moderator.rank())
+  after.inviters.put("guest-0", "mo")
+  after.inviters.remove("guest-1")
+  saved_state.run_rules(before, after, edit tx)
+  expect tx.broken_rule is none
+}
+
 test "a report is filed in one's own name, dated now, on a listed store" {
   expect is_allowed("bo", current => current.reports.put("2", report_by("bo")))
   postdated = Report { ..report_by("bo"), filed_at: Moment.epoch() + 24h }
