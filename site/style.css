@@ -107,7 +107,7 @@ main { overflow-wrap: anywhere }
 .verdict { color: var(--tone); font-weight: 650 }
 .dated { display: block; white-space: normal }
 .typed { white-space: pre-line }
-a.button { max-width: 100%; white-space: normal }
+a.button, .wrapping { max-width: 100%; white-space: normal }
 .workaround { padding: 0.6rem 0.9rem; border-radius: 0.5rem; background: color-mix(in srgb, var(--primary) 10%, var(--card)) }
 
 /* Whole reports */

@@ -8,6 +8,7 @@ import server/store { InMemory, Indexes, Table }
 import ../share/catalog { Listing }
 import ../share/software { Software }
 import ./account
+import ./following { Following }
 import ./roles { Role }
 import ./state { Report, State, Store, database }
 
@@ -58,6 +59,11 @@ pub fn own_software(db: State, user: User) -> Software? {
 
   stored = try db.profiles.get(user.id)
   own(user, stored)?.software
+}
+
+pub fn own_following(db: State, user: User) -> Following {
+  stored = db.following.get(user.id) else return Following {}
+  own(user, stored) else panic("a private row belongs to the person it's filed under")
 }
 
 // ## Stores

@@ -4,6 +4,7 @@ import server/scenarios { TestClient }
 import ../share/journey { Verdict }
 import ../share/software { Software }
 import ./account { joined, signed_in }
+import ./follows { follow }
 import ./main { play }
 import ./people { invited }
 import ./reports { correct_to, filed, rated, shown }
@@ -22,6 +23,7 @@ test "each route keeps users apart" with scenarios {
     :shared("/_calls/guide/*"),
     :shared("/_calls/history/of_store"),
     :shared("/_calls/stores/one"),
+    :shared_input("/_calls/follows/begin", "store_id"),
     :shared_input("/_calls/reports/start", "store_id"),
     :shared_input("/_calls/reports/file", "store_id"),
   ])
@@ -51,6 +53,7 @@ fn set_up_users(name: Str) -> Customer {
     (invited("clerk-{name}", :moderator), invited("left-{name}", :moderator))
   store_id = admin.send(Server.stores.add(listing_for("{name} books")))
   file_every_choice(user, store_id)
+  follow(user, store_id)
   _ = filed(leaver, store_id, :jaws, "easy - - -")
   untrue = shown(user, filed(user, store_id, :orca, "impossible - - -"))
   admin.send(Server.takedowns.take_down(Seen.of(untrue), "{name} made it up."))

@@ -3,6 +3,7 @@ import server/backend
 import server/http
 import ./account
 import ./account_mail
+import ./follows
 import ./guide
 import ./history
 import ./people
@@ -24,6 +25,7 @@ pub fn config() -> http.Config {
 // A file's add_routes serves its queries and mutations.
 pub fn add(edit router: backend.Router) {
   account.add_routes(edit router)
+  follows.add_routes(edit router)
   guide.add_routes(edit router)
   history.add_routes(edit router)
   people.add_routes(edit router)

@@ -9,6 +9,7 @@ import ../share/catalog { Listing }
 import ../share/findings { Findings, rates_a_step }
 import ../share/journey { Step }
 import ../share/software { Software }
+import ./following { Following }
 import ./roles { Role }
 
 // A form shows the message that follows each `where`.
@@ -133,6 +134,10 @@ pub type State {
     Text,
   ), Private<Suggestion>, store.InMemory, SuggestionIndexes> = store.Table(),
   pub replies: store.Table<(Text, Text), Private<Reply>> = store.Table(),
+
+  // By user id. A shopper's follows share a row, since a key that named a store wouldn't be
+  // private.
+  pub following: store.Table<Text, Private<Following>> = store.Table(),
 }
 
 pub State is store.Tables
@@ -187,7 +192,17 @@ pub State is saved_state.Stored {
   // nothing is saved. To add a rule, copy one of these, and test it in state.tests.
   fn rules(before: State, after: State, edit tx: saved_state.Tx) {
     // A new table won't compile until it's listed here. Give it a rule, or write `name: _`.
-    State { names, profiles, stores, inviters, reports, takedowns, suggestions, replies } = after
+    State {
+      names,
+      profiles,
+      stores,
+      inviters,
+      reports,
+      takedowns,
+      suggestions,
+      replies,
+      following,
+    } = after
 
     only_own_name = names.all_changes(before.names, (member_id, _, _) => member_id == tx.user_id)
     tx.guard_rule(
@@ -323,6 +338,12 @@ pub State is saved_state.Stored {
     kept_moderators_reply = tx.keeps_rule("only a moderator answers a suggestion", moderators_reply)
     proved require kept_moderators_reply
 
+    // So a change to a store or a report does no work for its other followers, either.
+    only_own_follows = following.all_changes(before.following, (id, _, _) => id == tx.user_id)
+    kept_only_own_follows =
+      tx.keeps_rule("only a shopper can change what they follow", only_own_follows)
+    proved require kept_only_own_follows
+
     // These are the only tables in which a shopper can have more than one row of their own making.
     few_reports = reports.all_new_values(
       before.reports,
@@ -348,6 +369,7 @@ pub State is saved_state.Stored {
       takedowns,
       suggestions,
       replies,
+      following,
     } = after
 
     // The rules go by a row's key, and reading goes by its owner. If the two differed, a notice
@@ -356,6 +378,7 @@ pub State is saved_state.Stored {
       and takedowns.all_changes(before.takedowns, (key, _, row) => is_owner(key.0, row))
       and suggestions.all_changes(before.suggestions, (key, _, row) => is_owner(key.0, row))
       and replies.all_changes(before.replies, (key, _, row) => is_owner(key.0, row))
+      and following.all_changes(before.following, (id, _, row) => is_owner(id, row))
     kept_owners_match =
       checks.keeps_rule("a private row belongs to the person it's filed under", owners_match)
     proved require kept_owners_match

@@ -1,6 +1,7 @@
 // These tests break each rule in `State.rules` on purpose. The mutations never do, so nothing else
 // would notice if a rule were weakened or removed. The same works for a rule that you add.
 import ../share/findings { Finding }
+import ./following { Follow }
 
 fn sample_store(name: Str) -> Store {
   Store { listing: Listing { name, website: "{name}.example", category: :books } }
@@ -25,6 +26,7 @@ fn is_allowed(user_id: Str, role: Int = 0, make_edit: fn(edit State)) -> Bool {
   before.stores.insert("gone", Store { ..sample_store("gone"), is_listed: false })
   before.reports.insert("1", report_by("ann"))
   before.inviters.insert("cy", "bo")
+  before.following.insert("ann", Private("ann", Following {}))
   leave_notice(edit before, "0")
   before.suggestions.insert(("ann", "1"), Private("ann", Suggestion {
     listing: sample_store("fern").listing,
@@ -86,6 +88,17 @@ test "only a shopper can record their own screen reader" {
   profile = Private("ann", Profile { software: :orca })
   expect is_allowed("ann", current => current.profiles.put("ann", profile))
   expect not is_allowed("admin", Role.admin.rank(), current => current.profiles.put("ann", profile))
+}
+
+test "only a shopper can change what they follow" {
+  var follows = Following {}
+  follows.begin(Follow { store_id: "quill", software: :nvda }, :passable)
+  row = Private("ann", follows)
+  expect is_allowed("ann", current => current.following.put("ann", row))
+  for user_id in ["admin", ""] {
+    expect not is_allowed(user_id, Role.admin.rank(), current => current.following.put("ann", row))
+    expect not is_allowed(user_id, Role.admin.rank(), current => current.following.remove("ann"))
+  }
 }
 
 test "only a moderator sends or ends an invitation, and sends it in their own name" {
@@ -259,4 +272,6 @@ test "a private row belongs to the person it's filed under" {
   expect is_allowed("mo", rank, current => current.takedowns.put(key, takedown)) == is_anns
   expect is_allowed("ann", current => current.suggestions.put(key, suggestion)) == is_anns
   expect is_allowed("mo", rank, current => current.replies.put(key, reply)) == is_anns
+  follows = Private(owner, Following {})
+  expect is_allowed("ann", current => current.following.put("ann", follows)) == is_anns
 }

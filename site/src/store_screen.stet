@@ -3,15 +3,18 @@ import icons { Icon }
 import ../../share/journey { Step }
 import ../../share/software { Software }
 import ../../src/advice { Advice, Testimony }
+import ../../src/follows
 import ../../src/guide
 import ./comparison { Comparison }
 import ./finding_text { FindingText, day }
+import ./follow_views { FollowButton }
 import ./forecast { ForecastText, Track, verdict_class, verdict_label }
 import ./layout { Heading, Layout }
 import ./links
 
 view StoreScreen(id: Text, using: Software? = none) at "/stores/{id}" in Layout {
   live store = await Server.guide.store(id, using)
+  live followed_with = await Server.follows.on_store(id)
 
   <Heading text={@store.entry.listing.name} key={using}/>
   if not @store.entry.is_listed {
@@ -27,6 +30,9 @@ view StoreScreen(id: Text, using: Software? = none) at "/stores/{id}" in Layout 
   }
   if @store.entry.is_listed {
     <StoreLinks id={id} host={@store.entry.listing.website}/>
+  }
+  if @store.forecast is some(shown) and @followed_with is some(followed) {
+    <FollowButton entry={@store.entry} shown={shown} is_followed={followed.has(shown.software)}/>
   }
   if @store.forecast is some(expected) {
     <section>

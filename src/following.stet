@@ -1,0 +1,22 @@
+// What one shopper follows, and what they were last told of each.
+import calls
+import ../share/software { Software }
+import ../share/store_answer { StoreAnswer }
+
+pub const max_follows = 100
+
+pub data Follow { store_id: Text, software: Software }
+
+pub data Told { answer: StoreAnswer }
+
+pub data Following { follows: Map<Follow, Told> = Map() }
+
+// Following twice changes nothing, so an old tab can't hide news.
+pub fn Following.begin(edit self, follow: Follow, shown: StoreAnswer) {
+  if @follows.has(follow) { return }
+  if @follows.size >= max_follows {
+    fail calls.invalid("You can only have {max_follows} follows. Stop one under Following first.")
+  }
+
+  @follows[follow] = Told { answer: shown }
+}

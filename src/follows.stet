@@ -1,0 +1,41 @@
+// Following a store, and stopping again.
+import calls
+import server/backend { User }
+import server/private_rows { Private }
+import ../share/software { Software }
+import ../share/store_answer { StoreAnswer }
+import ./access
+import ./following { Follow }
+import ./state { State }
+
+// The screen readers that the reader follows this store with. Returns none to a visitor.
+export query on_store(user: User?, db: State, store_id: Text) -> List<Software>? by anyone {
+  own = access.own_following(db, try user)
+  Software.all.filter(software => own.follows.has(Follow { store_id, software }))
+}
+
+// `shown` is the answer on the shopper's screen. If that's out of date, they have news at once.
+export mutation begin(
+  user: User,
+  edit db: State,
+  store_id: Text,
+  software: Software,
+  shown: StoreAnswer,
+) {
+  (follow, saved) = (Follow { store_id, software }, access.store(db, store_id))
+  var own = access.own_following(db, user)
+  if not saved.is_listed and not own.follows.has(follow) {
+    fail calls.forbidden(
+      "{saved.listing.name} has been taken off the list, so you can't follow it."
+    )
+  }
+
+  own.begin(follow, shown)
+  db.following.put(user.id, Private(user.id, own))
+}
+
+export mutation stop(user: User, edit db: State, store_id: Text, software: Software) {
+  var own = access.own_following(db, user)
+  _ = own.follows.swap_remove(Follow { store_id, software })
+  db.following.put(user.id, Private(user.id, own))
+}
