@@ -110,6 +110,11 @@ main { overflow-wrap: anywhere }
 a.button, .wrapping { max-width: 100%; white-space: normal }
 .workaround { padding: 0.6rem 0.9rem; border-radius: 0.5rem; background: color-mix(in srgb, var(--primary) 10%, var(--card)) }
 
+/* Following */
+.follow { display: grid; gap: 0.6rem }
+.follow > * { margin: 0 }
+.follow.news { border-inline-start: 0.4rem solid var(--primary) }
+
 /* Whole reports */
 .report { display: grid; gap: 0.6rem }
 .report > * { margin: 0 }

@@ -9,6 +9,11 @@ pub data Follow { store_id: Text, software: Software }
 
 pub data Told { answer: StoreAnswer }
 
+// What the answer was, if today's is news.
+pub fn Told.news(self, today: StoreAnswer) -> StoreAnswer? {
+  if @answer != today { @answer } else { none }
+}
+
 pub data Following { follows: Map<Follow, Told> = Map() }
 
 // Following twice changes nothing, so an old tab can't hide news.
@@ -19,4 +24,9 @@ pub fn Following.begin(edit self, follow: Follow, shown: StoreAnswer) {
   }
 
   @follows[follow] = Told { answer: shown }
+}
+
+// This doesn't bring back a follow that has been stopped.
+pub fn Following.tell(edit self, follow: Follow, answer: StoreAnswer) {
+  if @follows.has(follow) { @follows[follow] = Told { answer } }
 }

@@ -1,17 +1,28 @@
-// Following a store, and stopping again.
+// Following a store, reading its news, and stopping again.
 import calls
-import server/backend { User }
+import server/backend { Now, User }
 import server/private_rows { Private }
 import ../share/software { Software }
 import ../share/store_answer { StoreAnswer }
 import ./access
 import ./following { Follow }
+import ./news { FollowEntry }
 import ./state { State }
 
 // The screen readers that the reader follows this store with. Returns none to a visitor.
 export query on_store(user: User?, db: State, store_id: Text) -> List<Software>? by anyone {
   own = access.own_following(db, try user)
   Software.all.filter(software => own.follows.has(Follow { store_id, software }))
+}
+
+export query mine(user: User, db: State, now: Now) -> List<FollowEntry> {
+  news.entries(db, now, access.own_following(db, user))
+}
+
+// How many of the reader's follows have news.
+export query news_count(user: User?, db: State) -> Int by anyone {
+  reader = user else return 0
+  news.count(db, access.own_following(db, reader))
 }
 
 // `shown` is the answer on the shopper's screen. If that's out of date, they have news at once.
@@ -31,6 +42,19 @@ export mutation begin(
   }
 
   own.begin(follow, shown)
+  db.following.put(user.id, Private(user.id, own))
+}
+
+// This takes no `Seen`. If there's a newer answer than the one that was shown, that's news.
+export mutation got_it(
+  user: User,
+  edit db: State,
+  store_id: Text,
+  software: Software,
+  shown: StoreAnswer,
+) {
+  var own = access.own_following(db, user)
+  own.tell(Follow { store_id, software }, shown)
   db.following.put(user.id, Private(user.id, own))
 }
 

@@ -42,7 +42,7 @@ spec fn is_readers(
   forecast is some(given) and given.is_for(db, now, store_id, chosen)
 }
 
-fn Forecast.new(db: State, now: Moment, store_id: Str, software: Software) -> Forecast {
+pub fn Forecast.new(db: State, now: Moment, store_id: Str, software: Software) -> Forecast {
   claim succeeds and result.is_for(db, now, store_id, software)
 
   is_dated = Step.all.any(step => {

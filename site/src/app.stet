@@ -6,6 +6,7 @@ import widgets/dialog
 import ../../src/reports
 import ./layout { Heading, Layout }
 import ./account_screen
+import ./following_screen
 import ./history_screens
 import ./home_screen
 import ./manage_screens

@@ -28,3 +28,12 @@ pub view FollowButton(entry: StoreEntry, shown: Forecast, is_followed: Bool) {
     </button>
   </div>
 }
+
+// This goes just below a screen's heading, which is where a screen reader starts.
+pub view NewsLink(count: Int) {
+  if count == 0 { return }
+
+  <p class="alert primary">
+    <a href="/following">"{count.with_noun("follow has", "follows have")} news"</a>
+  </p>
+}

@@ -3,7 +3,9 @@ import text_search
 import ../../share/journey { Outlook }
 import ../../share/software { Software }
 import ../../src/account
+import ../../src/follows
 import ../../src/guide { RatedStore }
+import ./follow_views { NewsLink }
 import ./forecast { ForecastText, Track }
 import ./layout { Field, Heading, Layout }
 import ./links
@@ -13,9 +15,10 @@ import ./welcome { Welcome }
 view HomeScreen(using: Software? = none, edit search: Text = "") at "/" in Layout {
   live overview = await Server.guide.overview(using)
   live me = await Server.account.me()
+  live news_count = await Server.follows.news_count()
   live found = @overview.stores.filter(rated => matches(rated, @search))
 
-  if @overview.software is none { <Welcome is_signed_in={@me is not none}/> }
+  if @overview.software is none { <Welcome is_signed_in={@me is not none} news_count={@news_count}/> }
 
   software = @overview.software else return
 
@@ -23,6 +26,7 @@ view HomeScreen(using: Software? = none, edit search: Text = "") at "/" in Layou
     <Heading text="Where you can shop with {software.label}" key={software}/>
     <p class="lead">{tally(@overview.stores)}</p>
   </hgroup>
+  <NewsLink count={@news_count}/>
   <details>
     <summary>"Check another screen reader"</summary>
     <SoftwareLinks/>

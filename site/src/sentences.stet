@@ -1,6 +1,7 @@
 // Puts a store's verdicts into plain sentences. The answer comes first, since they're heard in
 // order.
 import ../../share/journey { Step, Verdict, Verdicts }
+import ../../share/store_answer { StoreAnswer }
 
 // Says where the first barrier lies for the screen reader that's named.
 pub fn headline(software: Str, verdicts: Verdicts) -> Text {
@@ -37,6 +38,18 @@ pub fn details(verdicts: Verdicts) -> Text {
   }
 
   said.join(" ")
+}
+
+pub const off_list = "A moderator has taken this store off the list."
+
+// What a follower was last told.
+pub fn earlier_answer(was: StoreAnswer) -> Text {
+  match was {
+    :passable => "Before, you could probably finish alone."
+    :too_early => "Before, it was too early to say."
+    :barrier(step) => "Before, the first barrier was {step.phrase}."
+    :off_list => "Before, it was off the list."
+  }
 }
 
 fn steps_rated(verdicts: Verdicts, verdict: Verdict?) -> List<Step> {

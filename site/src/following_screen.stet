@@ -1,0 +1,64 @@
+// A shopper's follows, with their news first.
+import widgets/toasts
+import ../../src/follows
+import ../../src/news { FollowEntry }
+import ./forecast { ForecastText }
+import ./layout { Heading, Layout }
+import ./links
+import ./sentences
+
+view FollowingScreen() at "/following" in Layout {
+  live entries = await Server.follows.mine()
+
+  <Heading text="Following"/>
+
+  // This gets the focus when a button goes, so that a screen reader goes on from the next news.
+  <div class="stack" role="group" aria-label="Your follows, with news first" tabindex="-1">
+    if @entries.is_empty() {
+      <p class="empty">
+        "You don't follow any stores. " <a href="/">"Find one, and follow it from its page."</a>
+      </p>
+    }
+    for entry in @entries key (entry.follow.store_id, entry.follow.software) {
+      <FollowCard entry={entry}/>
+    }
+  </div>
+}
+
+view FollowCard(entry: FollowEntry) {
+  live store_id = entry.follow.store_id
+  live software = entry.follow.software
+  live which = "{entry.store_name} with {@software.label}"
+
+  fn stop() {
+    await Server.follows.stop(@store_id, @software)
+    toasts.show("You no longer follow {@which}.")
+  }
+
+  <div class="card follow" class.news={entry.was is not none}>
+    <h2>
+      if entry.was is not none { "News: " }
+      <a href={links.store(@store_id, @software)}>{@which}</a>
+    </h2>
+    if entry.answer is :off_list {
+      <p><strong>{sentences.off_list}</strong></p>
+    } else {
+      <ForecastText forecast={entry.forecast}/>
+    }
+    if entry.was is some(was) { <p>{sentences.earlier_answer(was)}</p> }
+    <div class="row">
+      if entry.was is not none {
+        // A newer answer gets a new button, so that a second press can't dismiss it unheard.
+        <button
+          class="primary"
+          aria-label="Got it: {@which}"
+          key={entry.answer}
+          on.click={await Server.follows.got_it(@store_id, @software, entry.answer)}
+        >
+          "Got it"
+        </button>
+      }
+      <button aria-label="Stop following {@which}" on.click={await stop()}>"Stop following"</button>
+    </div>
+  </div>
+}

@@ -1,0 +1,51 @@
+// Works out a shopper's news whenever it's asked for. None is saved, so it can't be out of date,
+// and a change to a store costs the same however many follow it.
+import extra/text_order
+import ../share/store_answer { StoreAnswer }
+import ./access
+import ./following { Follow, Following, Told }
+import ./guide { Forecast }
+import ./latest
+import ./state { State }
+
+pub fn answer_for(db: State, follow: Follow) -> StoreAnswer {
+  Follow { store_id, software } = follow
+  is_listed = db.stores.get(store_id)?.is_listed == true
+  store_answer.of(is_listed, latest.verdicts(db, store_id, software))
+}
+
+pub fn count(db: State, own: Following) -> Int {
+  own.follows.count((follow, told) => told.news(answer_for(db, follow)) is not none)
+}
+
+pub data FollowEntry {
+  follow: Follow,
+  store_name: Text,
+  forecast: Forecast,
+  answer: StoreAnswer,
+  was: StoreAnswer?,  // only if it has news
+}
+
+fn FollowEntry.new(db: State, now: Moment, follow: Follow, told: Told) -> FollowEntry {
+  answer = answer_for(db, follow)
+  FollowEntry {
+    follow,
+    store_name: access.store(db, follow.store_id).listing.name,
+    forecast: Forecast(db, now, follow.store_id, follow.software),
+    answer,
+    was: told.news(answer),
+  }
+}
+
+// Those with news come first.
+pub fn entries(db: State, now: Moment, own: Following) -> List<FollowEntry> {
+  own.follows
+    .map((follow, told) => FollowEntry(db, now, follow, told))
+    .sorted_by(
+      it => (
+        it.was is none,
+        text_order.sort_key(it.store_name),
+        text_order.sort_key(it.follow.software.label),
+      )
+    )
+}

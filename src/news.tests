@@ -1,0 +1,161 @@
+import calls { Seen }
+import test_tabs { BrowserTab, css, open_tab }
+import server/scenarios { TestClient, anonymous, kill, start, wait }
+import ../share/software { Software }
+import ./account { joined, sign_in_by_form, signed_in }
+import ./follows { follow }
+import ./main { play }
+import ./people { invited }
+import ./profile { shopper }
+import ./reports { correct_to, filed, rated }
+import ./stores { listed_store, take_off_list }
+import ./takedowns
+
+with scenarios, test_tabs
+
+// Quill Books' first barrier with NVDA is payment, by a report of Bo's, and Ann follows it.
+pub data Town { ann: TestClient, bo: TestClient, cy: TestClient, quill: Text, bos_report: Text }
+
+pub fn Town.new() -> Town {
+  (ann, bo, quill) = (shopper("ann", :nvda), joined("bo"), listed_store("Quill Books"))
+  bos_report = filed(bo, quill, :nvda, "easy easy easy impossible")
+  follow(ann, quill)
+  Town { ann, bo, cy: shopper("cy", :nvda), quill, bos_report }
+}
+
+// Each piece of news, as the answer that was told and today's.
+pub fn news_of(client: TestClient) -> List<(StoreAnswer, StoreAnswer)> {
+  found = client.send(Server.follows.mine()).filter_map(it => (try it.was, it.answer))
+  expect client.send(Server.follows.news_count()) == found.size
+  found
+}
+
+fn cards(tab: BrowserTab) -> List<Text> { tab.texts(css(".follow :is(h2, p)")) }
+
+test "only a change in the answer for my screen reader is news, and it lasts until I've got it" {
+  play(() => {
+    Town { ann, cy, quill, .. } = Town()
+    _ = (filed(cy, quill, :jaws, "easy easy easy easy"), filed(cy, quill, :nvda, "- - awkward -"))
+    tab = ann.open_tab("/")
+    expect not tab.has_text(css("main"), "news")
+    tab.click("Following")
+    expect cards(tab) == [
+      "Quill Books with NVDA",
+      "With NVDA, the first barrier is payment. You can expect to get through search, the product page and the basket. The basket is awkward. Payment is impossible.",
+    ]
+    expect tab.texts(css(".follow button")) == ["Stop following"]
+
+    _ = filed(cy, quill, :nvda, "- - - easy")
+    if each(false, true) {
+      kill()
+      start([])
+    }
+
+    tab.click("Stores")
+    tab.click("1 follow has news")
+    expect cards(tab) == [
+      "News: Quill Books with NVDA",
+      "With NVDA, you can probably finish alone. The basket is awkward.",
+      "Before, the first barrier was payment.",
+    ]
+    tab.click("Got it: Quill Books with NVDA")
+    expect tab.is_focused("Your follows, with news first")
+    expect cards(tab).size == 2 and news_of(ann) == []
+  })
+}
+
+test "a change that's undone before I'm told is no news" {
+  play(() => {
+    (Town { ann, quill, .. }, (imp, imp_id)) = (Town(), invited("imp"))
+    _ = filed(imp, quill, :nvda, "- - - easy")
+    (tab, is_told) = (ann.open_tab("/following"), each(false, true))
+    if is_told { tab.click("Got it: Quill Books with NVDA") }
+    _ = signed_in("admin").send(Server.takedowns.take_down_all(imp_id, "Untrue."))
+    expect news_of(ann) == if is_told { [(:passable, :barrier(:payment))] } else { [] }
+  })
+}
+
+test "I'm told the answer that was on my screen, even if there's a newer one" {
+  play(() => {
+    Town { ann, bo, cy, quill, .. } = Town()
+    _ = filed(cy, quill, :nvda, "- - - easy")
+    (anns, bos) = (ann.open_tab("/following"), bo.open_tab("/stores/{quill}?using=nvda"))
+    _ = filed(cy, quill, :nvda, "- - impossible -")
+    anns.click("Got it: Quill Books with NVDA")
+    expect anns.is_focused("Your follows, with news first")
+    expect cards(anns) == [
+      "News: Quill Books with NVDA",
+      "With NVDA, the first barrier is the basket. You can expect to get through search and the product page. The basket is impossible.",
+      "Before, you could probably finish alone.",
+    ]
+
+    bos.click("Follow Quill Books with NVDA")
+    expect news_of(bo) == [(:passable, :barrier(:basket))]
+  })
+}
+
+test "an old tab can't bring back a follow that I've stopped" {
+  play(() => {
+    Town { ann, cy, quill, .. } = Town()
+    _ = filed(cy, quill, :nvda, "- - - easy")
+    (old_tab, tab) = (ann.open_tab("/following"), ann.open_tab("/following", browser: "phone"))
+    tab.click("Stop following Quill Books with NVDA")
+    expect tab.is_visible("You no longer follow Quill Books with NVDA.")
+    expect tab.is_focused("Your follows, with news first")
+    old_tab.click("Got it: Quill Books with NVDA")
+    expect old_tab.is_visible("Find one, and follow it from its page.")
+  })
+}
+
+test "leaving the list and coming back are news, and nothing in between is" {
+  play(() => {
+    (Town { ann, bo, quill, bos_report, .. }, admin) = (Town(), signed_in("admin"))
+    take_off_list(admin, quill)
+    tab = ann.open_tab("/following")
+    expect cards(tab) == [
+      "News: Quill Books with NVDA",
+      "A moderator has taken this store off the list.",
+      "Before, the first barrier was payment.",
+    ]
+    tab.click("Got it: Quill Books with NVDA")
+    correct_to(bo, bos_report, rated(:nvda, "easy easy easy awkward"))
+    tab.reload()
+    expect cards(tab) == ["Quill Books with NVDA", "A moderator has taken this store off the list."]
+
+    admin.send(Server.stores.set_listed(Seen.of(admin.send(Server.stores.one(quill))), true))
+    tab.reload()
+    expect cards(tab) == [
+      "News: Quill Books with NVDA",
+      "With NVDA, you can probably finish alone. Payment is awkward.",
+      "Before, it was off the list.",
+    ]
+  })
+}
+
+test "follows with news come first, and then they go by store and screen reader" {
+  play(() => {
+    (ann, bo) = (joined("ann"), joined("bo"))
+    [volt, quill, fern] =
+      ["Volt", "Quill", "fern"].map(name => listed_store(name)) else panic("there are three")
+    for id in [volt, quill, fern] {
+      for software in [Software.nvda, Software.narrator] { follow(ann, id, software) }
+    }
+
+    for id in [volt, quill] { _ = filed(bo, id, :nvda, "- impossible - -") }
+
+    // Ann hasn't recorded a screen reader, so this is the welcome.
+    tab = ann.open_tab("/")
+    tab.click("2 follows have news")
+    expect tab.texts(css(".follow h2")) == [
+      "News: Quill with NVDA",
+      "News: Volt with NVDA",
+      "fern with Narrator",
+      "fern with NVDA",
+      "Quill with Narrator",
+      "Volt with Narrator",
+    ]
+    expect cards(tab)[2] == "Before, it was too early to say."
+    tab.click("Volt with Narrator")
+    expect tab.address() == "/stores/{volt}?using=narrator"
+  })
+}
