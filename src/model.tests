@@ -3,9 +3,11 @@
 import calls { CallError, Edit, Seen }
 import server/scenarios { TestClient, anonymous, kill, move_clock, start }
 import ../share/findings { Answer, Answers }
-import ../share/journey { PerStep, Verdict }
+import ../share/journey { PerStep, Step, Verdict }
 import ../share/software { Software }
+import ../share/store_answer { StoreAnswer }
 import ./account { joined }
+import ./follows
 import ./guide { Forecast }
 import ./history { moderated_ids }
 import ./main { play }
@@ -26,7 +28,8 @@ table Reader | software: Software {
 
 data Rating { reader: Reader, verdicts: PerStep<Verdict?>, has_workaround: Bool }
 
-// A u8 picks one of the reports, counting round from the oldest.
+// A u8 picks one of the reports, counting round from the oldest. A StoreAnswer is what a screen
+// showed, which may be long out of date.
 type Action =
   | file(Person, Shop, Rating)
   | correct(Person, u8, Rating)
@@ -36,10 +39,13 @@ type Action =
   | take_down_all(by: Person, author: Person)
   | switch_listing(Person, Shop)
   | record(Person, Reader)
+  | follow(Person, Shop, Reader, StoreAnswer)
+  | got_it(Person, Shop, Reader, StoreAnswer)
+  | stop_following(Person, Shop, Reader)
   | set_clock_back
   | crash
 
-type Actions = List<Action> where it.size <= 12
+type Actions = List<Action> where it.size <= 16
 
 data PlainReport { id: Text, author: Person, shop: Shop, rating: Rating }
 
@@ -51,6 +57,7 @@ data World {
   reports: List<PlainReport> = [],  // oldest first
   written: List<Text> = [],  // a report's id for each filing, and each edit that changed something
   notices: List<Int> = [0, 0, 0],
+  told: Map<(Person, Shop, Reader), StoreAnswer> = Map(),  // one for each follow
 }
 
 fn in_order<T: Copy + Owned>(steps: PerStep<T>) -> List<T> {
@@ -87,6 +94,20 @@ fn World.seen(self, report: PlainReport) -> Seen<ShownReport> {
 }
 
 fn World.act(edit self, action: Action) {
+  before = copy self
+  @send(action)
+  :file(author, _, _) | :correct(author, _, _) | :delete(author, _) = action else return
+  for shop in Shop.all {
+    for reader in Reader.all {
+      answer = @answer(shop, reader)
+      if @told.has((author, shop, reader)) and answer != before.answer(shop, reader) {
+        @told[(author, shop, reader)] = answer
+      }
+    }
+  }
+}
+
+fn World.send(edit self, action: Action) {
   match action {
     :file(person, shop, rating) => {
       filing = Server.reports.file(@store_ids[Int(shop)], rating.answers())
@@ -153,6 +174,20 @@ fn World.act(edit self, action: Action) {
       @client(person).send(Server.profile.set_software(reader.software))
       @recorded[Int(person)] = reader
     }
+    :follow(person, shop, reader, shown) => {
+      following = Server.follows.begin(@store_ids[Int(shop)], reader.software, shown)
+      may = @is_listed[Int(shop)] or @told.has((person, shop, reader))
+      expect is_accepted(() => @client(person).send(following)) == may
+      if may { _ = @told.get_or_insert((person, shop, reader), shown) }
+    }
+    :got_it(person, shop, reader, shown) => {
+      @client(person).send(Server.follows.got_it(@store_ids[Int(shop)], reader.software, shown))
+      if @told.has((person, shop, reader)) { @told[(person, shop, reader)] = shown }
+    }
+    :stop_following(person, shop, reader) => {
+      @client(person).send(Server.follows.stop(@store_ids[Int(shop)], reader.software))
+      _ = @told.swap_remove((person, shop, reader))
+    }
     :set_clock_back => move_clock(-1h)
     :crash => {
       kill()
@@ -174,6 +209,36 @@ fn World.reports_on(self, shop: Shop, reader: Reader?, step: Int) -> List<PlainR
 
 fn verdict_of(report: PlainReport?, step: Int) -> Verdict? {
   in_order((try report).rating.verdicts)[step]
+}
+
+fn World.answer(self, shop: Shop, reader: Reader) -> StoreAnswer {
+  if not @is_listed[Int(shop)] { return :off_list }
+  verdicts = [0, 1, 2, 3].map(step => verdict_of(@reports_on(shop, reader, step).first(), step))
+  if verdicts.find(:impossible) is some(step) { return :barrier(Step.all[step]) }
+  if verdicts.has(none) { :too_early } else { :passable }
+}
+
+fn World.check_following(self, person: Person) {
+  // In the order of their names, each with today's answer, and with the old one if that's news.
+  var follows = List<(Shop, Reader, StoreAnswer, StoreAnswer?)>()
+  for shop in Shop.all {
+    for reader in [Reader.iphone, Reader.mac] {
+      (told, answer) = (@told.get((person, shop, reader)) else continue, @answer(shop, reader))
+      follows.push((shop, reader, answer, if told == answer { none } else { told }))
+    }
+  }
+
+  with_news = follows.filter(it => it.3 is not none)
+  expect @client(person).send(Server.follows.news_count()) == with_news.size
+  listed = @client(person).send(Server.follows.mine())
+  expect listed.size == follows.size
+  for i, (shop, reader, answer, was) in with_news + follows.filter(it => it.3 is none) {
+    entry = listed[i]
+    expect (entry.follow.store_id, entry.follow.software)
+      == (@store_ids[Int(shop)], reader.software)
+    expect (entry.store_name, entry.answer, entry.was) == (shop.name, answer, was)
+    @check_forecast(entry.forecast, shop, reader)
+  }
 }
 
 fn World.check_forecast(self, told: Forecast?, shop: Shop, reader: Reader?) {
@@ -247,11 +312,16 @@ test "the server agrees with a plain list of reports" (first: [Rating; 3], actio
       store_ids: Shop.all.map(shop => listed_store(shop.name)),
     }
 
-    // So that there's something to correct, delete and overrule from the start.
-    for i, person in Person.all { world.act(:file(person, :quill, first[i])) }
+    // So that there's something to correct, delete, overrule and hear of from the start.
+    for i, person in Person.all {
+      for reader in Reader.all { world.act(:follow(person, :quill, reader, :too_early)) }
+      world.act(:file(person, :quill, first[i]))
+    }
+
     for action in actions {
       world.act(action)
       world.check_moderators_list()
+      for person in Person.all { world.check_following(person) }
       for reader in Reader.all { world.check_guide(none, reader) }
     }
 

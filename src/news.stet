@@ -1,6 +1,8 @@
 // Works out a shopper's news whenever it's asked for. None is saved, so it can't be out of date,
 // and a change to a store costs the same however many follow it.
 import extra/text_order
+import server/backend { User }
+import server/private_rows { Private }
 import ../share/store_answer { StoreAnswer }
 import ./access
 import ./following { Follow, Following, Told }
@@ -16,6 +18,19 @@ pub fn answer_for(db: State, follow: Follow) -> StoreAnswer {
 
 pub fn count(db: State, own: Following) -> Int {
   own.follows.count((follow, told) => told.news(answer_for(db, follow)) is not none)
+}
+
+// Call this when a shopper has filed, edited or deleted a report. They know what that changed, but
+// news that it left alone is still news.
+pub fn tell_author(edit db: State, before: State, author: User, store_id: Str) {
+  var own = access.own_following(db, author)
+  changed = own.follows.keys().filter(follow => {
+    follow.store_id == store_id and answer_for(db, follow) != answer_for(before, follow)
+  })
+
+  if changed.is_empty() { return }
+  for follow in changed { own.tell(follow, answer_for(db, follow)) }
+  db.following.put(author.id, Private(author.id, own))
 }
 
 pub data FollowEntry {

@@ -7,7 +7,7 @@ import ./follows { follow }
 import ./main { play }
 import ./people { invited }
 import ./profile { shopper }
-import ./reports { correct_to, filed, rated }
+import ./reports { correct_to, filed, rated, shown }
 import ./stores { listed_store, take_off_list }
 import ./takedowns
 
@@ -91,6 +91,38 @@ test "I'm told the answer that was on my screen, even if there's a newer one" {
 
     bos.click("Follow Quill Books with NVDA")
     expect news_of(bo) == [(:passable, :barrier(:basket))]
+  })
+}
+
+test "what my own report changes is news to others, and not to me" {
+  play(() => {
+    Town { ann, cy, quill, .. } = Town()
+    old_tab = cy.open_tab("/stores/{quill}")
+    follow(cy, quill)
+    follow(ann, quill, :voiceover_iphone)
+    ann.send(Server.profile.set_software(:jaws))
+    expect ann.send(Server.follows.mine()).map(it => it.answer) == [:barrier(:payment), :too_early]
+
+    id = filed(ann, quill, :nvda, "- - - easy")
+    old_tab.click("Follow Quill Books with NVDA")
+    expect cy.send(Server.follows.mine()).size == 1
+    expect news_of(ann) == [] and news_of(cy) == [(:barrier(:payment), :passable)]
+
+    // This edit changes both of her answers.
+    correct_to(ann, id, rated(:voiceover_iphone, "impossible - - -"))
+    expect ann.send(Server.follows.mine()).map(it => it.answer)
+      == [:barrier(:payment), :barrier(:search)]
+    expect news_of(ann) == []
+    ann.send(Server.reports.delete(Seen.of(shown(ann, id))))
+    expect news_of(ann) == []
+  })
+}
+
+test "a report of mine that leaves the answer alone leaves my news too" {
+  play(() => {
+    Town { ann, cy, quill, .. } = Town()
+    _ = (filed(cy, quill, :nvda, "- - - easy"), filed(ann, quill, :nvda, "awkward - - -"))
+    expect news_of(ann) == [(:barrier(:payment), :passable)]
   })
 }
 

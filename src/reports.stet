@@ -6,6 +6,7 @@ import ../share/journey { Step }
 import ../share/software { Software }
 import ./access
 import ./latest
+import ./news
 import ./state { Report, State, max_daily_reports, recent_reports }
 
 // A report as it's shown. A deletion passes this back, and is refused if any of it has changed.
@@ -83,7 +84,9 @@ export mutation file(
     findings: checked_findings(answers),
   }
 
+  before = copy db
   db.reports.insert(id, report)
+  news.tell_author(edit db, before, user, store_id)
   id
 }
 
@@ -112,7 +115,9 @@ export mutation correct(
   answers = change.over(Answers(saved.software, saved.findings))
   corrected = Report { ..saved, software: answers.software, findings: checked_findings(answers) }
   if corrected != saved {
+    before = copy db
     db.reports.put(id, Report { ..corrected, corrected_at: tx.now, write_id: tx.new_id() })
+    news.tell_author(edit db, before, user, saved.store_id)
   }
 
   Answers(corrected.software, corrected.findings)
@@ -125,8 +130,11 @@ export mutation delete(user: User, edit db: State, seen: Seen<ShownReport>) {
   }
 
   id = seen.value.id
-  seen.check_unchanged(ShownReport(id, access.own_report(db, user, id)))
+  saved = access.own_report(db, user, id)
+  seen.check_unchanged(ShownReport(id, saved))
+  before = copy db
   db.reports.remove(id)
+  news.tell_author(edit db, before, user, saved.store_id)
 }
 
 fn checked_findings(answers: Answers) -> Findings {
