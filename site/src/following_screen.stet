@@ -1,11 +1,11 @@
 // A shopper's follows, with their news first.
 import widgets/toasts
+import ../../share/sentences
 import ../../src/follows
 import ../../src/news { FollowEntry }
 import ./forecast { ForecastText }
 import ./layout { Heading, Layout }
 import ./links
-import ./sentences
 
 view FollowingScreen() at "/following" in Layout {
   live entries = await Server.follows.mine()

@@ -1,16 +1,14 @@
 // A store's verdicts, in words and as a picture.
 import icons { Icon }
 import ../../share/journey { Step, Verdict, Verdicts }
+import ../../share/sentences
 import ../../src/guide { Forecast }
-import ./sentences
 
 pub view ForecastText(forecast: Forecast) {
   <p class="forecast">
     <strong>{sentences.headline(forecast.software.label, forecast.verdicts)}</strong>
     " {sentences.details(forecast.verdicts)}"
-    if forecast.is_dated {
-      " Some of this is over a year old, so the store may have changed."
-    }
+    if forecast.is_dated { " {sentences.dated}" }
   </p>
 }
 

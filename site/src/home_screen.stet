@@ -18,7 +18,9 @@ view HomeScreen(using: Software? = none, edit search: Text = "") at "/" in Layou
   live news_count = await Server.follows.news_count()
   live found = @overview.stores.filter(rated => matches(rated, @search))
 
-  if @overview.software is none { <Welcome is_signed_in={@me is not none} news_count={@news_count}/> }
+  if @overview.software is none {
+    <Welcome is_signed_in={@me is not none} news_count={@news_count}/>
+  }
 
   software = @overview.software else return
 

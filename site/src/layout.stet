@@ -42,7 +42,9 @@ view TopBar(me: Me?) {
     <nav aria-label="Main">
       <NavLink href={links.home(@using)} section=""><Icon name={icons.store}/>"Stores"</NavLink>
       if me is not none {
-        <NavLink href="/following" section="following"><Icon name={icons.bell}/>"Following"</NavLink>
+        <NavLink href="/following" section="following">
+          <Icon name={icons.bell}/>"Following"
+        </NavLink>
         <NavLink href="/reports" section="reports">
           <Icon name={icons.notebook_pen}/>"My reports"
         </NavLink>

@@ -1,7 +1,7 @@
 // Puts a store's verdicts into plain sentences. The answer comes first, since they're heard in
 // order.
-import ../../share/journey { Step, Verdict, Verdicts }
-import ../../share/store_answer { StoreAnswer }
+import ./journey { Step, Verdict, Verdicts }
+import ./store_answer { StoreAnswer }
 
 // Says where the first barrier lies for the screen reader that's named.
 pub fn headline(software: Str, verdicts: Verdicts) -> Text {
@@ -40,6 +40,7 @@ pub fn details(verdicts: Verdicts) -> Text {
   said.join(" ")
 }
 
+pub const dated = "Some of this is over a year old, so the store may have changed."
 pub const off_list = "A moderator has taken this store off the list."
 
 // What a follower was last told.
