@@ -4,6 +4,7 @@ import calls
 import server/backend { Staff, User }
 import server/members { Member, Members }
 import server/private_rows { Private }
+import server/saved_state { Operator }
 import server/store { InMemory, Indexes, Table }
 import ../share/catalog { Listing }
 import ../share/software { Software }
@@ -64,6 +65,13 @@ pub fn own_software(db: State, user: User) -> Software? {
 pub fn own_following(db: State, user: User) -> Following {
   stored = db.following.get(user.id) else return Following {}
   own(user, stored) else panic("a private row belongs to the person it's filed under")
+}
+
+// No export can call this, since only background work is given the Operator.
+pub fn following_to_email(_: Operator, db: State, user_id: Str) -> Following {
+  stored = db.following.get(user_id) else return Following {}
+  stored.read(private_rows.read_as(user_id))
+    else panic("a private row belongs to the person it's filed under")
 }
 
 // ## Stores

@@ -14,7 +14,11 @@ pub fn Told.news(self, today: StoreAnswer) -> StoreAnswer? {
   if @answer != today { @answer } else { none }
 }
 
-pub data Following { follows: Map<Follow, Told> = Map() }
+pub data Following {
+  follows: Map<Follow, Told> = Map(),
+  wants_email: Bool = false,
+  last_emailed_at: Moment? = none,
+}
 
 // Following twice changes nothing, so an old tab can't hide news.
 pub fn Following.begin(edit self, follow: Follow, shown: StoreAnswer) {

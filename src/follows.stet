@@ -1,11 +1,12 @@
 // Following a store, reading its news, and stopping again.
 import calls
-import server/backend { Now, User }
+import server/backend { After, Now, User }
 import server/private_rows { Private }
 import ../share/software { Software }
 import ../share/store_answer { StoreAnswer }
 import ./access
-import ./following { Follow }
+import ./account_mail
+import ./following { Follow, Following }
 import ./news { FollowEntry }
 import ./state { State }
 
@@ -62,4 +63,23 @@ export mutation stop(user: User, edit db: State, store_id: Text, software: Softw
   var own = access.own_following(db, user)
   _ = own.follows.swap_remove(Follow { store_id, software })
   db.following.put(user.id, Private(user.id, own))
+}
+
+export query wants_email(user: User, db: State) -> Bool {
+  access.own_following(db, user).wants_email
+}
+
+// Checking the mail settings needs a port, which a transaction can't use.
+export mutation set_email(_: User, is_on: Bool) -> After<EmailChoice, ()> {
+  if is_on { account_mail.check_can_send() }
+  After(EmailChoice { is_on })
+}
+
+data EmailChoice { is_on: Bool }
+
+EmailChoice is backend.Change {
+  fn save(self, user: User, edit db: State, edit _tx: backend.Tx) {
+    own = Following { ..access.own_following(db, user), wants_email: @is_on }
+    db.following.put(user.id, Private(user.id, own))
+  }
 }

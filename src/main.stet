@@ -16,6 +16,7 @@ import server/saved_state
 import ./access
 import ./account
 import ./history
+import ./news_mail
 import ./people
 import ./privacy  // so that its claims are proved
 import ./routes
@@ -23,7 +24,18 @@ import ./state { database }
 import ./suggestions
 
 // Nothing else can look inside a private row.
-claim never uses private_rows.read_as except [access.own, access.suggestion_to_answer]
+claim never uses private_rows.read_as except [
+  access.own,
+  access.following_to_email,
+  access.suggestion_to_answer,
+]
+
+// Someone's follows are only read without them in order to email them.
+claim never uses access.following_to_email except [
+  news_mail.look_at_batch,
+  news_mail.owed,
+  news_mail.record,
+]
 
 // A bare name only goes to its owner, or beside its email address in the moderators' list.
 claim never uses account.name_of except [account.introduce, account.my_name, people.list]

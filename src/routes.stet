@@ -6,6 +6,7 @@ import ./account_mail
 import ./follows
 import ./guide
 import ./history
+import ./news_mail
 import ./people
 import ./profile
 import ./reports
@@ -38,6 +39,7 @@ pub fn add(edit router: backend.Router) {
   backend.add_sign_out(edit router, database)
   router.background(() => account_mail.send_codes(database))
   router.background(() => account_mail.send_links(database))
+  news_mail.add_jobs(edit router)
 }
 
 // Says who sent each request.

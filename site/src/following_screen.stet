@@ -9,8 +9,10 @@ import ./links
 
 view FollowingScreen() at "/following" in Layout {
   live entries = await Server.follows.mine()
+  live wants_email = await Server.follows.wants_email()
 
   <Heading text="Following"/>
+  <EmailSwitch is_on={@wants_email}/>
 
   // This gets the focus when a button goes, so that a screen reader goes on from the next news.
   <div class="stack" role="group" aria-label="Your follows, with news first" tabindex="-1">
@@ -22,6 +24,22 @@ view FollowingScreen() at "/following" in Layout {
     for entry in @entries key (entry.follow.store_id, entry.follow.software) {
       <FollowCard entry={entry}/>
     }
+  </div>
+}
+
+// This comes before the follows, since an email's last link leads here.
+view EmailSwitch(is_on: Bool) {
+  <div class="row">
+    <p role="status">
+      if is_on {
+        "Email is on. You get your news by email, at most once in 24 hours."
+      } else {
+        "Email is off. Turn it on to get your news by email, at most once in 24 hours."
+      }
+    </p>
+    <button on.click={await Server.follows.set_email(not is_on)}>
+      "Turn news by email {if is_on { "off" } else { "on" }}"
+    </button>
   </div>
 }
 

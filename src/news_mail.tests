@@ -1,0 +1,171 @@
+import calls { Seen }
+import test_tabs { css, open_tab }
+import server/scenarios { Checkpoint, checkpoint, kill, move_clock, set_peer, start, wait }
+import ../share/catalog { Listing }
+import ./account { sign_in_by_form, signed_in }
+import ./follows { follow }
+import ./main { play }
+import ./news { Town, news_of }
+import ./people { invited }
+import ./reports { filed, rated, shown }
+import ./stores { listed_store, take_off_list }
+import ./takedowns
+
+with scenarios, test_tabs
+
+// Ann has turned email on, and there's no news yet.
+fn town_with_email() -> Town {
+  town = Town()
+  town.ann.send(Server.follows.set_email(true))
+  town
+}
+
+fn emails_to(name: Str, since: Checkpoint) -> List<Text> {
+  since.outgoing_calls("MAIL {name}@example.com").map(it => it.body.lines().join("\n"))
+}
+
+test "one email gives all of my news within the hour, but never within 24 hours of the last" {
+  play(() => {
+    (Town { ann, bo, cy, quill, .. }, admin) = (Town(), signed_in("admin"))
+    (fern, (di, di_id)) = (listed_store("Fern Grocer"), invited("di"))
+    (follow(ann, fern), follow(di, quill), follow(bo, quill))
+    di.send(Server.follows.set_email(true))
+    admin.send(Server.people.set_disabled(di_id, true))
+    tab = ann.open_tab("/following")
+    expect tab.has_text(css("main"), "Email is off.")
+    tab.click("Turn news by email on")
+    expect tab.has_text(css("main"), "Email is on.") and tab.is_focused("Turn news by email off")
+
+    since = checkpoint()
+    var answers = rated(:nvda, "- - - easy")
+    answers.steps.payment.workaround = "Ring 555 0100"
+    id = cy.send(Server.reports.file(quill, answers))
+    wait(59m)
+    [first] = since.outgoing_calls("MAIL") else panic("just one email should have gone")
+    expect first.header("subject") == "News of what you follow"
+    expect emails_to("ann", since) == [
+      """
+        Quill Books with NVDA
+        With NVDA, you can probably finish alone.
+        Before, the first barrier was payment.
+        https://app.example/stores/{quill}?using=nvda
+
+        To turn these emails off, go to Following:
+        https://app.example/following
+        """,
+    ]
+    expect news_of(ann) == []
+
+    wait(1h)
+    admin.send(Server.takedowns.take_down(Seen.of(shown(cy, id)), "It's an advert."))
+    _ = filed(bo, fern, :nvda, "impossible - - -")
+    expect news_of(ann) == [(:too_early, :barrier(:search)), (:passable, :barrier(:payment))]
+
+    // Neither of these starts the 24 hours afresh.
+    for is_on in [false, true] { ann.send(Server.follows.set_email(is_on)) }
+    kill()
+    start([])
+    wait(21h, jumps: 200)
+    wait(3h)
+    [_, second] = since.outgoing_calls("MAIL") else panic("just two emails should have gone")
+    expect 24h <= Duration.from_ms(second.at - first.at) <= 25h
+    expect emails_to("ann", since)[1] == """
+      Fern Grocer with NVDA
+      With NVDA, the first barrier is search.
+      Before, it was too early to say.
+      https://app.example/stores/{fern}?using=nvda
+
+      Quill Books with NVDA
+      With NVDA, the first barrier is payment.
+      Before, you could probably finish alone.
+      https://app.example/stores/{quill}?using=nvda
+
+      To turn these emails off, go to Following:
+      https://app.example/following
+      """
+
+    wait(26h)
+    expect since.outgoing_calls("MAIL").size == 2
+  })
+}
+
+type Meanwhile = nothing | turns_it_off | stops_following | has_got_it
+
+test "an email that fails is tried again with the news as it then stands, if there's any" {
+  play(() => {
+    (Town { ann, cy, quill, .. }, since) = (town_with_email(), checkpoint())
+    set_peer("smtp", :down)
+    _ = filed(cy, quill, :nvda, "- - - easy")
+    wait(2h)
+    expect news_of(ann) == [(:barrier(:payment), :passable)]
+    _ = filed(cy, quill, :nvda, "- - impossible -")
+    kill()
+    start([])
+
+    meanwhile = Meanwhile.all[each(0..4)]
+    match meanwhile {
+      :nothing => {}
+      :turns_it_off => ann.send(Server.follows.set_email(false))
+      :stops_following => ann.send(Server.follows.stop(quill, :nvda))
+      :has_got_it => ann.send(Server.follows.got_it(quill, :nvda, :barrier(:basket)))
+    }
+
+    set_peer("smtp", :ok, optional: true)
+    wait(1h)
+    expect emails_to("ann", since).map(it => it.lines()[1..3].join(" "))
+      == if meanwhile is :nothing {
+        ["With NVDA, the first barrier is the basket. Before, the first barrier was payment."]
+      } else {
+        []
+      }
+  })
+}
+
+test "an email says what the store's page does of a gap, an old verdict or leaving the list" {
+  play(() => {
+    Town { ann, cy, quill, .. } = Town()
+    listing = Listing { name: "Fern\u{0}\r\n.\r\nÉpicerie", website: "fern.example" }
+    fern = signed_in("admin").send(Server.stores.add(listing))
+    follow(ann, fern)
+    _ = filed(cy, fern, :nvda, "- - impossible -")
+    move_clock(24h * 366)
+    take_off_list(signed_in("admin"), quill)
+    since = checkpoint()
+    signed_in("ann").send(Server.follows.set_email(true))
+    wait(1h)
+    [email] = emails_to("ann", since) else panic("just one email should have gone")
+    expect email.contains(
+      "Épicerie with NVDA\nWith NVDA, the first known barrier is the basket.\nSome of this is over a year old"
+    )
+    expect email.contains(
+      "Quill Books with NVDA\nA moderator has taken this store off the list.\nBefore"
+    )
+  })
+}
+
+test "an email's last link leads to turning it off, by way of signing in" {
+  play(() => {
+    ann = town_with_email().ann
+    tab = open_tab("/following")
+    sign_in_by_form(tab, "ann", "a-password")
+    tab.click("Turn news by email off")
+    expect not ann.send(Server.follows.wants_email())
+  })
+}
+
+test "a round reaches the shoppers in every batch" {
+  set_time_limit(3m)
+  play(() => {
+    (Town { cy, quill, .. }, names) = (Town(), List.filled_by(batch_size + 1, i => "fan-{i}"))
+    for name in names {
+      fan = invited(name).0
+      follow(fan, quill)
+      fan.send(Server.follows.set_email(true))
+    }
+
+    since = checkpoint()
+    _ = filed(cy, quill, :nvda, "- - - easy")
+    wait(1h)
+    expect names.all(name => emails_to(name, since).size == 1)
+  })
+}
