@@ -74,4 +74,5 @@ Following:
 - Following lists those with news first, and then goes by the names of the store and the screen reader. The store list says how many have news.
 - A moderator gets news of their own take-downs and changes to the list, like anyone else.
 - Email is off until it's turned on under Following. One email then gives all of a shopper's news as it stands, within an hour of there being any or of the 24 hours ending. Turning it off and on doesn't shorten those. One that fails is tried again for as long as there's news.
+- If a crash or a silent relay hides whether an email was accepted, its follows have news until the shopper is next told, even if the answer has changed back. It's tried again without waiting 24 hours.
 - A screen doesn't change while it's being read, since that would lose a screen reader's place. It catches up at the next link or save, or on coming back to its tab.

@@ -7,11 +7,14 @@ pub const max_follows = 100
 
 pub data Follow { store_id: Text, software: Software }
 
-pub data Told { answer: StoreAnswer }
+// `unconfirmed` is another answer, which an email may have given since. It's saved just before the
+// relay gets the end of that email. Otherwise a crash could leave the shopper believing the email,
+// and a change back to `answer` would be no news.
+pub data Told { answer: StoreAnswer, unconfirmed: StoreAnswer? = none }
 
 // What the answer was, if today's is news.
 pub fn Told.news(self, today: StoreAnswer) -> StoreAnswer? {
-  if @answer != today { @answer } else { none }
+  if @answer != today { @answer } else { @unconfirmed }
 }
 
 pub data Following {
@@ -33,4 +36,8 @@ pub fn Following.begin(edit self, follow: Follow, shown: StoreAnswer) {
 // This doesn't bring back a follow that has been stopped.
 pub fn Following.tell(edit self, follow: Follow, answer: StoreAnswer) {
   if @follows.has(follow) { @follows[follow] = Told { answer } }
+}
+
+pub fn Following.set_unconfirmed(edit self, follow: Follow, answer: StoreAnswer?) {
+  if edit @follows.get(follow) is some(told) { told.unconfirmed = answer }
 }

@@ -34,7 +34,7 @@ claim never uses private_rows.read_as except [
 claim never uses access.following_to_email except [
   news_mail.look_at_batch,
   news_mail.owed,
-  news_mail.record,
+  news_mail.edit_following,
 ]
 
 // A bare name only goes to its owner, or beside its email address in the moderators' list.

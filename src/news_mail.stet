@@ -7,12 +7,13 @@ import server/jobs
 import server/mail
 import server/members { Members }
 import server/private_rows { Private }
+import server/rules
 import server/saved_state { Operator }
 import server/store
 import ../share/sentences
 import ./access
 import ./account_mail
-import ./following { Following }
+import ./following { Follow, Following }
 import ./mail_settings { Mailer }
 import ./news { FollowEntry }
 import ./state { State, database }
@@ -94,7 +95,7 @@ fn send_emails(operator: Operator) {
     database,
     :one_peer,
     job => send(operator, mailer, site_url, job.value),
-    (db, tx, user_id, sent) => record(operator, edit db, edit tx, user_id, sent),
+    (db, tx, user_id, sent) => record_acceptance(operator, edit db, edit tx, user_id, sent),
     jobs.Options { give_up: :not_ever },
   )
 }
@@ -114,19 +115,86 @@ fn send(operator: Operator, mailer: Mailer, site_url: Href, user_id: Text) -> Li
   }
 
   // A relay can be slow, so this looks again just before the email is complete.
-  jobs.require_sent(mail.try_send_smtp_if(mailer.relay, "", message, () => {
-    owed(operator, database.state(), database.members(), user_id, Clock.now()) == entries
-  }))
+  var marked: List<Follow>? = none
+  verdict = mail.try_send_smtp_if(mailer.relay, "", message, () => {
+    marked = database.change(
+      rules.no_caller(),
+      (db, tx) => mark_unconfirmed(operator, edit db, edit tx, user_id, entries),
+    )
 
+    marked is not none
+  })
+
+  if marked is some(follows) and verdict is not :done(_) | :outcome_unknown(_) {
+    database.change(
+      rules.no_caller(),
+      (db, tx) => record_refusal(operator, edit db, edit tx, user_id, follows),
+    )
+  }
+
+  jobs.require_sent(verdict)
   entries
 }
 
-fn record(operator: Operator, edit db: State, edit tx: Tx, user_id: Text, sent: List<FollowEntry>) {
+// Returns none if the email is no longer just what's owed. Otherwise it returns the follows that it
+// marked, which leaves out those that an earlier try left in doubt.
+fn mark_unconfirmed(
+  operator: Operator,
+  edit db: State,
+  edit tx: Tx,
+  user_id: Text,
+  entries: List<FollowEntry>,
+) -> List<Follow>? {
+  if owed(operator, db, tx.members, user_id, tx.now) != entries { return none }
+  var marked = List<Follow>()
+  edit_following(operator, edit db, edit tx, user_id, own => {
+    for entry in entries {
+      if own.follows.get(entry.follow)?.unconfirmed is not none { continue }
+      own.set_unconfirmed(entry.follow, entry.answer)
+      marked.push(entry.follow)
+    }
+  })
+
+  marked
+}
+
+fn record_refusal(
+  operator: Operator,
+  edit db: State,
+  edit tx: Tx,
+  user_id: Text,
+  marked: List<Follow>,
+) {
+  edit_following(operator, edit db, edit tx, user_id, own => {
+    for follow in marked { own.set_unconfirmed(follow, none) }
+  })
+}
+
+fn record_acceptance(
+  operator: Operator,
+  edit db: State,
+  edit tx: Tx,
+  user_id: Text,
+  sent: List<FollowEntry>,
+) {
   if sent.is_empty() { return }
+  now = tx.now
+  edit_following(operator, edit db, edit tx, user_id, own => {
+    for entry in sent { own.tell(entry.follow, entry.answer) }
+    own.last_emailed_at = now
+  })
+}
+
+fn edit_following(
+  operator: Operator,
+  edit db: State,
+  edit tx: Tx,
+  user_id: Text,
+  change: fn(edit Following),
+) {
   tx.act_for(operator, user_id)
   var own = access.following_to_email(operator, db, user_id)
-  for entry in sent { own.tell(entry.follow, entry.answer) }
-  own.last_emailed_at = tx.now
+  change(edit own)
   db.following.put(user_id, Private(user_id, own))
 }
 

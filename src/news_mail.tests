@@ -1,12 +1,15 @@
 import calls { Seen }
 import test_tabs { css, open_tab }
-import server/scenarios { Checkpoint, checkpoint, kill, move_clock, set_peer, start, wait }
+import server/scenarios {
+  Checkpoint, becomes_true, checkpoint, close, kill, listen_at, move_clock, set_peer, start, wait,
+  write_bytes,
+}
 import ../share/catalog { Listing }
 import ./account { sign_in_by_form, signed_in }
 import ./follows { follow }
 import ./main { play }
 import ./news { Town, news_of }
-import ./people { invited }
+import ./people { id_of, invited }
 import ./reports { filed, rated, shown }
 import ./stores { listed_store, take_off_list }
 import ./takedowns
@@ -167,5 +170,131 @@ test "a round reaches the shoppers in every batch" {
     _ = filed(cy, quill, :nvda, "- - - easy")
     wait(1h)
     expect names.all(name => emails_to(name, since).size == 1)
+  })
+}
+
+// ## While the relay has an email
+
+// Makes Quill passable, and returns when the relay has all of Ann's email but hasn't yet answered.
+fn hold_email_at_relay(town: Town) -> Checkpoint {
+  since = checkpoint()
+  set_peer("smtp", :slow(30s))
+  _ = filed(town.cy, town.quill, :nvda, "- - - easy")
+  expect becomes_true(11m, () => emails_to("ann", since).size == 1)
+  set_peer("smtp", :ok, optional: true)
+  since
+}
+
+test "I'm told what the email gave, so a change while the relay takes it is news" {
+  play(() => {
+    town = town_with_email()
+    since = hold_email_at_relay(town)
+    _ = filed(town.cy, town.quill, :nvda, "- - impossible -")
+    wait(1h)
+    expect news_of(town.ann) == [(:passable, :barrier(:basket))]
+    expect emails_to("ann", since).size == 1
+  })
+}
+
+test "if a crash hides that an email went, I still hear that its answer no longer holds" {
+  play(() => {
+    town = town_with_email()
+    since = hold_email_at_relay(town)
+    _ = filed(town.cy, town.quill, :nvda, "- - - impossible")
+    kill()
+    start([])
+    wait(1h)
+    expect emails_to("ann", since).map(it => it.lines()[1..3].join(" ")) == [
+      "With NVDA, you can probably finish alone. Before, the first barrier was payment.",
+      "With NVDA, the first barrier is payment. Before, you could probably finish alone.",
+    ]
+    expect news_of(town.ann) == []
+  })
+}
+
+test "so I do if the relay never answers, even if it then refuses the correction" {
+  play(() => {
+    (Town { ann, cy, quill, .. }, since) = (town_with_email(), checkpoint())
+    set_peer("smtp", :drop)
+    _ = filed(cy, quill, :nvda, "- - - easy")
+    expect becomes_true(11m, () => not emails_to("ann", since).is_empty())
+    _ = filed(cy, quill, :nvda, "- - - impossible")
+    wait(1m)
+    set_peer("smtp", :status(550))
+    wait(1h)
+    expect news_of(ann) == [(:passable, :barrier(:payment))]
+
+    later = checkpoint()
+    set_peer("smtp", :ok)
+    wait(1h)
+    expect emails_to("ann", later).size == 1 and news_of(ann) == []
+  })
+}
+
+test "whatever fails, the last email that I get has today's answer" {
+  set_time_limit(5m)
+  play(() => {
+    (Town { ann, cy, quill, .. }, since) = (town_with_email(), checkpoint())
+    _ = filed(cy, quill, :nvda, "- - - easy")
+    wait(9m + 50s)
+    expect emails_to("ann", since).is_empty()
+    simulate(() => wait(15s))  // A round begins at ten past nine.
+
+    is_undone = each(false, true)
+    if is_undone { _ = filed(cy, quill, :nvda, "- - - impossible") }
+    wait(26h, jumps: 20)
+    last_heard = emails_to("ann", since).last().map(it => Text(it.lines()[1]))
+    if is_undone {
+      expect last_heard is none | some("With NVDA, the first barrier is payment.")
+    } else {
+      expect last_heard == "With NVDA, you can probably finish alone."
+    }
+
+    expect news_of(ann) == []
+  })
+}
+
+// Has the test play the relay, and returns when Ann's email that Quill is passable waits for leave
+// to send its text.
+fn begin_email_by_hand(town: Town) {
+  listen_at("relay", 2525)
+  start(["SMTP=127.0.0.1:2525"])
+  _ = filed(town.cy, town.quill, :nvda, "- - - easy")
+  expect relay_says("220 Ready").starts_with("EHLO")
+  expect relay_says("250 Hello").starts_with("MAIL")
+  expect relay_says("250 OK").starts_with("RCPT")
+  expect relay_says("250 OK").starts_with("DATA")
+}
+
+fn relay_says(line: Str) -> Text { write_bytes("relay", "{line}\r\n", 11m).body }
+
+test "an email that's under way is dropped if it's no longer wanted or true" {
+  play(() => {
+    town = town_with_email()
+    begin_email_by_hand(town)
+    (change, admin) = (each("none", "off", "disabled", "stopped", "answer"), signed_in("admin"))
+    match change {
+      "off" => town.ann.send(Server.follows.set_email(false))
+      "disabled" => admin.send(Server.people.set_disabled(id_of(admin, "ann"), true))
+      "stopped" => town.ann.send(Server.follows.stop(town.quill, :nvda))
+      "answer" => _ = filed(town.cy, town.quill, :nvda, "impossible - - -")
+      else => {}
+    }
+
+    expect relay_says("354 Go on").ends_with("\r\n.\r\n") == (change == "none")
+  })
+}
+
+test "an email that the relay reads and then refuses has told me nothing" {
+  play(() => {
+    town = town_with_email()
+    begin_email_by_hand(town)
+    expect relay_says("354 Go on").ends_with("\r\n.\r\n")
+    _ = relay_says(each("451 Try later", "554 No"))
+    close("relay")
+    wait(1m)
+    expect news_of(town.ann) == [(:barrier(:payment), :passable)]
+    _ = filed(town.cy, town.quill, :nvda, "- - - impossible")
+    expect news_of(town.ann) == []
   })
 }
