@@ -1,8 +1,8 @@
 import calls { Seen }
 import test_tabs { css, open_tab }
 import server/scenarios {
-  Checkpoint, becomes_true, checkpoint, close, kill, listen_at, move_clock, set_peer, start, wait,
-  write_bytes,
+  Behavior, Checkpoint, becomes_true, checkpoint, close, kill, listen_at, move_clock, set_peer,
+  set_peer_behavior, start, wait, write_bytes,
 }
 import ../share/catalog { Listing }
 import ./account { sign_in_by_form, signed_in }
@@ -170,6 +170,29 @@ test "a round reaches the shoppers in every batch" {
     _ = filed(cy, quill, :nvda, "- - - easy")
     wait(1h)
     expect names.all(name => emails_to(name, since).size == 1)
+  })
+}
+
+test "addresses that the relay refuses hold up nobody else, and what's followed isn't logged" {
+  set_time_limit(3m)
+  play(() => {
+    Town { ann, cy, quill, .. } = Town()
+    for i in 0..20 {
+      gone = invited("gone-{i}").0
+      follow(gone, quill)
+      gone.send(Server.follows.set_email(true))
+      set_peer_behavior("smtp", Behavior { response: :status(550), path: "gone-{i}@example.com" })
+    }
+
+    _ = filed(cy, quill, :nvda, "- - - easy")
+    wait(2h)
+    since = checkpoint()
+    ann.send(Server.follows.begin(quill, :jaws, :too_early))
+    ann.send(Server.follows.set_email(true))
+    wait(1h)
+    for secret in ["Quill Books", quill] {
+      expect since.places_reached(secret) == [:mail("ann@example.com")]
+    }
   })
 }
 

@@ -1,10 +1,12 @@
 // The test in access.tests lets a `:shared` route send anything. Each of these plays a scene twice,
 // changing only a secret, and fails if any route then sends an outsider something different.
 import calls { Seen }
-import server/scenarios { Reply, TestClient, anonymous, checkpoint }
+import server/scenarios { Reply, TestClient, anonymous, checkpoint, wait }
 import server/two_worlds
 import ./account { joined, joined_as, mailed_code, signed_in }
+import ./follows { follow }
 import ./main { play }
+import ./news { Town }
 import ./people { invited }
 import ./profile
 import ./reports { filed, rated, shown }
@@ -197,6 +199,39 @@ test "nor why all of someone's reports went" {
       () => admin.post_call(Server.takedowns.take_down_all(ann_id, "They're adverts.")),
       () => ann.post_call(Server.reports.delete(seen)),
     )
+    pry(outsiders)
+  })
+}
+
+test "nobody else can tell that a shopper follows a store, even once it has changed" {
+  set_time_limit(5m)
+  two_worlds.run(play, worlds => {
+    (ann, cy, quill) = (joined("ann"), joined("cy"), listed_store("Quill"))
+    outsiders = [signed_in("admin"), copy cy, anonymous()]
+    follow(cy, quill)
+    _ = worlds.secretly(
+      owner: ann,
+      outsiders: outsiders,
+      () => ann.post_call(Server.follows.begin(quill, :nvda, :too_early)),
+    )
+    _ = filed(cy, quill, :nvda, "easy easy easy easy")
+    pry(outsiders)
+  })
+}
+
+test "nor that they've had its news by email" {
+  set_time_limit(5m)
+  two_worlds.run(play, worlds => {
+    Town { ann, cy, quill, .. } = Town()
+    outsiders = [signed_in("admin"), copy cy, anonymous()]
+    _ = filed(cy, quill, :nvda, "- - - easy")
+    _ = worlds.secretly(owner: ann, outsiders: outsiders, () => {
+      reply = ann.post_call(Server.follows.set_email(true))
+      wait(11m, jumps: 2)
+      expect ann.send(Server.follows.news_count()) == 0
+      reply
+    })
+
     pry(outsiders)
   })
 }
