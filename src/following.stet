@@ -14,6 +14,12 @@ pub data Told { answer: StoreAnswer, unconfirmed: StoreAnswer? = none }
 
 // What the answer was, if today's is news.
 pub fn Told.news(self, today: StoreAnswer) -> StoreAnswer? {
+  claim if @answer != today { result == @answer }
+  claim if @unconfirmed is none { (result is none) == (@answer == today) }
+
+  // Whichever of the two the shopper heard last, they aren't left believing it once it's untrue.
+  claim if @unconfirmed is some(heard) and heard != today { result is not none }
+
   if @answer != today { @answer } else { @unconfirmed }
 }
 
@@ -21,6 +27,13 @@ pub data Following {
   follows: Map<Follow, Told> = Map(),
   wants_email: Bool = false,
   last_emailed_at: Moment? = none,
+}
+
+// Whether every follow but this one is as it was.
+pub spec fn Following.differs_only_at(self, before: Following, follow: Follow) -> Bool {
+  every other: Follow {
+    other == follow or @follows.get(other) == before.follows.get(other)
+  }
 }
 
 // Following twice changes nothing, so an old tab can't hide news.

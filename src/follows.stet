@@ -6,7 +6,7 @@ import ../share/software { Software }
 import ../share/store_answer { StoreAnswer }
 import ./access
 import ./account_mail
-import ./following { Follow, Following }
+import ./following { Follow, Following, Told }
 import ./news { FollowEntry }
 import ./state { State }
 
@@ -17,6 +17,10 @@ export query on_store(user: User?, db: State, store_id: Text) -> List<Software>?
 }
 
 export query mine(user: User, db: State, now: Now) -> List<FollowEntry> {
+  claim if succeeds {
+    news.are_entries_of(result, db, now, access.own_following(db, user))
+  }
+
   news.entries(db, now, access.own_following(db, user))
 }
 
@@ -34,6 +38,19 @@ export mutation begin(
   software: Software,
   shown: StoreAnswer,
 ) {
+  spec asked = Follow { store_id, software }
+  spec before = access.own_following(old db, user)
+  spec is_listed = (old db).stores.row(store_id)?.is_listed == true
+  claim if not before.follows.has(asked) { succeeds == (is_listed and before.follows.size < 100) }
+  claim if succeeds {
+    access.own_following(db, user).follows.get(asked)
+      == (before.follows.get(asked) else Told { answer: shown })
+  }
+
+  claim if succeeds {
+    access.own_following(db, user).differs_only_at(before, asked)
+  }
+
   (follow, saved) = (Follow { store_id, software }, access.store(db, store_id))
   var own = access.own_following(db, user)
   if not saved.is_listed and not own.follows.has(follow) {
@@ -54,12 +71,22 @@ export mutation got_it(
   software: Software,
   shown: StoreAnswer,
 ) {
+  spec asked = Follow { store_id, software }
+  spec before = access.own_following(old db, user)
+  claim access.own_following(db, user).follows.get(asked)
+    == before.follows.get(asked).map(_ => Told { answer: shown })
+  claim access.own_following(db, user).differs_only_at(before, asked)
+
   var own = access.own_following(db, user)
   own.tell(Follow { store_id, software }, shown)
   db.following.put(user.id, Private(user.id, own))
 }
 
 export mutation stop(user: User, edit db: State, store_id: Text, software: Software) {
+  spec asked = Follow { store_id, software }
+  claim not access.own_following(db, user).follows.has(asked)
+  claim access.own_following(db, user).differs_only_at(access.own_following(old db, user), asked)
+
   var own = access.own_following(db, user)
   _ = own.follows.swap_remove(Follow { store_id, software })
   db.following.put(user.id, Private(user.id, own))

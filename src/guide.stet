@@ -24,7 +24,13 @@ spec fn has_old_verdict(db: State, now: Moment, store_id: Str, software: Softwar
 
 // Whether a forecast is for this screen reader, has this store's verdicts with it, and is marked
 // just if one of them is old.
-spec fn Forecast.is_for(self, db: State, now: Moment, store_id: Str, software: Software) -> Bool {
+pub spec fn Forecast.is_for(
+  self,
+  db: State,
+  now: Moment,
+  store_id: Str,
+  software: Software,
+) -> Bool {
   @software == software
     and @verdicts == latest.verdicts(db, store_id, software)
     and @is_dated == has_old_verdict(db, now, store_id, software)

@@ -20,17 +20,55 @@ pub fn count(db: State, own: Following) -> Int {
   own.follows.count((follow, told) => told.news(answer_for(db, follow)) is not none)
 }
 
+// Whether the author has been told each answer at this store that differs between the two, and
+// nothing else.
+pub spec fn is_author_told(db: State, before: State, author: User, store_id: Str) -> Bool {
+  every follow: Follow {
+    access.own_following(db, author).follows.get(follow)
+      == access.own_following(before, author).follows.get(follow).map(told => {
+        answer = answer_for(db, follow)
+        is_changed = follow.store_id == store_id and answer != answer_for(before, follow)
+        if is_changed { Told { answer } } else { told }
+      })
+  }
+}
+
 // Call this when a shopper has filed, edited or deleted a report. They know what that changed, but
 // news that it left alone is still news.
 pub fn tell_author(edit db: State, before: State, author: User, store_id: Str) {
+  claim if identical((old db).following, before.following) {
+    is_author_told(db, before, author, store_id)
+  }
+
   var own = access.own_following(db, author)
   changed = own.follows.keys().filter(follow => {
     follow.store_id == store_id and answer_for(db, follow) != answer_for(before, follow)
   })
 
   if changed.is_empty() { return }
-  for follow in changed { own.tell(follow, answer_for(db, follow)) }
+  for done, follow in changed {
+    invariant every other: Follow {
+      own.follows.get(other)
+        == if changed[..done].has(other) {
+          Told { answer: answer_for(db, other) }
+        } else {
+          access.own_following(db, author).follows.get(other)
+        }
+    }
+
+    own.tell(follow, answer_for(db, follow))
+  }
+
+  spec updated = own
   db.following.put(author.id, Private(author.id, own))
+  prove every follow: Follow { answer_for(db, follow) == answer_for(old db, follow) }
+  prove identical(access.own_following(db, author), updated)
+  prove every follow: Follow {
+    changed.has(follow)
+      == (access.own_following(old db, author).follows.has(follow)
+        and follow.store_id == store_id
+        and answer_for(db, follow) != answer_for(before, follow))
+  }
 }
 
 pub data FollowEntry {
@@ -41,7 +79,31 @@ pub data FollowEntry {
   was: StoreAnswer?,  // only if it has news
 }
 
+// Whether it has the forecast that the store's page has now, the answer that goes with that, and
+// news just if that isn't what the shopper was told.
+pub spec fn FollowEntry.is_true(self, db: State, now: Moment, told: Told) -> Bool {
+  saved = db.stores.row(@follow.store_id) else return false
+  @store_name == saved.listing.name
+    and @forecast.is_for(db, now, @follow.store_id, @follow.software)
+    and @answer == store_answer.of(saved.is_listed, @forecast.verdicts)
+    and @answer == answer_for(db, @follow)
+    and @was == told.news(@answer)
+}
+
+// Whether these are true, and there's one for each follow.
+pub spec fn are_entries_of(listed: [FollowEntry], db: State, now: Moment, own: Following) -> Bool {
+  listed.size == own.follows.size
+    and every entry in listed {
+      own.follows.get(entry.follow) is some(told) and entry.is_true(db, now, told)
+    }
+    and every follow, _ in own.follows {
+      any entry in listed { entry.follow == follow }
+    }
+}
+
 fn FollowEntry.new(db: State, now: Moment, follow: Follow, told: Told) -> FollowEntry {
+  claim if succeeds { result.follow == follow and result.is_true(db, now, told) }
+
   answer = answer_for(db, follow)
   FollowEntry {
     follow,
@@ -54,13 +116,18 @@ fn FollowEntry.new(db: State, now: Moment, follow: Follow, told: Told) -> Follow
 
 // Those with news come first.
 pub fn entries(db: State, now: Moment, own: Following) -> List<FollowEntry> {
-  own.follows
-    .map((follow, told) => FollowEntry(db, now, follow, told))
-    .sorted_by(
-      it => (
-        it.was is none,
-        text_order.sort_key(it.store_name),
-        text_order.sort_key(it.follow.software.label),
-      )
+  claim if succeeds { are_entries_of(result, db, now, own) }
+
+  unsorted = own.follows.keys().map(follow => {
+    FollowEntry(db, now, follow, own.follows.get(follow) else panic("it's one of the keys"))
+  })
+
+  prove are_entries_of(unsorted, db, now, own)
+  unsorted.sorted_by(
+    it => (
+      it.was is none,
+      text_order.sort_key(it.store_name),
+      text_order.sort_key(it.follow.software.label),
     )
+  )
 }

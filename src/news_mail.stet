@@ -39,6 +39,25 @@ fn owed(
   user_id: Str,
   now: Moment,
 ) -> List<FollowEntry> {
+  spec saved = access.following_to_email(operator, db, user_id)
+  spec is_rested = saved.last_emailed_at.map(last => now - last >= 24h) else true
+  spec is_allowed = saved.wants_email and accounts.get(user_id)?.disabled == false and is_rested
+  claim is_allowed or result.is_empty()
+  claim every entry in result {
+    saved.follows.get(entry.follow) is some(told)
+      and entry.is_true(db, now, told)
+      and entry.was is not none
+  }
+
+  // It leaves no news out.
+  claim if is_allowed {
+    every follow, told in saved.follows {
+      if told.answer != news.answer_for(db, follow) {
+        any entry in result { entry.follow == follow }
+      }
+    }
+  }
+
   own = access.following_to_email(operator, db, user_id)
   if not may_email(own, accounts, user_id, now) { return [] }
   entries = news.entries(db, now, own) catch _ { panic("a store is never deleted") }

@@ -3,6 +3,7 @@
 import server/backend { Now, User }
 import ../share/software { Software }
 import ./account
+import ./follows
 import ./guide
 import ./history
 import ./reports
@@ -20,7 +21,7 @@ fn outcome<T, E>(ask: fn() -> T fails E) -> Outcome<T, E> {
 
 // Whether `ask` gets the same answer once the secrets have been replaced by those in `other`, which
 // may be anything. They are all suggestions, answers and notices, and everyone else's screen
-// reader.
+// reader and follows.
 fn is_unmoved<T: Owned, E>(
   edit db: State,
   other: State,
@@ -29,13 +30,16 @@ fn is_unmoved<T: Owned, E>(
 ) -> Kept {
   before = outcome(() => ask(db))
 
-  var profiles = copy other.profiles
+  var profiles = copy other.profiles, following = copy other.following
   if user is some(reader) {
     profiles.remove(reader.id)
     if db.profiles.get(reader.id) is some(own) { profiles.put(reader.id, own) }
+    following.remove(reader.id)
+    if db.following.get(reader.id) is some(own) { following.put(reader.id, own) }
   }
 
   db.profiles = profiles
+  db.following = following
   db.suggestions = copy other.suggestions
   db.replies = copy other.replies
   db.takedowns = copy other.takedowns
@@ -102,4 +106,29 @@ pub fn own_account(edit db: State, other: State, user: User?) -> Kept fails noth
   claim result
 
   is_unmoved(edit db, other, user, it => account.me(user, it))
+}
+
+pub fn own_follows(edit db: State, other: State, user: User, now: Now) -> Kept fails nothing {
+  claim result
+
+  is_unmoved(edit db, other, user, it => follows.mine(user, it, now))
+}
+
+pub fn own_follows_on_store(edit db: State, other: State, user: User?, id: Text) -> Kept
+    fails nothing {
+  claim result
+
+  is_unmoved(edit db, other, user, it => follows.on_store(user, it, id))
+}
+
+pub fn own_news_count(edit db: State, other: State, user: User?) -> Kept fails nothing {
+  claim result
+
+  is_unmoved(edit db, other, user, it => follows.news_count(user, it))
+}
+
+pub fn own_email_choice(edit db: State, other: State, user: User) -> Kept fails nothing {
+  claim result
+
+  is_unmoved(edit db, other, user, it => follows.wants_email(user, it))
 }

@@ -66,6 +66,7 @@ export mutation file(
   }
 
   claim if succeeds { db.reports.differs_only_at((old db).reports, result) }
+  claim if succeeds { news.is_author_told(db, old db, user, store_id) }
 
   _ = access.store_to_report_on(db, store_id)
   if recent_reports(db, user.id, tx.now).size >= max_daily_reports {
@@ -102,6 +103,10 @@ export mutation correct(
     is_saved_as(db, id, result) and db.reports.differs_only_at((old db).reports, id)
   }
 
+  claim if succeeds and (old db).reports.row(id) is some(report) {
+    news.is_author_told(db, old db, user, report.store_id)
+  }
+
   // A step only passes to another report if the edit adds this one to it, or takes this one off it.
   claim every store_id: Text, software: Software, step: Step {
     if (latest.says(db, id, store_id, software, step) is none)
@@ -127,6 +132,10 @@ export mutation delete(user: User, edit db: State, seen: Seen<ShownReport>) {
   claim if succeeds {
     db.reports.row(seen.value.id) is none
       and db.reports.differs_only_at((old db).reports, seen.value.id)
+  }
+
+  claim if succeeds and (old db).reports.row(seen.value.id) is some(report) {
+    news.is_author_told(db, old db, user, report.store_id)
   }
 
   id = seen.value.id
