@@ -11,6 +11,12 @@ h2 { font-size: 1.45rem }
 h3 { font-size: 1.2rem }
 main { overflow-wrap: anywhere }
 
+/* On a tablet, or with the text enlarged, the links need a line of their own. */
+@media (48rem <= width < 70rem) {
+  .shell > header { flex-wrap: wrap; height: auto; row-gap: 0.25rem; padding-block: 0.5rem }
+  .shell > header nav { flex-wrap: wrap }
+}
+
 .skip-link {
   position: fixed;
   inset: 0.5rem auto auto 0.5rem;
