@@ -156,6 +156,16 @@ test "an email's last link leads to turning it off, by way of signing in" {
   })
 }
 
+test "a site that can't send email says so, and still lets me turn it off" {
+  play(() => {
+    ann = town_with_email().ann
+    start(["MAIL_FROM="])
+    ann.send(Server.follows.set_email(false))
+    expect ann.send(Server.follows.set_email(true)) fails e
+      and e.message == "This site can't send email yet."
+  })
+}
+
 test "a round reaches the shoppers in every batch" {
   set_time_limit(3m)
   play(() => {
