@@ -1,7 +1,7 @@
 # Notes
 
 ## Open questions
-None.
+- **Should an email that the relay took, but never confirmed, count as the day's one?** Today it counts as failed, and is tried again with the news as it then stands. So a relay that keeps doing that could deliver a copy every ten minutes. Counting it would hold back for a day the news in one that really was lost.
 
 ## Rules that always hold
 Who may see and do what:
@@ -48,7 +48,7 @@ Following:
     - the answer in an email, when the mail relay accepts that.
 17. Nobody else, not even a moderator, can see or change what I follow.
 18. The new answer in any news or email is what the store's page said at that moment, for that screen reader.
-19. No email of news goes while I'm disabled or have it turned off, or within 24 hours of the last. A crash may repeat one, but never loses news.
+19. No email of news goes while I'm disabled or have it turned off, or within 24 hours of the last that the relay accepted. A crash may repeat one, but never loses news.
 20. Such an email never has a report's words or author, and its subject names no store or screen reader.
 21. However many follow a store, no report, take-down or change to the list is refused or kept waiting because of them.
 
@@ -72,7 +72,8 @@ Following:
 - Sending one's own waiting invitation again doesn't add to one's 1,000, but sending someone else's does. One whose link has expired waits until it's deleted.
 - A follow is of one store with one screen reader, and a shopper can have 100, counting those that are off the list. Following again changes nothing, and nor does recording another screen reader.
 - Following lists those with news first, and then goes by the names of the store and the screen reader. The store list says how many have news.
+- Following and its emails warn of a verdict that's over a year old, as a store's page does. That alone is no news.
 - A moderator gets news of their own take-downs and changes to the list, like anyone else.
-- Email is off until it's turned on under Following. One email then gives all of a shopper's news as it stands, within an hour of there being any or of the 24 hours ending. Turning it off and on doesn't shorten those. One that fails is tried again for as long as there's news.
+- Email is off until it's turned on under Following. One email then gives all of a shopper's news as it stands, within an hour of there being any or of the 24 hours ending. Turning it off and on doesn't shorten those, and it can't be turned on while the site can't send mail. One that fails is tried again for as long as there's news.
 - If a crash or a silent relay hides whether an email was accepted, its follows have news until the shopper is next told, even if the answer has changed back. It's tried again without waiting 24 hours.
 - A screen doesn't change while it's being read, since that would lose a screen reader's place. It catches up at the next link or save, or on coming back to its tab.

@@ -1,15 +1,15 @@
 # Can I Reach Checkout
 
-Blind shoppers rate an online store's search, product page, basket and payment, and share their workarounds. The app tells each reader, in plain sentences, where the first barrier lies for their screen reader, and lists the stores where they can probably finish alone. Reading needs no account. NOTES.md has the rules and the open questions.
+Blind shoppers rate an online store's search, product page, basket and payment, and share their workarounds. The app tells each reader, in plain sentences, where the first barrier lies for their screen reader, and lists the stores where they can probably finish alone. Reading needs no account. A shopper can follow a store, and hear under Following or by email when its answer changes. NOTES.md has the rules and the open questions.
 
     ADMIN_EMAIL=you@example.com ADMIN_PASSWORD=a-long-password stet run --watch
     stet prove --thorough && stet test --thorough --scripts
 
 Open http://127.0.0.1:8081, sign in as that admin, and add stores under Manage. Anyone can join, with a mailed code that `stet run` prints. Admins appoint moderators, and can demote or disable each other. The tests and `--watch` need Node 22.15 or later.
 
-Disabling or demoting someone ends the invitations that they were the last to send, unless those have been accepted. **An invitation that was sent before the app saved senders stays,** so look under People for any, and delete it or send it again. Roles that the person gave to others stay too.
+Disabling or demoting someone ends the invitations that they were the last to send, unless those have been accepted. **An invitation that was sent before the app saved senders stays,** so look under People for any, and delete it or send it again. Roles that the person gave to others stay too. Anyone who had over 1,000 waiting before that limit keeps them, and with well over 100,000, some have to be deleted before that person can be disabled.
 
-Start reading at share/journey.stet and src/latest.stet, which decide the verdicts. src/state.stet has the data and its rules, src/access.stet says who may see what, and site/src/ is the page.
+Start reading at share/journey.stet and src/latest.stet, which decide the verdicts. src/news.stet works out a follower's news, and src/news_mail.stet looks every ten minutes for any to email. src/state.stet has the data and its rules, src/access.stet says who may see what, and site/src/ is the page.
 
 ## What's proved
 The proofs take Stet's word for its store, and for who is calling. They're about calls that return, and say nothing of one that panics. The numbers are those of NOTES.md's rules.
@@ -30,9 +30,16 @@ Changes, in src/state.stet for every mutation, and beside the mutations themselv
 - Only a moderator changes the store list or answers a suggestion (9), a suggestion can't be changed while it waits, and no store is deleted (10). Nobody changes another's screen reader (11).
 - The page only sends a report's deletion after a yes to a confirmation. That the question names the right report is only tested. This rests on Stet's experimental model of a page.
 
+Following, in share/store_answer.stet and src/following.stet, follows.stet, news.stet and news_mail.stet:
+- Following lists each of one's follows once. Each has the verdicts that the store's page has for that screen reader, and the answer that goes with them (18). It has news, with the old answer, exactly when that differs from the saved one (16), unless an email is unconfirmed. Then it has news whenever it differs from either. These stop short of the sentences.
+- A new follow is accepted exactly when its store is listed and the shopper has fewer than 100. It and "Got it" save the answer that the page sent, and stopping removes the follow. None touches another follow, following again leaves the follow as it was, and "Got it" doesn't bring one back. That the page sends the answer which it showed is only tested.
+- Filing, editing or deleting a report tells its author just the answers that it changed at that store.
+- No change that's made for one person alters another's follows, so no report, take-down or change to the list writes anything for other followers (17, 21). The mail job acts for the shopper whom it's emailing.
+- The news that's picked for an email is all of that shopper's, as it then stands. None is picked while they're disabled, have email off or are within 24 hours of the saved time of their last (19). Sending it, and saving that it went, are only tested.
+
 Privacy, in src/privacy.stet, access.stet, guide.stet and history.stet:
-- Suggestions, their answers, take-down notices and other people's screen readers make no difference to the replies or refusals of the eight queries that src/privacy.stet lists (11, 12). Those are the store list, a store's page, entry and reports, and one's own reports, report, report form and account. Mutations, the moderators' queries and the lists of one's own suggestions and notices aren't among them.
-- `access.own_rows`, which those last two lists use, gives only the caller's own rows, though that it gives all of them is only tested. The compiler checks that just two functions can look inside a private row.
+- Suggestions, their answers, take-down notices and other people's screen readers, follows and choice of email make no difference to the replies or refusals of the twelve queries that src/privacy.stet lists (11, 12, 17). Those are the store list, a store's page, entry and reports, and one's own reports, report, report form, account, follows, follows of one store, count of news and choice of email. Mutations, the moderators' queries and the lists of one's own suggestions and notices aren't among them.
+- `access.own_rows`, which those last two lists use, gives only the caller's own rows, though that it gives all of them is only tested. The compiler checks that just three functions can look inside a private row, and that only the mail job calls the one that reads anyone's follows.
 - A store's page and its reports give a visitor "a shopper" in place of every author.
 - A store's reports have no author's email address beside them, even for a moderator. The compiler checks that only the moderators' lists of all reports and of waiting suggestions call `access.email_of`, but new code could still read the accounts itself, as People does.
 - `access.author_name` says "you" of the reader alone, and to a signed-in reader begins anyone else's name with "someone called". The compiler checks that `account.name_of` gives a bare name only to one's own account and the list of people, but new code could still read `db.names` itself.
@@ -44,21 +51,26 @@ A change that breaks one of these is refused, and nothing is saved.
 - No store takes another's name or website (10). Which spellings count as the same is only tested.
 - Only a moderator sets someone else's name.
 - One account has at most 50 reports from the last 24 hours, counted in the same way as above, and ten suggestions waiting.
+- Nobody's waiting invitations rise above 1,000 (15).
 
 ## What's only tested
-- The sentences, for all 256 sets of verdicts, and the rest of the page. Of 56 mistakes that were planted in the page, its tests now catch all, though most of those tests were written after seeing which got through.
+- The sentences, for all 256 sets of verdicts, and the rest of the page. Of 56 mistakes that were planted in the page before it had Following, its tests catch all, though most of those tests were written after seeing which got through.
 - Which earlier workarounds are chosen, whose name is beside each, the verdict before the latest, the order of lists, that a report's notes are saved, and that a fair correction, deletion or take-down is accepted. src/model.tests compares most of these with a plain list, over generated actions and crashes.
-- That no route at all gives away an email address, a screen reader, a suggestion, its answer or the reason for a take-down, or tells a visitor who wrote a report. src/privacy.tests plays each in two worlds. It doesn't compare timing or mail.
+- That no route at all gives away an email address, a screen reader, a follow, a suggestion, its answer or the reason for a take-down, or tells a visitor who wrote a report. src/privacy.tests plays each in two worlds. It doesn't compare timing or mail.
 - Which reports are in a store's, one's own and the moderators' lists of whole reports, and what those lists say of each, including whose email address is beside a report or a suggestion.
 - That an invitation ends just when its last sender is disabled or demoted. src/invitations.tests compares that with a plain list, over generated actions and crashes.
+- The order of Following, the count of news on the store list, and that nothing but the four ways in rule 16 tells a follower anything. src/model.tests compares those with its plain list too, apart from email.
+- An email's words and timing, that it's dropped if it stops being wanted or true on its way to the relay, and that a crash or a failing relay loses no news (19, 20).
 - That a failing disk leaves all of someone's reports taken down or none.
 - Accounts and roles, and screens that are out of date.
 - Calls that arrive together. The gate tries about a dozen orders of each race, and `stet test src/routes.tests --only "at once" --for 1m` tries thousands.
 
+Speed was measured by hand (21). With 20,000 shoppers who each had 100 follows, a report on a store that they all followed was filed in under a millisecond. A relay on the same machine had all their emails in 45 seconds, and other saves took at most 11 ms meanwhile. Eight emails go at a time, so that many would take over an hour if the relay needed 1.5 seconds for each.
+
 The tests check focus and labels in a simulated browser. **Nobody has yet tried the app with a real screen reader.**
 
 ## Stet's parts
-It uses the starter's look, data_table, dialog, toasts and icons. It leaves out tabs, since a screen reader can't jump to a heading in a hidden panel, and combobox, since a plain select is enough for nine choices.
+It uses the starter's look, data_table, dialog, toasts and icons. It leaves out tabs, since a screen reader can't jump to a heading in a hidden panel, and combobox, since a plain select is enough for nine choices. Following is cards and not a data_table, since each follow is a few sentences under a heading that a screen reader can jump to.
 
 ## Putting it online
 Stet's pages are experimental, and `stet doc KNOWN.pages` lists their known bugs.
