@@ -31,7 +31,7 @@ Changes, in src/state.stet for every mutation, and beside the mutations themselv
 - The page only sends a report's deletion after a yes to a confirmation. That the question names the right report is only tested. This rests on Stet's experimental model of a page.
 
 Following, in share/store_answer.stet and src/following.stet, follows.stet, news.stet and news_mail.stet:
-- Following lists each of one's follows once. Each has the verdicts that the store's page has for that screen reader, and the answer that goes with them (18). It has news, with the old answer, exactly when that differs from the saved one (16), unless an email is unconfirmed. Then it has news whenever it differs from either. These stop short of the sentences.
+- Following lists each of one's follows once. Each has the verdicts that the store's page has for that screen reader, and the answer that goes with them (18). It has news, with the old answer, exactly when that differs from the saved one (16), unless an email is unconfirmed. Then it has news whenever it differs from either. These stop short of the sentences, and that the list is never refused is only tested.
 - A new follow is accepted exactly when its store is listed and the shopper has fewer than 100. It and "Got it" save the answer that the page sent, and stopping removes the follow. None touches another follow, following again leaves the follow as it was, and "Got it" doesn't bring one back. That the page sends the answer which it showed is only tested.
 - Filing, editing or deleting a report tells its author just the answers that it changed at that store.
 - No change that's made for one person alters another's follows, so no report, take-down or change to the list writes anything for other followers (17, 21). The mail job acts for the shopper whom it's emailing.
