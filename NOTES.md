@@ -1,7 +1,7 @@
 # Notes
 
 ## Open questions
-- **Should an email that the relay took, but never confirmed, count as the day's one?** Today it counts as failed, and is tried again with the news as it then stands. So a relay that keeps doing that could deliver a copy every ten minutes. Counting it would hold back for a day the news in one that really was lost.
+- **Should an email of news give the barrier's workaround too?** You asked for it wherever a first barrier is told, but an email never has a report's words or author (rule 20), since it can't be taken down. So today it gives none, and its link leads to the store's page, which has the workaround at the top. It could instead say that there is one, without quoting it.
 
 ## Rules that always hold
 Who may see and do what:
@@ -48,9 +48,14 @@ Following:
     - the answer in an email, when the mail relay accepts that.
 17. Nobody else, not even a moderator, can see or change what I follow.
 18. The new answer in any news or email is what the store's page said at that moment, for that screen reader.
-19. No email of news goes while I'm disabled or have it turned off, or within 24 hours of the last that the relay accepted. A crash may repeat one, but never loses news.
+19. No email of news goes while I'm disabled or have it turned off, or within 24 hours of the last. One that the relay took but never confirmed counts, and so does one whose fate a crash has hidden. Their news may be repeated, but is never lost.
 20. Such an email never has a report's words or author, and its subject names no store or screen reader.
 21. However many follow a store, no report, take-down or change to the list is refused or kept waiting because of them.
+
+Workarounds:
+
+22. A workaround beside a barrier is word for word one that the store's page quotes under that step, for that screen reader.
+23. No workaround changes a verdict or an answer, so a new or changed one is never news.
 
 ## Other rules
 - The list of screen readers is fixed, and has no "other", which would pool software that behaves differently. VoiceOver on a Mac and on an iPhone count as two.
@@ -58,6 +63,8 @@ Following:
 - A step that a report didn't try keeps its verdict from an earlier report. Anything typed under such a step isn't saved.
 - A verdict never expires. The reader is warned when its report was filed over a year ago.
 - Under a step's latest report are up to three earlier workarounds, newest first. They come from the twenty latest reports on that step, at that store, with that screen reader.
+- The store list, the top of a store's page and Following give one workaround straight after the sentences that name the first barrier. It's the first that the store's page quotes under that step from a report that rated the step impossible, in full, with the page's words for who gave it and when. If the page quotes no such workaround, there's none, even if an older report has one.
+- Following gives no workaround for a store that's off the list. That store's own page still names its first barrier, and so gives the workaround.
 - The moderators' list of all reports goes by when each was last filed or edited, newest first. A save that changes nothing doesn't move it. The other lists of reports go by filing.
 - Wherever a store's page quotes an edited report, it gives the day of the last edit as well as the day of filing.
 - When a report is deleted or taken down, the one before it decides again. A disabled shopper's reports still count.
@@ -74,6 +81,6 @@ Following:
 - Following lists those with news first, and then goes by the names of the store and the screen reader. The store list says how many have news.
 - Following and its emails warn of a verdict that's over a year old, as a store's page does. That alone is no news.
 - A moderator gets news of their own take-downs and changes to the list, like anyone else.
-- Email is off until it's turned on under Following. One email then gives all of a shopper's news as it stands, within an hour of there being any or of the 24 hours ending. Turning it off and on doesn't shorten those, and it can't be turned on while the site can't send mail. One that fails is tried again for as long as there's news.
-- If a crash or a silent relay hides whether an email was accepted, its follows have news until the shopper is next told, even if the answer has changed back. It's tried again without waiting 24 hours.
+- Email is off until it's turned on under Following. One email then gives all of a shopper's news as it stands, within an hour of there being any or of the 24 hours ending. Turning it off and on doesn't shorten those, and it can't be turned on while the site can't send mail. One that plainly fails doesn't count, and is tried again within the hour for as long as there's news.
+- If a crash or a silent relay hides whether an email was accepted, its follows have news until the shopper is next told, even if the answer has changed back. The 24 hours run from when its last line was about to go to the relay, and then the news goes again as it stands.
 - A screen doesn't change while it's being read, since that would lose a screen reader's place. It catches up at the next link or save, or on coming back to its tab.
