@@ -26,7 +26,7 @@ pub fn Told.news(self, today: StoreAnswer) -> StoreAnswer? {
 pub data Following {
   follows: Map<Follow, Told> = Map(),
   wants_email: Bool = false,
-  last_emailed_at: Moment? = none,
+  last_emailed_at: Moment? = none,  // An email that may have gone counts.
 }
 
 // Whether every follow but this one is as it was.

@@ -134,20 +134,20 @@ fn send(operator: Operator, mailer: Mailer, site_url: Href, user_id: Text) -> Li
   }
 
   // A relay can be slow, so this looks again just before the email is complete.
-  var marked: List<Follow>? = none
+  var marks: Marks? = none
   verdict = mail.try_send_smtp_if(mailer.relay, "", message, () => {
-    marked = database.change(
+    marks = database.change(
       rules.no_caller(),
       (db, tx) => mark_unconfirmed(operator, edit db, edit tx, user_id, entries),
     )
 
-    marked is not none
+    marks is not none
   })
 
-  if marked is some(follows) and verdict is not :done(_) | :outcome_unknown(_) {
+  if marks is some(made) and verdict is not :done(_) | :outcome_unknown(_) {
     database.change(
       rules.no_caller(),
-      (db, tx) => record_refusal(operator, edit db, edit tx, user_id, follows),
+      (db, tx) => record_refusal(operator, edit db, edit tx, user_id, made),
     )
   }
 
@@ -155,37 +155,37 @@ fn send(operator: Operator, mailer: Mailer, site_url: Href, user_id: Text) -> Li
   entries
 }
 
-// Returns none if the email is no longer just what's owed. Otherwise it returns the follows that it
-// marked, which leaves out those that an earlier try left in doubt.
+// What a refusal has to undo. `follows` leaves out those that an earlier email left in doubt.
+data Marks { follows: List<Follow>, emailed_before: Moment? }
+
+// Counts the email as the day's one before the relay can take it, so that neither a crash nor a
+// silent relay leads to a copy. Returns none if the email is no longer just what's owed.
 fn mark_unconfirmed(
   operator: Operator,
   edit db: State,
   edit tx: Tx,
   user_id: Text,
   entries: List<FollowEntry>,
-) -> List<Follow>? {
+) -> Marks? {
   if owed(operator, db, tx.members, user_id, tx.now) != entries { return none }
-  var marked = List<Follow>()
+  now = tx.now
+  var marks = Marks { follows: [], emailed_before: none }
   edit_following(operator, edit db, edit tx, user_id, own => {
+    marks.emailed_before = replace(edit own.last_emailed_at, now)
     for entry in entries {
       if own.follows.get(entry.follow)?.unconfirmed is not none { continue }
       own.set_unconfirmed(entry.follow, entry.answer)
-      marked.push(entry.follow)
+      marks.follows.push(entry.follow)
     }
   })
 
-  marked
+  marks
 }
 
-fn record_refusal(
-  operator: Operator,
-  edit db: State,
-  edit tx: Tx,
-  user_id: Text,
-  marked: List<Follow>,
-) {
+fn record_refusal(operator: Operator, edit db: State, edit tx: Tx, user_id: Text, marks: Marks) {
   edit_following(operator, edit db, edit tx, user_id, own => {
-    for follow in marked { own.set_unconfirmed(follow, none) }
+    for follow in marks.follows { own.set_unconfirmed(follow, none) }
+    own.last_emailed_at = marks.emailed_before
   })
 }
 

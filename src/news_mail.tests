@@ -1,8 +1,8 @@
 import calls { Seen }
 import test_tabs { css, open_tab }
 import server/scenarios {
-  Behavior, Checkpoint, becomes_true, checkpoint, close, kill, listen_at, move_clock, set_peer,
-  set_peer_behavior, start, wait, write_bytes,
+  Behavior, Checkpoint, becomes_true, checkpoint, close, kill, listen_at, mail_relay_address,
+  move_clock, power_loss, set_disk_fault, set_peer, set_peer_behavior, start, wait, write_bytes,
 }
 import ../share/catalog { Listing }
 import ./account { sign_in_by_form, signed_in }
@@ -234,8 +234,12 @@ test "if a crash hides that an email went, I still hear that its answer no longe
     town = town_with_email()
     since = hold_email_at_relay(town)
     _ = filed(town.cy, town.quill, :nvda, "- - - impossible")
-    kill()
+    if each(false, true) { power_loss() } else { kill() }
     start([])
+    wait(23h + 58m, jumps: 200)
+    expect emails_to("ann", since).size == 1
+    expect news_of(town.ann) == [(:passable, :barrier(:payment))]
+
     wait(1h)
     expect emails_to("ann", since).map(it => it.lines()[1..3].join(" ")) == [
       "With NVDA, you can probably finish alone. Before, the first barrier was payment.",
@@ -254,13 +258,59 @@ test "so I do if the relay never answers, even if it then refuses the correction
     _ = filed(cy, quill, :nvda, "- - - impossible")
     wait(1m)
     set_peer("smtp", :status(550))
-    wait(1h)
+    wait(25h, jumps: 200)
     expect news_of(ann) == [(:passable, :barrier(:payment))]
 
     later = checkpoint()
     set_peer("smtp", :ok)
     wait(1h)
     expect emails_to("ann", later).size == 1 and news_of(ann) == []
+  })
+}
+
+test "an email that the relay never confirms is the day's one, and its news goes again after that" {
+  play(() => {
+    (Town { ann, cy, quill, .. }, since) = (town_with_email(), checkpoint())
+    set_peer("smtp", each(:drop, :slow(20m)))
+    _ = filed(cy, quill, :nvda, "- - - easy")
+    wait(2h)
+    expect emails_to("ann", since).size == 1
+    expect news_of(ann) == [(:barrier(:payment), :passable)]
+
+    // The second isn't confirmed either, though its follow is already in doubt.
+    for is_on in [false, true] { ann.send(Server.follows.set_email(is_on)) }
+    kill()
+    start([])
+    wait(24h, jumps: 200)
+    set_peer("smtp", :ok)
+    wait(50h, jumps: 400)
+
+    sent = since.outgoing_calls("MAIL")
+    expect sent.size == 3 and sent.all(it => it.body == sent[0].body)
+    for i in 1..3 {
+      expect 24h <= Duration.from_ms(sent[i].at - sent[i - 1].at) <= 25h
+    }
+
+    expect news_of(ann) == []
+  })
+}
+
+test "whatever fails, I get no second email within 24 hours" {
+  set_time_limit(5m)
+  play(() => {
+    (Town { cy, quill, .. }, since) = (town_with_email(), checkpoint())
+    _ = filed(cy, quill, :nvda, "- - - easy")
+    wait(9m + 50s)
+
+    // The server can't tell a date that jumps forward from time that has passed.
+    simulate(except: [:clock_jump], () => wait(15s))
+    wait(1h, jumps: 6)
+    _ = filed(cy, quill, :nvda, "impossible - - -")
+    wait(22h + 59m, jumps: 20)  // This ends with a round just after ten past nine.
+    wait(1h, jumps: 6)
+    times = since.outgoing_calls("MAIL").map(it => it.at)
+    for i in 1..times.size { expect Duration.from_ms(times[i] - times[i - 1]) >= 24h }
+    expect not times.is_empty()
   })
 }
 
@@ -330,4 +380,36 @@ test "an email that the relay reads and then refuses has told me nothing" {
     _ = filed(town.cy, town.quill, :nvda, "- - - impossible")
     expect news_of(town.ann) == []
   })
+}
+
+test "an email that's refused at its last line isn't the day's one" {
+  play(() => {
+    begin_email_by_hand(town_with_email())
+    expect relay_says("354 Go on").ends_with("\r\n.\r\n")
+    _ = relay_says(each("451 Try later", "421 Closing", "554 No"))
+    close("relay")
+    expect_email_within_the_hour()
+  })
+}
+
+test "nor is one that's cut off just before that line" {
+  play(() => {
+    begin_email_by_hand(town_with_email())
+    set_disk_fault(:slow(4s))
+    wait(58s)  // A try has a minute, which ends while the disk is saving that the email may go.
+    expect relay_says("354 Go on").contains("Quill Books")
+    wait(1m)
+    expect write_bytes("relay", "", 1s).body == ""
+    set_disk_fault(:ok)
+    expect_email_within_the_hour()
+  })
+}
+
+// Goes back to the usual relay.
+fn expect_email_within_the_hour() {
+  wait(1m)
+  since = checkpoint()
+  start(["SMTP={mail_relay_address("smtp")}"])
+  wait(55m)
+  expect emails_to("ann", since).size == 1
 }
