@@ -69,6 +69,7 @@ main { overflow-wrap: anywhere }
 }
 .store-card h3 { font-size: 1.35rem }
 .store-card p { margin-block: 0.35rem 0 }
+.store-card .workaround { margin-block: 0.6rem }
 .store-card .muted { font-size: 1rem }
 @media (width < 60rem) { .store-card { grid-template-columns: 1fr } }
 
@@ -102,7 +103,7 @@ main { overflow-wrap: anywhere }
 @media (width < 30rem) { .track { font-size: 0.8rem } }
 
 /* One store */
-.answer strong { display: block; margin-block-end: 0.35rem; font-size: 1.5rem; line-height: 1.25 }
+.answer .forecast strong { display: block; margin-block-end: 0.35rem; font-size: 1.5rem; line-height: 1.25 }
 .steps { display: grid; gap: 0.75rem }
 .step { display: grid; align-items: baseline; gap: 0.6rem 1.5rem }
 @media (width >= 50rem) {

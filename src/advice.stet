@@ -78,6 +78,27 @@ pub fn on_step(db: State, user: User?, store_id: Str, software: Software, step: 
   Advice { deciding, previous_verdict: newest_first.get(1)?.finding.verdict, earlier_workarounds }
 }
 
+// The way round a store's first barrier, which is at `step`.
+pub data Workaround { step: Step, quoted: Testimony }
+
+// It's picked from what the store's page quotes, so that the two can't disagree.
+pub fn for_first_barrier(db: State, user: User?, store_id: Str, software: Software) -> Workaround? {
+  step = try journey.first_barrier(latest.verdicts(db, store_id, software))
+  said = try on_step(db, user, store_id, software, step)
+  quoted = if said.deciding.gets_round_barrier() {
+    said.deciding
+  } else {
+    try said.earlier_workarounds.first_where(it => it.gets_round_barrier())
+  }
+
+  Workaround { step, quoted }
+}
+
+// A workaround from someone who found the step easy or awkward was for some other trouble.
+fn Testimony.gets_round_barrier(self) -> Bool {
+  @finding.verdict is :impossible and not @finding.workaround.is_empty()
+}
+
 fn testimony(db: State, user: User?, report_id: Str, step: Step) -> Testimony {
   claim succeeds == (db.reports.row(report_id) is not none)
   claim if succeeds {

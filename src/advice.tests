@@ -1,15 +1,19 @@
-// Reads back a store's screen.
-import test_tabs { css, open_tab }
+// Reads back a store's screen, and the workaround that's given beside a first barrier.
+import calls { Seen }
+import test_tabs { BrowserTab, css, open_tab }
 import server/scenarios { TestClient, anonymous, checkpoint, wait }
-import ./account { joined, mailed_code, signed_in }
+import ../share/findings { Answer, Answers, Remark }
+import ../share/journey { per_step }
+import ./account { joined, joined_as, mailed_code, signed_in }
 import ./main { play }
 import ./profile { shopper }
-import ./reports { correct_to, filed, rated }
+import ./reports { correct_to, filed, rated, shown }
 import ./stores { listed_store, take_off_list }
 import ./suggestions { suggested }
 import ./guide
 import ./people
 import ./reset
+import ./takedowns
 
 with scenarios, test_tabs
 
@@ -180,5 +184,146 @@ test "a store that's off the list says so, and isn't linked to" {
       and not tab.is_visible("Shop at quill.example")
     tab.visit("/stores/nowhere")
     expect tab.is_visible("There's no such store.")
+  })
+}
+
+// ## The workaround beside a first barrier
+
+// Like `rated`, with a workaround for the last step that's rated.
+pub fn rated_with(software: Software, verdicts: Str, workaround: Remark) -> Answers {
+  plain = rated(software, verdicts)
+  last = Step.all.last_where(step => plain.steps.at(step).verdict is not none)
+  steps = per_step(step => Answer {
+    verdict: plain.steps.at(step).verdict,
+    workaround: if step == last { workaround } else { "" },
+  })
+
+  Answers { software, steps }
+}
+
+// On 1 March, Bo finds Quill Books' payment impossible with NVDA, and gives a workaround.
+pub data Quill { id: Text, ann: TestClient, bo: TestClient, bos_report: Text }
+
+pub fn Quill.new() -> Quill {
+  (id, bo) = (listed_store("Quill Books"), joined_as("Bo", "bo"))
+  answers = rated_with(:nvda, "easy easy easy impossible", "Ring 555 0100")
+  Quill {
+    id,
+    ann: shopper("ann", :nvda),
+    bo,
+    bos_report: bo.send(Server.reports.file(id, answers)),
+  }
+}
+
+pub const bos_workaround =
+  "Workaround for payment, from someone called Bo on March 1, 2027: Ring 555 0100"
+
+pub fn Quill.file(self, author: TestClient, verdicts: Str, workaround: Remark = "") -> Text {
+  author.send(Server.reports.file(@id, rated_with(:nvda, verdicts, workaround)))
+}
+
+// What comes straight after the sentences, which has to be the same on the list and on the page.
+fn Quill.workarounds_in(self, tab: BrowserTab, using: Str = "nvda") -> List<Text> {
+  tab.visit("/?using={using}")
+  listed = tab.texts(css(".forecast + .workaround"))
+  expect tab.count(css(".workaround")) == listed.size
+  tab.visit("/stores/{@id}?using={using}")
+  expect tab.texts(css(".answer .forecast + .workaround")) == listed
+  listed
+}
+
+test "the store list and the top of a store's page give the first barrier's workaround" {
+  play(() => {
+    quill = Quill()
+    tab = quill.ann.open_tab("/")
+    expect tab.texts(css(".outlook-blocked :is(h2, h3, p)")) == [
+      "You'll meet a barrier: 1 store",
+      "Quill Books",
+      "With NVDA, the first barrier is payment. You can expect to get through search, the product page and the basket. Payment is impossible.",
+      bos_workaround,
+      "Books and music, at quill-books.example",
+    ]
+    expect quill.workarounds_in(tab) == [bos_workaround]
+    expect tab.texts(css(".step.impossible p"))
+      == ["Workaround: Ring 555 0100", "Reported by someone called Bo on March 1, 2027."]
+
+    expect quill.workarounds_in(tab, using: "jaws") == []
+    expect tab.is_visible("With JAWS, it's too early to say.")
+    expect quill.workarounds_in(quill.bo.open_tab("/"))
+      == ["Workaround for payment, from you on March 1, 2027: Ring 555 0100"]
+    expect quill.workarounds_in(open_tab("/", browser: "visitor"))
+      == ["Workaround for payment, from a shopper on March 1, 2027: Ring 555 0100"]
+  })
+}
+
+test "just the newest is given, and it follows take-downs and edits" {
+  play(() => {
+    (quill, cy, di) = (Quill(), joined("cy"), joined_as("Di", "di"))
+    tab = quill.ann.open_tab("/")
+    wait(24h)
+    _ = quill.file(cy, "- - - impossible")
+    expect quill.workarounds_in(tab) == [bos_workaround]
+
+    wait(24h)
+    dis_report = quill.file(di, "- - - impossible", "Use the chat")
+    expect quill.workarounds_in(tab)
+      == ["Workaround for payment, from someone called Di on March 3, 2027: Use the chat"]
+    signed_in("admin").send(Server.takedowns.take_down(Seen.of(shown(di, dis_report)), "Untrue."))
+    expect quill.workarounds_in(tab) == [bos_workaround]
+
+    wait(24h)
+    reworded = rated_with(:nvda, "easy easy easy impossible", "Ring 555 0199")
+    correct_to(quill.bo, quill.bos_report, reworded)
+    expect quill.workarounds_in(tab) == [
+      "Workaround for payment, from someone called Bo on March 1, 2027, and edited on March 4, 2027: Ring 555 0199",
+    ]
+  })
+}
+
+test "a workaround from someone who could do the step is never the way round a barrier" {
+  play(() => {
+    quill = Quill()
+    tab = quill.ann.open_tab("/")
+    _ = quill.file(joined("cy"), "- - - {each("awkward", "easy")}", "Tab past the box")
+    expect quill.workarounds_in(tab) == []
+    expect tab.is_visible("With NVDA, you can probably finish alone.")
+
+    _ = quill.file(joined("di"), "- - - impossible")
+    expect quill.workarounds_in(tab) == [bos_workaround]
+    quill.bo.send(Server.reports.delete(Seen.of(shown(quill.bo, quill.bos_report))))
+    expect quill.workarounds_in(tab) == []
+    expect tab.texts(css(".step.impossible .workaround"))
+      == ["Earlier workaround, from someone called cy on March 1, 2027: Tab past the box"]
+  })
+}
+
+test "nor is one for a later barrier, or for another screen reader" {
+  play(() => {
+    (quill, cy) = (Quill(), joined("cy"))
+    _ = quill.file(cy, "- - impossible -")
+    _ = cy.send(Server.reports.file(quill.id, rated_with(:jaws, "- - impossible -", "Use Buy now")))
+    tab = quill.ann.open_tab("/")
+    expect quill.workarounds_in(tab) == []
+    expect tab.is_visible("With NVDA, the first barrier is the basket.")
+    expect quill.workarounds_in(tab, using: "jaws")
+      == ["Workaround for the basket, from someone called cy on March 1, 2027: Use Buy now"]
+    expect tab.is_visible("With JAWS, the first known barrier is the basket.")
+  })
+}
+
+test "a workaround leaves the barrier's side when the store's page stops quoting it" {
+  play(() => {
+    (quill, cy) = (Quill(), joined("cy"))
+    tab = quill.ann.open_tab("/")
+
+    // The page quotes three earlier workarounds, from the twenty latest reports.
+    (count, workaround) = each((2, "Tab past the box"), (18, ""))
+    for _ in 0..count { _ = quill.file(cy, "- - - awkward", workaround) }
+    id = quill.file(cy, "- - - impossible")
+    expect quill.workarounds_in(tab) == [bos_workaround]
+
+    correct_to(cy, id, rated_with(:nvda, "- - - awkward", workaround))
+    _ = quill.file(cy, "- - - impossible")
+    expect quill.workarounds_in(tab) == [] and not tab.has_text(css("main"), "555")
   })
 }

@@ -4,7 +4,7 @@ import server/backend { Now, User }
 import ../share/journey { PerStep, Step, Verdicts, per_step }
 import ../share/software { Software }
 import ./access
-import ./advice { Advice }
+import ./advice { Advice, Workaround }
 import ./latest
 import ./state { State }
 import ./stores { StoreEntry }
@@ -69,8 +69,12 @@ fn software_for(db: State, user: User?, using: Software?) -> Software? {
   if using is not none { using } else { access.own_software(db, try user) }
 }
 
+fn workaround_for(db: State, user: User?, store_id: Str, software: Software?) -> Workaround? {
+  advice.for_first_barrier(db, user, store_id, try software)
+}
+
 // There are no forecasts until the reader has named a screen reader.
-pub data RatedStore { entry: StoreEntry, forecast: Forecast? }
+pub data RatedStore { entry: StoreEntry, forecast: Forecast?, workaround: Workaround? }
 pub data Overview { software: Software?, stores: List<RatedStore> }
 
 export query overview(user: User?, db: State, now: Now, using: Software?) -> Overview by anyone {
@@ -95,6 +99,7 @@ export query overview(user: User?, db: State, now: Now, using: Software?) -> Ove
   rated = stores.by_name(access.listed_stores(db)).map(entry => RatedStore {
     entry,
     forecast: software.map(chosen => Forecast(db, now, entry.id, chosen)),
+    workaround: workaround_for(db, user, entry.id, software),
   })
 
   Overview { software, stores: rated }
@@ -103,6 +108,7 @@ export query overview(user: User?, db: State, now: Now, using: Software?) -> Ove
 pub data StoreGuide {
   entry: StoreEntry,
   forecast: Forecast?,
+  workaround: Workaround?,
   advice: PerStep<Advice?>,
   others: List<Forecast>,  // for each other screen reader that has a report
   report_count: Int,
@@ -165,6 +171,7 @@ export query store(
   StoreGuide {
     entry,
     forecast: forecasts.first_where(it => it.software == software),
+    workaround: workaround_for(db, user, id, software),
     advice: per_step(step => advice.on_step(db, user, id, try software, step)),
     others: forecasts.filter(it => it.software != software and it.has_verdict()),
     report_count: db.reports.count_by(it => it.store, id),

@@ -1,6 +1,7 @@
 // What a shopper wrote about a step, and when.
 import locale
 import ../../share/findings { Finding }
+import ../../src/advice { Testimony }
 import ../../src/history { ListedReport }
 import ../../src/reports { ShownReport }
 
@@ -9,6 +10,13 @@ pub view FindingText(finding: Finding) {
   if not finding.workaround.is_empty() {
     <p class="workaround typed"><strong>"Workaround: "</strong>{finding.workaround}</p>
   }
+}
+
+// Who said it and when. An edit is dated too, or new words would pass for old ones.
+pub fn byline(quoted: Testimony) -> Text {
+  filing = "{quoted.author} on {day(quoted.filed_at)}"
+  edited_at = quoted.corrected_at else return filing
+  "{filing}, and edited on {day(edited_at)}"
 }
 
 // The month is spelled out, since "Mar" is read aloud as a word.

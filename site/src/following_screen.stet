@@ -61,7 +61,7 @@ view FollowCard(entry: FollowEntry) {
     if entry.answer is :off_list {
       <p><strong>{sentences.off_list}</strong></p>
     } else {
-      <ForecastText forecast={entry.forecast}/>
+      <ForecastText forecast={entry.forecast} workaround={none}/>
     }
     if entry.was is some(was) { <p>{sentences.earlier_answer(was)}</p> }
     <div class="row">

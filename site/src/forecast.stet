@@ -2,14 +2,22 @@
 import icons { Icon }
 import ../../share/journey { Step, Verdict, Verdicts }
 import ../../share/sentences
+import ../../src/advice { Workaround }
 import ../../src/guide { Forecast }
+import ./finding_text { byline }
 
-pub view ForecastText(forecast: Forecast) {
+pub view ForecastText(forecast: Forecast, workaround: Workaround?) {
   <p class="forecast">
     <strong>{sentences.headline(forecast.software.label, forecast.verdicts)}</strong>
     " {sentences.details(forecast.verdicts)}"
     if forecast.is_dated { " {sentences.dated}" }
   </p>
+  if workaround is some(found) {
+    <p class="workaround typed">
+      <strong>"Workaround for {found.step.phrase}, from {byline(found.quoted)}: "</strong>
+      {found.quoted.finding.workaround}
+    </p>
+  }
 }
 
 pub fn verdict_label(verdict: Verdict?) -> Text { verdict?.label else "No report" }

@@ -2,11 +2,11 @@
 import icons { Icon }
 import ../../share/journey { Step }
 import ../../share/software { Software }
-import ../../src/advice { Advice, Testimony }
+import ../../src/advice { Advice }
 import ../../src/follows
 import ../../src/guide
 import ./comparison { Comparison }
-import ./finding_text { FindingText, day }
+import ./finding_text { FindingText, byline }
 import ./follow_views { FollowButton }
 import ./forecast { ForecastText, Track, verdict_class, verdict_label }
 import ./layout { Heading, Layout }
@@ -24,7 +24,7 @@ view StoreScreen(id: Text, using: Software? = none) at "/stores/{id}" in Layout 
   }
   if @store.forecast is some(expected) {
     <div class="card store-card answer outlook-{journey.outlook(expected.verdicts).name}">
-      <ForecastText forecast={expected}/>
+      <div><ForecastText forecast={expected} workaround={@store.workaround}/></div>
       <Track verdicts={expected.verdicts}/>
     </div>
   }
@@ -101,11 +101,4 @@ view Evidence(said: Advice) {
       {earlier.finding.workaround}
     </p>
   }
-}
-
-// Who said it and when. An edit is dated too, or new words would pass for old ones.
-fn byline(quoted: Testimony) -> Text {
-  filing = "{quoted.author} on {day(quoted.filed_at)}"
-  edited_at = quoted.corrected_at else return filing
-  "{filing}, and edited on {day(edited_at)}"
 }
