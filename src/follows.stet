@@ -6,6 +6,7 @@ import ../share/software { Software }
 import ../share/store_answer { StoreAnswer }
 import ./access
 import ./account_mail
+import ./advice { Workaround }
 import ./following { Follow, Following, Told }
 import ./news { FollowEntry }
 import ./state { State }
@@ -16,12 +17,21 @@ export query on_store(user: User?, db: State, store_id: Text) -> List<Software>?
   Software.all.filter(software => own.follows.has(Follow { store_id, software }))
 }
 
-export query mine(user: User, db: State, now: Now) -> List<FollowEntry> {
+// The workaround is kept out of the entry, since an email is made from that and can't be taken down.
+pub data ShownFollow { entry: FollowEntry, workaround: Workaround? }
+
+export query mine(user: User, db: State, now: Now) -> List<ShownFollow> {
   claim if succeeds {
-    news.are_entries_of(result, db, now, access.own_following(db, user))
+    news.are_entries_of(result.map(it => it.entry), db, now, access.own_following(db, user))
   }
 
   news.entries(db, now, access.own_following(db, user))
+    .map(entry => ShownFollow { entry, workaround: workaround_for(db, user, entry) })
+}
+
+fn workaround_for(db: State, user: User, entry: FollowEntry) -> Workaround? {
+  if entry.answer is :off_list { return none }
+  advice.for_first_barrier(db, user, entry.follow.store_id, entry.follow.software)
 }
 
 // How many of the reader's follows have news.

@@ -233,7 +233,7 @@ fn World.check_following(self, person: Person) {
   listed = @client(person).send(Server.follows.mine())
   expect listed.size == follows.size
   for i, (shop, reader, answer, was) in with_news + follows.filter(it => it.3 is none) {
-    entry = listed[i]
+    entry = listed[i].entry
     expect (entry.follow.store_id, entry.follow.software)
       == (@store_ids[Int(shop)], reader.software)
     expect (entry.store_name, entry.answer, entry.was) == (shop.name, answer, was)

@@ -1,8 +1,10 @@
 import calls { Seen }
 import test_tabs { BrowserTab, css, open_tab }
 import server/scenarios { TestClient, anonymous, kill, start, wait }
+import ../share/findings { Remark }
 import ../share/software { Software }
 import ./account { joined, sign_in_by_form, signed_in }
+import ./advice { Quill, bos_workaround, rated_with }
 import ./follows { follow }
 import ./main { play }
 import ./people { invited }
@@ -25,7 +27,7 @@ pub fn Town.new() -> Town {
 
 // Each piece of news, as the answer that was told and today's.
 pub fn news_of(client: TestClient) -> List<(StoreAnswer, StoreAnswer)> {
-  found = client.send(Server.follows.mine()).filter_map(it => (try it.was, it.answer))
+  found = client.send(Server.follows.mine()).filter_map(it => (try it.entry.was, it.entry.answer))
   expect client.send(Server.follows.news_count()) == found.size
   found
 }
@@ -101,7 +103,8 @@ test "what my own report changes is news to others, and not to me" {
     follow(cy, quill)
     follow(ann, quill, :voiceover_iphone)
     ann.send(Server.profile.set_software(:jaws))
-    expect ann.send(Server.follows.mine()).map(it => it.answer) == [:barrier(:payment), :too_early]
+    expect ann.send(Server.follows.mine()).map(it => it.entry.answer)
+      == [:barrier(:payment), :too_early]
 
     id = filed(ann, quill, :nvda, "- - - easy")
     old_tab.click("Follow Quill Books with NVDA")
@@ -110,7 +113,7 @@ test "what my own report changes is news to others, and not to me" {
 
     // This edit changes both of her answers.
     correct_to(ann, id, rated(:voiceover_iphone, "impossible - - -"))
-    expect ann.send(Server.follows.mine()).map(it => it.answer)
+    expect ann.send(Server.follows.mine()).map(it => it.entry.answer)
       == [:barrier(:payment), :barrier(:search)]
     expect news_of(ann) == []
     ann.send(Server.reports.delete(Seen.of(shown(ann, id))))
@@ -189,5 +192,39 @@ test "follows with news come first, and then they go by store and screen reader"
     expect cards(tab)[2] == "Before, it was too early to say."
     tab.click("Volt with Narrator")
     expect tab.address() == "/stores/{volt}?using=narrator"
+  })
+}
+
+test "Following gives all of the workaround for today's barrier, and a new one is no news" {
+  play(() => {
+    quill = Quill()
+    follow(quill.ann, quill.id)
+    follow(quill.ann, quill.id, :jaws)
+    tab = quill.ann.open_tab("/following")
+    expect tab.texts(css(".workaround")) == [bos_workaround]
+
+    reworded = rated_with(:nvda, "easy easy easy impossible", "Ring 555 0199")
+    correct_to(quill.bo, quill.bos_report, reworded)
+    tab.reload()
+    expect tab.has_text(css(".workaround"), "Ring 555 0199") and news_of(quill.ann) == []
+
+    longest = Remark.of("{"é".repeat(992)}555 0142") else panic("that's 1,000 characters")
+    _ = quill.file(joined("cy"), "- - impossible -", longest)
+    tab.reload()
+    expect cards(tab)[..5] == [
+      "News: Quill Books with NVDA",
+      "With NVDA, the first barrier is the basket. You can expect to get through search and the product page. The basket and payment are impossible.",
+      "Workaround for the basket, from someone called cy on March 1, 2027: {longest}",
+      "Before, the first barrier was payment.",
+      "Quill Books with JAWS",
+    ]
+
+    take_off_list(signed_in("admin"), quill.id)
+    tab.reload()
+    expect tab.count(css(".workaround")) == 0
+
+    // The store's own page still names the barrier.
+    tab.click("Quill Books with NVDA")
+    expect tab.has_text(css(".answer .workaround"), longest)
   })
 }

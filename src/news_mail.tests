@@ -6,11 +6,12 @@ import server/scenarios {
 }
 import ../share/catalog { Listing }
 import ./account { sign_in_by_form, signed_in }
+import ./advice { rated_with }
 import ./follows { follow }
 import ./main { play }
 import ./news { Town, news_of }
 import ./people { id_of, invited }
-import ./reports { filed, rated, shown }
+import ./reports { correct_to, filed, rated, shown }
 import ./stores { listed_store, take_off_list }
 import ./takedowns
 
@@ -89,6 +90,27 @@ test "one email gives all of my news within the hour, but never within 24 hours 
 
     wait(26h)
     expect since.outgoing_calls("MAIL").size == 2
+  })
+}
+
+test "an email names the barrier without its workaround, and a reworded one sends no other" {
+  play(() => {
+    (Town { cy, quill, .. }, since) = (town_with_email(), checkpoint())
+    id = cy.send(Server.reports.file(quill, rated_with(:nvda, "- - impossible -", "Use Buy now")))
+    wait(1h)
+    correct_to(cy, id, rated_with(:nvda, "- - impossible -", "Use the chat"))
+    wait(26h)
+    expect emails_to("ann", since) == [
+      """
+        Quill Books with NVDA
+        With NVDA, the first barrier is the basket.
+        Before, the first barrier was payment.
+        https://app.example/stores/{quill}?using=nvda
+
+        To turn these emails off, go to Following:
+        https://app.example/following
+        """,
+    ]
   })
 }
 

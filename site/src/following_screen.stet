@@ -1,6 +1,7 @@
 // A shopper's follows, with their news first.
 import widgets/toasts
 import ../../share/sentences
+import ../../src/advice { Workaround }
 import ../../src/follows
 import ../../src/news { FollowEntry }
 import ./forecast { ForecastText }
@@ -8,7 +9,7 @@ import ./layout { Heading, Layout }
 import ./links
 
 view FollowingScreen() at "/following" in Layout {
-  live entries = await Server.follows.mine()
+  live followed = await Server.follows.mine()
   live wants_email = await Server.follows.wants_email()
 
   <Heading text="Following"/>
@@ -16,13 +17,13 @@ view FollowingScreen() at "/following" in Layout {
 
   // This gets the focus when a button goes, so that a screen reader goes on from the next news.
   <div class="stack" role="group" aria-label="Your follows, with news first" tabindex="-1">
-    if @entries.is_empty() {
+    if @followed.is_empty() {
       <p class="empty">
         "You don't follow any stores. " <a href="/">"Find one, and follow it from its page."</a>
       </p>
     }
-    for entry in @entries key (entry.follow.store_id, entry.follow.software) {
-      <FollowCard entry={entry}/>
+    for shown in @followed key (shown.entry.follow.store_id, shown.entry.follow.software) {
+      <FollowCard entry={shown.entry} workaround={shown.workaround}/>
     }
   </div>
 }
@@ -43,7 +44,7 @@ view EmailSwitch(is_on: Bool) {
   </div>
 }
 
-view FollowCard(entry: FollowEntry) {
+view FollowCard(entry: FollowEntry, workaround: Workaround?) {
   live store_id = entry.follow.store_id
   live software = entry.follow.software
   live which = "{entry.store_name} with {@software.label}"
@@ -61,7 +62,7 @@ view FollowCard(entry: FollowEntry) {
     if entry.answer is :off_list {
       <p><strong>{sentences.off_list}</strong></p>
     } else {
-      <ForecastText forecast={entry.forecast} workaround={none}/>
+      <ForecastText forecast={entry.forecast} workaround={workaround}/>
     }
     if entry.was is some(was) { <p>{sentences.earlier_answer(was)}</p> }
     <div class="row">
