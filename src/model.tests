@@ -7,6 +7,7 @@ import ../share/journey { PerStep, Step, Verdict }
 import ../share/software { Software }
 import ../share/store_answer { StoreAnswer }
 import ./account { joined }
+import ./advice { Workaround }
 import ./follows
 import ./guide { Forecast }
 import ./history { moderated_ids }
@@ -238,6 +239,11 @@ fn World.check_following(self, person: Person) {
       == (@store_ids[Int(shop)], reader.software)
     expect (entry.store_name, entry.answer, entry.was) == (shop.name, answer, was)
     @check_forecast(entry.forecast, shop, reader)
+    if answer is :off_list {
+      expect listed[i].workaround is none
+    } else {
+      @check_workaround(listed[i].workaround, person, shop, reader)
+    }
   }
 }
 
@@ -248,6 +254,25 @@ fn World.check_forecast(self, told: Forecast?, shop: Shop, reader: Reader?) {
     == [0, 1, 2, 3].map(step => verdict_of(@reports_on(shop, reader, step).first(), step))
 }
 
+fn World.check_workaround(self, given: Workaround?, person: Person?, shop: Shop, reader: Reader?) {
+  wanted = @workaround(shop, reader)
+  expect given.map(it => (Int(it.step), it.quoted.report_id, it.quoted.author))
+    == wanted.map(((step, report)) => (step, report.id, name_heard(person, report.author)))
+  expect given is none or given?.quoted.finding.workaround == "Press B."
+}
+
+// The first barrier, and the report whose workaround goes beside it.
+fn World.workaround(self, shop: Shop, reader: Reader?) -> (Int, PlainReport)? {
+  step = try [0, 1, 2, 3].first_where(it => {
+    verdict_of(@reports_on(shop, reader, it).first(), it) == :impossible
+  })
+
+  newest_first = @reports_on(shop, reader, step)
+  var quoted = newest_first.filter(it => it.rating.has_workaround)
+  quoted.truncate(if newest_first[0].rating.has_workaround { 4 } else { 3 })
+  (step, try quoted.first_where(it => verdict_of(it, step) == :impossible))
+}
+
 // Compares the store list and each store's page. `person` is none for a visitor.
 fn World.check_guide(self, person: Person?, using: Reader?) {
   client = if person is some(known) { @client(known) } else { anonymous() }
@@ -256,11 +281,15 @@ fn World.check_guide(self, person: Person?, using: Reader?) {
   listed = Shop.all.filter(shop => @is_listed[Int(shop)])
   overview = client.send(Server.guide.overview(using?.software))
   expect overview.stores.map(it => it.entry.listing.name) == listed.map(it => Text(it.name))
-  for i, shop in listed { @check_forecast(overview.stores[i].forecast, shop, reader) }
+  for i, shop in listed {
+    @check_forecast(overview.stores[i].forecast, shop, reader)
+    @check_workaround(overview.stores[i].workaround, person, shop, reader)
+  }
 
   for shop in Shop.all {
     page = client.send(Server.guide.store(@store_ids[Int(shop)], using?.software))
     @check_forecast(page.forecast, shop, reader)
+    @check_workaround(page.workaround, person, shop, reader)
     expect page.report_count == @reports.count(it => it.shop == shop)
     for step, advice in in_order(page.advice) {
       newest_first = @reports_on(shop, reader, step)

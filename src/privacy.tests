@@ -4,7 +4,9 @@ import calls { Seen }
 import server/scenarios { Reply, TestClient, anonymous, checkpoint, wait }
 import server/two_worlds
 import ./account { joined, joined_as, mailed_code, signed_in }
+import ./advice { rated_with }
 import ./follows { follow }
+import ./guide
 import ./main { play }
 import ./news { Town }
 import ./people { invited }
@@ -131,6 +133,23 @@ test "a visitor can't tell who wrote a report" {
       () => ann.post_call(filing),
       () => bo.post_call(filing),
     )
+    pry(outsiders)
+  })
+}
+
+test "nor who gave a barrier's workaround" {
+  set_time_limit(5m)
+  two_worlds.run(play, worlds => {
+    (ann, bo, outsiders) = (joined("ann"), joined("bo"), [anonymous()])
+    answers = rated_with(:jaws, "impossible - - -", "Ring 555 0100")
+    filing = Server.reports.file(listed_store("Fern"), answers)
+    _ = worlds.secretly_either(
+      owner: ann,
+      outsiders: outsiders,
+      () => ann.post_call(filing),
+      () => bo.post_call(filing),
+    )
+    expect outsiders[0].send(Server.guide.overview(:jaws)).stores[0].workaround is not none
     pry(outsiders)
   })
 }
