@@ -81,8 +81,47 @@ pub fn on_step(db: State, user: User?, store_id: Str, software: Software, step: 
 // The way round a store's first barrier, which is at `step`.
 pub data Workaround { step: Step, quoted: Testimony }
 
+// Whether `given` is the first workaround in `said` from a report that rated the step impossible,
+// or none if there's no such workaround.
+pub spec fn is_first_in(given: Workaround?, said: Advice?, step: Step) -> Bool {
+  found = said else return given is none
+  wanted = ([found.deciding] + found.earlier_workarounds).first_where(it => {
+    it.finding.verdict == :impossible and it.finding.workaround != ""
+  })
+
+  given?.quoted == wanted and (given is none or given?.step == step)
+}
+
+// Whether it's the workaround that goes with this store's first barrier, if it has one.
+pub spec fn is_for_first_barrier(
+  given: Workaround?,
+  db: State,
+  user: User?,
+  store_id: Str,
+  software: Software?,
+) -> Bool {
+  chosen = software else return given is none
+  step = journey.first_barrier(latest.verdicts(db, store_id, chosen)) else return given is none
+  said = on_step(db, user, store_id, chosen, step) catch _ { return false }
+  is_first_in(given, said, step)
+}
+
 // It's picked from what the store's page quotes, so that the two can't disagree.
 pub fn for_first_barrier(db: State, user: User?, store_id: Str, software: Software) -> Workaround? {
+  claim succeeds and is_for_first_barrier(result, db, user, store_id, software)
+
+  // Nobody is sent to try words that weren't written about this very barrier, or that have since
+  // been changed or taken down.
+  claim succeeds
+    and if result is some(given) {
+      given.quoted.is_from(db, store_id, software, given.step)
+        and given.quoted.finding.verdict is :impossible
+        and latest.verdict_on(db, store_id, software, given.step) is some(:impossible)
+    }
+
+  claim succeeds
+    and if user is none and result is some(given) { given.quoted.author == "a shopper" }
+
   step = try journey.first_barrier(latest.verdicts(db, store_id, software))
   said = try on_step(db, user, store_id, software, step)
   quoted = if said.deciding.gets_round_barrier() {

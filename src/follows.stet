@@ -17,12 +17,24 @@ export query on_store(user: User?, db: State, store_id: Text) -> List<Software>?
   Software.all.filter(software => own.follows.has(Follow { store_id, software }))
 }
 
-// The workaround is kept out of the entry, since an email is made from that and can't be taken down.
+// The workaround is kept out of the entry, since an email is made from that and can't be taken
+// down.
 pub data ShownFollow { entry: FollowEntry, workaround: Workaround? }
 
 export query mine(user: User, db: State, now: Now) -> List<ShownFollow> {
   claim if succeeds {
     news.are_entries_of(result.map(it => it.entry), db, now, access.own_following(db, user))
+  }
+
+  claim if succeeds {
+    every shown in result {
+      follow = shown.entry.follow
+      if shown.entry.answer is :barrier(_) {
+        advice.is_for_first_barrier(shown.workaround, db, user, follow.store_id, follow.software)
+      } else {
+        shown.workaround is none
+      }
+    }
   }
 
   news.entries(db, now, access.own_following(db, user))

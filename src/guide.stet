@@ -83,6 +83,10 @@ export query overview(user: User?, db: State, now: Now, using: Software?) -> Ove
     is_readers(rated.forecast, db, now, rated.entry.id, result.software)
   }
 
+  claim succeeds and every rated in result.stores {
+    advice.is_for_first_barrier(rated.workaround, db, user, rated.entry.id, result.software)
+  }
+
   // It has each listed store once, and no other.
   claim succeeds and every id: Text {
     if db.stores.row(id)?.is_listed == true {
@@ -141,6 +145,15 @@ export query store(
     every step: Step {
       result.advice.at(step)?.deciding.finding.verdict == result.forecast?.verdicts.at(step)
     }
+  }
+
+  // Nor a workaround at its top that isn't under the step.
+  claim if succeeds {
+    advice.is_for_first_barrier(result.workaround, db, user, id, own)
+  }
+
+  claim if succeeds and result.workaround is some(given) {
+    advice.is_first_in(given, result.advice.at(given.step), given.step)
   }
 
   claim if succeeds and user is none {

@@ -13,6 +13,7 @@ import server/store
 import ../share/sentences
 import ./access
 import ./account_mail
+import ./advice
 import ./following { Follow, Following }
 import ./mail_settings { Mailer }
 import ./news { FollowEntry }
@@ -121,6 +122,8 @@ fn send_emails(operator: Operator) {
 
 // Returns the news that the relay accepted.
 fn send(operator: Operator, mailer: Mailer, site_url: Href, user_id: Text) -> List<FollowEntry> {
+  claim never uses advice.on_step  // An email can't be taken down, so it quotes no workaround.
+
   entries = owed(operator, database.state(), database.members(), user_id, Clock.now())
   if entries.is_empty() { return [] }
 
@@ -167,6 +170,17 @@ fn mark_unconfirmed(
   user_id: Text,
   entries: List<FollowEntry>,
 ) -> Marks? {
+  spec before = access.following_to_email(operator, old db, user_id)
+  claim if succeeds and result is some(made) {
+    made.emailed_before == before.last_emailed_at
+      and access.following_to_email(operator, db, user_id).last_emailed_at == (old tx).now
+  }
+
+  // So no email is let through within 24 hours of the last that was.
+  claim if succeeds and result is not none and not entries.is_empty() {
+    before.last_emailed_at.map(last => (old tx).now - last >= 24h) else true
+  }
+
   if owed(operator, db, tx.members, user_id, tx.now) != entries { return none }
   now = tx.now
   var marks = Marks { follows: [], emailed_before: none }
@@ -183,6 +197,10 @@ fn mark_unconfirmed(
 }
 
 fn record_refusal(operator: Operator, edit db: State, edit tx: Tx, user_id: Text, marks: Marks) {
+  claim if succeeds {
+    access.following_to_email(operator, db, user_id).last_emailed_at == marks.emailed_before
+  }
+
   edit_following(operator, edit db, edit tx, user_id, own => {
     for follow in marks.follows { own.set_unconfirmed(follow, none) }
     own.last_emailed_at = marks.emailed_before
