@@ -1,6 +1,6 @@
 # Can I Reach Checkout
 
-Blind shoppers rate an online store's search, product page, basket and payment, and share their workarounds. The app tells each reader, in plain sentences, where the first barrier lies for their screen reader, and lists the stores where they can probably finish alone. Reading needs no account. A shopper can follow a store, and hear under Following or by email when its answer changes. NOTES.md has the rules and the open questions.
+Blind shoppers rate an online store's search, product page, basket and payment, and share their workarounds. The app tells each reader, in plain sentences, where the first barrier lies for their screen reader and any way round it, and lists the stores where they can probably finish alone. Reading needs no account. A shopper can follow a store, and hear under Following or by email when its answer changes. NOTES.md has the rules and the open questions.
 
     ADMIN_EMAIL=you@example.com ADMIN_PASSWORD=a-long-password stet run --watch
     stet prove --thorough && stet test --thorough --scripts
@@ -9,15 +9,16 @@ Open http://127.0.0.1:8081, sign in as that admin, and add stores under Manage. 
 
 Disabling or demoting someone ends the invitations that they were the last to send, unless those have been accepted. **An invitation that was sent before the app saved senders stays,** so look under People for any, and delete it or send it again. Roles that the person gave to others stay too. Anyone who had over 1,000 waiting before that limit keeps them, and with well over 100,000, some have to be deleted before that person can be disabled.
 
-Start reading at share/journey.stet and src/latest.stet, which decide the verdicts. src/news.stet works out a follower's news, and src/news_mail.stet looks every ten minutes for any to email. src/state.stet has the data and its rules, src/access.stet says who may see what, and site/src/ is the page.
+Start reading at share/journey.stet and src/latest.stet, which decide the verdicts. src/advice.stet picks the workarounds. src/news.stet works out a follower's news, and src/news_mail.stet looks every ten minutes for any to email. src/state.stet has the data and its rules, src/access.stet says who may see what, and site/src/ is the page.
 
 ## What's proved
 The proofs take Stet's word for its store, and for who is calling. They're about calls that return, and say nothing of one that panics. The numbers are those of NOTES.md's rules.
 
 Verdicts, in share/journey.stet and src/latest.stet, guide.stet and advice.stet:
 - The store list has each listed store once, and no other. It and a store's page give that store's verdicts for the screen reader that was asked for, or else the one that the reader has recorded.
-- Each step's verdict comes from the saved report with the greatest id among those on that store, step and screen reader (1). A forecast is marked as old exactly when one of those reports is over 365 days old.
+- Each step's verdict comes from the saved report with the greatest id among those on that store, step and screen reader (1), whatever its workaround says (23). A forecast is marked as old exactly when one of those reports is over 365 days old.
 - The report that's quoted under a step is that same one, with its own words, date and time of last edit. Each earlier workaround is quoted in the same way, from an older report on the same store, step and screen reader.
+- The workaround beside a first barrier, on the store list, a store's page and Following, is the first that the page quotes under that step from a report that rated it impossible, with that report's words and dates (22). There's none just when there's no barrier or the page quotes no such workaround, or under Following when the store is off the list. This stops short of the sentence that gives it.
 - A store's page compares just the other screen readers that have a verdict there, each with its own verdicts.
 - A store is passable exactly when all four steps have a verdict and none is impossible (2). The first barrier is the earliest impossible step (3), and the steps that one can expect to get through stop before any that's impossible or untried (4). These stop short of the sentences.
 
@@ -35,12 +36,13 @@ Following, in share/store_answer.stet and src/following.stet, follows.stet, news
 - A new follow is accepted exactly when its store is listed and the shopper has fewer than 100. It and "Got it" save the answer that the page sent, and stopping removes the follow. None touches another follow, following again leaves the follow as it was, and "Got it" doesn't bring one back. That the page sends the answer which it showed is only tested.
 - Filing, editing or deleting a report tells its author just the answers that it changed at that store.
 - No change that's made for one person alters another's follows, so no report, take-down or change to the list writes anything for other followers (17, 21). The mail job acts for the shopper whom it's emailing.
-- The news that's picked for an email is all of that shopper's, as it then stands. None is picked while they're disabled, have email off or are within 24 hours of the saved time of their last (19). Sending it, and saving that it went, are only tested.
+- The news that's picked for an email is all of that shopper's, as it then stands. None is picked while they're disabled, have email off or are within 24 hours of the saved time of their last (19). The last check before an email goes saves that time, and the step that follows a plain failure puts the earlier one back. Sending it, running those two at the right moments, and saving that it was accepted are only tested.
+- The compiler checks that the code which sends an email never looks up what a store's page quotes, though new code could still read a report itself (20).
 
 Privacy, in src/privacy.stet, access.stet, guide.stet and history.stet:
 - Suggestions, their answers, take-down notices and other people's screen readers, follows and choice of email make no difference to the replies or refusals of the twelve queries that src/privacy.stet lists (11, 12, 17). Those are the store list, a store's page, entry and reports, and one's own reports, report, report form, account, follows, follows of one store, count of news and choice of email. Mutations, the moderators' queries and the lists of one's own suggestions and notices aren't among them.
 - `access.own_rows`, which those last two lists use, gives only the caller's own rows, though that it gives all of them is only tested. The compiler checks that just three functions can look inside a private row, and that only the mail job calls the one that reads anyone's follows.
-- A store's page and its reports give a visitor "a shopper" in place of every author.
+- A store's page, its reports and the workarounds on the store list give a visitor "a shopper" in place of every author.
 - A store's reports have no author's email address beside them, even for a moderator. The compiler checks that only the moderators' lists of all reports and of waiting suggestions call `access.email_of`, but new code could still read the accounts itself, as People does.
 - `access.author_name` says "you" of the reader alone, and to a signed-in reader begins anyone else's name with "someone called". The compiler checks that `account.name_of` gives a bare name only to one's own account and the list of people, but new code could still read `db.names` itself.
 
@@ -60,12 +62,14 @@ A change that breaks one of these is refused, and nothing is saved.
 - Which reports are in a store's, one's own and the moderators' lists of whole reports, and what those lists say of each, including whose email address is beside a report or a suggestion.
 - That an invitation ends just when its last sender is disabled or demoted. src/invitations.tests compares that with a plain list, over generated actions and crashes.
 - The order of Following, the count of news on the store list, and that nothing but the four ways in rule 16 tells a follower anything. src/model.tests compares those with its plain list too, apart from email.
-- An email's words and timing, that it's dropped if it stops being wanted or true on its way to the relay, and that a crash or a failing relay loses no news (19, 20).
+- An email's words and timing, that it's dropped if it stops being wanted or true on its way to the relay, and that a crash or a failing relay neither loses news nor brings a second email within 24 hours (19, 20).
 - That a failing disk leaves all of someone's reports taken down or none.
 - Accounts and roles, and screens that are out of date.
 - Calls that arrive together. The gate tries about a dozen orders of each race, and `stet test src/routes.tests --only "at once" --for 1m` tries thousands.
 
 Speed was measured by hand (21). With 20,000 shoppers who each had 100 follows, a report on a store that they all followed was filed in under a millisecond. A relay on the same machine had all their emails in 45 seconds, and other saves took at most 11 ms meanwhile. Eight emails go at a time, so that many would take over an hour if the relay needed 1.5 seconds for each.
+
+With 1,000 stores that each had a barrier and twenty reports of the greatest length, the store list took 65 ms and was 4.5 MB before compression. With short reports and no workarounds it took 24 ms.
 
 The tests check focus and labels in a simulated browser. **Nobody has yet tried the app with a real screen reader.**
 
