@@ -12,39 +12,63 @@ Disabling or demoting someone ends the invitations that they were the last to se
 Start reading at share/journey.stet and src/latest.stet, which decide the verdicts. src/advice.stet picks the workarounds. src/news.stet works out a follower's news, and src/news_mail.stet looks every ten minutes for any to email. src/state.stet has the data and its rules, src/access.stet says who may see what, and site/src/ is the page.
 
 ## What's proved
-The proofs take Stet's word for its store, and for who is calling. They're about calls that return, and say nothing of one that panics. The numbers are those of NOTES.md's rules.
+The proofs are about what the app works out, saves and sends to the page. **Putting that into sentences and onto the screen is only tested.** The proofs trust Stet to store the data and to say who is calling, and they say nothing of a call that panics. The numbers are those of NOTES.md's rules.
 
-Verdicts, in share/journey.stet and src/latest.stet, guide.stet and advice.stet:
-- The store list has each listed store once, and no other. It and a store's page give that store's verdicts for the screen reader that was asked for, or else the one that the reader has recorded.
-- Each step's verdict comes from the saved report with the greatest id among those on that store, step and screen reader (1), whatever its workaround says (23). A forecast is marked as old exactly when one of those reports is over 365 days old.
-- The report that's quoted under a step is that same one, with its own words, date and time of last edit. Each earlier workaround is quoted in the same way, from an older report on the same store, step and screen reader.
-- The workaround beside a first barrier, on the store list, a store's page and Following, is the first that the page quotes under that step from a report that rated it impossible, with that report's words and dates (22). There's none just when there's no barrier or the page quotes no such workaround, or under Following when the store is off the list. This stops short of the sentence that gives it.
+Verdicts, in share/journey.stet and src/latest.stet and guide.stet:
+- The store list has each listed store once, and no other.
+- That list and a store's page give the verdicts for the screen reader that I asked for, or else the one that I've recorded.
+- Each step's verdict comes from the latest report on that step, at that store, with that screen reader (1). No workaround changes it (23). Here the latest is the one with the greatest id, and that a new report gets the greatest is checked as it runs.
+- A store is passable exactly when all four steps have a verdict and none is impossible (2).
+- The first barrier is the earliest impossible step (3). The steps that I can expect to get through stop before any that's impossible or untried (4).
+- A store's verdicts are marked as old exactly when one comes from a report that's over 365 days old.
 - A store's page compares just the other screen readers that have a verdict there, each with its own verdicts.
-- A store is passable exactly when all four steps have a verdict and none is impossible (2). The first barrier is the earliest impossible step (3), and the steps that one can expect to get through stop before any that's impossible or untried (4). These stop short of the sentences.
 
-Changes, in src/state.stet for every mutation, and beside the mutations themselves:
-- No mutation files a report in someone else's name, or changes its author, store or date. Only its author edits it, and it then has the time of that edit. Only its author removes it, or a moderator who leaves a notice that belongs to that author (5 to 7).
-- An edit doesn't change which report decides a step, unless it adds that report to the step or takes it off, as by changing its screen reader (1).
-- A signed-in shopper's report is accepted exactly when it rates a step, its store is listed and fewer than 50 of their reports are found from the last 24 hours. Those that are found really are theirs and that recent, but finding them all is only tested. It's saved with the screen reader and verdicts that were sent (8). Filing, correcting, deleting or taking down a report changes no other report.
-- Taking down all of someone's reports leaves none of theirs and changes nobody else's. It gives them a notice of each with the reason, and returns how many went (14). It's accepted exactly when `access.may_manage` allows it. That this means whoever may disable them is only tested, for every pair of roles.
-- Only a moderator changes who is saved as an invitation's sender, and can't name anyone but themselves. The compiler checks that only src/people.stet disables someone or sets their role, but that their invitations then end (13) is only tested.
-- Only a moderator changes the store list or answers a suggestion (9), a suggestion can't be changed while it waits, and no store is deleted (10). Nobody changes another's screen reader (11).
-- The page only sends a report's deletion after a yes to a confirmation. That the question names the right report is only tested. This rests on Stet's experimental model of a page.
+Workarounds, in src/advice.stet, guide.stet and follows.stet:
+- Under each step, a store's page quotes the report that decides it. Any earlier workarounds come from older reports on the same store, step and screen reader. Each quotation has its report's saved words and dates.
+- A workaround beside a first barrier is the first of those quotations that has one and rated the step impossible (22). That holds on the store list, a store's page and Following.
+- There's none if the store has no barrier, or under Following if it's off the list. Otherwise there's always one if the report that decides the barrier has one. **Finding one in an older report is only tested.**
 
-Following, in share/store_answer.stet and src/following.stet, follows.stet, news.stet and news_mail.stet:
-- Following lists each of one's follows once. Each has the verdicts that the store's page has for that screen reader, and the answer that goes with them (18). It has news, with the old answer, exactly when that differs from the saved one (16), unless an email is unconfirmed. Then it has news whenever it differs from either. These stop short of the sentences, and that the list is never refused is only tested.
-- A new follow is accepted exactly when its store is listed and the shopper has fewer than 100. It and "Got it" save the answer that the page sent, and stopping removes the follow. None touches another follow, following again leaves the follow as it was, and "Got it" doesn't bring one back. That the page sends the answer which it showed is only tested.
-- Filing, editing or deleting a report tells its author just the answers that it changed at that store.
-- No change that's made for one person alters another's follows, so no report, take-down or change to the list writes anything for other followers (17, 21). The mail job acts for the shopper whom it's emailing.
-- The news that's picked for an email is all of that shopper's, as it then stands. None is picked while they're disabled, have email off or are within 24 hours of the saved time of their last (19). The last check before an email goes saves that time, and the step that follows a plain failure puts the earlier one back. Sending it, running those two at the right moments, and saving that it was accepted are only tested.
-- The compiler checks that the code which sends an email never looks up what a store's page quotes, though new code could still read a report itself (20).
+Reports, in src/state.stet, reports.stet and takedowns.stet:
+- Nobody else can file a report in my name (5), and a report keeps its author, store and date (7).
+- Only I can edit my report, and it then has the time of that edit (5).
+- Only I can remove it, unless a moderator does and leaves me a notice (6).
+- An edit never changes which report decides a step, unless it adds my report to that step or takes it off, as by changing its screen reader (1).
+- My report is accepted exactly when it rates a step, its store is listed (8), and fewer than 50 of mine are found from the last 24 hours. Those that are found really are mine and that recent, but finding them all is only tested.
+- A new report is saved with the screen reader and verdicts that I sent. Saving its notes and workarounds, and saving what I sent in an edit, are only tested.
+- Filing, editing, deleting or taking down a report changes no other report.
+- Taking down all of my reports leaves none of mine and changes nobody else's. I get a notice of each with the reason, and the moderator gets the right count (14). That just those who may disable me can do it is only tested, for every pair of roles.
+- The page asks before it deletes a report, and waits for a yes. That the question names the right report is only tested. This proof rests on Stet's experimental model of a page.
+
+Stores and people, in src/state.stet:
+- Only a moderator can change the store list or answer a suggestion (9). No store is ever deleted (10).
+- A suggestion can't be changed while it waits.
+- Nobody else can change the screen reader that I've recorded (11).
+- Only a moderator can change who is saved as an invitation's sender, and they can't name anyone but themselves. That a sender's invitations end when they're disabled or demoted (13) is only tested.
+
+Following, in share/store_answer.stet and src/following.stet, follows.stet and news.stet:
+- Following lists each of my follows once, with the verdicts that the store's page has for that screen reader, and the answer that goes with them (18). That the list is never refused is only tested.
+- A follow has news exactly when its answer differs from the one that's saved as what I was last told, and the news gives that old answer (16). If an unconfirmed email is saved as having given another, a difference from either is news.
+- A new follow is accepted exactly when its store is listed and I have fewer than 100. Following again leaves a follow as it was, and stopping removes it.
+- A new follow and "Got it" save the answer that the page sent. That it sends the one which it showed is only tested. "Got it" never brings back a follow that I've stopped, and none of these buttons touches my other follows.
+- Filing, editing or deleting my own report counts as telling me the answers that it changed, and no others.
+- Nothing that someone else does alters my saved follows (17), so their reports, take-downs and changes to the list do no work on them (21). The job that emails me counts as me.
+
+Email, in src/news_mail.stet. **Just these steps are proved. Whether an email goes, when, to which address and in what words is only tested.**
+- No news is picked for me while I'm disabled, my saved choice of email is off, or it's under 24 hours since the saved time of my last (19). Saving that choice is only tested.
+- Otherwise all of my news is picked, as it then stands. One kind is only tested: an answer that has changed back since an unconfirmed email.
+- The last check before an email goes saves its time, and the step that follows a plain failure puts the earlier time back. Running those two at the right moments is only tested. That "Got it" and the other buttons leave that time alone isn't proved, and isn't fully tested.
+- The code that sends an email never looks up what a store's page quotes (20).
 
 Privacy, in src/privacy.stet, access.stet, guide.stet and history.stet:
-- Suggestions, their answers, take-down notices and other people's screen readers, follows and choice of email make no difference to the replies or refusals of the twelve queries that src/privacy.stet lists (11, 12, 17). Those are the store list, a store's page, entry and reports, and one's own reports, report, report form, account, follows, follows of one store, count of news and choice of email. Mutations, the moderators' queries and the lists of one's own suggestions and notices aren't among them.
-- `access.own_rows`, which those last two lists use, gives only the caller's own rows, though that it gives all of them is only tested. The compiler checks that just three functions can look inside a private row, and that only the mail job calls the one that reads anyone's follows.
+- The twelve queries below give nothing away about anyone's suggestions, the answers to those or take-down notices, nor about other people's screen readers, follows or choice of email (11, 12, 17). None of those makes any difference to a reply or a refusal.
+  - For stores, they are the list, and a store's page, entry and reports.
+  - For me, they are my reports, one of my reports, the report form, my role and screen reader, my follows, my follows of one store, my count of news and my choice of email.
+- For the rest, that's only tested: the replies to changes, the moderators' screens, and the lists of my own suggestions and notices. The helper that those two lists use is proved to give only my rows.
 - A store's page, its reports and the workarounds on the store list give a visitor "a shopper" in place of every author.
-- A store's reports have no author's email address beside them, even for a moderator. The compiler checks that only the moderators' lists of all reports and of waiting suggestions call `access.email_of`, but new code could still read the accounts itself, as People does.
-- `access.author_name` says "you" of the reader alone, and to a signed-in reader begins anyone else's name with "someone called". The compiler checks that `account.name_of` gives a bare name only to one's own account and the list of people, but new code could still read `db.names` itself.
+- A store's reports have no author's email address beside them, even for a moderator.
+- The helper that names an author says "you" of me alone, and begins anyone else's name with "someone called" once I've signed in. That each screen uses it is only tested.
+
+The compiler also limits who may call the helpers that open a private row, read anyone's follows, give an email address or a bare name, or disable someone or set their role. src/main.stet lists those callers. New code could still read the accounts, the names or a report itself, and so put one on a screen or in an email.
 
 ## What's checked as it runs
 A change that breaks one of these is refused, and nothing is saved.
@@ -57,7 +81,7 @@ A change that breaks one of these is refused, and nothing is saved.
 
 ## What's only tested
 - The sentences, for all 256 sets of verdicts, and the rest of the page. Of 56 mistakes that were planted in the page before it had Following, its tests catch all, though most of those tests were written after seeing which got through.
-- Which earlier workarounds are chosen, whose name is beside each, the verdict before the latest, the order of lists, that a report's notes are saved, and that a fair correction, deletion or take-down is accepted. src/model.tests compares most of these with a plain list, over generated actions and crashes.
+- Which earlier workarounds are chosen, whose name is beside each, the verdict before the latest, the order of lists, that a report's notes and workarounds are saved, and that a fair correction, deletion or take-down is accepted. src/model.tests compares most of these with a plain list, over generated actions and crashes.
 - That no route at all gives away an email address, a screen reader, a follow, a suggestion, its answer or the reason for a take-down, or tells a visitor who wrote a report. src/privacy.tests plays each in two worlds. It doesn't compare timing or mail.
 - Which reports are in a store's, one's own and the moderators' lists of whole reports, and what those lists say of each, including whose email address is beside a report or a suggestion.
 - That an invitation ends just when its last sender is disabled or demoted. src/invitations.tests compares that with a plain list, over generated actions and crashes.
