@@ -84,3 +84,4 @@ Workarounds:
 - Email is off until it's turned on under Following. One email then gives all of a shopper's news as it stands, within an hour of there being any or of the 24 hours ending. Turning it off and on doesn't shorten those, and it can't be turned on while the site can't send mail. One that plainly fails doesn't count, and is tried again within the hour for as long as there's news.
 - If a crash or a silent relay hides whether an email was accepted, its follows have news until the shopper is next told, even if the answer has changed back. The 24 hours run from when its last line was about to go to the relay, and then the news goes again as it stands.
 - A screen doesn't change while it's being read, since that would lose a screen reader's place. It catches up at the next link or save, or on coming back to its tab.
+- "Skip to the content" moves the focus and the view to the content, and changes nothing else, not even the address. Like a button, it needs the page's script to have come.

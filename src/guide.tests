@@ -145,14 +145,6 @@ test "a screen doesn't change while it's being read, and catches up on coming ba
   })
 }
 
-test "the skip link leads past the menu, to the screen's own content" {
-  play(() => {
-    tab = open_tab("/")
-    target = tab.attribute("Skip to the content", "href") else ""
-    expect tab.count(css("{target} h1")) == 1 and tab.count(css("{target} nav")) == 0
-  })
-}
-
 test "on every screen, skipping moves the focus to the content and changes nothing else" {
   set_time_limit(2m)
   play(() => {

@@ -21,7 +21,7 @@ pub view Layout(children: view()) {
 
   // An invisible screen keeps its typing and its scroll position.
   <div class.signed-out={Server.session_ended}>
-    <a class="skip-link" href="#content">"Skip to the content"</a>
+    <SkipLink/>
     <div class="shell">
       <TopBar me={@me}/>
       <main id="content" class="flow" tabindex="-1">children() <drafts.UnsavedDrafts/></main>
@@ -32,6 +32,21 @@ pub view Layout(children: view()) {
 
   // The last title wins, and the screen's may be private.
   if Server.session_ended { <title>"Sign in again"</title> }
+}
+
+// A link to #content would write over the code in a mailed link's address. Nor would a handler on
+// one be enough, since it can be followed before the script has come.
+view SkipLink() {
+  <button
+    class="link skip-link"
+    role="link"
+    on.click={
+      Window.focus("content")
+      Window.scroll_to("content")
+    }
+  >
+    "Skip to the content"
+  </button>
 }
 
 view TopBar(me: Me?) {
