@@ -1,6 +1,6 @@
 // Reads back a store's screen, and the workaround that's given beside a first barrier.
 import calls { Seen }
-import test_tabs { BrowserTab, css, open_tab }
+import test_tabs { BrowserTab, css, open_tab, role }
 import server/scenarios { TestClient, anonymous, checkpoint, wait }
 import ../share/findings { Answer, Answers, Remark }
 import ../share/journey { per_step }
@@ -73,6 +73,26 @@ test "the comparison names each step and screen reader, and leads to that one's 
       and tab.is_visible("With Orca, the first barrier is the basket.")
     expect open_tab("/stores/{quill}", browser: "visitor").texts(css("h2"))
       == ["Choose your screen reader"]
+  })
+}
+
+test "the comparison and the moderators' table keep their headings on a phone" {
+  play(() => {
+    (ann, quill) = (shopper("ann", :nvda), listed_store("Quill"))
+    _ = filed(joined("bo"), quill, :voiceover_iphone, "easy awkward impossible easy")
+    width = each(320, 390, 767, 1_280)
+    for tab in [open_tab("/stores/{quill}"), ann.open_tab("/stores/{quill}")] {
+      tab.resize(width, 800)
+      expect tab.texts(role(:columnheader))
+        == ["Screen reader", "Search", "Product page", "Basket", "Payment"]
+      expect tab.texts(role(:cell))
+        == ["VoiceOver on iPhone", "Easy", "Awkward", "Impossible", "Easy"]
+    }
+
+    office = signed_in("admin").open_tab("/manage")
+    office.resize(width, 800)
+    expect office.texts(role(:columnheader)) == ["Store", "Address", "Sells", "Status", "Actions"]
+    expect office.texts(role(:cell))[1] == "quill.example"
   })
 }
 
