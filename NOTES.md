@@ -85,3 +85,4 @@ Workarounds:
 - If a crash or a silent relay hides whether an email was accepted, its follows have news until the shopper is next told, even if the answer has changed back. The 24 hours run from when its last line was about to go to the relay, and then the news goes again as it stands.
 - A screen doesn't change while it's being read, since that would lose a screen reader's place. It catches up at the next link or save, or on coming back to its tab.
 - "Skip to the content" moves the focus and the view to the content, and changes nothing else, not even the address. Like a button, it needs the page's script to have come.
+- At every width from 320 pixels, a store's comparison and the table under Manage give a screen reader their column headings, and fit the screen. Up to 768 pixels their rows are drawn as cards.

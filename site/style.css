@@ -143,8 +143,19 @@ a.button, .wrapping { max-width: 100%; white-space: normal }
 .choices strong { color: var(--tone) }
 .choices small { display: block }
 
+/* On a phone a table's rows become cards, whose labels are drawn but not spoken. So this keeps the
+   headers for a screen reader, out of sight. "Sort by" stands in for their buttons, which would
+   take the focus unseen. */
+@media screen and (width <= 48rem) {
+  .data-table thead { width: 1px; height: 1px; overflow: hidden; clip-path: inset(50%) }
+  .data-table th { display: table-cell }
+  .data-table th button { visibility: hidden }
+  .data-table th button span { visibility: visible }
+}
+
 /* The moderators' table */
 td .button + button { margin-inline-start: 0.5rem }
+.sells { white-space: normal; overflow-wrap: normal }
 
 /* Signing in */
 .sign-in { width: 100%; max-width: 28rem; margin-inline: auto }

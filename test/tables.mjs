@@ -103,21 +103,30 @@ async function heardRows() {
   })
 }
 
-// Whatever scrolls sideways, and any control in a table that takes the focus where it can't be seen.
+// Whatever scrolls sideways, a header that's drawn over a cell, and a control in a table that takes
+// the focus where it can't be seen.
 function layoutFaults() {
-  const boxes = [...document.querySelectorAll("html, .data-table")]
-  const controls = [...document.querySelectorAll("table :is(a, button)")]
+  const all = selector => [...document.querySelectorAll(selector)]
+  const drawnAt = element => {
+    element.scrollIntoView({ block: "center", behavior: "instant" })
+    const lines = element.getClientRects()
+    if (lines.length === 0) return []
+    const { x, y, width, height } = lines[lines.length >> 1]
+    return document.elementsFromPoint(x + width / 2, y + height / 2)
+  }
+
+  const scrolls = box => box.scrollWidth > box.clientWidth
+  const overlaps = header =>
+    drawnAt(header).includes(header) && drawnAt(header).some(it => it.matches("tbody"))
   const isUnseen = control => {
     control.focus()
-    if (document.activeElement !== control) return false
-    control.scrollIntoView({ block: "center", behavior: "instant" })
-    const { x, y, width, height } = control.getClientRects()[0]
-    return !control.contains(document.elementFromPoint(x + width / 2, y + height / 2))
+    return document.activeElement === control && !control.contains(drawnAt(control)[0])
   }
 
   return [
-    ...boxes.filter(it => it.scrollWidth > it.clientWidth).map(it => `${it.tagName} scrolls`),
-    ...controls.filter(isUnseen).map(it => `${it.textContent} can't be seen`),
+    ...all("html, .data-table").filter(scrolls).map(it => `${it.tagName} scrolls`),
+    ...all("th").filter(overlaps).map(it => `${it.textContent} is over a row`),
+    ...all("table :is(a, button)").filter(isUnseen).map(it => `${it.textContent} can't be seen`),
   ]
 }
 

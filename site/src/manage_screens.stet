@@ -62,9 +62,9 @@ fn StoreRow.new(entry: StoreEntry) -> StoreRow {
 
 view StoreTable(entries: List<StoreEntry>) {
   live columns = [
-    data_table.column("name", "Store"),
-    data_table.column("website", "Address"),
-    data_table.column("category", "Sells"),
+    data_table.column("name", "Store", cell_class: "wrapping"),
+    data_table.column("website", "Address", cell_class: "wrapping"),
+    data_table.column("category", "Sells", cell_class: "sells"),
     data_table.column("status", "Status"),
     data_table.actions_column("Actions", width: 230),
   ]
