@@ -5,6 +5,7 @@ import server/scenarios { TestClient, anonymous, checkpoint, wait }
 import ../share/findings { Answer, Answers, Remark }
 import ../share/journey { per_step }
 import ./account { joined, joined_as, mailed_code, signed_in }
+import ./follows { follow }
 import ./main { play }
 import ./profile { shopper }
 import ./reports { correct_to, filed, rated, shown }
@@ -345,5 +346,51 @@ test "a workaround leaves the barrier's side when the store's page stops quoting
     correct_to(cy, id, rated_with(:nvda, "- - - awkward", workaround))
     _ = quill.file(cy, "- - - impossible")
     expect quill.workarounds_in(tab) == [] and not tab.has_text(css("main"), "555")
+  })
+}
+
+test "a workaround stays beside its barrier, however many reports agree or give an invisible one" {
+  play(() => {
+    (quill, cy) = (Quill(), joined("cy"))
+    follow(quill.ann, quill.id)
+    for _ in 0..45 { _ = quill.file(cy, "- - - impossible") }
+    _ = quill.file(cy, "- - - impossible", "\u{200b}")
+    tab = quill.ann.open_tab("/following")
+    expect tab.texts(css(".workaround")) == [bos_workaround]
+    expect quill.workarounds_in(tab) == [bos_workaround]
+    expect tab.texts(css(".step .workaround"))
+      == ["Earlier workaround, from someone called Bo on March 1, 2027: Ring 555 0100"]
+
+    untrue = Seen.of(shown(quill.bo, quill.bos_report))
+    signed_in("admin").send(Server.takedowns.take_down(untrue, "Untrue."))
+    for address in ["/", "/stores/{quill.id}", "/following", "/stores/{quill.id}/reports"] {
+      tab.visit(address)
+      expect tab.has_text(css("main"), "Quill Books") and tab.count(css(".workaround")) == 0
+    }
+  })
+}
+
+fn words_under_steps(tab: BrowserTab) -> List<Text> {
+  tab.texts(css(".step .workaround")).map(text => Text(text.cut_text(": ").1 else ""))
+}
+
+test "a barrier's workaround is quoted as a fourth, for as long as the step is impossible" {
+  play(() => {
+    (quill, cy) = (Quill(), joined("cy"))
+    for workaround in ["A", "B", "C"] { _ = quill.file(cy, "- - - awkward", workaround) }
+    _ = quill.file(cy, "- - - impossible")
+    tab = quill.ann.open_tab("/")
+    expect quill.workarounds_in(tab) == [bos_workaround]
+    expect words_under_steps(tab) == ["C", "B", "A", "Ring 555 0100"]
+
+    // It needn't be the first barrier.
+    _ = quill.file(cy, "impossible - - -")
+    expect quill.workarounds_in(tab) == []
+    expect words_under_steps(tab) == ["C", "B", "A", "Ring 555 0100"]
+
+    _ = quill.file(cy, "easy - - easy")
+    expect quill.workarounds_in(tab) == []
+    expect tab.is_visible("With NVDA, you can probably finish alone.")
+    expect words_under_steps(tab) == ["C", "B", "A"]
   })
 }
