@@ -8,6 +8,23 @@ pub type Remark = Text where it.char_count() <= 1_000, "Keep this to 1,000 chara
 // How one step went. `note` and `workaround` may be empty.
 pub data Finding { verdict: Verdict, note: Remark = "", workaround: Remark = "" }
 
+// One of only spaces and invisible characters counts as none.
+pub fn Finding.has_workaround(self) -> Bool {
+  for char in @workaround.chars {
+    if not is_unseen(char) { return true }
+  }
+
+  false
+}
+
+// Unicode's list of invisible characters leaves out the controls, the blank braille cell, and the
+// marks round an annotation.
+fn is_unseen(char: Char) -> Bool {
+  char.is_space()
+    or unicode.is_default_ignorable(char)
+    or char is '\u{0}'..='\u{1f}' | '\u{7f}'..='\u{9f}' | '\u{2800}' | '\u{fff9}'..='\u{fffb}'
+}
+
 // A step that wasn't tried has none.
 pub type Findings = PerStep<Finding?>
 

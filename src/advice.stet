@@ -48,8 +48,26 @@ pub spec fn is_about(
     and every earlier in found.earlier_workarounds {
       earlier.is_from(db, store_id, software, step)
         and earlier.report_id < deciding_id
-        and not earlier.finding.workaround.is_empty()
+        and earlier.finding.has_workaround()
     }
+}
+
+pub spec fn Advice.quotes(self, report_id: Text) -> Bool {
+  @deciding.report_id == report_id
+    or any earlier in @earlier_workarounds { earlier.report_id == report_id }
+}
+
+// Whether it quotes the latest way round the step, if that's impossible.
+pub spec fn has_way_round(
+  said: Advice?,
+  db: State,
+  store_id: Str,
+  software: Software,
+  step: Step,
+) -> Bool {
+  latest.verdict_on(db, store_id, software, step) is not some(:impossible) or every id: Text {
+    if latest.is_way_round(id, db, store_id, software, step) { said is some(it) and it.quotes(id) }
+  }
 }
 
 pub spec fn Advice.names_nobody(self) -> Bool {
@@ -63,6 +81,7 @@ const max_earlier_workarounds = 3
 // Returns none if nobody has reported on the step.
 pub fn on_step(db: State, user: User?, store_id: Str, software: Software, step: Step) -> Advice? {
   claim succeeds and is_about(result, db, store_id, software, step)
+  claim succeeds and has_way_round(result, db, store_id, software, step)
   claim succeeds
     and result?.deciding.finding.verdict == latest.verdict_on(db, store_id, software, step)
   claim succeeds and if user is none and result is some(said) { said.names_nobody() }
@@ -81,17 +100,6 @@ pub fn on_step(db: State, user: User?, store_id: Str, software: Software, step: 
 // The way round a store's first barrier, which is at `step`.
 pub data Workaround { step: Step, quoted: Testimony }
 
-// Whether `given` is the first workaround in `said` from a report that rated the step impossible,
-// or none if there's no such workaround.
-pub spec fn is_first_in(given: Workaround?, said: Advice?, step: Step) -> Bool {
-  found = said else return given is none
-  wanted = ([found.deciding] + found.earlier_workarounds).first_where(it => {
-    it.finding.verdict == :impossible and it.finding.workaround != ""
-  })
-
-  given?.quoted == wanted and (given is none or given?.step == step)
-}
-
 // Whether it's the workaround that goes with this store's first barrier, if it has one.
 pub spec fn is_for_first_barrier(
   given: Workaround?,
@@ -102,8 +110,12 @@ pub spec fn is_for_first_barrier(
 ) -> Bool {
   chosen = software else return given is none
   step = journey.first_barrier(latest.verdicts(db, store_id, chosen)) else return given is none
-  said = on_step(db, user, store_id, chosen, step) catch _ { return false }
-  is_first_in(given, said, step)
+  found = given else return latest.is_way_round(none, db, store_id, chosen, step)
+  found.step == step
+    and latest.is_way_round(found.quoted.report_id, db, store_id, chosen, step)
+    and found.quoted.is_from(db, store_id, chosen, step)
+    and db.reports.row(found.quoted.report_id) is some(report)
+    and found.quoted.author == access.author_name(db, user, report)
 }
 
 // It's picked from what the store's page quotes, so that the two can't disagree.

@@ -3,7 +3,7 @@ import calls { Seen }
 import test_tabs { BrowserTab, css, open_tab, role }
 import server/scenarios { TestClient, anonymous, checkpoint, wait }
 import ../share/findings { Answer, Answers, Remark }
-import ../share/journey { per_step }
+import ../share/journey { PerStep, per_step }
 import ./account { joined, joined_as, mailed_code, signed_in }
 import ./follows { follow }
 import ./main { play }
@@ -11,6 +11,7 @@ import ./profile { shopper }
 import ./reports { correct_to, filed, rated, shown }
 import ./stores { listed_store, take_off_list }
 import ./suggestions { suggested }
+import ./state { Report }
 import ./guide
 import ./people
 import ./reset
@@ -393,4 +394,64 @@ test "a barrier's workaround is quoted as a fourth, for as long as the step is i
     expect tab.is_visible("With NVDA, you can probably finish alone.")
     expect words_under_steps(tab) == ["C", "B", "A"]
   })
+}
+
+// ## Long histories
+
+// Whether each counts as a workaround.
+const typed_workarounds: List<(Text, Bool)> = [
+  ("", false),
+  ("Ring 555 0100", true),
+  ("\u{200b}", false),
+  ("n/a", true),
+  ("\u{2060} \u{a0}\n\u{ad}\u{feff}\u{3164}\u{fe0f}\u{202e}\u{e0020}", false),
+  ("\u{200b}?", true),
+  ("\u{7}\u{2800}\u{fffa}", false),
+  ("\u{260e}\u{fe0f}", true),
+]
+
+// Some reports in a row that say the same of payment.
+data Run { length: u8, verdict: Verdict, workaround: u8, is_same_software: Bool }
+
+data Said { id: Text, verdict: Verdict, has_workaround: Bool }
+
+// The reports go straight into the table, as those from an earlier release do.
+test "the workarounds are those that reading every report would find" (runs: [Run; 8]) {
+  var db = State {}, newest_first = List<Said>()
+  for run in runs {
+    (workaround, has_workaround) = typed_workarounds[Int(run.workaround) % typed_workarounds.size]
+    for _ in 0..[1, 1, 2, 3, 17, 19, 25][Int(run.length) % 7] {
+      id = db.reports.size().zero_pad(4)
+      payment = Finding { verdict: run.verdict, workaround }
+      db.reports.insert(id, Report {
+        author_id: "bo",
+        store_id: "quill",
+        filed_at: Moment.epoch(),
+        software: if run.is_same_software { :nvda } else { :jaws },
+        findings: PerStep { search: none, product: none, basket: none, payment },
+      })
+
+      if run.is_same_software {
+        newest_first.insert(0, Said { id, verdict: run.verdict, has_workaround })
+      }
+    }
+
+    if newest_first.is_empty() { continue }
+    way_round = if newest_first[0].verdict is :impossible {
+      newest_first.first_where(it => it.verdict is :impossible and it.has_workaround)?.id
+    } else {
+      none
+    }
+
+    var earlier =
+      newest_first[1..min(20, newest_first.size)].filter(it => it.has_workaround).map(it => it.id)
+    earlier.truncate(3)
+    if way_round is some(id) and id != newest_first[0].id and not earlier.has(id) {
+      earlier.push(id)
+    }
+
+    expect for_first_barrier(db, none, "quill", :nvda)?.quoted.report_id == way_round
+    said = on_step(db, none, "quill", :nvda, :payment) else panic("it has been rated")
+    expect said.earlier_workarounds.map(it => it.report_id) == earlier
+  }
 }

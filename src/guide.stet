@@ -134,6 +134,7 @@ export query store(
     every step: Step {
       if own is some(chosen) {
         advice.is_about(result.advice.at(step), db, id, chosen, step)
+          and advice.has_way_round(result.advice.at(step), db, id, chosen, step)
       } else {
         result.advice.at(step) is none
       }
@@ -153,7 +154,10 @@ export query store(
   }
 
   claim if succeeds and result.workaround is some(given) {
-    advice.is_first_in(given, result.advice.at(given.step), given.step)
+    result.advice.at(given.step) is some(said)
+      and any quoted in [said.deciding] + said.earlier_workarounds {
+        quoted.report_id == given.quoted.report_id and quoted.finding == given.quoted.finding
+      }
   }
 
   claim if succeeds and user is none {

@@ -71,6 +71,28 @@ pub fn verdicts(db: State, store_id: Str, software: Software) -> Verdicts {
   per_step(step => verdict_on(db, store_id, software, step))
 }
 
+// Whether the report `id` rated this step impossible, and gave a workaround.
+pub spec fn gets_round(db: State, id: Text, store_id: Str, software: Software, step: Step) -> Bool {
+  says(db, id, store_id, software, step) is some(:impossible)
+    and db.reports.row(id) is some(report)
+    and report.findings.at(step) is some(finding)
+    and finding.has_workaround()
+}
+
+// Whether `found` is the latest of all such reports, or is none because there aren't any.
+pub spec fn is_way_round(
+  found: Text?,
+  db: State,
+  store_id: Str,
+  software: Software,
+  step: Step,
+) -> Bool {
+  latest = found else return every id: Text { not gets_round(db, id, store_id, software, step) }
+  gets_round(db, latest, store_id, software, step) and every id: Text {
+    id <= latest or not gets_round(db, id, store_id, software, step)
+  }
+}
+
 // Nobody is sent to a store on the word of other software, or to one where the last shopper with
 // theirs was stopped.
 pub proof fn passable_is_earned(

@@ -27,7 +27,15 @@ table Reader | software: Software {
   iphone     | :voiceover_iphone
 }
 
-data Rating { reader: Reader, verdicts: PerStep<Verdict?>, has_workaround: Bool }
+table Typed | text: Str {
+  nothing   | ""
+  words     | "Press B."
+  invisible | "\u{200b} \u{2060}"
+}
+
+data Rating { reader: Reader, verdicts: PerStep<Verdict?>, workaround: Typed }
+
+fn Rating.has_workaround(self) -> Bool { @workaround is :words }
 
 // A u8 picks one of the reports, counting round from the oldest. A StoreAnswer is what a screen
 // showed, which may be long out of date.
@@ -70,7 +78,7 @@ fn Rating.is_blank(self) -> Bool { in_order(@verdicts).all(it => it is none) }
 fn Rating.answers(self) -> Answers {
   [search, product, basket, payment] = in_order(@verdicts).map(verdict => Answer {
     verdict,
-    workaround: if @has_workaround and verdict is not none { "Press B." } else { "" },
+    workaround: if verdict is not none { @workaround.text } else { "" },
   }) else panic("there are four steps")
 
   Answers { software: @reader.software, steps: PerStep { search, product, basket, payment } }
@@ -267,10 +275,12 @@ fn World.workaround(self, shop: Shop, reader: Reader?) -> (Int, PlainReport)? {
     verdict_of(@reports_on(shop, reader, it).first(), it) == :impossible
   })
 
-  newest_first = @reports_on(shop, reader, step)
-  var quoted = newest_first.filter(it => it.rating.has_workaround)
-  quoted.truncate(if newest_first[0].rating.has_workaround { 4 } else { 3 })
-  (step, try quoted.first_where(it => verdict_of(it, step) == :impossible))
+  (step, try @way_round(shop, reader, step))
+}
+
+fn World.way_round(self, shop: Shop, reader: Reader?, step: Int) -> PlainReport? {
+  @reports_on(shop, reader, step)
+    .first_where(it => verdict_of(it, step) == :impossible and it.rating.has_workaround())
 }
 
 // Compares the store list and each store's page. `person` is none for a visitor.
@@ -298,8 +308,13 @@ fn World.check_guide(self, person: Person?, using: Reader?) {
       expect said.deciding.author == name_heard(person, newest_first[0].author)
       expect said.previous_verdict == verdict_of(newest_first.get(1), step)
 
-      var earlier = newest_first[1..].filter(it => it.rating.has_workaround)
+      var earlier = newest_first[1..].filter(it => it.rating.has_workaround())
       earlier.truncate(3)
+      if verdict_of(newest_first[0], step) == :impossible
+          and @way_round(shop, reader, step) is some(way) {
+        if way != newest_first[0] and not earlier.has(way) { earlier.push(way) }
+      }
+
       expect said.earlier_workarounds.map(it => (it.report_id, it.author))
         == earlier.map(it => (it.id, name_heard(person, it.author)))
     }
