@@ -1,7 +1,7 @@
 # Notes
 
 ## Open questions
-- **Should an email of news give the barrier's workaround too?** You asked for it wherever a first barrier is told, but an email never has a report's words or author (rule 20), since it can't be taken down. So today it gives none, and its link leads to the store's page, which has the workaround at the top. It could instead say that there is one, without quoting it.
+None.
 
 ## Rules that always hold
 Who may see and do what:
@@ -54,7 +54,7 @@ Following:
 
 Workarounds:
 
-22. A workaround beside a barrier is word for word one that the store's page quotes under that step, for that screen reader.
+22. While a store has a barrier, it has a workaround beside it whenever any report there rates that step impossible with my screen reader and gives one. It's that of the latest such report, however many have come since, and the store's page quotes it word for word under that step.
 23. No workaround changes a verdict or an answer, so a new or changed one is never news.
 
 ## Other rules
@@ -62,8 +62,9 @@ Workarounds:
 - A report starts with its author's screen reader, but can name another. Changing the recorded one leaves earlier reports alone.
 - A step that a report didn't try keeps its verdict from an earlier report. Anything typed under such a step isn't saved.
 - A verdict never expires. The reader is warned when its report was filed over a year ago.
-- Under a step's latest report are up to three earlier workarounds, newest first. They come from the twenty latest reports on that step, at that store, with that screen reader.
-- The store list, the top of a store's page and Following give one workaround straight after the sentences that name the first barrier. It's the first that the store's page quotes under that step from a report that rated the step impossible, in full, with the page's words for who gave it and when. If the page quotes no such workaround, there's none, even if an older report has one.
+- Under a step's latest report are up to three earlier workarounds, newest first. They come from the twenty latest reports on that step, at that store, with that screen reader. Under any impossible step, the latest workaround from a report that rated it impossible is quoted too, however old. If it isn't there already it comes last, as a fourth if need be.
+- A workaround of only spaces and invisible characters counts as none, wherever a report is shown and whenever it was saved. Control characters and the blank braille cell are invisible too.
+- The store list, the top of a store's page and Following give one workaround straight after the sentences that name the first barrier. It's given in full, with the page's words for who gave it and when. An email gives none.
 - Following gives no workaround for a store that's off the list. That store's own page still names its first barrier, and so gives the workaround.
 - The moderators' list of all reports goes by when each was last filed or edited, newest first. A save that changes nothing doesn't move it. The other lists of reports go by filing.
 - Wherever a store's page quotes an edited report, it gives the day of the last edit as well as the day of filing.

@@ -9,6 +9,8 @@ Open http://127.0.0.1:8081, sign in as that admin, and add stores under Manage. 
 
 Disabling or demoting someone ends the invitations that they were the last to send, unless those have been accepted. **An invitation that was sent before the app saved senders stays,** so look under People for any, and delete it or send it again. Roles that the person gave to others stay too. Anyone who had over 1,000 waiting before that limit keeps them, and with well over 100,000, some have to be deleted before that person can be disabled.
 
+**Any workaround with one visible character counts, even "n/a".** So if a newer report rates a step impossible and gives that, it takes a real workaround's place beside the barrier, until it's edited, deleted or taken down. Only spaces and invisible characters count as none.
+
 Start reading at share/journey.stet and src/latest.stet, which decide the verdicts. src/advice.stet picks the workarounds. src/news.stet works out a follower's news, and src/news_mail.stet looks every ten minutes for any to email. src/state.stet has the data and its rules, src/access.stet says who may see what, and site/src/ is the page.
 
 ## What's proved
@@ -23,10 +25,11 @@ Verdicts, in share/journey.stet and src/latest.stet and guide.stet:
 - A store's verdicts are marked as old exactly when one comes from a report that's over 365 days old.
 - A store's page compares just the other screen readers that have a verdict there, each with its own verdicts.
 
-Workarounds, in src/advice.stet, guide.stet and follows.stet:
+Workarounds, in src/latest.stet, advice.stet, guide.stet and follows.stet:
 - Under each step, a store's page quotes the report that decides it. Any earlier workarounds come from older reports on the same store, step and screen reader. Each quotation has its report's saved words and dates.
-- A workaround beside a first barrier is the first of those quotations that has one and rated the step impossible (22). That holds on the store list, a store's page and Following.
-- There's none if the store has no barrier, or under Following if it's off the list. Otherwise there's always one if the report that decides the barrier has one. **Finding one in an older report is only tested.**
+- The workaround beside a first barrier is that of the latest report that rated the step impossible and gave one, for that store and screen reader. There's always one if any report gives one, however old (22). That holds on the store list, a store's page and Following. **Which characters are invisible, and so make no workaround, is only tested.**
+- A store's page quotes that workaround under the step, with the same words, author and dates, and does the same under any later step that's impossible. That it comes last there, and only once, is only tested.
+- There's none if the store has no barrier, or under Following if it's off the list.
 
 Reports, in src/state.stet, reports.stet and takedowns.stet:
 - Nobody else can file a report in my name (5), and a report keeps its author, store and date (7).

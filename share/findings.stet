@@ -10,12 +10,11 @@ pub data Finding { verdict: Verdict, note: Remark = "", workaround: Remark = "" 
 
 // One of only spaces and invisible characters counts as none.
 pub fn Finding.has_workaround(self) -> Bool {
-  for char in @workaround.chars {
-    if not is_unseen(char) { return true }
-  }
-
-  false
+  not unicode.trim_where(@workaround, is_unseen).is_empty()
 }
+
+// A workaround from someone who found the step easy or awkward was for some other trouble.
+pub fn Finding.gets_round_barrier(self) -> Bool { @verdict is :impossible and @has_workaround() }
 
 // Unicode's list of invisible characters leaves out the controls, the blank braille cell, and the
 // marks round an annotation.

@@ -52,22 +52,23 @@ pub spec fn is_about(
     }
 }
 
-pub spec fn Advice.quotes(self, report_id: Text) -> Bool {
-  @deciding.report_id == report_id
-    or any earlier in @earlier_workarounds { earlier.report_id == report_id }
+pub spec fn Advice.quotes(self, quoted: Testimony) -> Bool {
+  @deciding == quoted or @earlier_workarounds.has(quoted)
 }
 
 // Whether it quotes the latest way round the step, if that's impossible.
 pub spec fn has_way_round(
   said: Advice?,
   db: State,
+  user: User?,
   store_id: Str,
   software: Software,
   step: Step,
 ) -> Bool {
-  latest.verdict_on(db, store_id, software, step) is not some(:impossible) or every id: Text {
-    if latest.is_way_round(id, db, store_id, software, step) { said is some(it) and it.quotes(id) }
-  }
+  if latest.verdict_on(db, store_id, software, step) is not some(:impossible) { return true }
+  id = latest.way_round(db, store_id, software, step) else return true
+  quoted = testimony(db, user, id, step) catch _ { return false }
+  said is some(found) and found.quotes(quoted)
 }
 
 pub spec fn Advice.names_nobody(self) -> Bool {
@@ -81,7 +82,7 @@ const max_earlier_workarounds = 3
 // Returns none if nobody has reported on the step.
 pub fn on_step(db: State, user: User?, store_id: Str, software: Software, step: Step) -> Advice? {
   claim succeeds and is_about(result, db, store_id, software, step)
-  claim succeeds and has_way_round(result, db, store_id, software, step)
+  claim succeeds and has_way_round(result, db, user, store_id, software, step)
   claim succeeds
     and result?.deciding.finding.verdict == latest.verdict_on(db, store_id, software, step)
   claim succeeds and if user is none and result is some(said) { said.names_nobody() }
@@ -92,8 +93,17 @@ pub fn on_step(db: State, user: User?, store_id: Str, software: Software, step: 
   prove every quoted in newest_first { quoted.is_from(db, store_id, software, step) }
   prove every i in 1..newest_first.size { newest_first[i].report_id < ids[0] }
   deciding = try newest_first.first()
-  var earlier_workarounds = newest_first[1..].filter(it => not it.finding.workaround.is_empty())
+  var earlier_workarounds = newest_first[1..].filter(it => it.finding.has_workaround())
   earlier_workarounds.truncate(max_earlier_workarounds)
+
+  // Any that's missing is older than all of those.
+  if deciding.finding.verdict is :impossible
+      and latest.way_round(db, store_id, software, step) is some(id)
+      and id != deciding.report_id {
+    way_round = testimony(db, user, id, step)
+    if not earlier_workarounds.has(way_round) { earlier_workarounds.push(way_round) }
+  }
+
   Advice { deciding, previous_verdict: newest_first.get(1)?.finding.verdict, earlier_workarounds }
 }
 
@@ -110,17 +120,19 @@ pub spec fn is_for_first_barrier(
 ) -> Bool {
   chosen = software else return given is none
   step = journey.first_barrier(latest.verdicts(db, store_id, chosen)) else return given is none
-  found = given else return latest.is_way_round(none, db, store_id, chosen, step)
-  found.step == step
-    and latest.is_way_round(found.quoted.report_id, db, store_id, chosen, step)
-    and found.quoted.is_from(db, store_id, chosen, step)
-    and db.reports.row(found.quoted.report_id) is some(report)
-    and found.quoted.author == access.author_name(db, user, report)
+  id = latest.way_round(db, store_id, chosen, step) else return given is none
+  quoted = testimony(db, user, id, step) catch _ { return false }
+  given?.step == step and given?.quoted == quoted
 }
 
-// It's picked from what the store's page quotes, so that the two can't disagree.
 pub fn for_first_barrier(db: State, user: User?, store_id: Str, software: Software) -> Workaround? {
   claim succeeds and is_for_first_barrier(result, db, user, store_id, software)
+
+  // Nobody is left at a barrier with no way round, while any report gives one.
+  claim succeeds
+    and if journey.first_barrier(latest.verdicts(db, store_id, software)) is some(barrier) {
+      latest.is_way_round(result?.quoted.report_id, db, store_id, software, barrier)
+    }
 
   // Nobody is sent to try words that weren't written about this very barrier, or that have since
   // been changed or taken down.
@@ -135,19 +147,8 @@ pub fn for_first_barrier(db: State, user: User?, store_id: Str, software: Softwa
     and if user is none and result is some(given) { given.quoted.author == "a shopper" }
 
   step = try journey.first_barrier(latest.verdicts(db, store_id, software))
-  said = try on_step(db, user, store_id, software, step)
-  quoted = if said.deciding.gets_round_barrier() {
-    said.deciding
-  } else {
-    try said.earlier_workarounds.first_where(it => it.gets_round_barrier())
-  }
-
-  Workaround { step, quoted }
-}
-
-// A workaround from someone who found the step easy or awkward was for some other trouble.
-fn Testimony.gets_round_barrier(self) -> Bool {
-  @finding.verdict is :impossible and not @finding.workaround.is_empty()
+  id = try latest.way_round(db, store_id, software, step)
+  Workaround { step, quoted: testimony(db, user, id, step) }
 }
 
 fn testimony(db: State, user: User?, report_id: Str, step: Step) -> Testimony {

@@ -107,7 +107,7 @@ test "only the three newest of the earlier workarounds are shown" {
   })
 }
 
-test "a workaround is shown until twenty newer reports have rated its step" {
+test "a workaround for an awkward step is shown until twenty newer reports have rated it" {
   play(() => {
     (ann, quill) = (shopper("ann", :nvda), listed_store("Quill"))
     asking = Server.guide.store(quill, none)
@@ -333,20 +333,22 @@ test "nor is one for a later barrier, or for another screen reader" {
   })
 }
 
-test "a workaround leaves the barrier's side when the store's page stops quoting it" {
+test "a workaround stays beside its barrier when it's no longer among the page's usual three" {
   play(() => {
     (quill, cy) = (Quill(), joined("cy"))
     tab = quill.ann.open_tab("/")
 
-    // The page quotes three earlier workarounds, from the twenty latest reports.
+    // Those three come from the twenty latest reports.
     (count, workaround) = each((2, "Tab past the box"), (18, ""))
     for _ in 0..count { _ = quill.file(cy, "- - - awkward", workaround) }
     id = quill.file(cy, "- - - impossible")
     expect quill.workarounds_in(tab) == [bos_workaround]
+    expect words_under_steps(tab).count(it => it == "Ring 555 0100") == 1
 
     correct_to(cy, id, rated_with(:nvda, "- - - awkward", workaround))
     _ = quill.file(cy, "- - - impossible")
-    expect quill.workarounds_in(tab) == [] and not tab.has_text(css("main"), "555")
+    expect quill.workarounds_in(tab) == [bos_workaround]
+    expect words_under_steps(tab).count(it => it == "Ring 555 0100") == 1
   })
 }
 

@@ -134,7 +134,7 @@ export query store(
     every step: Step {
       if own is some(chosen) {
         advice.is_about(result.advice.at(step), db, id, chosen, step)
-          and advice.has_way_round(result.advice.at(step), db, id, chosen, step)
+          and advice.has_way_round(result.advice.at(step), db, user, id, chosen, step)
       } else {
         result.advice.at(step) is none
       }
@@ -154,10 +154,7 @@ export query store(
   }
 
   claim if succeeds and result.workaround is some(given) {
-    result.advice.at(given.step) is some(said)
-      and any quoted in [said.deciding] + said.earlier_workarounds {
-        quoted.report_id == given.quoted.report_id and quoted.finding == given.quoted.finding
-      }
+    result.advice.at(given.step) is some(said) and said.quotes(given.quoted)
   }
 
   claim if succeeds and user is none {

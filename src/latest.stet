@@ -93,6 +93,21 @@ pub spec fn is_way_round(
   }
 }
 
+// The id of the latest report that rated a step impossible and gave a workaround, however old.
+pub fn way_round(db: State, store_id: Str, software: Software, step: Step) -> Text? {
+  claim is_way_round(result, db, store_id, software, step)
+
+  key = (store_id, software.name, Int(step))
+  ids = db.reports.all_with_key(it => it.way_round, key).reversed().limit(1).keys()
+  prove every id: Text {
+    if gets_round(db, id, store_id, software, step) { not ids.is_empty() and id <= ids[0] }
+  } by {
+    cases step
+  }
+
+  ids.first()
+}
+
 // Nobody is sent to a store on the word of other software, or to one where the last shopper with
 // theirs was stopped.
 pub proof fn passable_is_earned(

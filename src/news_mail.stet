@@ -122,7 +122,7 @@ fn send_emails(operator: Operator) {
 
 // Returns the news that the relay accepted.
 fn send(operator: Operator, mailer: Mailer, site_url: Href, user_id: Text) -> List<FollowEntry> {
-  claim never uses advice.on_step  // An email can't be taken down, so it quotes no workaround.
+  claim never uses advice.testimony  // An email can't be taken down, so it quotes no workaround.
 
   entries = owed(operator, database.state(), database.members(), user_id, Clock.now())
   if entries.is_empty() { return [] }

@@ -72,26 +72,35 @@ pub data Report {
 // back, so the time only places the reports that have no `write_id`.
 fn Report.write_order(self) -> (Text, Moment) { (@write_id, @corrected_at else @filed_at) }
 
-// `step` is by store, screen reader and step, and has each step that a report rates.
+// `step` is by store, screen reader and step, and has each step that a report rates. `way_round`
+// has just those that it rates impossible and gives a workaround for.
 pub data ReportIndexes {
   author: store.Index<Text>,
   store: store.Index<Text>,
   step: store.Index<(Text, Text, Int)>,
+  way_round: store.Index<(Text, Text, Int)>,
   write_order: store.Index<(Text, Moment)>,
 }
 
 pub ReportIndexes is store.Indexes<Text, Report> {
   fn add_keys(edit self, _id: Text, report: Report) {
-    Report { store_id, software, findings, .. } = report
     @author.add(report.author_id)
-    @store.add(store_id)
+    @store.add(report.store_id)
     @write_order.add(report.write_order())
 
     // The proofs in latest.stet can follow these, as they couldn't a loop.
-    if findings.search is not none { @step.add((store_id, software.name, Int(Step.search))) }
-    if findings.product is not none { @step.add((store_id, software.name, Int(Step.product))) }
-    if findings.basket is not none { @step.add((store_id, software.name, Int(Step.basket))) }
-    if findings.payment is not none { @step.add((store_id, software.name, Int(Step.payment))) }
+    @add_step(report, :search)
+    @add_step(report, :product)
+    @add_step(report, :basket)
+    @add_step(report, :payment)
+  }
+}
+
+fn ReportIndexes.add_step(edit self, report: Report, step: Step) {
+  finding = report.findings.at(step) else return
+  @step.add((report.store_id, report.software.name, Int(step)))
+  if finding.gets_round_barrier() {
+    @way_round.add((report.store_id, report.software.name, Int(step)))
   }
 }
 

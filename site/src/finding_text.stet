@@ -7,7 +7,7 @@ import ../../src/reports { ShownReport }
 
 pub view FindingText(finding: Finding) {
   if not finding.note.is_empty() { <p class="typed">{finding.note}</p> }
-  if not finding.workaround.is_empty() {
+  if finding.has_workaround() {
     <p class="workaround typed"><strong>"Workaround: "</strong>{finding.workaround}</p>
   }
 }
