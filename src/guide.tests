@@ -1,5 +1,6 @@
 import test_tabs { BrowserTab, css, open_tab }
 import server/scenarios { TestClient, wait }
+import ../share/catalog { Category, Listing }
 import ./account { joined, signed_in }
 import ./main { play }
 import ./profile { shopper }
@@ -206,6 +207,40 @@ test "a search narrows the groups, and says how many stores it found" {
     tab.type("Find a store by name or by what it sells", "groceries")
     expect groups(tab) == ["", "", ""] and tab.is_visible("0 stores match.")
     expect tab.is_visible("You can probably finish alone at 2 of 4 stores.")
+  })
+}
+
+test "a search finds a store however its name is punctuated, and by a pasted address" {
+  play(() => {
+    admin = signed_in("admin")
+    for listing in [
+      Listing { name: "Quill Books", website: "quill.example", category: :books },
+      Listing { name: "Sainsbury's", website: "js.example", category: :groceries },
+      Listing { name: "Wal-Mart", website: "wm.example", category: :general },
+      Listing { name: "Best Buy", website: "bb.example", category: :electronics },
+    ] {
+      _ = admin.send(Server.stores.add(listing))
+    }
+
+    tab = open_tab("/?using=nvda")
+    for (search, found) in [
+      ("sainsburys", "Sainsbury's"),
+      ("SAINSBURYS groceries", "Sainsbury's"),
+      ("sainsbury's", "Sainsbury's"),
+      ("walmart", "Wal-Mart"),
+      ("wal mart", "Wal-Mart"),
+      ("bestbuy", "Best Buy"),
+      ("www.quill.example", "Quill Books"),
+      ("https://quill.example/", "Quill Books"),
+      ("https://www.quill.example/basket?item=1", "Quill Books"),
+      ("???", ""),
+      ("quill groceries", ""),
+      ("https://other.example/", ""),
+    ] {
+      tab.type("Find a store by name or by what it sells", search)
+      expect (search, groups(tab)) == (search, ["", found, ""])
+      expect tab.is_visible(if found == "" { "0 stores match." } else { "1 store matches." })
+    }
   })
 }
 
