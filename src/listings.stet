@@ -1,9 +1,9 @@
 // Tidies what people type about a store, and keeps a store from being listed twice.
 import calls
 import unicode
-import url
-import ../share/catalog { Listing, StoreName, Website }
-import ./state { State, Store, name_key, website_key }
+import ../share/catalog { Listing, StoreName }
+import ../share/spellings { host_of, name_key, website_key }
+import ./state { State, Store }
 
 // Returns the listing as it should be saved, or refuses it. `own_id` is the store that it's for, if
 // that's already saved.
@@ -32,31 +32,4 @@ pub fn checked(db: State, typed: Listing, own_id: Str = "") -> Listing {
 fn already_has(what: Str, other: Store) -> Text {
   remark = if other.is_listed { "" } else { ", but a moderator has taken it off the list" }
   "{other.listing.name} already has that {what}{remark}."
-}
-
-const max_host_size = 253
-
-// People paste whole addresses, with or without the "https://". A browser allows more in a path
-// than `url.parse` does, so that's cut off first.
-fn host_of(typed: Str) -> Website? {
-  text = unicode.trim(typed)
-  (scheme, rest) = match text.cut_text("://") {
-    (before, some(after)) if before == before_path(before) => (before, after)
-    else => ("https", text)
-  }
-
-  parts = try url.parse("{scheme}://{before_path(rest)}")
-  host = try parts.normalized_host()
-  is_web = parts.normalized_scheme() is some("http" | "https") and parts.userinfo is none
-  if is_web and is_domain(host) { Website.of(host) } else { none }
-}
-
-fn before_path(text: Str) -> Str { text.cut('/').0.cut('?').0.cut('#').0 }
-
-fn is_domain(host: Str) -> Bool {
-  labels = host.split('.').list()
-  host.size <= max_host_size
-    and labels.size >= 2
-    and labels.all(label => not label.is_empty())
-    and host.bytes.all(byte => byte is 'a'..='z' | '0'..='9' | '-' | '.')
 }

@@ -1,6 +1,5 @@
 // What the server saves, and the rules that it follows. Rows are held in memory, and each change is
 // synced to a log on disk before the reply is sent.
-import unicode
 import server/members
 import server/private_rows { Private }
 import server/saved_state
@@ -9,6 +8,7 @@ import ../share/catalog { Listing }
 import ../share/findings { Findings, rates_a_step }
 import ../share/journey { Step }
 import ../share/software { Software }
+import ../share/spellings { name_key, website_key }
 import ./following { Following }
 import ./roles { Role }
 
@@ -41,20 +41,6 @@ pub StoreIndexes is store.Indexes<Text, Store> {
     @website.add_unique(website_key(saved.listing.website))
   }
 }
-
-// What a listener hears of a name, which leaves out case, spacing, silent punctuation and invisible
-// characters.
-pub fn name_key(name: Str) -> Text {
-  var heard = ""
-  for char in unicode.nfkc(name).chars {
-    is_spoken = unicode.is_word_char(char) or char is '&' | '+' | '@'
-    if is_spoken and not unicode.is_default_ignorable(char) { heard.push_char(char) }
-  }
-
-  unicode.name_key(heard)
-}
-
-pub fn website_key(host: Str) -> Text { host.strip_prefix("www.") else host }
 
 pub data Report {
   author_id: Text,

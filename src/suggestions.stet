@@ -3,10 +3,11 @@ import calls
 import server/backend { Staff, Tx, User }
 import server/private_rows { Private }
 import ../share/catalog { Listing }
+import ../share/spellings { website_key }
 import ./access
 import ./account
 import ./listings
-import ./state { Reply, State, Store, Suggestion, database, max_waiting_suggestions, website_key }
+import ./state { Reply, State, Store, Suggestion, database, max_waiting_suggestions }
 
 pub type Reason = state.Reason
 pub type Outcome = state.Outcome

@@ -1,7 +1,7 @@
 // The first screen, which sorts the stores by whether the reader can finish alone.
-import text_search
 import ../../share/journey { Outlook }
 import ../../share/software { Software }
+import ../../share/store_search
 import ../../src/account
 import ../../src/follows
 import ../../src/guide { RatedStore }
@@ -16,7 +16,7 @@ view HomeScreen(using: Software? = none, edit search: Text = "") at "/" in Layou
   live overview = await Server.guide.overview(using)
   live me = await Server.account.me()
   live news_count = await Server.follows.news_count()
-  live found = @overview.stores.filter(rated => matches(rated, @search))
+  live found = @overview.stores.filter(rated => store_search.finds(@search, rated.entry.listing))
 
   if @overview.software is none {
     <Welcome is_signed_in={@me is not none} news_count={@news_count}/>
@@ -43,12 +43,6 @@ view HomeScreen(using: Software? = none, edit search: Text = "") at "/" in Layou
   for outlook in Outlook.all {
     <StoreGroup outlook={outlook} stores={with_outlook(@found, outlook)} using={using}/>
   }
-}
-
-fn matches(rated: RatedStore, search: Str) -> Bool {
-  listing = rated.entry.listing
-  text = "{listing.name} {listing.website} {listing.category.label}"
-  search.words().all(word => text_search.contains(text, word))
 }
 
 fn with_outlook(stores: [RatedStore], outlook: Outlook) -> List<RatedStore> {
