@@ -76,6 +76,7 @@ Workarounds:
 - A store that's off the list is in none of a shopper's lists but Following, and takes no new reports or follows. Its page can still be read, and its reports corrected.
 - A store's name needs something to read aloud. Case, spacing, invisible characters and punctuation other than &, + and @ make no difference to whether it's taken. Look-alike letters and names that only sound alike are left to the moderator.
 - A website is saved as its host name alone, and "www." makes no difference to whether it's taken. A host with letters outside ASCII has to be typed in its "xn--" form.
+- A search of the shoppers' store list finds a store if each word is in its name, website or category, ignoring case and accents, or is an address on its website, with or without "https://", "www." or a path. Whatever makes no difference to whether a name is taken makes none to finding it by all or part of that name. A search of only punctuation, even &, + or @, finds just the stores that have it as typed.
 - A shopper can have 50 reports from the last 24 hours, and ten suggestions waiting. Reports that have gone don't count. Nor do corrections, which have no limit of their own.
 - Sending one's own waiting invitation again doesn't add to one's 1,000, but sending someone else's does. One whose link has expired waits until it's deleted.
 - A follow is of one store with one screen reader, and a shopper can have 100, counting those that are off the list. Following again changes nothing, and nor does recording another screen reader.

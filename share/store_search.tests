@@ -35,6 +35,8 @@ fn store(name: Text, website: Text = "shop.example") -> Listing {
   Listing { name, website, category: :pets }
 }
 
+fn finds(typed: Str, listing: Listing) -> Bool { Search(typed).finds(listing) }
+
 test "any part of a name finds it, however either is spelled" (
   saved: Spelling,
   typed: Spelling,

@@ -1,7 +1,7 @@
 // The first screen, which sorts the stores by whether the reader can finish alone.
 import ../../share/journey { Outlook }
 import ../../share/software { Software }
-import ../../share/store_search
+import ../../share/store_search { Search }
 import ../../src/account
 import ../../src/follows
 import ../../src/guide { RatedStore }
@@ -16,7 +16,8 @@ view HomeScreen(using: Software? = none, edit search: Text = "") at "/" in Layou
   live overview = await Server.guide.overview(using)
   live me = await Server.account.me()
   live news_count = await Server.follows.news_count()
-  live found = @overview.stores.filter(rated => store_search.finds(@search, rated.entry.listing))
+  live wanted = Search(@search)
+  live found = @overview.stores.filter(rated => @wanted.finds(rated.entry.listing))
 
   if @overview.software is none {
     <Welcome is_signed_in={@me is not none} news_count={@news_count}/>
