@@ -9,7 +9,7 @@ import ./follows { follow }
 import ./main { play }
 import ./people { invited }
 import ./profile { shopper }
-import ./reports { correct_to, filed, rated, shown }
+import ./reports { correct_to, filed, rate, rated, shown }
 import ./stores { listed_store, take_off_list }
 import ./takedowns
 
@@ -118,6 +118,58 @@ test "what my own report changes is news to others, and not to me" {
     expect news_of(ann) == []
     ann.send(Server.reports.delete(Seen.of(shown(ann, id))))
     expect news_of(ann) == []
+  })
+}
+
+// Ann follows a store that's passable with NVDA only by her own report. This returns its id too.
+pub fn passable_by_ann() -> (Town, Text) {
+  town = Town()
+  (town, filed(town.ann, town.quill, :nvda, "easy easy easy easy"))
+}
+
+pub fn delete_by_page(author: TestClient) -> BrowserTab {
+  tab = author.open_tab("/reports")
+  tab.click(css(".report button", text: "Delete"))
+  tab.click("Delete it")
+  expect tab.is_visible("Your report is deleted.")
+  tab
+}
+
+test "what my deletion changes is news to me" {
+  play(() => {
+    tab = delete_by_page(passable_by_ann().0.ann)
+    tab.click("Stores")
+    tab.click("1 follow has news")
+    expect cards(tab) == [
+      "News: Quill Books with NVDA",
+      "With NVDA, the first barrier is payment. You can expect to get through search, the product page and the basket. Payment is impossible.",
+      "Before, you could probably finish alone.",
+    ]
+  })
+}
+
+test "my edit tells me just the answer for the screen reader that the report now names" {
+  play(() => {
+    (Town { ann, quill, .. }, id) = passable_by_ann()
+    follow(ann, quill, :jaws)
+    tab = ann.open_tab("/reports/{id}")
+    if each(true, false) {
+      tab.type("The screen reader you used", "JAWS")
+      tab.click("Save changes")
+      expect tab.is_visible("With JAWS, you can probably finish alone.")
+      expect news_of(ann) == [(:passable, :barrier(:payment))]
+      tab.click("Following")
+      expect tab.texts(css(".follow :is(h2, strong)")) == [
+        "News: Quill Books with NVDA",
+        "With NVDA, the first barrier is payment.",
+        "Quill Books with JAWS",
+        "With JAWS, you can probably finish alone.",
+      ]
+    } else {
+      rate(tab, "payment", "impossible")
+      tab.click("Save changes")
+      expect tab.is_visible("With NVDA, the first barrier is payment.") and news_of(ann) == []
+    }
   })
 }
 

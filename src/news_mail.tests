@@ -9,7 +9,7 @@ import ./account { sign_in_by_form, signed_in }
 import ./advice { rated_with }
 import ./follows { follow }
 import ./main { play }
-import ./news { Town, news_of }
+import ./news { Town, delete_by_page, news_of, passable_by_ann }
 import ./people { id_of, invited }
 import ./reports { correct_to, filed, rated, shown }
 import ./stores { listed_store, take_off_list }
@@ -90,6 +90,23 @@ test "one email gives all of my news within the hour, but never within 24 hours 
 
     wait(26h)
     expect since.outgoing_calls("MAIL").size == 2
+  })
+}
+
+test "what my own deletion changes is emailed to me within the hour" {
+  play(() => {
+    (Town { ann, quill, .. }, since) = (passable_by_ann().0, checkpoint())
+    ann.send(Server.follows.set_email(true))
+    _ = delete_by_page(ann)
+    wait(59m)
+    expect emails_to("ann", since).map(it => it.lines()[..4].join("\n")) == [
+      """
+        Quill Books with NVDA
+        With NVDA, the first barrier is payment.
+        Before, you could probably finish alone.
+        https://app.example/stores/{quill}?using=nvda
+        """,
+    ]
   })
 }
 
