@@ -105,13 +105,12 @@ fn World.seen(self, report: PlainReport) -> Seen<ShownReport> {
 fn World.act(edit self, action: Action) {
   before = copy self
   @send(action)
-  :file(author, _, _) | :correct(author, _, _) | :delete(author, _) = action else return
+  :file(author, _, Rating { reader, .. }) | :correct(author, _, Rating { reader, .. }) =
+    action else return
   for shop in Shop.all {
-    for reader in Reader.all {
-      answer = @answer(shop, reader)
-      if @told.has((author, shop, reader)) and answer != before.answer(shop, reader) {
-        @told[(author, shop, reader)] = answer
-      }
+    answer = @answer(shop, reader)
+    if @told.has((author, shop, reader)) and answer != before.answer(shop, reader) {
+      @told[(author, shop, reader)] = answer
     }
   }
 }

@@ -33,6 +33,11 @@ pub spec fn is_author_told(db: State, before: State, author: User, store_id: Str
   }
 }
 
+// Whether the author's follows are as they were, but for the one whose page they're shown next.
+pub spec fn tells_only(db: State, before: State, author: User, shown: Follow) -> Bool {
+  access.own_following(db, author).differs_only_at(access.own_following(before, author), shown)
+}
+
 // Call this when a shopper has filed, edited or deleted a report. They know what that changed, but
 // news that it left alone is still news.
 pub fn tell_author(edit db: State, before: State, author: User, store_id: Str) {

@@ -173,6 +173,29 @@ test "my edit tells me just the answer for the screen reader that the report now
   })
 }
 
+test "saving a report tells me of a follow only if I'm then shown its page" {
+  set_time_limit(2m)
+  play(() => {
+    (Town { ann, quill, .. }, id) = passable_by_ann()
+    follow(ann, quill, :jaws)
+    (is_new, used) = (each(true, false), each(Software.nvda, Software.jaws))
+    tab = ann.open_tab(if is_new { "/stores/{quill}/report" } else { "/reports/{id}" })
+    tab.type("The screen reader you used", used.label)
+    rate(tab, "search", "impossible")
+
+    // On her phone she may record another screen reader, before the press or before its reply.
+    ann.send(Server.profile.set_software(each(Software.nvda, Software.jaws)))
+    tab.set_network(each(:late_reply(1s), :lost_reply(1)))
+    tab.click(if is_new { "File report" } else { "Save changes" })
+    ann.send(Server.profile.set_software(each(Software.nvda, Software.jaws)))
+    wait(1m)
+    expect tab.texts(css(".answer .forecast strong"))
+      == ["With {used.label}, the first barrier is search."]
+    is_moved = used is :jaws and not is_new
+    expect news_of(ann) == if is_moved { [(:passable, :barrier(:payment))] } else { [] }
+  })
+}
+
 test "a report of mine that leaves the answer alone leaves my news too" {
   play(() => {
     Town { ann, cy, quill, .. } = Town()

@@ -5,6 +5,7 @@ import ../share/findings { Answers, Findings, rates_a_step }
 import ../share/journey { Step }
 import ../share/software { Software }
 import ./access
+import ./following { Follow }
 import ./latest
 import ./news
 import ./state { Report, State, max_daily_reports, recent_reports }
@@ -68,6 +69,11 @@ export mutation file(
   claim if succeeds { db.reports.differs_only_at((old db).reports, result) }
   claim if succeeds { news.is_author_told(db, old db, user, store_id) }
 
+  // Nobody is counted as told of an answer that they won't hear.
+  claim if succeeds {
+    news.tells_only(db, old db, user, Follow { store_id, software: answers.software })
+  }
+
   _ = access.store_to_report_on(db, store_id)
   if recent_reports(db, user.id, tx.now).size >= max_daily_reports {
     fail calls.invalid(
@@ -107,6 +113,13 @@ export mutation correct(
     news.is_author_told(db, old db, user, report.store_id)
   }
 
+  claim if succeeds and db.reports.row(id) is some(report) {
+    news.tells_only(db, old db, user, Follow {
+      store_id: report.store_id,
+      software: result.software,
+    })
+  }
+
   // A step only passes to another report if the edit adds this one to it, or takes this one off it.
   claim every store_id: Text, software: Software, step: Step {
     if (latest.says(db, id, store_id, software, step) is none)
@@ -134,9 +147,8 @@ export mutation delete(user: User, edit db: State, seen: Seen<ShownReport>) {
       and db.reports.differs_only_at((old db).reports, seen.value.id)
   }
 
-  claim if succeeds and (old db).reports.row(seen.value.id) is some(report) {
-    news.is_author_told(db, old db, user, report.store_id)
-  }
+  // No answer is shown afterward, so any that this changes is news.
+  claim identical(db.following, (old db).following)
 
   id = seen.value.id
   saved = access.own_report(db, user, id)
