@@ -44,7 +44,7 @@ Following:
 16. A follow has news exactly when its answer differs from the one that I was last told. An answer is passable, too early to say, first barrier at a named step, or off the list. I'm told:
     - the answer that the page showed, when I begin following;
     - the answer beside "Got it", when I press that, even if there's a newer one;
-    - the new answer, when my own filing, edit or deletion changes it;
+    - the new answer, when my own filing or edit changes it, but only for the screen reader that the saved report names. My deletion tells me nothing;
     - the answer in an email, when the mail relay accepts that.
 17. Nobody else, not even a moderator, can see or change what I follow.
 18. The new answer in any news or email is what the store's page said at that moment, for that screen reader.
@@ -56,6 +56,10 @@ Workarounds:
 
 22. While a store has a barrier, it has a workaround beside it whenever any report there rates that step impossible with my screen reader and gives one. It's that of the latest such report, however many have come since, and the store's page quotes it word for word under that step.
 23. No workaround changes a verdict or an answer, so a new or changed one is never news.
+
+Reports and news:
+
+24. Nothing that I do to a report counts as telling me the answer for a screen reader whose page I'm not then shown.
 
 ## Other rules
 - The list of screen readers is fixed, and has no "other", which would pool software that behaves differently. VoiceOver on a Mac and on an iPhone count as two.

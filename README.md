@@ -53,7 +53,7 @@ Following, in share/store_answer.stet and src/following.stet, follows.stet and n
 - A follow has news exactly when its answer differs from the one that's saved as what I was last told, and the news gives that old answer (16). If an unconfirmed email is saved as having given another, a difference from either is news.
 - A new follow is accepted exactly when its store is listed and I have fewer than 100. Following again leaves a follow as it was, and stopping removes it.
 - A new follow and "Got it" save the answer that the page sent. That it sends the one which it showed is only tested. "Got it" never brings back a follow that I've stopped, and none of these buttons touches my other follows.
-- Filing, editing or deleting my own report counts as telling me the answers that it changed, and no others.
+- Filing or editing my own report counts as telling me that store's answer for the screen reader that the saved report names, if it changed that, and no other answer. Deleting one tells me nothing (16, 24). That I'm then taken to that screen reader's page is only tested.
 - Nothing that someone else does alters my saved follows (17), so their reports, take-downs and changes to the list do no work on them (21). The job that emails me counts as me.
 
 Email, in src/news_mail.stet. **Just these steps are proved. Whether an email goes, when, to which address and in what words is only tested.**

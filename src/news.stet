@@ -20,17 +20,13 @@ pub fn count(db: State, own: Following) -> Int {
   own.follows.count((follow, told) => told.news(answer_for(db, follow)) is not none)
 }
 
-// Whether the author has been told each answer at this store that differs between the two, and
-// nothing else.
-pub spec fn is_author_told(db: State, before: State, author: User, store_id: Str) -> Bool {
-  every follow: Follow {
-    access.own_following(db, author).follows.get(follow)
-      == access.own_following(before, author).follows.get(follow).map(told => {
-        answer = answer_for(db, follow)
-        is_changed = follow.store_id == store_id and answer != answer_for(before, follow)
-        if is_changed { Told { answer } } else { told }
-      })
-  }
+// Whether the author has been told the answer for `shown`, if it differs between the two.
+pub spec fn is_author_told(db: State, before: State, author: User, shown: Follow) -> Bool {
+  access.own_following(db, author).follows.get(shown)
+    == access.own_following(before, author).follows.get(shown).map(told => {
+      answer = answer_for(db, shown)
+      if answer != answer_for(before, shown) { Told { answer } } else { told }
+    })
 }
 
 // Whether the author's follows are as they were, but for the one whose page they're shown next.
@@ -38,42 +34,18 @@ pub spec fn tells_only(db: State, before: State, author: User, shown: Follow) ->
   access.own_following(db, author).differs_only_at(access.own_following(before, author), shown)
 }
 
-// Call this when a shopper has filed, edited or deleted a report. They know what that changed, but
-// news that it left alone is still news.
-pub fn tell_author(edit db: State, before: State, author: User, store_id: Str) {
+// Call this when a shopper has filed or edited a report, with the page that they're shown next. If
+// the report left that page's answer alone, any news of it is still news.
+pub fn tell_author(edit db: State, before: State, author: User, shown: Follow) {
   claim if identical((old db).following, before.following) {
-    is_author_told(db, before, author, store_id)
+    is_author_told(db, before, author, shown) and tells_only(db, before, author, shown)
   }
 
   var own = access.own_following(db, author)
-  changed = own.follows.keys().filter(follow => {
-    follow.store_id == store_id and answer_for(db, follow) != answer_for(before, follow)
-  })
-
-  if changed.is_empty() { return }
-  for done, follow in changed {
-    invariant every other: Follow {
-      own.follows.get(other)
-        == if changed[..done].has(other) {
-          Told { answer: answer_for(db, other) }
-        } else {
-          access.own_following(db, author).follows.get(other)
-        }
-    }
-
-    own.tell(follow, answer_for(db, follow))
-  }
-
-  spec updated = own
+  answer = answer_for(db, shown)
+  if not own.follows.has(shown) or answer == answer_for(before, shown) { return }
+  own.tell(shown, answer)
   db.following.put(author.id, Private(author.id, own))
-  prove every follow: Follow { answer_for(db, follow) == answer_for(old db, follow) }
-  prove identical(access.own_following(db, author), updated)
-  prove every follow: Follow {
-    changed.has(follow)
-      == (access.own_following(old db, author).follows.has(follow)
-        and follow.store_id == store_id
-        and answer_for(db, follow) != answer_for(before, follow))
-  }
 }
 
 pub data FollowEntry {

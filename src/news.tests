@@ -96,7 +96,7 @@ test "I'm told the answer that was on my screen, even if there's a newer one" {
   })
 }
 
-test "what my own report changes is news to others, and not to me" {
+test "what my own report changes for its screen reader is news to others, and not to me" {
   play(() => {
     Town { ann, cy, quill, .. } = Town()
     old_tab = cy.open_tab("/stores/{quill}")
@@ -111,13 +111,13 @@ test "what my own report changes is news to others, and not to me" {
     expect cy.send(Server.follows.mine()).size == 1
     expect news_of(ann) == [] and news_of(cy) == [(:barrier(:payment), :passable)]
 
-    // This edit changes both of her answers.
+    // This edit changes both of her answers, and she's shown just the iPhone's.
     correct_to(ann, id, rated(:voiceover_iphone, "impossible - - -"))
     expect ann.send(Server.follows.mine()).map(it => it.entry.answer)
       == [:barrier(:payment), :barrier(:search)]
-    expect news_of(ann) == []
+    expect news_of(ann) == [(:passable, :barrier(:payment))]
     ann.send(Server.reports.delete(Seen.of(shown(ann, id))))
-    expect news_of(ann) == []
+    expect news_of(ann) == [(:passable, :barrier(:payment)), (:barrier(:search), :too_early)]
   })
 }
 

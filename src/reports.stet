@@ -67,12 +67,11 @@ export mutation file(
   }
 
   claim if succeeds { db.reports.differs_only_at((old db).reports, result) }
-  claim if succeeds { news.is_author_told(db, old db, user, store_id) }
 
   // Nobody is counted as told of an answer that they won't hear.
-  claim if succeeds {
-    news.tells_only(db, old db, user, Follow { store_id, software: answers.software })
-  }
+  spec shown = Follow { store_id, software: answers.software }
+  claim if succeeds { news.is_author_told(db, old db, user, shown) }
+  claim if succeeds { news.tells_only(db, old db, user, shown) }
 
   _ = access.store_to_report_on(db, store_id)
   if recent_reports(db, user.id, tx.now).size >= max_daily_reports {
@@ -93,7 +92,7 @@ export mutation file(
 
   before = copy db
   db.reports.insert(id, report)
-  news.tell_author(edit db, before, user, store_id)
+  news.tell_author(edit db, before, user, Follow { store_id, software: answers.software })
   id
 }
 
@@ -109,15 +108,10 @@ export mutation correct(
     is_saved_as(db, id, result) and db.reports.differs_only_at((old db).reports, id)
   }
 
+  // If it has moved to another screen reader, what that does to the old one's answer is news.
   claim if succeeds and (old db).reports.row(id) is some(report) {
-    news.is_author_told(db, old db, user, report.store_id)
-  }
-
-  claim if succeeds and db.reports.row(id) is some(report) {
-    news.tells_only(db, old db, user, Follow {
-      store_id: report.store_id,
-      software: result.software,
-    })
+    shown = Follow { store_id: report.store_id, software: result.software }
+    news.is_author_told(db, old db, user, shown) and news.tells_only(db, old db, user, shown)
   }
 
   // A step only passes to another report if the edit adds this one to it, or takes this one off it.
@@ -135,7 +129,8 @@ export mutation correct(
   if corrected != saved {
     before = copy db
     db.reports.put(id, Report { ..corrected, corrected_at: tx.now, write_id: tx.new_id() })
-    news.tell_author(edit db, before, user, saved.store_id)
+    next_page = Follow { store_id: saved.store_id, software: corrected.software }
+    news.tell_author(edit db, before, user, next_page)
   }
 
   Answers(corrected.software, corrected.findings)
@@ -153,9 +148,7 @@ export mutation delete(user: User, edit db: State, seen: Seen<ShownReport>) {
   id = seen.value.id
   saved = access.own_report(db, user, id)
   seen.check_unchanged(ShownReport(id, saved))
-  before = copy db
   db.reports.remove(id)
-  news.tell_author(edit db, before, user, saved.store_id)
 }
 
 fn checked_findings(answers: Answers) -> Findings {

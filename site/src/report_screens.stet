@@ -31,7 +31,9 @@ view NewReportScreen(id: Text) at "/stores/{id}/report" in Layout {
       used = @draft.software.value()
       _ = await Server.reports.file(id, form)
       toasts.show("Thank you. Your report is filed.", kind: :success)
-      router.push(links.store(id, if used == @start.software { none } else { used }))
+
+      // The author counts as told this screen reader's answer, whichever they've recorded by now.
+      router.push(links.store(id, used))
     }
   >
     <drafts.Autosave name="report"/>
@@ -71,9 +73,10 @@ view CorrectReportScreen(id: Text) at "/reports/{id}" in Layout {
     key={@own.report.id}
     on.submit={
       drop_hidden_overflow(edit @draft)
+      used = @draft.software.value()
       await Server.reports.correct(id, form)
       toasts.show("Your changes are saved.", kind: :success)
-      router.push(links.store(@own.store_id, @own.report.software))
+      router.push(links.store(@own.store_id, used))
     }
   >
     <drafts.Autosave name="correction"/>
