@@ -1,7 +1,7 @@
 # Notes
 
 ## Open questions
-None.
+- **Should a save still count as telling me if I never reach the page after it?** My filing or edit tells me its screen reader's answer as it's saved (rule 16), and the form then goes to that page (rule 24). If I close the tab or leave the form first, or the connection stays down, I'm counted as told though the page never came. Today that stands, since the answer is the one that my own report made. It could instead stay news until the page has been shown.
 
 ## Rules that always hold
 Who may see and do what:

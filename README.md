@@ -11,7 +11,7 @@ Disabling or demoting someone ends the invitations that they were the last to se
 
 **Any workaround with one visible character counts, even "n/a".** So if a newer report rates a step impossible and gives that, it takes a real workaround's place beside the barrier, until it's edited, deleted or taken down. Only spaces and invisible characters count as none.
 
-Start reading at share/journey.stet and src/latest.stet, which decide the verdicts. src/advice.stet picks the workarounds. src/news.stet works out a follower's news, and src/news_mail.stet looks every ten minutes for any to email. src/state.stet has the data and its rules, src/access.stet says who may see what, and site/src/ is the page.
+Start reading at share/journey.stet and src/latest.stet, which decide the verdicts. src/advice.stet picks the workarounds, and share/store_search.stet searches the store list. src/news.stet works out a follower's news, and src/news_mail.stet looks every ten minutes for any to email. src/state.stet has the data and its rules, src/access.stet says who may see what, and site/src/ is the page.
 
 ## What's proved
 The proofs are about what the app works out, saves and sends to the page. **Putting that into sentences and onto the screen is only tested.** The proofs trust Stet to store the data and to say who is calling, and they say nothing of a call that panics. The numbers are those of NOTES.md's rules.
@@ -84,7 +84,8 @@ A change that breaks one of these is refused, and nothing is saved.
 
 ## What's only tested
 - The sentences, for all 256 sets of verdicts, and the rest of the page. Of 56 mistakes that were planted in the page before it had Following, its tests catch all, though most of those tests were written after seeing which got through.
-- Which earlier workarounds are chosen, whose name is beside each, the verdict before the latest, the order of lists, that a report's notes and workarounds are saved, and that a fair correction, deletion or take-down is accepted. src/model.tests compares most of these with a plain list, over generated actions and crashes.
+- Which earlier workarounds are chosen, whose name is beside each, the verdict before the latest, the order of lists, that a report's notes and workarounds are saved, and that a fair correction, deletion or take-down is accepted. src/model.tests compares most of these with a plain list, over generated actions and crashes, and src/advice.tests compares the workarounds over long histories.
+- Which stores a search finds. share/store_search.tests tries generated spellings and addresses, and each of Unicode's punctuation marks.
 - That no route at all gives away an email address, a screen reader, a follow, a suggestion, its answer or the reason for a take-down, or tells a visitor who wrote a report. src/privacy.tests plays each in two worlds. It doesn't compare timing or mail.
 - Which reports are in a store's, one's own and the moderators' lists of whole reports, and what those lists say of each, including whose email address is beside a report or a suggestion.
 - That an invitation ends just when its last sender is disabled or demoted. src/invitations.tests compares that with a plain list, over generated actions and crashes.
@@ -96,12 +97,12 @@ A change that breaks one of these is refused, and nothing is saved.
 
 Speed was measured by hand (21). With 20,000 shoppers who each had 100 follows, a report on a store that they all followed was filed in under a millisecond. A relay on the same machine had all their emails in 45 seconds, and other saves took at most 11 ms meanwhile. Eight emails go at a time, so that many would take over an hour if the relay needed 1.5 seconds for each.
 
-With 1,000 stores that each had a barrier and twenty reports of the greatest length, the store list took 65 ms and was 4.5 MB before compression. With short reports and no workarounds it took 24 ms.
+With 1,000 stores that each had a barrier, and a note and a workaround of 1,000 emoji, the store list took 140 ms and was 8.5 MB before compression. A store's page took 5 ms with 5,000 newer reports ahead of its workaround. Searching 1,000 stores in Chromium took under 20 ms a key, or about 55 ms if every name was of the greatest length and full of accents.
 
-The tests check focus and labels in a simulated browser. **Nobody has yet tried the app with a real screen reader.**
+The tests check focus, labels and the skip link in a simulated browser. test/tables.mjs reads what Chromium gives a screen reader for both tables, from 320 to 1,280 pixels wide, and is skipped if there's no Chromium. **Nobody has yet tried the app with a real screen reader.**
 
 ## Stet's parts
-It uses the starter's look, data_table, dialog, toasts and icons. It leaves out tabs, since a screen reader can't jump to a heading in a hidden panel, and combobox, since a plain select is enough for nine choices. Following is cards and not a data_table, since each follow is a few sentences under a heading that a screen reader can jump to.
+It uses the starter's look, data_table, dialog, toasts and icons. data_table hides its headers from screen readers on a phone, so site/style.css puts them back. It leaves out tabs, since a screen reader can't jump to a heading in a hidden panel, and combobox, since a plain select is enough for nine choices. Following is cards and not a data_table, since each follow is a few sentences under a heading that a screen reader can jump to.
 
 ## Putting it online
 Stet's pages are experimental, and `stet doc KNOWN.pages` lists their known bugs.
