@@ -45,7 +45,14 @@ pub fn tell_author(edit db: State, before: State, author: User, shown: Follow) {
   answer = answer_for(db, shown)
   if not own.follows.has(shown) or answer == answer_for(before, shown) { return }
   own.tell(shown, answer)
-  db.following.put(author.id, Private(author.id, own))
+  save_own(edit db, author, own)
+  prove answer_for(db, shown) == answer
+}
+
+fn save_own(edit db: State, user: User, own: Following) {
+  claim identical(access.own_following(db, user), own)
+
+  db.following.put(user.id, Private(user.id, own))
 }
 
 pub data FollowEntry {
