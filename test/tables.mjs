@@ -181,4 +181,8 @@ const comparison = [[
 await expectRows(`/stores/${id}?using=nvda`, comparison)
 await send("Network.clearBrowserCookies")
 await expectRows(`/stores/${id}`, comparison)
+
+// So that Chromium isn't still writing its profile when this folder is removed.
+send("Browser.close")
+await once(browser, "close")
 process.exit(0)
