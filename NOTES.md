@@ -1,7 +1,7 @@
 # Notes
 
 ## Open questions
-- **Should a save still count as telling me if I never reach the page after it?** My filing or edit tells me its screen reader's answer as it's saved (rule 16), and the form then goes to that page (rule 24). If I close the tab or leave the form first, or the connection stays down, I'm counted as told though the page never came. Today that stands, since the answer is the one that my own report made. It could instead stay news until the page has been shown.
+None.
 
 ## Rules that always hold
 Who may see and do what:
@@ -59,7 +59,7 @@ Workarounds:
 
 Reports and news:
 
-24. Nothing that I do to a report counts as telling me the answer for a screen reader whose page I'm not then shown.
+24. Nothing that I do to a report counts as telling me any answer but the one on the page that the form goes to next. My filing or edit counts as soon as it's saved, even if I close the tab, leave the form or lose the connection before that page comes.
 
 ## Other rules
 - The list of screen readers is fixed, and has no "other", which would pool software that behaves differently. VoiceOver on a Mac and on an iPhone count as two.

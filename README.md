@@ -11,6 +11,8 @@ Disabling or demoting someone ends the invitations that they were the last to se
 
 **Any workaround with one visible character counts, even "n/a".** So if a newer report rates a step impossible and gives that, it takes a real workaround's place beside the barrier, until it's edited, deleted or taken down. Only spaces and invisible characters count as none.
 
+**My own filing or edit counts as telling me its answer as soon as it's saved.** So if I close the tab, leave the form or lose the connection before the store's page comes, I haven't heard the answer that my report made, and I get no news or email of it. That page and Following still give it.
+
 Start reading at share/journey.stet and src/latest.stet, which decide the verdicts. src/advice.stet picks the workarounds, and share/store_search.stet searches the store list. src/news.stet works out a follower's news, and src/news_mail.stet looks every ten minutes for any to email. src/state.stet has the data and its rules, src/access.stet says who may see what, and site/src/ is the page.
 
 ## What's proved
@@ -53,7 +55,7 @@ Following, in share/store_answer.stet and src/following.stet, follows.stet and n
 - A follow has news exactly when its answer differs from the one that's saved as what I was last told, and the news gives that old answer (16). If an unconfirmed email is saved as having given another, a difference from either is news.
 - A new follow is accepted exactly when its store is listed and I have fewer than 100. Following again leaves a follow as it was, and stopping removes it.
 - A new follow and "Got it" save the answer that the page sent. That it sends the one which it showed is only tested. "Got it" never brings back a follow that I've stopped, and none of these buttons touches my other follows.
-- Filing or editing my own report counts as telling me that store's answer for the screen reader that the saved report names, if it changed that, and no other answer. Deleting one tells me nothing (16, 24). That I'm then taken to that screen reader's page is only tested.
+- Filing or editing my own report counts as telling me that store's answer for the screen reader that the saved report names, if it changed that, and no other answer. Deleting one tells me nothing (16, 24). That the form then goes to that screen reader's page is only tested.
 - Nothing that someone else does alters my saved follows (17), so their reports, take-downs and changes to the list do no work on them (21). The job that emails me counts as me.
 
 Email, in src/news_mail.stet. **Just these steps are proved. Whether an email goes, when, to which address and in what words is only tested.**

@@ -29,12 +29,12 @@ pub spec fn is_author_told(db: State, before: State, author: User, shown: Follow
     })
 }
 
-// Whether the author's follows are as they were, but for the one whose page they're shown next.
+// Whether the author's follows are as they were, but for the one whose page the form goes to.
 pub spec fn tells_only(db: State, before: State, author: User, shown: Follow) -> Bool {
   access.own_following(db, author).differs_only_at(access.own_following(before, author), shown)
 }
 
-// Call this when a shopper has filed or edited a report, with the page that they're shown next. If
+// Call this when a shopper has filed or edited a report, with the page that the form goes to. If
 // the report left that page's answer alone, any news of it is still news.
 pub fn tell_author(edit db: State, before: State, author: User, shown: Follow) {
   claim if identical((old db).following, before.following) {

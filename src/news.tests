@@ -173,7 +173,7 @@ test "my edit tells me just the answer for the screen reader that the report now
   })
 }
 
-test "saving a report tells me of a follow only if I'm then shown its page" {
+test "saving a report tells me of a follow only if the form then goes to its page" {
   set_time_limit(2m)
   play(() => {
     (Town { ann, quill, .. }, id) = passable_by_ann()
@@ -193,6 +193,22 @@ test "saving a report tells me of a follow only if I'm then shown its page" {
       == ["With {used.label}, the first barrier is search."]
     is_moved = used is :jaws and not is_new
     expect news_of(ann) == if is_moved { [(:passable, :barrier(:payment))] } else { [] }
+  })
+}
+
+test "saving a report tells me, even if the page after it never comes" {
+  play(() => {
+    (Town { ann, quill, .. }, id) = passable_by_ann()
+    tab = ann.open_tab(each("/stores/{quill}/report", "/reports/{id}"))
+    rate(tab, "search", "impossible")
+    tab.set_network(:late_reply(10s))
+    tab.click(css("main form .primary"))
+    wait(1s)
+    expect tab.count(css(".answer")) == 0
+    if each(true, false) { tab.close() } else { tab.set_network(:offline) }
+    wait(1m)
+    expect ann.send(Server.follows.mine()).map(it => it.entry.answer) == [:barrier(:search)]
+    expect news_of(ann) == []
   })
 }
 

@@ -68,7 +68,7 @@ export mutation file(
 
   claim if succeeds { db.reports.differs_only_at((old db).reports, result) }
 
-  // Nobody is counted as told of an answer that they won't hear.
+  // The author is only counted as told of the answer on the page that the form goes to next.
   spec shown = Follow { store_id, software: answers.software }
   claim if succeeds { news.is_author_told(db, old db, user, shown) }
   claim if succeeds { news.tells_only(db, old db, user, shown) }
