@@ -2,84 +2,9 @@
 // Reads what Chromium gives a screen reader for the tables, from a small phone's width to a
 // desktop's. A scene can't, since it sees the markup and not the browser's accessibility tree.
 import assert from "node:assert/strict"
-import { spawn } from "node:child_process"
-import { randomUUID } from "node:crypto"
-import { once } from "node:events"
-import { writeFileSync } from "node:fs"
-import { setTimeout as sleep } from "node:timers/promises"
+import { admin, call, finish, resize, run, send, visit } from "./browser.mjs"
 
-const { PROGRAM, SKIP_FILE, URL: site, CHROME_PATH = "chromium" } = process.env
-const admin = { email: "admin@example.com", password: "a-password" }
 const widths = [390, 767, ...Array.from({ length: 31 }, (_, i) => 320 + 32 * i)]
-
-// ## The server and the browser
-
-const server = spawn(PROGRAM, {
-  env: { ...process.env, ADMIN_EMAIL: admin.email, ADMIN_PASSWORD: admin.password },
-  stdio: "ignore",
-})
-
-// It only opens this app's own pages, and a build machine may not allow it a sandbox.
-const browser = spawn(
-  CHROME_PATH,
-  ["--headless", "--no-sandbox", "--remote-debugging-pipe", "--user-data-dir=profile"],
-  { stdio: ["ignore", "ignore", "ignore", "pipe", "pipe"] },
-)
-
-process.on("exit", () => [server, browser].forEach(child => child.kill()))
-setTimeout(() => assert.fail("this took over five minutes"), 300_000)
-await once(browser, "spawn").catch(() => {
-  writeFileSync(SKIP_FILE, "Chromium wasn't found.")
-  process.exit(0)
-})
-
-const waiting = new Map()
-let unread = "", lastId = 0, sessionId
-
-browser.stdio[4].setEncoding("utf8").on("data", text => {
-  const messages = (unread + text).split("\0")
-  unread = messages.pop()
-  for (const message of messages.map(it => JSON.parse(it))) waiting.get(message.id)?.(message)
-})
-
-async function send(method, params = {}) {
-  const id = ++lastId
-  browser.stdio[3].write(JSON.stringify({ id, method, params, sessionId }) + "\0")
-  const { result, error } = await new Promise(resolve => waiting.set(id, resolve))
-  if (error) throw Error(`${method}: ${error.message}`)
-  return result
-}
-
-// Runs a function in the page.
-async function run(code, ...values) {
-  const expression = `(${code})(...${JSON.stringify(values)})`
-  const reply = await send("Runtime.evaluate", { expression, awaitPromise: true, returnByValue: true })
-  if (reply.exceptionDetails) throw Error(reply.result.description)
-  return reply.result.value
-}
-
-async function until(isReady) {
-  while (!(await isReady().catch(() => false))) await sleep(50)
-}
-
-// Waits for the script to take the screen over, as the skip link shows by working.
-async function visit(path) {
-  await run(() => document.body?.replaceChildren())
-  await send("Page.navigate", { url: site + path })
-  await until(() => run(() => {
-    document.querySelector(".skip-link").click()
-    return document.activeElement.matches("main:has(h1)")
-  }))
-}
-
-function call(name, values) {
-  return run(async (name, body, key) => {
-    const headers = { "Content-Type": "application/json", "Idempotency-Key": key }
-    const reply = await fetch(`/_calls/${name}`, { method: "POST", headers, body })
-    if (!reply.ok) throw Error(await reply.text())
-    return reply.json()
-  }, name, JSON.stringify(values), randomUUID())
-}
 
 // ## What a screen reader is given
 
@@ -133,8 +58,7 @@ function layoutFaults() {
 async function expectRows(path, rows) {
   await visit(path)
   for (const width of widths) {
-    const screen = { width, height: 800, deviceScaleFactor: 1, mobile: false }
-    await send("Emulation.setDeviceMetricsOverride", screen)
+    await resize(width)
     assert.deepEqual(
       { path, width, faults: await run(layoutFaults), rows: await heardRows() },
       { path, width, faults: [], rows },
@@ -144,10 +68,6 @@ async function expectRows(path, rows) {
 
 // ## The screens
 
-const { targetId } = await send("Target.createTarget", { url: "about:blank" })
-sessionId = (await send("Target.attachToTarget", { targetId, flatten: true })).sessionId
-await until(async () => (await fetch(`${site}/healthz`)).ok)
-await visit("/")
 await call("account/sign_in", admin)
 
 // The second has as long a name and address as a store can.
@@ -181,8 +101,4 @@ const comparison = [[
 await expectRows(`/stores/${id}?using=nvda`, comparison)
 await send("Network.clearBrowserCookies")
 await expectRows(`/stores/${id}`, comparison)
-
-// So that Chromium isn't still writing its profile when this folder is removed.
-send("Browser.close")
-await once(browser, "close")
-process.exit(0)
+await finish()
