@@ -11,9 +11,12 @@ const { PROGRAM, SKIP_FILE, URL: site, CHROME_PATH = "chromium" } = process.env
 export const admin = { email: "admin@example.com", password: "a-password" }
 
 const server = spawn(PROGRAM, {
-  env: { ...process.env, ADMIN_EMAIL: admin.email, ADMIN_PASSWORD: admin.password },
-  stdio: "ignore",
+  env: { ...process.env, ADMIN_EMAIL: admin.email, ADMIN_PASSWORD: admin.password, SMTP: "log" },
+  stdio: ["ignore", "ignore", "pipe"],
 })
+
+let log = ""
+server.stderr.setEncoding("utf8").on("data", text => log += text)
 
 // It only opens this app's own pages, and a build machine may not allow it a sandbox.
 const browser = spawn(
@@ -77,8 +80,46 @@ export function call(name, values) {
   }, name, JSON.stringify(values), randomUUID())
 }
 
-export function resize(width) {
-  const screen = { width, height: 800, deviceScaleFactor: 1, mobile: false }
+// Presses the link or button that has this text, and waits until something matches `shown`.
+export async function press(text, shown) {
+  await run(text => {
+    [...document.querySelectorAll("a, button, summary")].find(it => it.textContent === text).click()
+  }, text)
+  await until(() => run(shown => document.querySelector(shown) !== null, shown))
+}
+
+// ## People and stores
+
+export async function signIn(person) {
+  await send("Network.clearBrowserCookies")
+  await visit("/")
+  if (person) await call("account/sign_in", { email: person.email, password: person.password })
+}
+
+// This leaves them signed in.
+export async function join(name, email) {
+  const person = { name, email, password: "a-long-password" }
+  const mailedCode = () => log.split(`to "${email}"`)[1]?.match(/mail: +(\S+)\n/)?.[1]
+  await signIn(null)
+  await call("account/join", person)
+  await until(async () => mailedCode())
+  await call("account/join", { ...person, code: mailedCode() })
+  return person
+}
+
+// `verdicts` is like "easy - awkward impossible", where "-" is a step that wasn't tried.
+export function fileReport(store_id, software, verdicts, remarks = {}) {
+  const [search, product, basket, payment] =
+    verdicts.split(" ").map(verdict => verdict === "-" ? {} : { verdict, ...remarks })
+  const answers = { software, steps: { search, product, basket, payment } }
+  return call("reports/file", { store_id, answers })
+}
+
+// ## The window
+
+// A desktop's scroll bar takes 15 pixels of the width, and a phone's takes none.
+export function resize(width, device = "desktop") {
+  const screen = { width, height: 800, deviceScaleFactor: 1, mobile: device === "phone" }
   return send("Emulation.setDeviceMetricsOverride", screen)
 }
 

@@ -4,7 +4,8 @@
 import assert from "node:assert/strict"
 import { admin, call, finish, resize, run, send, visit } from "./browser.mjs"
 
-const widths = [390, 767, ...Array.from({ length: 31 }, (_, i) => 320 + 32 * i)]
+const everyFew = Array.from({ length: 31 }, (_, i) => 320 + 32 * i)
+const widths = [344, 360, 375, 390, 412, 430, 540, 767, ...everyFew]
 
 // ## What a screen reader is given
 
