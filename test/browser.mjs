@@ -80,12 +80,17 @@ export function call(name, values) {
   }, name, JSON.stringify(values), randomUUID())
 }
 
-// Presses the link or button that has this text, and waits until something matches `shown`.
+export function shows(selector) {
+  return until(() => run(selector => document.querySelector(selector) !== null, selector))
+}
+
+// Presses the first control that has this text, and waits until something matches `shown`.
 export async function press(text, shown) {
   await run(text => {
-    [...document.querySelectorAll("a, button, summary")].find(it => it.textContent === text).click()
+    const controls = [...document.querySelectorAll("a, button, label, summary")]
+    controls.find(it => it.textContent === text).click()
   }, text)
-  await until(() => run(shown => document.querySelector(shown) !== null, shown))
+  await shows(shown)
 }
 
 // ## People and stores
