@@ -75,7 +75,7 @@ export function unreadable() {
   // A select's options, a placeholder and the labels in a table's cards have no lines to read.
   const pen = document.createElement("canvas").getContext("2d")
   function measure(texts, box) {
-    pen.font = box.font
+    pen.font = `${box.fontWeight} ${box.fontSize} ${box.fontFamily}`
     const fits = text => pen.measureText(text).width <= parseFloat(box.width) - edges(box) + 1
     for (const text of texts) if (text && !fits(text)) found.add(`"${text}" doesn't fit`)
   }

@@ -157,12 +157,20 @@ for (const { store, suggestion, shopper, invitee, remark } of [ordinary, longest
   await check("A draft that has lost its form")
 }
 
-// Enough stores for the table to have many pages.
-for (const i of range(1, 300)) {
-  await call("stores/add", { listing: { name: `Zoo ${i}`, website: `zoo${i}.example` } })
+// A long value in a table may squeeze a short one and its label, so here are many lengths side by
+// side, and enough stores for many pages.
+let id
+for (const i of range(0, 299)) {
+  const name = `Zoo ${100 + i} ${"Anthropologies".slice(0, 1 + i % 14)}`
+  const listing = { name, website: `${"zoo".repeat(10).slice(0, 1 + i % 29)}${i}.uk` }
+  id = await call("stores/add", { listing })
 }
 
-await open("/manage")
+for (const [i, software] of ["jaws", "nvda", "narrator", "orca"].entries()) {
+  await fileReport(id, software, Array(4).fill("impossible").with(i, "easy").join(" "))
+}
+
+await open(`/stores/${id}`, "/manage")
 await send("Network.enable")
 await send("Network.setBlockedURLs", { urls: ["*"] })
 await press("Take off", "#notices p")
