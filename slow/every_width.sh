@@ -1,5 +1,5 @@
 #!/bin/sh
-# Runs test/whole_words.mjs at every pixel from 320 to 1,279 wide, which takes about ten minutes.
+# Runs test/whole_words.mjs at every pixel from 320 to 1,279 wide, which takes about six minutes.
 cd "$(dirname "$0")/.." && stet build || exit
 project=$PWD scratch=$(mktemp -d) status=0
 trap 'rm -rf "$scratch"' EXIT

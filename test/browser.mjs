@@ -84,11 +84,11 @@ export function shows(selector) {
   return until(() => run(selector => document.querySelector(selector) !== null, selector))
 }
 
-// Presses the first control that has this text, and waits until something matches `shown`.
+// Presses the first control that has this text or label, and waits until something matches `shown`.
 export async function press(text, shown) {
   await run(text => {
     const controls = [...document.querySelectorAll("a, button, label, summary")]
-    controls.find(it => it.textContent === text).click()
+    controls.find(it => it.textContent === text || it.ariaLabel === text).click()
   }, text)
   await shows(shown)
 }

@@ -101,7 +101,7 @@ for (const { store, suggestion, shopper, invitee, remark } of [ordinary, longest
 
   await signIn(admin)
   await open("/people")
-  await press("Take down all reports", "dialog[open]")
+  await press(`Take down all reports by ${bo.email}`, "dialog[open]")
   await check("Taking down all reports")
   await open("/manage/reports")
   await press("Take down", "dialog[open]")
