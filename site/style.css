@@ -9,7 +9,22 @@
 h1 { font-size: clamp(1.75rem, 1.2rem + 2.4vw, 2.6rem); line-height: 1.15; font-weight: 750 }
 h2 { font-size: 1.45rem }
 h3 { font-size: 1.2rem }
-main { overflow-wrap: anywhere }
+
+/* Typed text may have a word that fits on no line, and it turns up in dialogs and toasts too. */
+body { overflow-wrap: anywhere }
+
+/* But `anywhere` also lets a box be crushed to one letter. So a box that shares a line is as wide as
+   its longest word, and takes a new line if need be. Only a word that's wider still is split. */
+.list > li > :is(div, p), .card.columns > *, .data-table td { min-width: auto; max-width: 100%; overflow-wrap: break-word }
+
+/* A button only stays beside its heading if all of its label fits there. */
+main > header > :is(.button, button) { flex-basis: auto }
+
+/* A column has room for a select that says "A bit of everything". */
+.columns > * { flex-basis: 14rem }
+
+/* A moderator's six links only stay apart if the longer ones get more of the bar. */
+@media (width < 25rem) { .shell > header nav a { flex-basis: auto } }
 
 /* On a tablet, or with the text enlarged, the links need a line of their own. */
 @media (48rem <= width < 70rem) {
@@ -61,6 +76,7 @@ main { overflow-wrap: anywhere }
 .finder { display: flex; flex-wrap: wrap; align-items: end; gap: 0.5rem 1rem }
 .finder > div { flex: 0 1 28rem }
 .store-card {
+  container-type: inline-size;
   display: grid;
   grid-template-columns: 1fr 27rem;
   align-items: center;
@@ -101,6 +117,14 @@ main { overflow-wrap: anywhere }
 .untried .marker { border-style: dashed; background: none; color: var(--tone) }
 .stop-verdict { color: var(--tone); font-weight: 650 }
 @media (width < 30rem) { .track { font-size: 0.8rem } }
+
+/* Where "Impossible" doesn't fit four times across, the line runs down the card. */
+@container (width < 30ch) {
+  .track { grid-template-columns: auto auto 1fr; gap: 1rem 0.75rem }
+  .stop { grid-area: auto / span 3; grid-template: none / subgrid; place-items: center start; text-align: start }
+  .stop:not(:last-child)::after { inset: calc(50% + 1.75rem - 2px) auto auto 0.875rem; width: 0.75rem; rotate: 90deg }
+  .marker { margin: 0 }
+}
 
 /* One store */
 .answer .forecast strong { display: block; margin-block-end: 0.35rem; font-size: 1.5rem; line-height: 1.25 }
@@ -155,7 +179,14 @@ a.button, .wrapping { max-width: 100%; white-space: normal }
 
 /* The moderators' table */
 td .button + button { margin-inline-start: 0.5rem }
-.sells { white-space: normal; overflow-wrap: normal }
+
+/* In columns, everything may wrap to make room for a whole name or address. Each of those two can
+   claim up to half of what the others leave, so that a huge one doesn't push them off the screen. */
+@media print, (width > 48rem) {
+  .data-table td { white-space: normal }
+  .data-table td :is(.button, button) { margin-block: 0.2rem; white-space: normal }
+  .data-table td.wrapping { max-width: min(45vw - 18ch, 18rem) }
+}
 
 /* Signing in */
 .sign-in { width: 100%; max-width: 28rem; margin-inline: auto }

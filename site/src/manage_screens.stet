@@ -64,7 +64,7 @@ view StoreTable(entries: List<StoreEntry>) {
   live columns = [
     data_table.column("name", "Store", cell_class: "wrapping"),
     data_table.column("website", "Address", cell_class: "wrapping"),
-    data_table.column("category", "Sells", cell_class: "sells"),
+    data_table.column("category", "Sells"),
     data_table.column("status", "Status"),
     data_table.actions_column("Actions", width: 230),
   ]
