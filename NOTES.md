@@ -61,6 +61,11 @@ Reports and news:
 
 24. Nothing that I do to a report counts as telling me any answer but the one on the page that the form goes to next. My filing or edit counts as soon as it's saved, even if I close the tab, leave the form or lose the connection before that page comes.
 
+The screen:
+
+25. At every width from 320 pixels, the app's own words and an ordinary store name stay whole, and don't run into each other. So I can read each button and each verdict. Typed text is only split where one word is too long for a line, nothing is cut short or made smaller to fit, and nothing scrolls sideways.
+26. Making room for words never changes what a screen reader is given, or its order.
+
 ## Other rules
 - The list of screen readers is fixed, and has no "other", which would pool software that behaves differently. VoiceOver on a Mac and on an iPhone count as two.
 - A report starts with its author's screen reader, but can name another. Changing the recorded one leaves earlier reports alone.
@@ -92,3 +97,5 @@ Reports and news:
 - A screen doesn't change while it's being read, since that would lose a screen reader's place. It catches up at the next link or save, or on coming back to its tab.
 - "Skip to the content" moves the focus and the view to the content, and changes nothing else, not even the address. Like a button, it needs the page's script to have come.
 - At every width from 320 pixels, a store's comparison and the table under Manage give a screen reader their column headings, and fit the screen. Up to 768 pixels their rows are drawn as cards.
+- A button goes below its heading unless all of its label fits beside it. Where "Impossible" doesn't fit four times across a card, the picture of the steps runs down it.
+- Above 768 pixels, a line in the table under Manage is as long as its column. A name or an address can take at least a fifth of the table before it's split.

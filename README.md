@@ -101,10 +101,15 @@ Speed was measured by hand (21). With 20,000 shoppers who each had 100 follows, 
 
 With 1,000 stores that each had a barrier, and a note and a workaround of 1,000 emoji, the store list took 140 ms and was 8.5 MB before compression. A store's page took 5 ms with 5,000 newer reports ahead of its workaround. Searching 1,000 stores in Chromium took under 20 ms a key, or about 55 ms if every name was of the greatest length and full of accents.
 
-The tests check focus, labels and the skip link in a simulated browser. test/tables.mjs reads what Chromium gives a screen reader for both tables, from 320 to 1,280 pixels wide, and is skipped if there's no Chromium. **Nobody has yet tried the app with a real screen reader.**
+The tests check focus, labels and the skip link in a simulated browser. These scripts use Chromium, from 320 to 1,280 pixels wide, and are skipped if it's missing:
+- test/tables.mjs reads what a screen reader is given for both tables.
+- test/small_screens.mjs reads the lines of the buttons beside a heading, the picture's verdicts and the longest name. It also checks the size of those verdicts, that a screen reader skips the picture, and the order of the top of Account. The rest of rule 26, and that no other text is smaller, were compared by hand.
+- test/whole_words.mjs opens every screen, and its dialogs, with ordinary names and with the longest. It fails on a word that's split, cut short or run into another, and on scrolling sideways (25). It samples the widths, and slow/every_width.sh tries each pixel.
+
+They see one font, which has Arial's widths. With one as wide as DejaVu Sans, some words still don't fit at 320 pixels, or in Manage's table just above 768. **Nobody has yet tried the app with a real screen reader, or on a real phone.**
 
 ## Stet's parts
-It uses the starter's look, data_table, dialog, toasts and icons. data_table hides its headers from screen readers on a phone, so site/style.css puts them back. It leaves out tabs, since a screen reader can't jump to a heading in a hidden panel, and combobox, since a plain select is enough for nine choices. Following is cards and not a data_table, since each follow is a few sentences under a heading that a screen reader can jump to.
+It uses the starter's look, data_table, dialog, toasts and icons. data_table hides its headers from screen readers on a phone, so site/style.css puts them back, and it lets the cells wrap between words. It leaves out tabs, since a screen reader can't jump to a heading in a hidden panel, and combobox, since a plain select is enough for nine choices. Following is cards and not a data_table, since each follow is a few sentences under a heading that a screen reader can jump to.
 
 ## Putting it online
 Stet's pages are experimental, and `stet doc KNOWN.pages` lists their known bugs.
