@@ -21,7 +21,7 @@ The proofs are about what the app works out, saves and sends to the page. **Putt
 Verdicts, in share/journey.stet and src/latest.stet and guide.stet:
 - The store list has each listed store once, and no other.
 - That list and a store's page give the verdicts for the screen reader that I asked for, or else the one that I've recorded.
-- Each step's verdict comes from the latest report on that step, at that store, with that screen reader (1). No workaround changes it (23). Here the latest is the one with the greatest id, and that a new report gets the greatest is checked as it runs.
+- Each step's verdict comes from the latest report on that step, at that store, with that screen reader (1). No workaround changes it (22). Here the latest is the one with the greatest id, and that a new report gets the greatest is checked as it runs.
 - A store is passable exactly when all four steps have a verdict and none is impossible (2).
 - The first barrier is the earliest impossible step (3). The steps that I can expect to get through stop before any that's impossible or untried (4).
 - A store's verdicts are marked as old exactly when one comes from a report that's over 365 days old.
@@ -55,7 +55,7 @@ Following, in share/store_answer.stet and src/following.stet, follows.stet and n
 - A follow has news exactly when its answer differs from the one that's saved as what I was last told, and the news gives that old answer (16). If an unconfirmed email is saved as having given another, a difference from either is news.
 - A new follow is accepted exactly when its store is listed and I have fewer than 100. Following again leaves a follow as it was, and stopping removes it.
 - A new follow and "Got it" save the answer that the page sent. That it sends the one which it showed is only tested. "Got it" never brings back a follow that I've stopped, and none of these buttons touches my other follows.
-- Filing or editing my own report counts as telling me that store's answer for the screen reader that the saved report names, if it changed that, and no other answer. Deleting one tells me nothing (16, 24). That the form then goes to that screen reader's page is only tested.
+- Filing or editing my own report counts as telling me that store's answer for the screen reader that the saved report names, if it changed that, and no other answer. Deleting one tells me nothing (16). That the form then goes to that screen reader's page is only tested.
 - Nothing that someone else does alters my saved follows (17), so their reports, take-downs and changes to the list do no work on them (21). The job that emails me counts as me.
 
 Email, in src/news_mail.stet. **Just these steps are proved. Whether an email goes, when, to which address and in what words is only tested.**
@@ -103,8 +103,8 @@ With 1,000 stores that each had a barrier, and a note and a workaround of 1,000 
 
 The tests check focus, labels and the skip link in a simulated browser. These scripts use Chromium, from 320 to 1,280 pixels wide, and are skipped if it's missing:
 - test/tables.mjs reads what a screen reader is given for both tables.
-- test/small_screens.mjs reads the lines of the buttons beside a heading, the picture's verdicts and the longest name. It also checks the size of those verdicts, that a screen reader skips the picture, and the order of the top of Account. The rest of rule 26, and that no other text is smaller, were compared by hand.
-- test/whole_words.mjs opens every screen, and its dialogs, with ordinary names and with the longest. It fails on a word that's split, cut short or run into another, and on scrolling sideways (25). It samples the widths, and slow/every_width.sh tries each pixel.
+- test/small_screens.mjs reads the lines of the buttons beside a heading, the picture's verdicts and the longest name. It also checks the size of those verdicts, that a screen reader skips the picture, and the order of the top of Account. That no other text is smaller was compared by hand.
+- test/whole_words.mjs opens every screen, and its dialogs, with ordinary names and with the longest. It fails on a word that's split, cut short or run into another, and on scrolling sideways (23). It samples the widths, and slow/every_width.sh tries each pixel.
 
 They see one font, which has Arial's widths. With one as wide as DejaVu Sans, some words still don't fit at 320 pixels, or in Manage's table just above 768. **Nobody has yet tried the app with a real screen reader, or on a real phone.**
 
