@@ -89,3 +89,18 @@ test "a shopper can have 100 follows, even if the last few are sent at once" {
     follow(ann, ids[11], :orca)
   })
 }
+
+test "a follow of a store that's off the list counts toward the 100, until it's stopped" {
+  play(() => {
+    ann = joined("ann")
+    ids = List.filled_by(13, i => listed_store("Store {i}"))
+    for i in 0..100 { follow(ann, ids[i / 9], Software.all[i % 9]) }
+    take_off_list(signed_in("admin"), ids[0])
+    expect follow(ann, ids[12]) fails e
+      and e.message == "You can only have 100 follows. Stop one under Following first."
+
+    ann.open_tab("/following").click("Stop following Store 0 with NVDA")
+    follow(ann, ids[12])
+    expect followed_with(ann, ids[12]) == "nvda"
+  })
+}

@@ -116,6 +116,17 @@ test "one's own reports and everyone's have a next page too" {
   })
 }
 
+test "no list of exactly twenty reports has a next page" {
+  play(() => {
+    (mo, quill) = (invited("mo", :moderator).0, listed_store("Quill Books"))
+    for _ in 0..20 { _ = filed(mo, quill, :nvda, "easy - - -") }
+    for address in ["/stores/{quill}/reports", "/reports", "/manage/reports"] {
+      tab = mo.open_tab(address)
+      expect tab.count(css(".report")) == 20 and not tab.is_visible("Older reports")
+    }
+  })
+}
+
 // The ids on every page of the moderators' list, in order.
 pub fn moderated_ids(moderator: TestClient) -> List<Text> {
   var ids = List<Text>(), before: Text? = none

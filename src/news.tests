@@ -258,6 +258,27 @@ test "leaving the list and coming back are news, and nothing in between is" {
   })
 }
 
+test "editing my report on a store that's off the list leaves that as my news" {
+  play(() => {
+    Town { bo, quill, bos_report, .. } = Town()
+    follow(bo, quill)
+    take_off_list(signed_in("admin"), quill)
+    tab = bo.open_tab("/reports/{bos_report}")
+    rate(tab, "basket", "impossible")
+    tab.click("Save changes")
+    expect tab.address() == "/stores/{quill}?using=nvda"
+    expect tab.is_visible("A moderator has taken this store off the list. It takes no new reports.")
+    expect tab.is_visible("With NVDA, the first barrier is the basket.")
+
+    tab.click("Following")
+    expect cards(tab) == [
+      "News: Quill Books with NVDA",
+      "A moderator has taken this store off the list.",
+      "Before, the first barrier was payment.",
+    ]
+  })
+}
+
 test "follows with news come first, and then they go by store and screen reader" {
   play(() => {
     (ann, bo) = (joined("ann"), joined("bo"))

@@ -93,6 +93,35 @@ test "one email gives all of my news within the hour, but never within 24 hours 
   })
 }
 
+test "being told an answer in another way doesn't end the 24 hours" {
+  play(() => {
+    (Town { ann, bo, cy, quill, .. }, since) = (town_with_email(), checkpoint())
+    _ = filed(cy, quill, :nvda, "- - - easy")
+    wait(11m)
+    expect emails_to("ann", since).size == 1
+
+    _ = filed(bo, quill, :nvda, "- - impossible -")
+    match each("got it", "follows again", "files") {
+      "got it" => ann.open_tab("/following").click("Got it: Quill Books with NVDA")
+      "follows again" => {
+        ann.send(Server.follows.stop(quill, :nvda))
+        follow(ann, quill)
+      }
+      else => _ = filed(ann, quill, :nvda, "- impossible - -")
+    }
+
+    expect news_of(ann) == []
+    _ = filed(bo, quill, :nvda, "impossible - - -")
+    expect news_of(ann) is [(_, :barrier(:search))]
+
+    wait(23h, jumps: 200)
+    wait(2h)
+    [first, second] = since.outgoing_calls("MAIL") else panic("just two emails should have gone")
+    expect 24h <= Duration.from_ms(second.at - first.at) <= 25h
+    expect second.body.lines()[1] == "With NVDA, the first barrier is search."
+  })
+}
+
 test "what my own deletion changes is emailed to me within the hour" {
   play(() => {
     (Town { ann, quill, .. }, since) = (passable_by_ann().0, checkpoint())

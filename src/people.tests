@@ -1,7 +1,7 @@
 import tasks
 import test_tabs { css, open_tab }
 import server/scenarios { TestClient, anonymous, checkpoint, wait }
-import ./account { mailed_code, signed_in }
+import ./account { join_by_form, mailed_code, signed_in }
 import ./main { play }
 import ./people
 import ./reset
@@ -120,6 +120,26 @@ test "a demotion ends just the waiting invitations that its subject was the last
     expect signed_in("cy").send(Server.account.my_name()) == "cy"
     accept(dis)
     expect accept(eds) fails _
+  })
+}
+
+test "an expired invitation keeps its address from joining, until it's deleted"
+    with scenarios, test_tabs {
+  play(() => {
+    _ = link_from(invited("mo", :moderator).0, "di")
+    wait(24h * 8)
+    tab = open_tab("/sign-in")
+    join_by_form(tab, "di")
+    expect tab.is_visible(
+      "You've already been invited. To choose a password, open the link in your invitation. If that's lost or has expired, ask to be invited again."
+    )
+
+    signed_in("mo").open_tab("/people", browser: "office").click("Delete di@example.com")
+    wait(1h)
+    later = open_tab("/sign-in", browser: "phone")
+    join_by_form(later, "di")
+    later.click("Account")
+    expect later.is_visible("You're signed in as di.")
   })
 }
 

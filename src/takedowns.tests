@@ -77,6 +77,30 @@ test "a shopper can't take a report down, and nor can a moderator who hasn't rea
   })
 }
 
+test "either dialog starts at the reason, refuses a blank one, and is left by Escape" {
+  play(() => {
+    bo = joined("bo")
+    _ = filed(bo, listed_store("Quill"), :nvda, "easy - - -")
+    (address, words, confirmation) = each(
+      ("/manage/reports", "Take down", "Take it down"),
+      ("/people", "Take down all reports", "Take them down"),
+    )
+    office = invited("mo", :moderator).0.open_tab(address)
+    (opener, reason) = (css("button", text: words), css("dialog textarea"))
+    office.click(opener)
+    expect office.is_focused(reason)
+    office.type(reason, "   ")
+    office.click(confirmation)
+    expect office.has_text(css("dialog"), "Give a reason, in up to 500 characters.")
+    expect office.is_focused(reason)
+
+    office.press("escape")
+    expect office.count(css("dialog")) == 0 and office.is_focused(opener)
+    expect bo.send(Server.history.mine(none)).items.size == 1
+    expect bo.send(Server.takedowns.mine()).is_empty()
+  })
+}
+
 // ## All of one person's reports
 
 test "a moderator takes down all of a vandal's reports at once, for one reason" {
