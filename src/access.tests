@@ -3,13 +3,13 @@ import server/access_test { Customer }
 import server/scenarios { TestClient }
 import ../share/journey { Verdict }
 import ../share/software { Software }
-import ./account { joined, signed_in }
-import ./follows { follow }
+import ./helpers {
+  correct_to, filed, follow, invited, joined, listing_for, rated, shown, signed_in, suggested,
+}
 import ./main { play }
-import ./people { invited }
-import ./reports { correct_to, filed, rated, shown }
-import ./stores { listing_for }
-import ./suggestions { suggested }
+import ./people
+import ./stores
+import ./suggestions
 import ./takedowns
 
 // This fails if a user can see or change what's another's, or use what's only for staff. It finds

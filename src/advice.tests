@@ -2,19 +2,19 @@
 import calls { Seen }
 import test_tabs { BrowserTab, css, open_tab, role }
 import server/scenarios { TestClient, anonymous, checkpoint, wait }
-import ../share/findings { Answer, Answers, Remark }
-import ../share/journey { PerStep, per_step }
-import ./account { joined, joined_as, mailed_code, signed_in }
-import ./follows { follow }
-import ./main { play }
-import ./profile { shopper }
-import ./reports { correct_to, filed, rated, shown }
-import ./stores { listed_store, take_off_list }
-import ./suggestions { suggested }
-import ./state { Report }
+import ../share/findings { Remark }
+import ../share/journey { PerStep }
 import ./guide
+import ./helpers {
+  correct_to, filed, follow, joined, joined_as, listed_store, mailed_code, rated, rated_with,
+  shopper, shown, signed_in, suggested, take_off_list,
+}
+import ./main { play }
 import ./people
+import ./reports
 import ./reset
+import ./state { Report }
+import ./suggestions
 import ./takedowns
 
 with scenarios, test_tabs
@@ -210,18 +210,6 @@ test "a store that's off the list says so, and isn't linked to" {
 }
 
 // ## The workaround beside a first barrier
-
-// Like `rated`, with a workaround for the last step that's rated.
-pub fn rated_with(software: Software, verdicts: Str, workaround: Remark) -> Answers {
-  plain = rated(software, verdicts)
-  last = Step.all.last_where(step => plain.steps.at(step).verdict is not none)
-  steps = per_step(step => Answer {
-    verdict: plain.steps.at(step).verdict,
-    workaround: if step == last { workaround } else { "" },
-  })
-
-  Answers { software, steps }
-}
 
 // On 1 March, Bo finds Quill Books' payment impossible with NVDA, and gives a workaround.
 pub data Quill { id: Text, ann: TestClient, bo: TestClient, bos_report: Text }

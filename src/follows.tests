@@ -1,22 +1,11 @@
 import tasks
 import test_tabs { css, open_tab }
 import server/scenarios { TestClient, anonymous }
-import ../share/store_answer
-import ./account { joined, signed_in }
-import ./guide
+import ./helpers { follow, joined, listed_store, shopper, signed_in, take_off_list }
 import ./main { play }
-import ./profile { shopper }
-import ./stores { listed_store, take_off_list }
+import ./profile
 
 with scenarios, test_tabs
-
-// Follows a store as its page would.
-pub fn follow(client: TestClient, store_id: Str, software: Software = :nvda) {
-  page = client.send(Server.guide.store(store_id, software))
-  verdicts = page.forecast?.verdicts else panic("a screen reader was named")
-  shown = store_answer.of(page.entry.is_listed, verdicts)
-  client.send(Server.follows.begin(store_id, software, shown))
-}
 
 fn followed_with(client: TestClient, store_id: Str) -> Text {
   (client.send(Server.follows.on_store(store_id)) else []).map(it => it.name).join(" ")

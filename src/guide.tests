@@ -1,12 +1,9 @@
 import test_tabs { BrowserTab, css, open_tab }
 import server/scenarios { TestClient, wait }
-import ../share/catalog { Category, Listing }
-import ./account { joined, signed_in }
+import ../share/catalog { Listing }
+import ./helpers { filed, joined, listed_store, rated, shopper, signed_in, take_off_list }
 import ./main { play }
-import ./profile { shopper }
-import ./reports { filed, rated }
 import ./state { Report }
-import ./stores { listed_store, take_off_list }
 
 with scenarios, test_tabs
 
@@ -29,7 +26,7 @@ fn five_stores() -> TestClient {
 }
 
 // The stores that are passable, those that aren't known, and those with a barrier.
-pub fn groups(tab: BrowserTab) -> List<Text> {
+fn groups(tab: BrowserTab) -> List<Text> {
   ["passable", "unknown", "blocked"].map(name => tab.texts(css(".outlook-{name} h3")).join(" "))
 }
 

@@ -3,14 +3,13 @@ import test_tabs { css, open_tab }
 import server/scenarios { TestClient, anonymous, wait }
 import ../share/catalog { Listing }
 import ../share/software { Software }
-import ./account { joined, joined_as, signed_in }
 import ./guide
+import ./helpers {
+  correct_to, filed, invited, joined, joined_as, listed_store, moderated_ids, rate, rated, shopper,
+  shown, signed_in, suggested,
+}
 import ./main { play }
-import ./people { invited }
-import ./profile { shopper }
-import ./reports { correct_to, filed, rate, rated, shown }
-import ./stores { listed_store }
-import ./suggestions { suggested }
+import ./suggestions
 import ./takedowns
 
 with scenarios, test_tabs
@@ -125,16 +124,6 @@ test "no list of exactly twenty reports has a next page" {
       expect tab.count(css(".report")) == 20 and not tab.is_visible("Older reports")
     }
   })
-}
-
-// The ids on every page of the moderators' list, in order.
-pub fn moderated_ids(moderator: TestClient) -> List<Text> {
-  var ids = List<Text>(), before: Text? = none
-  loop {
-    page = moderator.send(Server.history.everyones(before))
-    ids += page.items.map(it => it.report.id)
-    before = page.next else return ids
-  }
 }
 
 test "an edit takes a report to the top of the moderators' list, and of no other" {

@@ -2,9 +2,9 @@
 // compares who has an account and whose link works.
 import tasks
 import server/scenarios { TestClient, kill, start }
-import ./account { signed_in }
+import ./helpers { accept, id_of, invited, link_from, signed_in }
 import ./main { play }
-import ./people { accept, id_of, invited, link_from }
+import ./people
 import ./roles { Role }
 
 with scenarios

@@ -6,16 +6,16 @@ import ../share/findings { Answer, Answers }
 import ../share/journey { PerStep, Step, Verdict }
 import ../share/software { Software }
 import ../share/store_answer { StoreAnswer }
-import ./account { joined }
 import ./advice { Workaround }
 import ./follows
 import ./guide { Forecast }
-import ./history { moderated_ids }
+import ./helpers { correct_to, follow, id_of, invited, joined, listed_store, moderated_ids }
+import ./history
 import ./main { play }
-import ./people { id_of, invited }
+import ./people
 import ./profile
-import ./reports { ShownReport, correct_to }
-import ./stores { listed_store }
+import ./reports { ShownReport }
+import ./stores
 import ./takedowns
 
 // There are few of each, so that actions often meet. Mo is a moderator.

@@ -1,36 +1,22 @@
 import calls { Seen }
-import test_tabs { BrowserTab, css, open_tab }
-import server/scenarios { TestClient, anonymous, kill, start, wait }
+import test_tabs { BrowserTab, css }
+import server/scenarios { kill, start, wait }
 import ../share/findings { Remark }
 import ../share/software { Software }
-import ./account { joined, sign_in_by_form, signed_in }
-import ./advice { Quill, bos_workaround, rated_with }
-import ./follows { follow }
+import ./advice { Quill, bos_workaround }
+import ./follows
+import ./helpers {
+  correct_to, delete_by_page, filed, follow, invited, joined, listed_store, news_of, rate, rated,
+  rated_with, shown, signed_in, take_off_list,
+}
 import ./main { play }
-import ./people { invited }
-import ./profile { shopper }
-import ./reports { correct_to, filed, rate, rated, shown }
-import ./stores { listed_store, take_off_list }
+import ./profile
+import ./reports
+import ./stores
 import ./takedowns
+import ./town { Town, passable_by_ann }
 
 with scenarios, test_tabs
-
-// Quill Books' first barrier with NVDA is payment, by a report of Bo's, and Ann follows it.
-pub data Town { ann: TestClient, bo: TestClient, cy: TestClient, quill: Text, bos_report: Text }
-
-pub fn Town.new() -> Town {
-  (ann, bo, quill) = (shopper("ann", :nvda), joined("bo"), listed_store("Quill Books"))
-  bos_report = filed(bo, quill, :nvda, "easy easy easy impossible")
-  follow(ann, quill)
-  Town { ann, bo, cy: shopper("cy", :nvda), quill, bos_report }
-}
-
-// Each piece of news, as the answer that was told and today's.
-pub fn news_of(client: TestClient) -> List<(StoreAnswer, StoreAnswer)> {
-  found = client.send(Server.follows.mine()).filter_map(it => (try it.entry.was, it.entry.answer))
-  expect client.send(Server.follows.news_count()) == found.size
-  found
-}
 
 fn cards(tab: BrowserTab) -> List<Text> { tab.texts(css(".follow :is(h2, p)")) }
 
@@ -119,20 +105,6 @@ test "what my own report changes for its screen reader is news to others, and no
     ann.send(Server.reports.delete(Seen.of(shown(ann, id))))
     expect news_of(ann) == [(:passable, :barrier(:payment)), (:barrier(:search), :too_early)]
   })
-}
-
-// Ann follows a store that's passable with NVDA only by her own report. This returns its id too.
-pub fn passable_by_ann() -> (Town, Text) {
-  town = Town()
-  (town, filed(town.ann, town.quill, :nvda, "easy easy easy easy"))
-}
-
-pub fn delete_by_page(author: TestClient) -> BrowserTab {
-  tab = author.open_tab("/reports")
-  tab.click(css(".report button", text: "Delete"))
-  tab.click("Delete it")
-  expect tab.is_visible("Your report is deleted.")
-  tab
 }
 
 test "what my deletion changes is news to me" {

@@ -5,15 +5,17 @@ import server/scenarios {
   move_clock, power_loss, set_disk_fault, set_peer, set_peer_behavior, start, wait, write_bytes,
 }
 import ../share/catalog { Listing }
-import ./account { sign_in_by_form, signed_in }
-import ./advice { rated_with }
-import ./follows { follow }
+import ./follows
+import ./helpers {
+  correct_to, delete_by_page, filed, follow, id_of, invited, listed_store, news_of, rated,
+  rated_with, shown, sign_in_by_form, signed_in, take_off_list,
+}
 import ./main { play }
-import ./news { Town, delete_by_page, news_of, passable_by_ann }
-import ./people { id_of, invited }
-import ./reports { correct_to, filed, rated, shown }
-import ./stores { listed_store, take_off_list }
+import ./people
+import ./reports
+import ./stores
 import ./takedowns
+import ./town { Town, passable_by_ann }
 
 with scenarios, test_tabs
 

@@ -1,34 +1,9 @@
 import tasks
 import test_tabs { css, open_tab }
 import server/scenarios { TestClient, anonymous, checkpoint, wait }
-import ./account { join_by_form, mailed_code, signed_in }
+import ./helpers { accept, id_of, invited, join_by_form, link_from, mailed_code, signed_in }
 import ./main { play }
-import ./people
 import ./reset
-import ./roles { Role }
-
-// Returns someone whom the admin has invited, and their account's id.
-pub fn invited(name: Str, role: Role = :shopper) -> (TestClient, Text) {
-  admin = signed_in("admin")
-  accept(link_from(admin, name, role))
-  (signed_in(name), id_of(admin, name))
-}
-
-// Sends an invitation, and returns the code in its link.
-pub fn link_from(sender: TestClient, name: Str, role: Role = :shopper) -> Text {
-  since = checkpoint()
-  sender.send(Server.people.invite(name, "{name}@example.com", role))
-  mailed_code(name, since)
-}
-
-pub fn accept(code: Str) {
-  anonymous().send(Server.reset.set_password(code, "a-password"))
-}
-
-pub fn id_of(staff: TestClient, name: Str) -> Text {
-  everyone = staff.send(Server.people.list())
-  copy (everyone.first_where(it => it.email == "{name}@example.com") else panic("not listed")).id
-}
 
 test "an admin invites someone as a moderator, demotes them, and disables them"
     with scenarios, test_tabs {

@@ -3,19 +3,18 @@
 import calls { Seen }
 import server/scenarios { Reply, TestClient, anonymous, checkpoint, wait }
 import server/two_worlds
-import ./account { joined, joined_as, mailed_code, signed_in }
-import ./advice { rated_with }
-import ./follows { follow }
 import ./guide
+import ./helpers {
+  filed, follow, invited, joined, joined_as, listed_store, listing_for, mailed_code, rated,
+  rated_with, shown, signed_in, suggested,
+}
 import ./main { play }
-import ./news { Town }
-import ./people { invited }
+import ./people
 import ./profile
-import ./reports { filed, rated, shown }
 import ./reset
-import ./stores { listed_store, listing_for }
-import ./suggestions { suggested }
+import ./suggestions
 import ./takedowns
+import ./town { Town }
 
 with scenarios
 

@@ -1,14 +1,8 @@
 import test_tabs
-import server/scenarios { TestClient }
-import ./account { joined }
+import server/scenarios
+import ./account
+import ./helpers { shopper }
 import ./main { play }
-
-// Returns someone who has joined and recorded their screen reader.
-pub fn shopper(name: Str, software: Software) -> TestClient {
-  client = joined(name)
-  client.send(Server.profile.set_software(software))
-  client
-}
 
 test "a shopper changes their own screen reader, and nobody else's" with scenarios, test_tabs {
   play(() => {

@@ -1,37 +1,14 @@
 import test_tabs { BrowserTab, css, open_tab }
 import server/scenarios { TestClient, anonymous, wait }
 import ../share/findings { Answer, Finding }
-import ../share/journey { Verdict, per_step }
-import ./account { joined, sign_in_by_form, signed_in }
-import ./main { play }
-import ./profile { shopper }
-import ./stores { listed_store, take_off_list }
+import ../share/journey { Verdict }
+import ./account
+import ./helpers {
+  choice, correct_to, filed, joined, listed_store, rate, rated, shopper, shown, sign_in_by_form,
+  signed_in, take_off_list,
+}
 import ./history
-
-// Reads a verdict for each step, as in "easy awkward - -", where a dash is a step that wasn't
-// tried.
-pub fn rated(software: Software, verdicts: Str) -> Answers {
-  words = verdicts.words().list()
-  Answers {
-    software,
-    steps: per_step(step => Answer { verdict: Verdict.from_name(words[Int(step)]) }),
-  }
-}
-
-pub fn filed(author: TestClient, store_id: Str, software: Software, verdicts: Str) -> Text {
-  author.send(Server.reports.file(store_id, rated(software, verdicts)))
-}
-
-pub fn shown(author: TestClient, id: Str) -> ShownReport {
-  author.send(Server.reports.own(id)).report
-}
-
-pub fn correct_to(author: TestClient, id: Str, answers: Answers) {
-  report = shown(author, id)
-  _ = author.send(
-    Server.reports.correct(id, Edit.of(Answers(report.software, report.findings), answers))
-  )
-}
+import ./main { play }
 
 test "only its author can open, correct or delete a report, and not even an admin" with scenarios {
   play(() => {
@@ -122,10 +99,6 @@ test "text is trimmed, and is dropped from a step that wasn't tried" {
 }
 
 // ## Through the page
-
-fn choice(step: Str, verdict: Str) -> Text { css("#step-{step} .{verdict} input") }
-
-pub fn rate(tab: BrowserTab, step: Str, verdict: Str) { tab.click(choice(step, verdict)) }
 
 test "a shopper reports on a store, and hears the new verdict" with scenarios, test_tabs {
   play(() => {

@@ -1,8 +1,8 @@
 import test_tabs { css, open_tab }
 import server/scenarios { anonymous, checkpoint }
-import ./account { joined, mailed_code, sign_in_by_form, signed_in }
+import ./account
+import ./helpers { joined, link_from, mailed_code, sign_in_by_form, signed_in }
 import ./main { play }
-import ./people { link_from }
 
 test "a mailed link replaces a forgotten password, and works once" with scenarios, test_tabs {
   play(() => {

@@ -3,12 +3,11 @@ import calls { Edit, Seen }
 import tasks
 import test_tabs { css }
 import server/scenarios { anonymous, kill, power_loss, set_disk_fault, start, wait }
-import ./account { joined, signed_in }
+import ./helpers {
+  filed, invited, joined, listed_store, listing_for, rate, rated, shopper, shown, signed_in,
+  take_off_list,
+}
 import ./main { play }
-import ./people { invited }
-import ./profile { shopper }
-import ./reports { filed, rate, rated, shown }
-import ./stores { listed_store, listing_for, take_off_list }
 
 with scenarios, test_tabs
 

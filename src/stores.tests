@@ -1,23 +1,9 @@
 import test_tabs { css }
-import server/scenarios { TestClient, anonymous }
-import ./account { joined, signed_in }
+import server/scenarios { anonymous }
+import ./helpers { invited, joined, listed_store, listing_for, signed_in, take_off_list }
 import ./main { play }
-import ./people { invited }
 import ./roles { Role }
 import ./suggestions
-
-pub fn listing_for(name: Str) -> Listing {
-  Listing { name, website: "{name.lower_ascii().replace(" ", "-")}.example", category: :books }
-}
-
-// Has the admin list a store, and returns its id.
-pub fn listed_store(name: Str) -> Text {
-  signed_in("admin").send(Server.stores.add(listing_for(name)))
-}
-
-pub fn take_off_list(moderator: TestClient, id: Str) {
-  moderator.send(Server.stores.set_listed(Seen.of(moderator.send(Server.stores.one(id))), false))
-}
 
 test "only a moderator can add a store, edit one or take one off the list" with scenarios {
   play(() => {

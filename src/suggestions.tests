@@ -1,16 +1,9 @@
 import tasks
 import test_tabs { css }
 import server/scenarios { TestClient }
-import ./account { joined, signed_in }
+import ./helpers { invited, joined, listed_store, signed_in, suggested }
 import ./main { play }
-import ./people { invited }
-import ./stores { listed_store, listing_for }
-
-// Returns the suggestion's id.
-pub fn suggested(shopper: TestClient, name: Str) -> Text {
-  shopper.send(Server.suggestions.suggest(listing_for(name)))
-  shopper.send(Server.suggestions.mine())[0].id
-}
+import ./stores
 
 fn outcomes(shopper: TestClient) -> List<Outcome?> {
   shopper.send(Server.suggestions.mine()).map(it => it.outcome)

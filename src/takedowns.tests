@@ -1,13 +1,13 @@
 import test_tabs { css }
 import server/scenarios { becomes_true, kill, start }
-import ./account { joined, joined_as, signed_in }
+import ./helpers {
+  correct_to, filed, id_of, invited, joined, joined_as, listed_store, rated, shopper, shown,
+  signed_in, take_off_list,
+}
 import ./history
 import ./main { play }
-import ./people { id_of, invited }
+import ./people
 import ./roles { Role }
-import ./profile { shopper }
-import ./reports { correct_to, filed, rated, shown }
-import ./stores { listed_store, take_off_list }
 
 with scenarios, test_tabs
 
