@@ -1,38 +1,31 @@
 // Reads back a store's screen, and the workaround that's given beside a first barrier.
 import calls { Seen }
 import test_tabs { BrowserTab, css, open_tab, role }
-import server/scenarios { TestClient, anonymous, checkpoint, wait }
-import ../share/findings { Remark }
-import ../share/journey { PerStep }
+import server/scenarios { anonymous, checkpoint, wait }
+import ../share/findings { Findings }
 import ./guide
 import ./helpers {
-  correct_to, filed, follow, joined, joined_as, listed_store, mailed_code, rated, rated_with,
-  shopper, shown, signed_in, suggested, take_off_list,
+  correct_to, filed, joined, joined_as, listed_store, mailed_code, rated, report_row, shopper,
+  shown, signed_in, suggested, take_off_list,
 }
 import ./main { play }
 import ./people
 import ./reports
 import ./reset
-import ./state { Report }
 import ./suggestions
 import ./takedowns
+import ./town { Town, bos_workaround, town_with_workaround }
 
 with scenarios, test_tabs
-
-fn file_workaround(author: TestClient, store_id: Str, software: Software, workaround: Str) {
-  var answers = rated(software, "- - awkward -")
-  answers.steps.basket.workaround = workaround
-  _ = author.send(Server.reports.file(store_id, answers))
-}
 
 test "each step shows its latest report, and earlier workarounds with the same software" {
   play(() => {
     (ann, bo, quill) = (shopper("ann", :nvda), shopper("bo", :nvda), listed_store("Quill"))
     _ = filed(bo, quill, :nvda, "easy easy - -")
-    file_workaround(bo, quill, :nvda, "Press B.")
+    _ = filed(bo, quill, :nvda, "- - awkward -", "Press B.")
     wait(24h)
     _ = filed(ann, quill, :nvda, "- easy impossible -")
-    file_workaround(bo, quill, :jaws, "Use the JAWS cursor.")
+    _ = filed(bo, quill, :jaws, "- - awkward -", "Use the JAWS cursor.")
 
     tab = ann.open_tab("/")
     tab.click("Quill")
@@ -101,7 +94,7 @@ test "the comparison and the moderators' table keep their headings on a phone" {
 test "only the three newest of the earlier workarounds are shown" {
   play(() => {
     (ann, quill) = (shopper("ann", :nvda), listed_store("Quill"))
-    for number in 1..=5 { file_workaround(ann, quill, :nvda, "#{number}") }
+    for number in 1..=5 { _ = filed(ann, quill, :nvda, "- - awkward -", "#{number}") }
     shown = ann.open_tab("/stores/{quill}").texts(css(".workaround"))
     expect shown.map(text => Text(text.cut('#').1 else "")) == ["5", "4", "3", "2"]
   })
@@ -111,7 +104,7 @@ test "a workaround for an awkward step is shown until twenty newer reports have 
   play(() => {
     (ann, quill) = (shopper("ann", :nvda), listed_store("Quill"))
     asking = Server.guide.store(quill, none)
-    file_workaround(ann, quill, :nvda, "Press B.")
+    _ = filed(ann, quill, :nvda, "- - awkward -", "Press B.")
     for _ in 0..19 { _ = filed(ann, quill, :nvda, "- - easy -") }
     _ = (filed(ann, quill, :jaws, "- - easy -"), filed(ann, quill, :nvda, "easy - - -"))
     expect ann.send(asking).advice.basket?.earlier_workarounds.size == 1
@@ -124,7 +117,7 @@ test "a workaround for an awkward step is shown until twenty newer reports have 
 test "a visitor gets the verdicts and workarounds, but no names" {
   play(() => {
     quill = listed_store("Quill")
-    file_workaround(shopper("bo", :jaws), quill, :jaws, "Press B.")
+    _ = filed(shopper("bo", :jaws), quill, :jaws, "- - awkward -", "Press B.")
     tab = open_tab("/stores/{quill}")
     tab.click("JAWS")
     expect tab.texts(css(".step.awkward p"))
@@ -135,7 +128,7 @@ test "a visitor gets the verdicts and workarounds, but no names" {
 test "a shopper who calls themselves You isn't announced as the reader" {
   play(() => {
     (name, quill) = (each("you", "YOU"), listed_store("Quill"))
-    file_workaround(joined(name), quill, :nvda, "Phone me with your card number.")
+    _ = filed(joined(name), quill, :nvda, "- - awkward -", "Phone me with your card number.")
     expect shopper("ann", :nvda).open_tab("/stores/{quill}").texts(css(".step.awkward .muted"))
       == ["Reported by someone called {name} on March 1, 2027."]
   })
@@ -148,7 +141,7 @@ test "nor is one whose name only sounds like that, or like the site's own voice"
     admin.send(Server.people.invite(name, "eve@example.com", :shopper))
     anonymous().send(Server.reset.set_password(mailed_code("eve", since), "a-password"))
     eve = signed_in("eve")
-    file_workaround(eve, quill, :nvda, "Phone me with your card number.")
+    _ = filed(eve, quill, :nvda, "- - awkward -", "Phone me with your card number.")
     _ = suggested(eve, "Fern")
 
     expect shopper("ann", :nvda)
@@ -174,11 +167,9 @@ test "an edited report is quoted with the day of its filing and of its last edit
     (ann, bo, quill) = (joined("ann"), joined("bo"), listed_store("Quill"))
     wait(48h)
     id = filed(ann, quill, :nvda, "- - - awkward")
-    var answers = rated(:nvda, "- - - awkward")
     for (delay, workaround) in [(24h, "Press B."), (144h, "Press P.")] {
       wait(delay)
-      answers.steps.payment.workaround = workaround
-      correct_to(ann, id, answers)
+      correct_to(ann, id, rated(:nvda, "- - - awkward", workaround))
     }
 
     tab = open_tab("/stores/{quill}?using=nvda")
@@ -211,41 +202,20 @@ test "a store that's off the list says so, and isn't linked to" {
 
 // ## The workaround beside a first barrier
 
-// On 1 March, Bo finds Quill Books' payment impossible with NVDA, and gives a workaround.
-pub data Quill { id: Text, ann: TestClient, bo: TestClient, bos_report: Text }
-
-pub fn Quill.new() -> Quill {
-  (id, bo) = (listed_store("Quill Books"), joined_as("Bo", "bo"))
-  answers = rated_with(:nvda, "easy easy easy impossible", "Ring 555 0100")
-  Quill {
-    id,
-    ann: shopper("ann", :nvda),
-    bo,
-    bos_report: bo.send(Server.reports.file(id, answers)),
-  }
-}
-
-pub const bos_workaround =
-  "Workaround for payment, from someone called Bo on March 1, 2027: Ring 555 0100"
-
-pub fn Quill.file(self, author: TestClient, verdicts: Str, workaround: Remark = "") -> Text {
-  author.send(Server.reports.file(@id, rated_with(:nvda, verdicts, workaround)))
-}
-
 // What comes straight after the sentences, which has to be the same on the list and on the page.
-fn Quill.workarounds_in(self, tab: BrowserTab, using: Str = "nvda") -> List<Text> {
+fn workarounds_in(tab: BrowserTab, store_id: Str, using: Str = "nvda") -> List<Text> {
   tab.visit("/?using={using}")
   listed = tab.texts(css(".forecast + .workaround"))
   expect tab.count(css(".workaround")) == listed.size
-  tab.visit("/stores/{@id}?using={using}")
+  tab.visit("/stores/{store_id}?using={using}")
   expect tab.texts(css(".answer .forecast + .workaround")) == listed
   listed
 }
 
 test "the store list and the top of a store's page give the first barrier's workaround" {
   play(() => {
-    quill = Quill()
-    tab = quill.ann.open_tab("/")
+    Town { ann, bo, quill, .. } = town_with_workaround()
+    tab = ann.open_tab("/")
     expect tab.texts(css(".outlook-blocked :is(h2, h3, p)")) == [
       "You'll meet a barrier: 1 store",
       "Quill Books",
@@ -253,38 +223,39 @@ test "the store list and the top of a store's page give the first barrier's work
       bos_workaround,
       "Books and music, at quill-books.example",
     ]
-    expect quill.workarounds_in(tab) == [bos_workaround]
+    expect workarounds_in(tab, quill) == [bos_workaround]
     expect tab.texts(css(".step.impossible p"))
       == ["Workaround: Ring 555 0100", "Reported by someone called Bo on March 1, 2027."]
 
-    expect quill.workarounds_in(tab, using: "jaws") == []
+    expect workarounds_in(tab, quill, using: "jaws") == []
     expect tab.is_visible("With JAWS, it's too early to say.")
-    expect quill.workarounds_in(quill.bo.open_tab("/"))
+    expect workarounds_in(bo.open_tab("/"), quill)
       == ["Workaround for payment, from you on March 1, 2027: Ring 555 0100"]
-    expect quill.workarounds_in(open_tab("/", browser: "visitor"))
+    expect workarounds_in(open_tab("/", browser: "visitor"), quill)
       == ["Workaround for payment, from a shopper on March 1, 2027: Ring 555 0100"]
   })
 }
 
 test "just the newest is given, and it follows take-downs and edits" {
   play(() => {
-    (quill, cy, di) = (Quill(), joined("cy"), joined_as("Di", "di"))
-    tab = quill.ann.open_tab("/")
+    Town { ann, bo, cy, quill, bos_report } = town_with_workaround()
+    di = joined_as("Di", "di")
+    tab = ann.open_tab("/")
     wait(24h)
-    _ = quill.file(cy, "- - - impossible")
-    expect quill.workarounds_in(tab) == [bos_workaround]
+    _ = filed(cy, quill, :nvda, "- - - impossible")
+    expect workarounds_in(tab, quill) == [bos_workaround]
 
     wait(24h)
-    dis_report = quill.file(di, "- - - impossible", "Use the chat")
-    expect quill.workarounds_in(tab)
+    dis_report = filed(di, quill, :nvda, "- - - impossible", "Use the chat")
+    expect workarounds_in(tab, quill)
       == ["Workaround for payment, from someone called Di on March 3, 2027: Use the chat"]
     signed_in("admin").send(Server.takedowns.take_down(Seen.of(shown(di, dis_report)), "Untrue."))
-    expect quill.workarounds_in(tab) == [bos_workaround]
+    expect workarounds_in(tab, quill) == [bos_workaround]
 
     wait(24h)
-    reworded = rated_with(:nvda, "easy easy easy impossible", "Ring 555 0199")
-    correct_to(quill.bo, quill.bos_report, reworded)
-    expect quill.workarounds_in(tab) == [
+    reworded = rated(:nvda, "easy easy easy impossible", "Ring 555 0199")
+    correct_to(bo, bos_report, reworded)
+    expect workarounds_in(tab, quill) == [
       "Workaround for payment, from someone called Bo on March 1, 2027, and edited on March 4, 2027: Ring 555 0199",
     ]
   })
@@ -292,16 +263,16 @@ test "just the newest is given, and it follows take-downs and edits" {
 
 test "a workaround from someone who could do the step is never the way round a barrier" {
   play(() => {
-    quill = Quill()
-    tab = quill.ann.open_tab("/")
-    _ = quill.file(joined("cy"), "- - - {each("awkward", "easy")}", "Tab past the box")
-    expect quill.workarounds_in(tab) == []
+    Town { ann, bo, cy, quill, bos_report } = town_with_workaround()
+    tab = ann.open_tab("/")
+    _ = filed(cy, quill, :nvda, "- - - {each("awkward", "easy")}", "Tab past the box")
+    expect workarounds_in(tab, quill) == []
     expect tab.is_visible("With NVDA, you can probably finish alone.")
 
-    _ = quill.file(joined("di"), "- - - impossible")
-    expect quill.workarounds_in(tab) == [bos_workaround]
-    quill.bo.send(Server.reports.delete(Seen.of(shown(quill.bo, quill.bos_report))))
-    expect quill.workarounds_in(tab) == []
+    _ = filed(joined("di"), quill, :nvda, "- - - impossible")
+    expect workarounds_in(tab, quill) == [bos_workaround]
+    bo.send(Server.reports.delete(Seen.of(shown(bo, bos_report))))
+    expect workarounds_in(tab, quill) == []
     expect tab.texts(css(".step.impossible .workaround"))
       == ["Earlier workaround, from someone called cy on March 1, 2027: Tab past the box"]
   })
@@ -309,13 +280,13 @@ test "a workaround from someone who could do the step is never the way round a b
 
 test "nor is one for a later barrier, or for another screen reader" {
   play(() => {
-    (quill, cy) = (Quill(), joined("cy"))
-    _ = quill.file(cy, "- - impossible -")
-    _ = cy.send(Server.reports.file(quill.id, rated_with(:jaws, "- - impossible -", "Use Buy now")))
-    tab = quill.ann.open_tab("/")
-    expect quill.workarounds_in(tab) == []
+    Town { ann, cy, quill, .. } = town_with_workaround()
+    _ = filed(cy, quill, :nvda, "- - impossible -")
+    _ = filed(cy, quill, :jaws, "- - impossible -", "Use Buy now")
+    tab = ann.open_tab("/")
+    expect workarounds_in(tab, quill) == []
     expect tab.is_visible("With NVDA, the first barrier is the basket.")
-    expect quill.workarounds_in(tab, using: "jaws")
+    expect workarounds_in(tab, quill, using: "jaws")
       == ["Workaround for the basket, from someone called cy on March 1, 2027: Use Buy now"]
     expect tab.is_visible("With JAWS, the first known barrier is the basket.")
   })
@@ -323,38 +294,37 @@ test "nor is one for a later barrier, or for another screen reader" {
 
 test "a workaround stays beside its barrier when it's no longer among the page's usual three" {
   play(() => {
-    (quill, cy) = (Quill(), joined("cy"))
-    tab = quill.ann.open_tab("/")
+    Town { ann, cy, quill, .. } = town_with_workaround()
+    tab = ann.open_tab("/")
 
     // Those three come from the twenty latest reports.
     (count, workaround) = each((2, "Tab past the box"), (18, ""))
-    for _ in 0..count { _ = quill.file(cy, "- - - awkward", workaround) }
-    id = quill.file(cy, "- - - impossible")
-    expect quill.workarounds_in(tab) == [bos_workaround]
+    for _ in 0..count { _ = filed(cy, quill, :nvda, "- - - awkward", workaround) }
+    id = filed(cy, quill, :nvda, "- - - impossible")
+    expect workarounds_in(tab, quill) == [bos_workaround]
     expect words_under_steps(tab).count(it => it == "Ring 555 0100") == 1
 
-    correct_to(cy, id, rated_with(:nvda, "- - - awkward", workaround))
-    _ = quill.file(cy, "- - - impossible")
-    expect quill.workarounds_in(tab) == [bos_workaround]
+    correct_to(cy, id, rated(:nvda, "- - - awkward", workaround))
+    _ = filed(cy, quill, :nvda, "- - - impossible")
+    expect workarounds_in(tab, quill) == [bos_workaround]
     expect words_under_steps(tab).count(it => it == "Ring 555 0100") == 1
   })
 }
 
 test "a workaround stays beside its barrier, however many reports agree or give an invisible one" {
   play(() => {
-    (quill, cy) = (Quill(), joined("cy"))
-    follow(quill.ann, quill.id)
-    for _ in 0..45 { _ = quill.file(cy, "- - - impossible") }
-    _ = quill.file(cy, "- - - impossible", "\u{200b}")
-    tab = quill.ann.open_tab("/following")
+    Town { ann, bo, cy, quill, bos_report } = town_with_workaround()
+    for _ in 0..45 { _ = filed(cy, quill, :nvda, "- - - impossible") }
+    _ = filed(cy, quill, :nvda, "- - - impossible", "\u{200b}")
+    tab = ann.open_tab("/following")
     expect tab.texts(css(".workaround")) == [bos_workaround]
-    expect quill.workarounds_in(tab) == [bos_workaround]
+    expect workarounds_in(tab, quill) == [bos_workaround]
     expect tab.texts(css(".step .workaround"))
       == ["Earlier workaround, from someone called Bo on March 1, 2027: Ring 555 0100"]
 
-    untrue = Seen.of(shown(quill.bo, quill.bos_report))
+    untrue = Seen.of(shown(bo, bos_report))
     signed_in("admin").send(Server.takedowns.take_down(untrue, "Untrue."))
-    for address in ["/", "/stores/{quill.id}", "/following", "/stores/{quill.id}/reports"] {
+    for address in ["/", "/stores/{quill}", "/following", "/stores/{quill}/reports"] {
       tab.visit(address)
       expect tab.has_text(css("main"), "Quill Books") and tab.count(css(".workaround")) == 0
     }
@@ -367,20 +337,20 @@ fn words_under_steps(tab: BrowserTab) -> List<Text> {
 
 test "a barrier's workaround is quoted as a fourth, for as long as the step is impossible" {
   play(() => {
-    (quill, cy) = (Quill(), joined("cy"))
-    for workaround in ["A", "B", "C"] { _ = quill.file(cy, "- - - awkward", workaround) }
-    _ = quill.file(cy, "- - - impossible")
-    tab = quill.ann.open_tab("/")
-    expect quill.workarounds_in(tab) == [bos_workaround]
+    Town { ann, cy, quill, .. } = town_with_workaround()
+    for workaround in ["A", "B", "C"] { _ = filed(cy, quill, :nvda, "- - - awkward", workaround) }
+    _ = filed(cy, quill, :nvda, "- - - impossible")
+    tab = ann.open_tab("/")
+    expect workarounds_in(tab, quill) == [bos_workaround]
     expect words_under_steps(tab) == ["C", "B", "A", "Ring 555 0100"]
 
     // It needn't be the first barrier.
-    _ = quill.file(cy, "impossible - - -")
-    expect quill.workarounds_in(tab) == []
+    _ = filed(cy, quill, :nvda, "impossible - - -")
+    expect workarounds_in(tab, quill) == []
     expect words_under_steps(tab) == ["C", "B", "A", "Ring 555 0100"]
 
-    _ = quill.file(cy, "easy - - easy")
-    expect quill.workarounds_in(tab) == []
+    _ = filed(cy, quill, :nvda, "easy - - easy")
+    expect workarounds_in(tab, quill) == []
     expect tab.is_visible("With NVDA, you can probably finish alone.")
     expect words_under_steps(tab) == ["C", "B", "A"]
   })
@@ -413,14 +383,9 @@ test "the workarounds are those that reading every report would find" (runs: [Ru
     for _ in 0..[1, 1, 2, 3, 17, 19, 25][Int(run.length) % 7] {
       id = db.reports.size().zero_pad(4)
       payment = Finding { verdict: run.verdict, workaround }
-      db.reports.insert(id, Report {
-        author_id: "bo",
-        store_id: "quill",
-        filed_at: Moment.epoch(),
-        software: if run.is_same_software { :nvda } else { :jaws },
-        findings: PerStep { search: none, product: none, basket: none, payment },
-      })
-
+      findings = Findings { search: none, product: none, basket: none, payment }
+      software = if run.is_same_software { Software.nvda } else { :jaws }
+      db.reports.insert(id, report_row(findings, software: software))
       if run.is_same_software {
         newest_first.insert(0, Said { id, verdict: run.verdict, has_workaround })
       }

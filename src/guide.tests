@@ -1,9 +1,10 @@
 import test_tabs { BrowserTab, css, open_tab }
 import server/scenarios { TestClient, wait }
 import ../share/catalog { Listing }
-import ./helpers { filed, joined, listed_store, rated, shopper, signed_in, take_off_list }
+import ./helpers {
+  filed, joined, listed_store, rated, report_row, shopper, signed_in, take_off_list,
+}
 import ./main { play }
-import ./state { Report }
 
 with scenarios, test_tabs
 
@@ -243,13 +244,7 @@ test "a search finds a store however its name is punctuated, and by a pasted add
 
 fn add_report(edit db: State, day: Int, verdicts: Str) {
   (filed_at, findings) = (Moment.epoch() + 24h * day, rated(:nvda, verdicts).findings())
-  db.reports.insert(day.zero_pad(4), Report {
-    author_id: "ann",
-    store_id: "quill",
-    filed_at,
-    software: :nvda,
-    findings,
-  })
+  db.reports.insert(day.zero_pad(4), report_row(findings, filed_at: filed_at))
 }
 
 fn is_dated_on(db: State, day: Int) -> Bool {

@@ -9,9 +9,9 @@ import server/scenarios {
   Checkpoint, Reply, TestClient, anonymous, as_user, becomes_true, checkpoint, last_as_reply,
 }
 import ../share/catalog { Listing }
-import ../share/findings { Answer, Answers, Remark }
+import ../share/findings { Answer, Answers, Findings, Remark }
 import ../share/joining { anyone_may_join }
-import ../share/journey { Step, Verdict, per_step }
+import ../share/journey { Verdict, per_step }
 import ../share/software { Software }
 import ../share/store_answer { StoreAnswer }
 import ./account
@@ -23,6 +23,7 @@ import ./profile
 import ./reports { ShownReport }
 import ./reset
 import ./roles { Role }
+import ./state { Report }
 import ./stores
 import ./suggestions
 
@@ -137,17 +138,37 @@ pub fn suggested(shopper: TestClient, name: Str) -> Text {
 // ## Reports
 
 // Reads a verdict for each step, as in "easy awkward - -", where a dash is a step that wasn't
-// tried.
-pub fn rated(software: Software, verdicts: Str) -> Answers {
-  words = verdicts.words().list()
-  Answers {
-    software,
-    steps: per_step(step => Answer { verdict: Verdict.from_name(words[Int(step)]) }),
-  }
+// tried. The workaround goes with the last step that's rated.
+pub fn rated(software: Software, verdicts: Str, workaround: Remark = "") -> Answers {
+  chosen = verdicts.words().list().map(word => Verdict.from_name(word))
+  last = chosen.find_last_where(it => it is not none)
+  steps = per_step(step => Answer {
+    verdict: chosen[Int(step)],
+    workaround: if Int(step) == last { workaround } else { "" },
+  })
+
+  Answers { software, steps }
 }
 
-pub fn filed(author: TestClient, store_id: Str, software: Software, verdicts: Str) -> Text {
-  author.send(Server.reports.file(store_id, rated(software, verdicts)))
+pub fn filed(
+  author: TestClient,
+  store_id: Str,
+  software: Software,
+  verdicts: Str,
+  workaround: Remark = "",
+) -> Text {
+  author.send(Server.reports.file(store_id, rated(software, verdicts, workaround)))
+}
+
+// For a test that puts a report straight into the table, with no server.
+pub fn report_row(
+  findings: Findings,
+  software: Software = :nvda,
+  author_id: Str = "ann",
+  store_id: Str = "quill",
+  filed_at: Moment = Moment.epoch(),
+) -> Report {
+  Report { author_id, store_id, filed_at, software, findings }
 }
 
 pub fn shown(author: TestClient, id: Str) -> ShownReport {
@@ -159,18 +180,6 @@ pub fn correct_to(author: TestClient, id: Str, answers: Answers) {
   _ = author.send(
     Server.reports.correct(id, Edit.of(Answers(report.software, report.findings), answers))
   )
-}
-
-// Like `rated`, with a workaround for the last step that's rated.
-pub fn rated_with(software: Software, verdicts: Str, workaround: Remark) -> Answers {
-  plain = rated(software, verdicts)
-  last = Step.all.last_where(step => plain.steps.at(step).verdict is not none)
-  steps = per_step(step => Answer {
-    verdict: plain.steps.at(step).verdict,
-    workaround: if step == last { workaround } else { "" },
-  })
-
-  Answers { software, steps }
 }
 
 pub fn choice(step: Str, verdict: Str) -> Text { css("#step-{step} .{verdict} input") }

@@ -37,9 +37,8 @@ test "a store's reports are listed newest first, with buttons on one's own alone
 test "a listed report has what its author wrote, and a link to its store" {
   play(() => {
     (ann, quill) = (shopper("ann", :nvda), listed_store("Quill"))
-    var answers = rated(:nvda, "- - awkward -")
+    var answers = rated(:nvda, "- - awkward -", "Press B.")
     answers.steps.basket.note = "It's silent."
-    answers.steps.basket.workaround = "Press B."
     _ = ann.send(Server.reports.file(quill, answers))
 
     tab = ann.open_tab("/reports")
@@ -132,9 +131,7 @@ test "an edit takes a report to the top of the moderators' list, and of no other
       (signed_in("admin"), joined("ann"), joined("bo"), listed_store("Quill"))
     anns = filed(ann, quill, :nvda, "- - - easy")
     bos = List.filled_by(25, _ => filed(bo, quill, :nvda, "- - - impossible"))
-    var answers = rated(:nvda, "- - - easy")
-    answers.steps.payment.workaround = "Phone me with your card number."
-    correct_to(ann, anns, answers)
+    correct_to(ann, anns, rated(:nvda, "- - - easy", "Phone me with your card number."))
     expect moderated_ids(admin) == [anns] + bos.reversed()
     expect admin.open_tab("/manage/reports").has_text(css(".report:first-child"), "Phone me")
 

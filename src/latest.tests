@@ -1,5 +1,5 @@
 import ../share/findings { Finding, rates_a_step }
-import ./state { Report }
+import ./helpers { report_row }
 
 data Visit { is_same_store: Bool, is_same_software: Bool, is_deleted: Bool, found: Verdicts }
 
@@ -9,14 +9,11 @@ test "the verdicts are those that reading each report in turn would leave" (visi
     findings = per_step(step => visit.found.at(step).map(verdict => Finding { verdict }))
     if not rates_a_step(findings) { continue }
     id = number.zero_pad(6)
-    db.reports.insert(id, Report {
-      author_id: "ann",
-      store_id: if visit.is_same_store { "quill" } else { "fern" },
-      software: if visit.is_same_software { :voiceover_mac } else { :voiceover_iphone },
-      filed_at: Moment.epoch(),  // They all tie, so only their order can decide.
-      findings,
-    })
+    store_id = if visit.is_same_store { "quill" } else { "fern" }
+    software = if visit.is_same_software { Software.voiceover_mac } else { :voiceover_iphone }
 
+    // Their times all tie, so only their order can decide.
+    db.reports.insert(id, report_row(findings, software: software, store_id: store_id))
     if visit.is_deleted {
       db.reports.remove(id)
     } else if visit.is_same_store and visit.is_same_software {

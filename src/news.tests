@@ -3,18 +3,17 @@ import test_tabs { BrowserTab, css }
 import server/scenarios { kill, start, wait }
 import ../share/findings { Remark }
 import ../share/software { Software }
-import ./advice { Quill, bos_workaround }
 import ./follows
 import ./helpers {
   correct_to, delete_by_page, filed, follow, invited, joined, listed_store, news_of, rate, rated,
-  rated_with, shown, signed_in, take_off_list,
+  shown, signed_in, take_off_list,
 }
 import ./main { play }
 import ./profile
 import ./reports
 import ./stores
 import ./takedowns
-import ./town { Town, passable_by_ann }
+import ./town { Town, bos_workaround, passable_by_ann, town_with_workaround }
 
 with scenarios, test_tabs
 
@@ -281,19 +280,18 @@ test "follows with news come first, and then they go by store and screen reader"
 
 test "Following gives all of the workaround for today's barrier, and a new one is no news" {
   play(() => {
-    quill = Quill()
-    follow(quill.ann, quill.id)
-    follow(quill.ann, quill.id, :jaws)
-    tab = quill.ann.open_tab("/following")
+    Town { ann, bo, cy, quill, bos_report } = town_with_workaround()
+    follow(ann, quill, :jaws)
+    tab = ann.open_tab("/following")
     expect tab.texts(css(".workaround")) == [bos_workaround]
 
-    reworded = rated_with(:nvda, "easy easy easy impossible", "Ring 555 0199")
-    correct_to(quill.bo, quill.bos_report, reworded)
+    reworded = rated(:nvda, "easy easy easy impossible", "Ring 555 0199")
+    correct_to(bo, bos_report, reworded)
     tab.reload()
-    expect tab.has_text(css(".workaround"), "Ring 555 0199") and news_of(quill.ann) == []
+    expect tab.has_text(css(".workaround"), "Ring 555 0199") and news_of(ann) == []
 
     longest = Remark.of("{"é".repeat(992)}555 0142") else panic("that's 1,000 characters")
-    _ = quill.file(joined("cy"), "- - impossible -", longest)
+    _ = filed(cy, quill, :nvda, "- - impossible -", longest)
     tab.reload()
     expect cards(tab)[..5] == [
       "News: Quill Books with NVDA",
@@ -303,7 +301,7 @@ test "Following gives all of the workaround for today's barrier, and a new one i
       "Quill Books with JAWS",
     ]
 
-    take_off_list(signed_in("admin"), quill.id)
+    take_off_list(signed_in("admin"), quill)
     tab.reload()
     expect tab.count(css(".workaround")) == 0
 

@@ -7,12 +7,11 @@ import server/scenarios {
 import ../share/catalog { Listing }
 import ./follows
 import ./helpers {
-  correct_to, delete_by_page, filed, follow, id_of, invited, listed_store, news_of, rated,
-  rated_with, shown, sign_in_by_form, signed_in, take_off_list,
+  correct_to, delete_by_page, filed, follow, id_of, invited, listed_store, news_of, rated, shown,
+  sign_in_by_form, signed_in, take_off_list,
 }
 import ./main { play }
 import ./people
-import ./reports
 import ./stores
 import ./takedowns
 import ./town { Town, passable_by_ann }
@@ -43,9 +42,7 @@ test "one email gives all of my news within the hour, but never within 24 hours 
     expect tab.has_text(css("main"), "Email is on.") and tab.is_focused("Turn news by email off")
 
     since = checkpoint()
-    var answers = rated(:nvda, "- - - easy")
-    answers.steps.payment.workaround = "Ring 555 0100"
-    id = cy.send(Server.reports.file(quill, answers))
+    id = filed(cy, quill, :nvda, "- - - easy", "Ring 555 0100")
     wait(59m)
     [first] = since.outgoing_calls("MAIL") else panic("just one email should have gone")
     expect first.header("subject") == "News of what you follow"
@@ -144,9 +141,9 @@ test "what my own deletion changes is emailed to me within the hour" {
 test "an email names the barrier without its workaround, and a reworded one sends no other" {
   play(() => {
     (Town { cy, quill, .. }, since) = (town_with_email(), checkpoint())
-    id = cy.send(Server.reports.file(quill, rated_with(:nvda, "- - impossible -", "Use Buy now")))
+    id = filed(cy, quill, :nvda, "- - impossible -", "Use Buy now")
     wait(1h)
-    correct_to(cy, id, rated_with(:nvda, "- - impossible -", "Use the chat"))
+    correct_to(cy, id, rated(:nvda, "- - impossible -", "Use the chat"))
     wait(26h)
     expect emails_to("ann", since) == [
       """

@@ -5,8 +5,8 @@ import server/scenarios { Reply, TestClient, anonymous, checkpoint, wait }
 import server/two_worlds
 import ./guide
 import ./helpers {
-  filed, follow, invited, joined, joined_as, listed_store, listing_for, mailed_code, rated,
-  rated_with, shown, signed_in, suggested,
+  filed, follow, invited, joined, joined_as, listed_store, listing_for, mailed_code, rated, shown,
+  signed_in, suggested,
 }
 import ./main { play }
 import ./people
@@ -140,7 +140,7 @@ test "nor who gave a barrier's workaround" {
   set_time_limit(5m)
   two_worlds.run(play, worlds => {
     (ann, bo, outsiders) = (joined("ann"), joined("bo"), [anonymous()])
-    answers = rated_with(:jaws, "impossible - - -", "Ring 555 0100")
+    answers = rated(:jaws, "impossible - - -", "Ring 555 0100")
     filing = Server.reports.file(listed_store("Fern"), answers)
     _ = worlds.secretly_either(
       owner: ann,

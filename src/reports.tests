@@ -90,8 +90,7 @@ test "a shopper can file fifty reports in any 24 hours, and no more" with scenar
 }
 
 test "text is trimmed, and is dropped from a step that wasn't tried" {
-  var answers = rated(:nvda, "awkward - - -")
-  answers.steps.search.workaround = " Press B.\n"
+  var answers = rated(:nvda, "awkward - - -", " Press B.\n")
   answers.steps.basket.note = "Never mind."
   findings = answers.findings()
   expect findings.search == Finding { verdict: :awkward, workaround: "Press B." }

@@ -1,21 +1,14 @@
 // These tests break each rule in `State.rules` on purpose. The mutations never do, so nothing else
 // would notice if a rule were weakened or removed. The same works for a rule that you add.
-import ../share/findings { Finding }
 import ./following { Follow }
+import ./helpers { rated, report_row }
 
 fn sample_store(name: Str) -> Store {
   Store { listing: Listing { name, website: "{name}.example", category: :books } }
 }
 
 fn report_by(author_id: Str, store_id: Str = "quill") -> Report {
-  findings = Findings {
-    search: Finding { verdict: :easy },
-    product: none,
-    basket: none,
-    payment: none,
-  }
-
-  Report { author_id, store_id, filed_at: Moment.epoch(), software: :nvda, findings }
+  report_row(rated(:nvda, "easy - - -").findings(), author_id: author_id, store_id: store_id)
 }
 
 // Returns whether the rules let `user_id` make this edit, starting from a State in which Ann has
