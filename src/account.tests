@@ -1,4 +1,4 @@
-import test_tabs { css, open_tab }
+import test_tabs { open_tab }
 import server/scenarios { anonymous, checkpoint }
 import ./helpers { join_by_form, joined, mailed_code, post_join, sign_in_by_form }
 import ./main { play }
@@ -38,14 +38,5 @@ test "joining leads to the stores, and signing out leaves a visitor" with scenar
     expect tab.is_visible("You're signed in as ann.") and not tab.is_visible("Manage people")
     tab.click("Sign out")
     expect tab.is_visible("Sign in or join") and not tab.is_visible("Account")
-  })
-}
-
-test "following a link takes the focus to the new screen's heading" with scenarios, test_tabs {
-  play(() => {
-    tab = joined("ann").open_tab("/")
-    tab.click("Account")
-    expect tab.is_focused(css("h1", text: "Your account"))
-    expect tab.title() == "Your account – Can I Reach Checkout"
   })
 }

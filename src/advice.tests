@@ -1,12 +1,12 @@
-// Reads back a store's screen, and the workaround that's given beside a first barrier.
+// Reads back what a store's page quotes, and the workaround that's given beside a first barrier.
 import calls { Seen }
-import test_tabs { BrowserTab, css, open_tab, role }
+import test_tabs { BrowserTab, css, open_tab }
 import server/scenarios { anonymous, checkpoint, wait }
 import ../share/findings { Findings }
 import ./guide
 import ./helpers {
   correct_to, filed, joined, joined_as, listed_store, mailed_code, rated, report_row, shopper,
-  shown, signed_in, suggested, take_off_list,
+  shown, signed_in, suggested,
 }
 import ./main { play }
 import ./people
@@ -46,48 +46,6 @@ test "each step shows its latest report, and earlier workarounds with the same s
 
     // A store that was told where its visitor came from would learn that they're blind.
     expect tab.attribute("Shop at quill.example", "rel")?.contains("noreferrer") == true
-  })
-}
-
-test "the comparison names each step and screen reader, and leads to that one's page" {
-  play(() => {
-    (ann, quill) = (shopper("ann", :nvda), listed_store("Quill"))
-    _ = filed(ann, quill, :orca, "easy awkward impossible -")
-
-    tab = ann.open_tab("/stores/{quill}")
-    expect tab.texts(css("h2")) == ["Step by step with NVDA", "With other screen readers"]
-    expect tab.texts(css("thead th"))
-      == ["Screen reader", "Search", "Product page", "Basket", "Payment"]
-    expect tab.texts(css("tbody td")) == ["Orca", "Easy", "Awkward", "Impossible", "No report"]
-    expect tab.is_visible("Read 1 report in full")
-
-    // The focus goes back to the top, or nothing would say that the page had changed.
-    tab.click("Orca")
-    expect tab.texts(css("h2")) == ["Step by step with Orca", "With other screen readers"]
-    expect tab.is_focused(css("h1"))
-      and tab.is_visible("With Orca, the first barrier is the basket.")
-    expect open_tab("/stores/{quill}", browser: "visitor").texts(css("h2"))
-      == ["Choose your screen reader"]
-  })
-}
-
-test "the comparison and the moderators' table keep their headings on a phone" {
-  play(() => {
-    (ann, quill) = (shopper("ann", :nvda), listed_store("Quill"))
-    _ = filed(joined("bo"), quill, :voiceover_iphone, "easy awkward impossible easy")
-    width = each(320, 390, 767, 1_280)
-    for tab in [open_tab("/stores/{quill}"), ann.open_tab("/stores/{quill}")] {
-      tab.resize(width, 800)
-      expect tab.texts(role(:columnheader))
-        == ["Screen reader", "Search", "Product page", "Basket", "Payment"]
-      expect tab.texts(role(:cell))
-        == ["VoiceOver on iPhone", "Easy", "Awkward", "Impossible", "Easy"]
-    }
-
-    office = signed_in("admin").open_tab("/manage")
-    office.resize(width, 800)
-    expect office.texts(role(:columnheader)) == ["Store", "Address", "Sells", "Status", "Actions"]
-    expect office.texts(role(:cell))[1] == "quill.example"
   })
 }
 
@@ -185,18 +143,6 @@ test "an edited report is quoted with the day of its filing and of its last edit
       "Reported by a shopper on March 11, 2027.",
       "Earlier workaround, from a shopper on March 3, 2027, and edited on March 10, 2027: Press P.",
     ]
-  })
-}
-
-test "a store that's off the list says so, and isn't linked to" {
-  play(() => {
-    quill = listed_store("Quill")
-    take_off_list(signed_in("admin"), quill)
-    tab = open_tab("/stores/{quill}")
-    expect tab.has_text(css(".alert"), "off the list")
-      and not tab.is_visible("Shop at quill.example")
-    tab.visit("/stores/nowhere")
-    expect tab.is_visible("There's no such store.")
   })
 }
 

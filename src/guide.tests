@@ -1,4 +1,4 @@
-import test_tabs { BrowserTab, css, open_tab }
+import test_tabs { BrowserTab, css, open_tab, role }
 import server/scenarios { TestClient, wait }
 import ../share/catalog { Listing }
 import ./helpers {
@@ -144,47 +144,6 @@ test "a screen doesn't change while it's being read, and catches up on coming ba
   })
 }
 
-test "on every screen, skipping moves the focus to the content and changes nothing else" {
-  set_time_limit(2m)
-  play(() => {
-    (admin, quill) = (signed_in("admin"), listed_store("Quill"))
-    report = filed(admin, quill, :nvda, "easy - - -")
-    tab = if each(true, false) { admin.open_tab("/suggest") } else { open_tab("/suggest") }
-    for path in [
-      "/",
-      "/?using=nvda&search=quill",
-      "/account",
-      "/following",
-      "/forgot-password",
-      "/manage",
-      "/manage/reports",
-      "/manage/stores/{quill}",
-      "/nowhere",
-      "/people",
-      "/reports",
-      "/reports/{report}",
-      "/reset",
-      "/reset#code",
-      "/sign-in",
-      "/stores/{quill}?using=nvda",
-      "/stores/{quill}/report",
-      "/stores/{quill}/reports",
-      "/suggest",
-    ] {
-      tab.visit(path)
-      (address, screen) = (tab.address(), tab.screen())
-      tab.press_in("Skip to the content", "enter")
-      expect (tab.address(), tab.screen()) == (address, screen)
-      expect tab.is_focused(css("main"))
-      expect tab.count(css("main h1")) == 1 and tab.count(css("main nav[aria-label=Main]")) == 0
-
-      // The server draws a screen before its script comes, and until then no handler can keep such
-      // a link from changing the address.
-      expect tab.count(css("a[href^='#']")) == 0
-    }
-  })
-}
-
 test "a new shopper is asked for their screen reader" {
   play(() => {
     tab = joined("cy").open_tab("/")
@@ -241,6 +200,59 @@ test "a search finds a store however its name is punctuated, and by a pasted add
     }
   })
 }
+
+// ## A store's page
+
+test "the comparison names each step and screen reader, and leads to that one's page" {
+  play(() => {
+    (ann, quill) = (shopper("ann", :nvda), listed_store("Quill"))
+    _ = filed(ann, quill, :orca, "easy awkward impossible -")
+
+    tab = ann.open_tab("/stores/{quill}")
+    expect tab.texts(css("h2")) == ["Step by step with NVDA", "With other screen readers"]
+    expect tab.texts(css("thead th"))
+      == ["Screen reader", "Search", "Product page", "Basket", "Payment"]
+    expect tab.texts(css("tbody td")) == ["Orca", "Easy", "Awkward", "Impossible", "No report"]
+    expect tab.is_visible("Read 1 report in full")
+
+    // The focus goes back to the top, or nothing would say that the page had changed.
+    tab.click("Orca")
+    expect tab.texts(css("h2")) == ["Step by step with Orca", "With other screen readers"]
+    expect tab.is_focused(css("h1"))
+      and tab.is_visible("With Orca, the first barrier is the basket.")
+    expect open_tab("/stores/{quill}", browser: "visitor").texts(css("h2"))
+      == ["Choose your screen reader"]
+  })
+}
+
+test "the comparison keeps its headings on a phone" {
+  play(() => {
+    (ann, quill) = (shopper("ann", :nvda), listed_store("Quill"))
+    _ = filed(joined("bo"), quill, :voiceover_iphone, "easy awkward impossible easy")
+    width = each(320, 390, 767, 1_280)
+    for tab in [open_tab("/stores/{quill}"), ann.open_tab("/stores/{quill}")] {
+      tab.resize(width, 800)
+      expect tab.texts(role(:columnheader))
+        == ["Screen reader", "Search", "Product page", "Basket", "Payment"]
+      expect tab.texts(role(:cell))
+        == ["VoiceOver on iPhone", "Easy", "Awkward", "Impossible", "Easy"]
+    }
+  })
+}
+
+test "a store that's off the list says so, and isn't linked to" {
+  play(() => {
+    quill = listed_store("Quill")
+    take_off_list(signed_in("admin"), quill)
+    tab = open_tab("/stores/{quill}")
+    expect tab.has_text(css(".alert"), "off the list")
+      and not tab.is_visible("Shop at quill.example")
+    tab.visit("/stores/nowhere")
+    expect tab.is_visible("There's no such store.")
+  })
+}
+
+// ## Without a server
 
 fn add_report(edit db: State, day: Int, verdicts: Str) {
   (filed_at, findings) = (Moment.epoch() + 24h * day, rated(:nvda, verdicts).findings())

@@ -1,4 +1,4 @@
-import test_tabs { css }
+import test_tabs { css, role }
 import server/scenarios { anonymous }
 import ./helpers { invited, joined, listed_store, listing_for, signed_in, take_off_list }
 import ./main { play }
@@ -101,6 +101,16 @@ test "a moderator adds a store, edits it, takes it off and puts it back" with sc
     expect tab.is_visible("Quill is back on the list.") and tab.is_visible("On the list")
     tab.click(css("tbody a", text: "Quill"))
     expect tab.texts(css("h1")) == ["Quill"]
+  })
+}
+
+test "the moderators' table keeps its headings on a phone" with scenarios, test_tabs {
+  play(() => {
+    _ = listed_store("Quill")
+    office = signed_in("admin").open_tab("/manage")
+    office.resize(each(320, 390, 767, 1_280), 800)
+    expect office.texts(role(:columnheader)) == ["Store", "Address", "Sells", "Status", "Actions"]
+    expect office.texts(role(:cell))[1] == "quill.example"
   })
 }
 
