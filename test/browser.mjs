@@ -123,7 +123,7 @@ export function fileReport(store_id, software, verdicts, remarks = {}) {
 // ## The window
 
 // A desktop's scroll bar takes 15 pixels of the width, and a phone's takes none.
-export function resize(width, device = "desktop") {
+export function resize(width, device) {
   const screen = { width, height: 800, deviceScaleFactor: 1, mobile: device === "phone" }
   return send("Emulation.setDeviceMetricsOverride", screen)
 }

@@ -3,10 +3,12 @@
 // steps, and for the longest name. A scene can't, since its browser has no layout.
 import assert from "node:assert/strict"
 import {
-  admin, call, fileReport, finish, join, press, resize, run, send, signIn, until, visit,
+  admin, call, fileReport, finish, join, press, run, signIn, until, visit,
 } from "./browser.mjs"
+import { accessibilityTree, atEachWidth, textsIn, within } from "./screen.mjs"
 
-const widths = [320, 344, 360, 375, 390, 412, 430, 480, 540, 768, 1280]
+const common = [320, 344, 360, 375, 390, 412, 430, 480, 540, 768, 1280]
+const widths = { phone: common, desktop: common }
 
 // ## What is drawn, and what is heard
 
@@ -31,33 +33,7 @@ function drawn(selector) {
 }
 
 // The text that a screen reader is given in the content, in order.
-async function heard() {
-  const { nodes } = await send("Accessibility.getFullAXTree")
-  const byId = new Map(nodes.map(node => [node.nodeId, node]))
-  const texts = node => !node.ignored && node.role.value === "StaticText"
-    ? [node.name.value]
-    : node.childIds.flatMap(id => byId.has(id) ? texts(byId.get(id)) : [])
-  return texts(nodes.find(node => node.role?.value === "main"))
-}
-
-// This goes on after a failure, so that one run shows them all.
-async function atEachWidth(what, check) {
-  for (const device of ["phone", "desktop"]) {
-    for (const width of widths) {
-      await resize(width, device)
-      try {
-        assert(await run(() => {
-          const { scrollWidth, clientWidth } = document.documentElement
-          return scrollWidth <= clientWidth
-        }), "it scrolls sideways")
-        await check(width)
-      } catch (error) {
-        console.error(`${what}, at ${width} on a ${device}: ${error.message}`)
-        process.exitCode = 1
-      }
-    }
-  }
-}
+const heard = async () => textsIn(within(await accessibilityTree(), "main")[0])
 
 const spelled = ({ lines }) => lines.map(line => line.text).join(" / ")
 
@@ -93,7 +69,7 @@ for (const name of names) {
   const page = `/stores/${ids[name]}?using=nvda`
   await visit(page)
   await press("Read 1 report in full", ".report")
-  await atEachWidth(`${name}: its reports`, () => expectButtons([`Back to ${name}`]))
+  await atEachWidth(`${name}: its reports`, widths, () => expectButtons([`Back to ${name}`]))
   await press(`Back to ${name}`, ".answer")
   await until(() => run(page => location.pathname + location.search === page, page))
   assert.equal((await heard())[0], name)
@@ -104,7 +80,7 @@ for (const name of names) {
 
 for (const path of ["/", `/stores/${ids["Quill Books"]}`, `/stores/${ids.Boots}`]) {
   await visit(`${path}?using=nvda`)
-  await atEachWidth(`The picture at ${path}`, async width => {
+  await atEachWidth(`The picture at ${path}`, widths, async width => {
     const verdicts = await run(drawn, ".stop-verdict")
     assert.equal(verdicts.length, path === "/" ? 24 : 4)
     for (const verdict of verdicts) {
@@ -135,7 +111,7 @@ for (const [path, selector, texts] of [
   )],
 ]) {
   await visit(`${path}?using=nvda`)
-  await atEachWidth(`The longest name at ${path}`, async width => {
+  await atEachWidth(`The longest name at ${path}`, widths, async width => {
     const found = await run(drawn, selector)
     assert.deepEqual(found.map(it => it.text), texts)
     for (const { text, box, lines } of found) {
@@ -161,7 +137,7 @@ await call("people/set_role", { id, role: "moderator" })
 for (const [person, buttons] of [[bo, ["Sign out"]], [mo, ["Manage people", "Sign out"]]]) {
   await signIn(person)
   await visit("/account")
-  await atEachWidth(`${person.name}'s account`, async () => {
+  await atEachWidth(`${person.name}'s account`, widths, async () => {
     await expectButtons(buttons)
     const texts = await heard(), top = texts.slice(0, texts.indexOf("Your screen reader"))
     assert.deepEqual(top, ["Your account", `You're signed in as ${person.name}.`, ...buttons])
@@ -170,6 +146,7 @@ for (const [person, buttons] of [[bo, ["Sign out"]], [mo, ["Manage people", "Sig
 
 // tables.mjs checks the headings of the table here.
 await visit("/manage")
-await atEachWidth("Manage", () => expectButtons(["Read the latest reports", "Manage people"]))
+await atEachWidth("Manage", widths, () =>
+  expectButtons(["Read the latest reports", "Manage people"]))
 
 await finish()

@@ -1,5 +1,5 @@
-// Runs in the page, and says what can't be read there: a word that's split, text that's cut short
-// or runs into other text, and whatever scrolls sideways. With a dialog open, it looks only at that.
+// Runs in the page, and says what can't be read there: a word that's split, and text that's cut
+// short or runs into other text. With a dialog open, it looks only at that.
 export function unreadable() {
   const root = [...document.querySelectorAll("dialog[open]")].at(-1) ?? document.body
   const page = document.documentElement, found = new Set()
@@ -85,11 +85,6 @@ export function unreadable() {
   for (const label of all("td").map(cell => getComputedStyle(cell, "::before"))) {
     const text = label.content.match(/^"(.*?)"/)?.[1] ?? ""
     measure(label.whiteSpace === "nowrap" ? [text] : text.split(" "), label)
-  }
-
-  const mayScroll = box => box === page || /auto|scroll/.test(style(box).overflowX)
-  for (const box of [page, root, ...root.querySelectorAll(":not(textarea)")].filter(mayScroll)) {
-    if (box.scrollWidth > box.clientWidth) found.add(`a <${box.localName}> scrolls sideways`)
   }
 
   return [...found]

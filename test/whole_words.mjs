@@ -3,12 +3,10 @@
 // be read, from a small phone's width to a desktop's. WIDTHS=320-440 tries each pixel of that range.
 import assert from "node:assert/strict"
 import {
-  admin, call, fileReport, finish, join, press, resize, run, send, shows, signIn, visit,
+  admin, call, fileReport, finish, join, press, run, send, shows, signIn, visit,
 } from "./browser.mjs"
+import { atEachWidth, range } from "./screen.mjs"
 import { unreadable } from "./unreadable.mjs"
-
-const range = (from, to, step = 1) =>
-  Array.from({ length: (to - from) / step + 1 }, (_, i) => from + step * i)
 
 // A layout is tightest just where it changes, and tighter still beside a desktop's scroll bar.
 const chosen = process.env.WIDTHS?.split("-").map(Number)
@@ -17,23 +15,9 @@ const widths = chosen ? { phone: range(...chosen), desktop: range(...chosen) } :
   desktop: [320, 360, 384, 400, 480, 640, 768, 769, 800, 960, 1120],
 }
 
-// Each fault is printed once, with the widths that have it.
 async function check(screen) {
   await run(() => document.getAnimations().forEach(it => it.cancel()))
-  const seenAt = new Map()
-  for (const device of ["phone", "desktop"]) {
-    for (const width of widths[device]) {
-      await resize(width, device)
-      for (const fault of await run(unreadable)) {
-        seenAt.set(fault, [...seenAt.get(fault) ?? [], width])
-      }
-    }
-  }
-
-  for (const [fault, at] of seenAt) {
-    console.error(`${screen}: ${fault}, between ${Math.min(...at)} and ${Math.max(...at)} pixels`)
-    process.exitCode = 1
-  }
+  await atEachWidth(screen, widths, () => run(unreadable))
 }
 
 async function open(...paths) {
