@@ -50,7 +50,7 @@ Stores and people, in src/state.stet:
 - Nobody else can change the screen reader that I've recorded (11).
 - Only a moderator can change who is saved as an invitation's sender, and they can't name anyone but themselves. That a sender's invitations end when they're disabled or demoted (13) is only tested.
 
-Following, in share/store_answer.stet and src/following.stet, follows.stet and news.stet:
+Following, in share/store_answer.stet and src/saved_follows.stet, follows.stet and news.stet:
 - Following lists each of my follows once, with the verdicts that the store's page has for that screen reader, and the answer that goes with them (18). That the list is never refused is only tested.
 - A follow has news exactly when its answer differs from the one that's saved as what I was last told, and the news gives that old answer (16). If an unconfirmed email is saved as having given another, a difference from either is news.
 - A new follow is accepted exactly when its store is listed and I have fewer than 100. Following again leaves a follow as it was, and stopping removes it.

@@ -9,8 +9,8 @@ import server/store { InMemory, Indexes, Table }
 import ../share/catalog { Listing }
 import ../share/software { Software }
 import ./account
-import ./following { Following }
 import ./roles { Role }
+import ./saved_follows { Following }
 import ./state { Report, State, Store, database }
 
 // ## People

@@ -1,14 +1,13 @@
-// Following a store, reading its news, and stopping again.
+// The page's calls for following a store, reading its news, and stopping again.
 import calls
 import server/backend { After, Now, User }
-import server/private_rows { Private }
 import ../share/software { Software }
 import ../share/store_answer { StoreAnswer }
 import ./access
 import ./account_mail
 import ./advice { Workaround }
-import ./following { Follow, Following, Told }
 import ./news { FollowEntry }
+import ./saved_follows { Follow, Following, Told }
 import ./state { State }
 
 // The screen readers that the reader follows this store with. Returns none to a visitor.
@@ -82,7 +81,7 @@ export mutation begin(
   }
 
   own.begin(follow, shown)
-  db.following.put(user.id, Private(user.id, own))
+  own.save(edit db, user.id)
 }
 
 // This takes no `Seen`. If there's a newer answer than the one that was shown, that's news.
@@ -101,7 +100,7 @@ export mutation got_it(
 
   var own = access.own_following(db, user)
   own.tell(Follow { store_id, software }, shown)
-  db.following.put(user.id, Private(user.id, own))
+  own.save(edit db, user.id)
 }
 
 export mutation stop(user: User, edit db: State, store_id: Text, software: Software) {
@@ -111,7 +110,7 @@ export mutation stop(user: User, edit db: State, store_id: Text, software: Softw
 
   var own = access.own_following(db, user)
   _ = own.follows.swap_remove(Follow { store_id, software })
-  db.following.put(user.id, Private(user.id, own))
+  own.save(edit db, user.id)
 }
 
 export query wants_email(user: User, db: State) -> Bool {
@@ -129,6 +128,6 @@ data EmailChoice { is_on: Bool }
 EmailChoice is backend.Change {
   fn save(self, user: User, edit db: State, edit _tx: backend.Tx) {
     own = Following { ..access.own_following(db, user), wants_email: @is_on }
-    db.following.put(user.id, Private(user.id, own))
+    own.save(edit db, user.id)
   }
 }

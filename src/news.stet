@@ -2,12 +2,11 @@
 // and a change to a store costs the same however many follow it.
 import extra/text_order
 import server/backend { User }
-import server/private_rows { Private }
 import ../share/store_answer { StoreAnswer }
 import ./access
-import ./following { Follow, Following, Told }
 import ./guide { Forecast }
 import ./latest
+import ./saved_follows { Follow, Following, Told }
 import ./state { State }
 
 pub fn answer_for(db: State, follow: Follow) -> StoreAnswer {
@@ -20,39 +19,30 @@ pub fn count(db: State, own: Following) -> Int {
   own.follows.count((follow, told) => told.news(answer_for(db, follow)) is not none)
 }
 
-// Whether the author has been told the answer for `shown`, if it differs between the two.
-pub spec fn is_author_told(db: State, before: State, author: User, shown: Follow) -> Bool {
-  access.own_following(db, author).follows.get(shown)
-    == access.own_following(before, author).follows.get(shown).map(told => {
+// Whether the author has been told the answer for `shown`, if it differs between the two states,
+// and their other follows are as they were.
+pub spec fn is_author_told_only(db: State, before: State, author: User, shown: Follow) -> Bool {
+  (own, earlier) = (access.own_following(db, author), access.own_following(before, author))
+  own.differs_only_at(earlier, shown)
+    and own.follows.get(shown) == earlier.follows.get(shown).map(told => {
       answer = answer_for(db, shown)
       if answer != answer_for(before, shown) { Told { answer } } else { told }
     })
-}
-
-// Whether the author's follows are as they were, but for the one whose page the form goes to.
-pub spec fn tells_only(db: State, before: State, author: User, shown: Follow) -> Bool {
-  access.own_following(db, author).differs_only_at(access.own_following(before, author), shown)
 }
 
 // Call this when a shopper has filed or edited a report, with the page that the form goes to. If
 // the report left that page's answer alone, any news of it is still news.
 pub fn tell_author(edit db: State, before: State, author: User, shown: Follow) {
   claim if identical((old db).following, before.following) {
-    is_author_told(db, before, author, shown) and tells_only(db, before, author, shown)
+    is_author_told_only(db, before, author, shown)
   }
 
   var own = access.own_following(db, author)
   answer = answer_for(db, shown)
   if not own.follows.has(shown) or answer == answer_for(before, shown) { return }
   own.tell(shown, answer)
-  save_own(edit db, author, own)
+  own.save(edit db, author.id)
   prove answer_for(db, shown) == answer
-}
-
-fn save_own(edit db: State, user: User, own: Following) {
-  claim identical(access.own_following(db, user), own)
-
-  db.following.put(user.id, Private(user.id, own))
 }
 
 pub data FollowEntry {

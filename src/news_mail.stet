@@ -6,7 +6,6 @@ import server/backend { Tx }
 import server/jobs
 import server/mail
 import server/members { Members }
-import server/private_rows { Private }
 import server/rules
 import server/saved_state { Operator }
 import server/store
@@ -14,9 +13,9 @@ import ../share/sentences
 import ./access
 import ./account_mail
 import ./advice
-import ./following { Follow, Following }
 import ./mail_settings { Mailer }
 import ./news { FollowEntry }
+import ./saved_follows { Follow, Following }
 import ./state { State, database }
 
 pub fn add_jobs(edit router: backend.Router) {
@@ -232,7 +231,7 @@ fn edit_following(
   tx.act_for(operator, user_id)
   var own = access.following_to_email(operator, db, user_id)
   change(edit own)
-  db.following.put(user_id, Private(user_id, own))
+  own.save(edit db, user_id)
 }
 
 // ## The words

@@ -5,9 +5,9 @@ import ../share/findings { Answers, Findings, rates_a_step }
 import ../share/journey { Step }
 import ../share/software { Software }
 import ./access
-import ./following { Follow }
 import ./latest
 import ./news
+import ./saved_follows { Follow }
 import ./state { Report, State, max_daily_reports, recent_reports }
 
 // A report as it's shown. A deletion passes this back, and is refused if any of it has changed.
@@ -70,8 +70,7 @@ export mutation file(
 
   // The author is only counted as told of the answer on the page that the form goes to next.
   spec shown = Follow { store_id, software: answers.software }
-  claim if succeeds { news.is_author_told(db, old db, user, shown) }
-  claim if succeeds { news.tells_only(db, old db, user, shown) }
+  claim if succeeds { news.is_author_told_only(db, old db, user, shown) }
 
   _ = access.store_to_report_on(db, store_id)
   if recent_reports(db, user.id, tx.now).size >= max_daily_reports {
@@ -111,7 +110,7 @@ export mutation correct(
   // If it has moved to another screen reader, what that does to the old one's answer is news.
   claim if succeeds and (old db).reports.row(id) is some(report) {
     shown = Follow { store_id: report.store_id, software: result.software }
-    news.is_author_told(db, old db, user, shown) and news.tells_only(db, old db, user, shown)
+    news.is_author_told_only(db, old db, user, shown)
   }
 
   // A step only passes to another report if the edit adds this one to it, or takes this one off it.

@@ -9,8 +9,8 @@ import ../share/findings { Findings, rates_a_step }
 import ../share/journey { Step }
 import ../share/software { Software }
 import ../share/spellings { name_key, website_key }
-import ./following { Following }
 import ./roles { Role }
+import ./saved_follows { Following }
 
 // A form shows the message that follows each `where`.
 pub type UserName = Text

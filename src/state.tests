@@ -1,7 +1,7 @@
 // These tests break each rule in `State.rules` on purpose. The mutations never do, so nothing else
 // would notice if a rule were weakened or removed. The same works for a rule that you add.
-import ./following { Follow }
 import ./helpers { rated, report_row }
+import ./saved_follows { Follow }
 
 fn sample_store(name: Str) -> Store {
   Store { listing: Listing { name, website: "{name}.example", category: :books } }

@@ -1,7 +1,12 @@
-// What one shopper follows, and what they were last told of each.
+// The row that's saved for each shopper: what they follow, and what they were last told of each.
+// access.stet opens it, and only `Following.save` writes it back.
 import calls
+import server/backend { User }
+import server/private_rows { Private }
 import ../share/software { Software }
 import ../share/store_answer { StoreAnswer }
+import ./access
+import ./state { State }
 
 pub const max_follows = 100
 
@@ -27,6 +32,16 @@ pub data Following {
   follows: Map<Follow, Told> = Map(),
   wants_email: Bool = false,
   last_emailed_at: Moment? = none,  // An email that may have gone counts.
+}
+
+// This files the row under its owner, as `State.invariants` requires.
+pub fn Following.save(take self, edit db: State, user_id: Str) {
+  // Its owner then reads back just this, which the proof of `news.tell_author` needs to be told.
+  claim every user: User {
+    if user.id == user_id { identical(access.own_following(db, user), old self) }
+  }
+
+  db.following.put(user_id, Private(user_id, self))
 }
 
 // Whether every follow but this one is as it was.
