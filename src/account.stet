@@ -4,7 +4,7 @@ import server/backend { Password, Session, User }
 import ../share/joining { anyone_may_join }
 import ../share/software { Software }
 import ./access
-import ./account_mail
+import ./mail_settings
 import ./state { database, State }
 
 pub type UserName = state.UserName
@@ -43,7 +43,7 @@ export mutation join(
   safe to repeat
 
   if not anyone_may_join { fail calls.forbidden("You need an invitation to join.") }
-  account_mail.check_can_send()
+  mail_settings.check_can_send()
   backend.sign_up_with_code(edit session, email, password, code, database, (draft, user) => {
     draft.state.names.insert(user.id, name)
   })

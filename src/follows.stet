@@ -4,8 +4,8 @@ import server/backend { After, Now, User }
 import ../share/software { Software }
 import ../share/store_answer { StoreAnswer }
 import ./access
-import ./account_mail
 import ./advice { Workaround }
+import ./mail_settings
 import ./news { FollowEntry }
 import ./saved_follows { Follow, Following, Told }
 import ./state { State }
@@ -119,7 +119,7 @@ export query wants_email(user: User, db: State) -> Bool {
 
 // Checking the mail settings needs a port, which a transaction can't use.
 export mutation set_email(_: User, is_on: Bool) -> After<EmailChoice, ()> {
-  if is_on { account_mail.check_can_send() }
+  if is_on { mail_settings.check_can_send() }
   After(EmailChoice { is_on })
 }
 

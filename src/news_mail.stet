@@ -11,7 +11,6 @@ import server/saved_state { Operator }
 import server/store
 import ../share/sentences
 import ./access
-import ./account_mail
 import ./advice
 import ./mail_settings { Mailer }
 import ./news { FollowEntry }
@@ -109,7 +108,7 @@ Emails is jobs.Queue { name = "news-emails" }
 
 // `account_mail.send_links` logs what's wrong with the settings.
 fn send_emails(operator: Operator) {
-  (mailer, site_url) = account_mail.read_settings() catch _ { return }
+  (mailer, site_url) = mail_settings.load() catch _ { return }
   Emails {}.run(
     database,
     :one_peer,
@@ -128,12 +127,7 @@ fn send(operator: Operator, mailer: Mailer, site_url: Href, user_id: Text) -> Li
 
   address = smtp.Address.parse_international(database.members().get(user_id)?.name else "")
     else fail error.other("a follower's email address isn't valid")
-  message = smtp.Mail {
-    sender: smtp.Mailbox { name: "", address: mailer.sender },
-    to: [smtp.Mailbox { name: "", address }],
-    subject: "News of what you follow",
-    text: text_of(site_url, entries),
-  }
+  message = mailer.message_to(address, "News of what you follow", text_of(site_url, entries))
 
   // A relay can be slow, so this looks again just before the email is complete.
   var marks: Marks? = none

@@ -11,7 +11,7 @@ import server/password_reset
 import ./access
 import ./account
 import ./account { UserName }
-import ./account_mail
+import ./mail_settings
 import ./roles
 import ./roles { Role }
 import ./state { database, max_waiting_invitations, State }
@@ -56,7 +56,7 @@ export query list(staff: Staff) -> List<Person> {
 // Checking the mail settings needs a port, which a transaction can't use. So this returns `After`,
 // and Invitation's `save` is the transaction.
 export mutation invite(_: Staff, name: UserName, email: Text, role: Role) -> After<Invitation, ()> {
-  account_mail.check_can_send()
+  mail_settings.check_can_send()
   After(Invitation { name, email, role })
 }
 
