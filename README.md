@@ -13,7 +13,7 @@ Disabling or demoting someone ends the invitations that they were the last to se
 
 **My own filing or edit counts as telling me its answer as soon as it's saved.** So if I close the tab, leave the form or lose the connection before the store's page comes, I haven't heard the answer that my report made, and I get no news or email of it. That page and Following still give it.
 
-Start reading at share/journey.stet and src/latest.stet, which decide the verdicts. src/advice.stet picks the workarounds, and share/store_search.stet searches the store list. src/news.stet works out a follower's news, and src/news_mail.stet looks every ten minutes for any to email. src/state.stet has the data and its rules, src/access.stet says who may see what, and site/src/ is the page.
+Start reading at share/journey.stet and src/latest.stet, which decide the verdicts. src/advice.stet picks the workarounds, and share/store_search.stet searches the store list. src/news.stet works out a follower's news, and src/news_mail_rounds.stet looks every ten minutes for any to email. src/state.stet has the data and its rules, src/access.stet says who may see what, and site/src/ is the page.
 
 ## What's proved
 The proofs are about what the app works out, saves and sends to the page. **Putting that into sentences and onto the screen is only tested.** The proofs trust Stet to store the data and to say who is calling, and they say nothing of a call that panics. The numbers are those of NOTES.md's rules.
@@ -58,7 +58,7 @@ Following, in share/store_answer.stet and src/saved_follows.stet, follows.stet a
 - Filing or editing my own report counts as telling me that store's answer for the screen reader that the saved report names, if it changed that, and no other answer. Deleting one tells me nothing (16). That the form then goes to that screen reader's page is only tested.
 - Nothing that someone else does alters my saved follows (17), so their reports, take-downs and changes to the list do no work on them (21). The job that emails me counts as me.
 
-Email, in src/news_mail.stet. **Just these steps are proved. Whether an email goes, when, to which address and in what words is only tested.**
+Email, in src/news_mail.stet and news_mail_ledger.stet. **Just these steps are proved. Whether an email goes, when, to which address and in what words is only tested.**
 - No news is picked for me while I'm disabled, my saved choice of email is off, or it's under 24 hours since the saved time of my last (19). Saving that choice is only tested.
 - Otherwise all of my news is picked, as it then stands. One kind is only tested: an answer that has changed back since an unconfirmed email.
 - The last check before an email goes saves its time, and the step that follows a plain failure puts the earlier time back. Running those two at the right moments is only tested. That "Got it" and the other buttons leave that time alone isn't proved, and isn't fully tested.

@@ -220,3 +220,7 @@ pub fn news_of(client: TestClient) -> List<(StoreAnswer, StoreAnswer)> {
   expect client.send(Server.follows.news_count()) == found.size
   found
 }
+
+pub fn emails_to(name: Str, since: Checkpoint) -> List<Text> {
+  since.outgoing_calls("MAIL {name}@example.com").map(it => it.body.lines().join("\n"))
+}

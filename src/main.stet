@@ -17,6 +17,8 @@ import ./access
 import ./account
 import ./history
 import ./news_mail
+import ./news_mail_ledger
+import ./news_mail_rounds
 import ./people
 import ./privacy  // so that its claims are proved
 import ./routes
@@ -32,10 +34,12 @@ claim never uses private_rows.read_as except [
 
 // Someone's follows are only read without them in order to email them.
 claim never uses access.following_to_email except [
-  news_mail.look_at_batch,
-  news_mail.owed,
-  news_mail.edit_following,
+  news_mail_rounds.look_at_batch,
+  news_mail_ledger.owed,
+  news_mail_ledger.edit_following,
 ]
+
+claim never uses news_mail_ledger.owed except [news_mail.send, news_mail_ledger.mark_unconfirmed]
 
 // A bare name only goes to its owner, or beside its email address in the moderators' list.
 claim never uses account.name_of except [account.introduce, account.my_name, people.list]

@@ -7,8 +7,8 @@ import server/scenarios {
 import ../share/catalog { Listing }
 import ./follows
 import ./helpers {
-  correct_to, delete_by_page, filed, follow, id_of, invited, listed_store, news_of, rated, shown,
-  sign_in_by_form, signed_in, take_off_list,
+  correct_to, delete_by_page, emails_to, filed, follow, id_of, invited, listed_store, news_of,
+  rated, shown, sign_in_by_form, signed_in, take_off_list,
 }
 import ./main { play }
 import ./people
@@ -23,10 +23,6 @@ fn town_with_email() -> Town {
   town = Town()
   town.ann.send(Server.follows.set_email(true))
   town
-}
-
-fn emails_to(name: Str, since: Checkpoint) -> List<Text> {
-  since.outgoing_calls("MAIL {name}@example.com").map(it => it.body.lines().join("\n"))
 }
 
 test "one email gives all of my news within the hour, but never within 24 hours of the last" {
@@ -230,23 +226,6 @@ test "a site that can't send email says so, and still lets me turn it off" {
     ann.send(Server.follows.set_email(false))
     expect ann.send(Server.follows.set_email(true)) fails e
       and e.message == "This site can't send email yet."
-  })
-}
-
-test "a round reaches the shoppers in every batch" {
-  set_time_limit(3m)
-  play(() => {
-    (Town { cy, quill, .. }, names) = (Town(), List.filled_by(batch_size + 1, i => "fan-{i}"))
-    for name in names {
-      fan = invited(name).0
-      follow(fan, quill)
-      fan.send(Server.follows.set_email(true))
-    }
-
-    since = checkpoint()
-    _ = filed(cy, quill, :nvda, "- - - easy")
-    wait(1h)
-    expect names.all(name => emails_to(name, since).size == 1)
   })
 }
 

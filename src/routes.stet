@@ -7,6 +7,7 @@ import ./follows
 import ./guide
 import ./history
 import ./news_mail
+import ./news_mail_rounds
 import ./people
 import ./profile
 import ./reports
@@ -39,6 +40,7 @@ pub fn add(edit router: backend.Router) {
   backend.add_sign_out(edit router, database)
   router.background(() => account_mail.send_codes(database))
   router.background(() => account_mail.send_links(database))
+  news_mail_rounds.add_jobs(edit router)
   news_mail.add_jobs(edit router)
 }
 
