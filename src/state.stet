@@ -138,6 +138,7 @@ pub type State {
 pub State is store.Tables
 
 // Anyone can join, so these keep one account from filling the server or swamping the moderators.
+// In no other table can a shopper have more than one row of their own making.
 pub const max_daily_reports = 50
 pub const max_waiting_suggestions = 10
 
@@ -184,173 +185,34 @@ pub State is saved_state.Stored {
   staff_role = Role.moderator.rank()  // The lowest rank for an export that takes `Staff`.
 
   // This runs after every change, whichever mutation, job or sign-up made it. If a rule is broken,
-  // nothing is saved. To add a rule, copy one of these, and test it in state.tests.
+  // nothing is saved. state.tests breaks each on purpose.
   fn rules(before: State, after: State, edit tx: saved_state.Tx) {
-    // A new table won't compile until it's listed here. Give it a rule, or write `name: _`.
+    // A new table won't compile until it's listed here. Give it a function of rules too.
     State {
-      names,
-      profiles,
-      stores,
-      inviters,
-      reports,
-      takedowns,
-      suggestions,
-      replies,
-      following,
+      names: _,
+      profiles: _,
+      stores: _,
+      inviters: _,
+      reports: _,
+      takedowns: _,
+      suggestions: _,
+      replies: _,
+      following: _,
     } = after
 
-    only_own_name = names.all_changes(before.names, (member_id, _, _) => member_id == tx.user_id)
-    tx.guard_rule(
-      "only a moderator can set someone else's name",
-      only_own_name or tx.role >= Role.moderator.rank(),
-    )
+    name_rules(before, after, edit tx)
+    profile_rules(before, after, edit tx)
+    store_rules(before, after, edit tx)
+    inviter_rules(before, after, edit tx)
+    report_rules(before, after, edit tx)
+    takedown_rules(before, after, edit tx)
+    suggestion_rules(before, after, edit tx)
+    reply_rules(before, after, edit tx)
+    following_rules(before, after, edit tx)
 
-    only_own_profile = profiles.all_changes(before.profiles, (id, _, _) => id == tx.user_id)
-    kept_only_own_profile =
-      tx.keeps_rule("only a shopper can record their own screen reader", only_own_profile)
-    proved require kept_only_own_profile
-
-    is_moderator = tx.role >= Role.moderator.rank()
-    only_moderators = stores.all_changes(before.stores, (_, _, _) => is_moderator)
-    kept_only_moderators =
-      tx.keeps_rule("only a moderator can change the store list", only_moderators)
-    proved require kept_only_moderators
-
-    none_deleted = stores.all_changes(before.stores, (_, _, saved) => saved is not none)
-    kept_none_deleted = tx.keeps_rule("a store is never deleted", none_deleted)
-    proved require kept_none_deleted
-
-    names_differ = stores.all_new_values(
-      before.stores,
-      saved => name_key(saved.listing.name),
-      key => stores.count_by(it => it.name, key) == 1,
-    )
-
-    tx.guard_rule("a store can't take another's name", names_differ)
-
-    invited_honestly = inviters.all_changes(before.inviters, (_, _, sender_id) => {
-      is_moderator and (sender_id is none or sender_id == tx.user_id)
-    })
-
-    kept_invited_honestly = tx.keeps_rule(
-      "only a moderator sends or ends an invitation, and sends it in their own name",
-      invited_honestly,
-    )
-    proved require kept_invited_honestly
-
-    few_invitations = inviters.all_new_values(
-      before.inviters,
-      sender_id => copy sender_id,
-      sender_id => inviters.count_by(it => it.sender, sender_id) <= max_waiting_invitations,
-    )
-
-    tx.guard_rule("one person can only have so many invitations waiting", few_invitations)
-
-    filed_honestly = reports.all_changes(before.reports, (_, old_report, new_report) => {
-      (none, some(report)) = (old_report, new_report) else return true
-      report.author_id == tx.user_id
-        and report.filed_at == tx.now
-        and stores.get(report.store_id)?.is_listed == true
-    })
-
-    kept_filed_honestly = tx.keeps_rule(
-      "a report is filed in one's own name, dated now, on a listed store",
-      filed_honestly,
-    )
-    proved require kept_filed_honestly
-
-    // The greatest id decides a step, so a report with a made-up one could stay on top or never
-    // count. A proof doesn't know the order of new ids, so this is only checked as it runs.
-    filed_last = reports.all_changes(before.reports, (id, old_report, _) => {
-      old_report is not none or before.reports.all().after(id).limit(1).keys().is_empty()
-    })
-
-    tx.guard_rule("a new report comes after all the others", filed_last)
-
-    only_author_edits = reports.all_changes(before.reports, (_, old_report, new_report) => {
-      (some(was), some(now)) = (old_report, new_report) else return true
-      was.author_id == tx.user_id
-        and (now.author_id, now.store_id, now.filed_at)
-          == (was.author_id, was.store_id, was.filed_at)
-    })
-
-    kept_only_author_edits = tx.keeps_rule(
-      "only its author edits a report, and it keeps its author, store and date",
-      only_author_edits,
-    )
-    proved require kept_only_author_edits
-
-    edits_show = reports.all_changes(before.reports, (_, old_report, new_report) => {
-      (some(was), some(now)) = (old_report, new_report) else return true
-      now == was or now.corrected_at == tx.now
-    })
-
-    kept_edits_show = tx.keeps_rule("an edited report says when it was edited", edits_show)
-    proved require kept_edits_show
-
-    moderators_see_writes = reports.all_changes(before.reports, (_, _, new_report) => {
-      report = new_report else return true
-      before.reports
-        .all_by(it => it.write_order)
-        .after(report.write_order())
-        .limit(1)
-        .keys()
-        .is_empty()
-    })
-
-    tx.guard_rule("a new or edited report comes first for the moderators", moderators_see_writes)
-
-    removed_fairly = reports.all_changes(before.reports, (id, old_report, new_report) => {
-      (some(report), none) = (old_report, new_report) else return true
-      report.author_id == tx.user_id or (is_moderator and takedowns.has((report.author_id, id)))
-    })
-
-    kept_removed_fairly =
-      tx.keeps_rule("only its author removes a report, or a moderator who says why", removed_fairly)
-    proved require kept_removed_fairly
-
-    notices_are_real = takedowns.all_changes(before.takedowns, (key, _, takedown) => {
-      if takedown is none { key.0 == tx.user_id } else { is_moderator }
-    })
-
-    kept_notices_are_real = tx.keeps_rule(
-      "only a moderator leaves a notice, and only its reader dismisses it",
-      notices_are_real,
-    )
-    proved require kept_notices_are_real
-
-    suggested_honestly = suggestions.all_changes(before.suggestions, (key, was, suggestion) => {
-      if suggestion is none { replies.has(key) } else { was is none and key.0 == tx.user_id }
-    })
-
-    kept_suggested_honestly = tx.keeps_rule(
-      "a suggestion is made in one's own name, and waits unchanged for its reply",
-      suggested_honestly,
-    )
-    proved require kept_suggested_honestly
-
-    moderators_reply = replies.all_changes(before.replies, (_, _, _) => is_moderator)
-    kept_moderators_reply = tx.keeps_rule("only a moderator answers a suggestion", moderators_reply)
-    proved require kept_moderators_reply
-
-    // So a change to a store or a report does no work for its other followers, either.
-    only_own_follows = following.all_changes(before.following, (id, _, _) => id == tx.user_id)
-    kept_only_own_follows =
-      tx.keeps_rule("only a shopper can change what they follow", only_own_follows)
-    proved require kept_only_own_follows
-
-    // These are the only tables in which a shopper can have more than one row of their own making.
-    few_reports = reports.all_new_values(
-      before.reports,
-      report => report.author_id,
-      author_id => recent_reports(after, author_id, tx.now).size <= max_daily_reports,
-    )
-
-    few_suggestions = suggestions.all_changes(before.suggestions, (key, _, suggestion) => {
-      suggestion is none or suggestions.all().under(key.0).count() <= max_waiting_suggestions
-    })
-
-    tx.guard_rule("one account can only add so much", few_reports and few_suggestions)
+    // The `proved require` lines in those functions only go on to each mutation and job to prove
+    // if this function has such a line too (`stet doc SPEC.18.2`).
+    proved require true
   }
 
   // These are true of every row, so a start tests the saved ones too.
@@ -382,3 +244,181 @@ pub State is saved_state.Stored {
 
 // A row that has been removed is none, and passes.
 fn is_owner<T>(user_id: Str, row: Private<T>?) -> Bool { row is none or row?.owner == user_id }
+
+// ## Each table's rules
+
+fn name_rules(before: State, after: State, edit tx: saved_state.Tx) {
+  is_moderator = is_by_moderator(tx)
+  only_own_name =
+    after.names.all_changes(before.names, (member_id, _, _) => member_id == tx.user_id)
+  tx.guard_rule("only a moderator can set someone else's name", only_own_name or is_moderator)
+}
+
+fn profile_rules(before: State, after: State, edit tx: saved_state.Tx) {
+  only_own_profile = after.profiles.all_changes(before.profiles, (id, _, _) => id == tx.user_id)
+  kept_only_own_profile =
+    tx.keeps_rule("only a shopper can record their own screen reader", only_own_profile)
+  proved require kept_only_own_profile
+}
+
+fn store_rules(before: State, after: State, edit tx: saved_state.Tx) {
+  is_moderator = is_by_moderator(tx)
+  only_moderators = after.stores.all_changes(before.stores, (_, _, _) => is_moderator)
+  kept_only_moderators =
+    tx.keeps_rule("only a moderator can change the store list", only_moderators)
+  proved require kept_only_moderators
+
+  none_deleted = after.stores.all_changes(before.stores, (_, _, saved) => saved is not none)
+  kept_none_deleted = tx.keeps_rule("a store is never deleted", none_deleted)
+  proved require kept_none_deleted
+
+  names_differ = after.stores.all_new_values(
+    before.stores,
+    saved => name_key(saved.listing.name),
+    key => after.stores.count_by(it => it.name, key) == 1,
+  )
+
+  tx.guard_rule("a store can't take another's name", names_differ)
+}
+
+fn inviter_rules(before: State, after: State, edit tx: saved_state.Tx) {
+  is_moderator = is_by_moderator(tx)
+  invited_honestly = after.inviters.all_changes(before.inviters, (_, _, sender_id) => {
+    is_moderator and (sender_id is none or sender_id == tx.user_id)
+  })
+
+  kept_invited_honestly = tx.keeps_rule(
+    "only a moderator sends or ends an invitation, and sends it in their own name",
+    invited_honestly,
+  )
+  proved require kept_invited_honestly
+
+  few_invitations = after.inviters.all_new_values(
+    before.inviters,
+    sender_id => copy sender_id,
+    sender_id => after.inviters.count_by(it => it.sender, sender_id) <= max_waiting_invitations,
+  )
+
+  tx.guard_rule("one person can only have so many invitations waiting", few_invitations)
+}
+
+fn report_rules(before: State, after: State, edit tx: saved_state.Tx) {
+  is_moderator = is_by_moderator(tx)
+  filed_honestly = after.reports.all_changes(before.reports, (_, old_report, new_report) => {
+    (none, some(report)) = (old_report, new_report) else return true
+    report.author_id == tx.user_id
+      and report.filed_at == tx.now
+      and after.stores.get(report.store_id)?.is_listed == true
+  })
+
+  kept_filed_honestly = tx.keeps_rule(
+    "a report is filed in one's own name, dated now, on a listed store",
+    filed_honestly,
+  )
+  proved require kept_filed_honestly
+
+  // The greatest id decides a step, so a report with a made-up one could stay on top or never
+  // count. A proof doesn't know the order of new ids, so this is only checked as it runs.
+  filed_last = after.reports.all_changes(before.reports, (id, old_report, _) => {
+    old_report is not none or before.reports.all().after(id).limit(1).keys().is_empty()
+  })
+
+  tx.guard_rule("a new report comes after all the others", filed_last)
+
+  only_author_edits = after.reports.all_changes(before.reports, (_, old_report, new_report) => {
+    (some(was), some(now)) = (old_report, new_report) else return true
+    was.author_id == tx.user_id
+      and (now.author_id, now.store_id, now.filed_at) == (was.author_id, was.store_id, was.filed_at)
+  })
+
+  kept_only_author_edits = tx.keeps_rule(
+    "only its author edits a report, and it keeps its author, store and date",
+    only_author_edits,
+  )
+  proved require kept_only_author_edits
+
+  edits_show = after.reports.all_changes(before.reports, (_, old_report, new_report) => {
+    (some(was), some(now)) = (old_report, new_report) else return true
+    now == was or now.corrected_at == tx.now
+  })
+
+  kept_edits_show = tx.keeps_rule("an edited report says when it was edited", edits_show)
+  proved require kept_edits_show
+
+  moderators_see_writes = after.reports.all_changes(before.reports, (_, _, new_report) => {
+    report = new_report else return true
+    before.reports
+      .all_by(it => it.write_order)
+      .after(report.write_order())
+      .limit(1)
+      .keys()
+      .is_empty()
+  })
+
+  tx.guard_rule("a new or edited report comes first for the moderators", moderators_see_writes)
+
+  removed_fairly = after.reports.all_changes(before.reports, (id, old_report, new_report) => {
+    (some(report), none) = (old_report, new_report) else return true
+    report.author_id == tx.user_id or (is_moderator and after.takedowns.has((report.author_id, id)))
+  })
+
+  kept_removed_fairly =
+    tx.keeps_rule("only its author removes a report, or a moderator who says why", removed_fairly)
+  proved require kept_removed_fairly
+
+  few_reports = after.reports.all_new_values(
+    before.reports,
+    report => report.author_id,
+    author_id => recent_reports(after, author_id, tx.now).size <= max_daily_reports,
+  )
+
+  tx.guard_rule("one account can only add so much", few_reports)
+}
+
+fn takedown_rules(before: State, after: State, edit tx: saved_state.Tx) {
+  is_moderator = is_by_moderator(tx)
+  notices_are_real = after.takedowns.all_changes(before.takedowns, (key, _, takedown) => {
+    if takedown is none { key.0 == tx.user_id } else { is_moderator }
+  })
+
+  kept_notices_are_real = tx.keeps_rule(
+    "only a moderator leaves a notice, and only its reader dismisses it",
+    notices_are_real,
+  )
+  proved require kept_notices_are_real
+}
+
+fn suggestion_rules(before: State, after: State, edit tx: saved_state.Tx) {
+  suggested_honestly = after.suggestions.all_changes(before.suggestions, (key, was, suggestion) => {
+    if suggestion is none { after.replies.has(key) } else { was is none and key.0 == tx.user_id }
+  })
+
+  kept_suggested_honestly = tx.keeps_rule(
+    "a suggestion is made in one's own name, and waits unchanged for its reply",
+    suggested_honestly,
+  )
+  proved require kept_suggested_honestly
+
+  few_suggestions = after.suggestions.all_changes(before.suggestions, (key, _, suggestion) => {
+    suggestion is none or after.suggestions.all().under(key.0).count() <= max_waiting_suggestions
+  })
+
+  tx.guard_rule("one account can only add so much", few_suggestions)
+}
+
+fn reply_rules(before: State, after: State, edit tx: saved_state.Tx) {
+  is_moderator = is_by_moderator(tx)
+  moderators_reply = after.replies.all_changes(before.replies, (_, _, _) => is_moderator)
+  kept_moderators_reply = tx.keeps_rule("only a moderator answers a suggestion", moderators_reply)
+  proved require kept_moderators_reply
+}
+
+fn following_rules(before: State, after: State, edit tx: saved_state.Tx) {
+  // So a change to a store or a report does no work for its other followers, either.
+  only_own_follows = after.following.all_changes(before.following, (id, _, _) => id == tx.user_id)
+  kept_only_own_follows =
+    tx.keeps_rule("only a shopper can change what they follow", only_own_follows)
+  proved require kept_only_own_follows
+}
+
+fn is_by_moderator(tx: saved_state.Tx) -> Bool { tx.role >= Role.moderator.rank() }
