@@ -13,8 +13,9 @@ pub fn Finding.has_workaround(self) -> Bool {
   not unicode.trim_where(@workaround, is_unseen).is_empty()
 }
 
-// A workaround from someone who found the step easy or awkward was for some other trouble.
-pub fn Finding.gets_round_barrier(self) -> Bool { @verdict is :impossible and @has_workaround() }
+// A way round is a workaround for a step that's impossible. One from someone who found the step
+// easy or awkward was for some other trouble.
+pub fn Finding.gives_way_round(self) -> Bool { @verdict is :impossible and @has_workaround() }
 
 // Unicode's list of invisible characters leaves out the controls, the blank braille cell, and the
 // marks round an annotation.

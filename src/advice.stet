@@ -93,26 +93,44 @@ pub fn on_step(db: State, user: User?, store_id: Str, software: Software, step: 
   prove every quoted in newest_first { quoted.is_from(db, store_id, software, step) }
   prove every i in 1..newest_first.size { newest_first[i].report_id < ids[0] }
   deciding = try newest_first.first()
-  var earlier_workarounds = newest_first[1..].filter(it => it.finding.has_workaround())
-  earlier_workarounds.truncate(max_earlier_workarounds)
-
-  // Any that's missing is older than all of those.
-  if deciding.finding.verdict is :impossible
-      and latest.way_round(db, store_id, software, step) is some(id)
-      and id != deciding.report_id {
-    way_round = testimony(db, user, id, step)
-    if not earlier_workarounds.has(way_round) { earlier_workarounds.push(way_round) }
+  is_barrier = deciding.finding.verdict is :impossible
+  way_round = if is_barrier { way_round_on(db, user, store_id, software, step) } else { none }
+  Advice {
+    deciding,
+    previous_verdict: newest_first.get(1)?.finding.verdict,
+    earlier_workarounds: earlier_workarounds(deciding, newest_first[1..], way_round),
   }
+}
 
-  Advice { deciding, previous_verdict: newest_first.get(1)?.finding.verdict, earlier_workarounds }
+// What's quoted after the deciding report: the newest few workarounds, and the way round however
+// old it is.
+fn earlier_workarounds(
+  deciding: Testimony,
+  newest_first: [Testimony],
+  way_round: Testimony?,
+) -> List<Testimony> {
+  var newest = newest_first.filter(it => it.finding.has_workaround())
+  newest.truncate(max_earlier_workarounds)
+  kept = way_round else return newest
+  if kept == deciding or newest.has(kept) { newest } else { newest + [kept] }
+}
+
+fn way_round_on(
+  db: State,
+  user: User?,
+  store_id: Str,
+  software: Software,
+  step: Step,
+) -> Testimony? {
+  testimony(db, user, try latest.way_round(db, store_id, software, step), step)
 }
 
 // The way round a store's first barrier, which is at `step`.
-pub data Workaround { step: Step, quoted: Testimony }
+pub data WayRound { step: Step, quoted: Testimony }
 
-// Whether it's the workaround that goes with this store's first barrier, if it has one.
+// Whether it's the way round this store's first barrier, if it has one.
 pub spec fn is_for_first_barrier(
-  given: Workaround?,
+  given: WayRound?,
   db: State,
   user: User?,
   store_id: Str,
@@ -125,13 +143,13 @@ pub spec fn is_for_first_barrier(
   given?.step == step and given?.quoted == quoted
 }
 
-pub fn for_first_barrier(db: State, user: User?, store_id: Str, software: Software) -> Workaround? {
+pub fn for_first_barrier(db: State, user: User?, store_id: Str, software: Software) -> WayRound? {
   claim succeeds and is_for_first_barrier(result, db, user, store_id, software)
 
   // Nobody is left at a barrier with no way round, while any report gives one.
   claim succeeds
     and if journey.first_barrier(latest.verdicts(db, store_id, software)) is some(barrier) {
-      latest.is_way_round(result?.quoted.report_id, db, store_id, software, barrier)
+      latest.is_latest_way_round(result?.quoted.report_id, db, store_id, software, barrier)
     }
 
   // Nobody is sent to try words that weren't written about this very barrier, or that have since
@@ -147,8 +165,7 @@ pub fn for_first_barrier(db: State, user: User?, store_id: Str, software: Softwa
     and if user is none and result is some(given) { given.quoted.author == "a shopper" }
 
   step = try journey.first_barrier(latest.verdicts(db, store_id, software))
-  id = try latest.way_round(db, store_id, software, step)
-  Workaround { step, quoted: testimony(db, user, id, step) }
+  WayRound { step, quoted: try way_round_on(db, user, store_id, software, step) }
 }
 
 fn testimony(db: State, user: User?, report_id: Str, step: Step) -> Testimony {

@@ -3,6 +3,7 @@ import calls { Seen }
 import test_tabs { BrowserTab, css, open_tab }
 import server/scenarios { anonymous, checkpoint, wait }
 import ../share/findings { Findings }
+import ./follows
 import ./guide
 import ./helpers {
   correct_to, filed, joined, joined_as, listed_store, mailed_code, rated, report_row, shopper,
@@ -179,6 +180,19 @@ test "the store list and the top of a store's page give the first barrier's work
       == ["Workaround for payment, from you on March 1, 2027: Ring 555 0100"]
     expect workarounds_in(open_tab("/", browser: "visitor"), quill)
       == ["Workaround for payment, from a shopper on March 1, 2027: Ring 555 0100"]
+  })
+}
+
+test "each reply sends the way round as `workaround`" {
+  play(() => {
+    Town { ann, quill, .. } = town_with_workaround()
+    for reply in [
+      ann.post_call(Server.guide.overview(none)),
+      ann.post_call(Server.guide.store(quill, none)),
+      ann.post_call(Server.follows.mine()),
+    ] {
+      expect reply.contains(`"workaround":{"step":"payment","quoted":`)
+    }
   })
 }
 

@@ -1,10 +1,11 @@
 // The page's calls for following a store, reading its news, and stopping again.
 import calls
+import json { Json }
 import server/backend { After, Now, User }
 import ../share/software { Software }
 import ../share/store_answer { StoreAnswer }
 import ./access
-import ./advice { Workaround }
+import ./advice { WayRound }
 import ./mail_settings
 import ./news { FollowEntry }
 import ./saved_follows { Follow, Following, Told }
@@ -16,9 +17,10 @@ export query on_store(user: User?, db: State, store_id: Text) -> List<Software>?
   Software.all.filter(software => own.follows.has(Follow { store_id, software }))
 }
 
-// The workaround is kept out of the entry, since an email is made from that and can't be taken
+// The way round is kept out of the entry, since an email is made from that and can't be taken
 // down.
-pub data ShownFollow { entry: FollowEntry, workaround: Workaround? }
+pub data ShownFollow { entry: FollowEntry, way_round: WayRound? }
+ShownFollow is Json { way_round as "workaround" }
 
 export query mine(user: User, db: State, now: Now) -> List<ShownFollow> {
   claim if succeeds {
@@ -29,18 +31,18 @@ export query mine(user: User, db: State, now: Now) -> List<ShownFollow> {
     every shown in result {
       follow = shown.entry.follow
       if shown.entry.answer is :barrier(_) {
-        advice.is_for_first_barrier(shown.workaround, db, user, follow.store_id, follow.software)
+        advice.is_for_first_barrier(shown.way_round, db, user, follow.store_id, follow.software)
       } else {
-        shown.workaround is none
+        shown.way_round is none
       }
     }
   }
 
   news.entries(db, now, access.own_following(db, user))
-    .map(entry => ShownFollow { entry, workaround: workaround_for(db, user, entry) })
+    .map(entry => ShownFollow { entry, way_round: way_round_for(db, user, entry) })
 }
 
-fn workaround_for(db: State, user: User, entry: FollowEntry) -> Workaround? {
+fn way_round_for(db: State, user: User, entry: FollowEntry) -> WayRound? {
   if entry.answer is :off_list { return none }
   advice.for_first_barrier(db, user, entry.follow.store_id, entry.follow.software)
 }

@@ -1,10 +1,11 @@
 // What a reader is told about the stores. Visitors may ask too. `using` is the screen reader to
 // answer for, and without it that's the one which the reader has recorded.
+import json { Json }
 import server/backend { Now, User }
 import ../share/journey { PerStep, Step, Verdicts, per_step }
 import ../share/software { Software }
 import ./access
-import ./advice { Advice, Workaround }
+import ./advice { Advice, WayRound }
 import ./latest
 import ./state { State }
 import ./stores { StoreEntry }
@@ -69,12 +70,14 @@ fn software_for(db: State, user: User?, using: Software?) -> Software? {
   if using is not none { using } else { access.own_software(db, try user) }
 }
 
-fn workaround_for(db: State, user: User?, store_id: Str, software: Software?) -> Workaround? {
+fn way_round_for(db: State, user: User?, store_id: Str, software: Software?) -> WayRound? {
   advice.for_first_barrier(db, user, store_id, try software)
 }
 
 // There are no forecasts until the reader has named a screen reader.
-pub data RatedStore { entry: StoreEntry, forecast: Forecast?, workaround: Workaround? }
+pub data RatedStore { entry: StoreEntry, forecast: Forecast?, way_round: WayRound? }
+RatedStore is Json { way_round as "workaround" }
+
 pub data Overview { software: Software?, stores: List<RatedStore> }
 
 export query overview(user: User?, db: State, now: Now, using: Software?) -> Overview by anyone {
@@ -84,7 +87,7 @@ export query overview(user: User?, db: State, now: Now, using: Software?) -> Ove
   }
 
   claim succeeds and every rated in result.stores {
-    advice.is_for_first_barrier(rated.workaround, db, user, rated.entry.id, result.software)
+    advice.is_for_first_barrier(rated.way_round, db, user, rated.entry.id, result.software)
   }
 
   // It has each listed store once, and no other.
@@ -103,7 +106,7 @@ export query overview(user: User?, db: State, now: Now, using: Software?) -> Ove
   rated = stores.by_name(access.listed_stores(db)).map(entry => RatedStore {
     entry,
     forecast: software.map(chosen => Forecast(db, now, entry.id, chosen)),
-    workaround: workaround_for(db, user, entry.id, software),
+    way_round: way_round_for(db, user, entry.id, software),
   })
 
   Overview { software, stores: rated }
@@ -112,11 +115,13 @@ export query overview(user: User?, db: State, now: Now, using: Software?) -> Ove
 pub data StoreGuide {
   entry: StoreEntry,
   forecast: Forecast?,
-  workaround: Workaround?,
+  way_round: WayRound?,
   advice: PerStep<Advice?>,
   others: List<Forecast>,  // for each other screen reader that has a report
   report_count: Int,
 }
+
+StoreGuide is Json { way_round as "workaround" }
 
 export query store(
   user: User?,
@@ -148,12 +153,12 @@ export query store(
     }
   }
 
-  // Nor a workaround at its top that isn't under the step.
+  // Nor a way round at its top that isn't under the step.
   claim if succeeds {
-    advice.is_for_first_barrier(result.workaround, db, user, id, own)
+    advice.is_for_first_barrier(result.way_round, db, user, id, own)
   }
 
-  claim if succeeds and result.workaround is some(given) {
+  claim if succeeds and result.way_round is some(given) {
     result.advice.at(given.step) is some(said) and said.quotes(given.quoted)
   }
 
@@ -185,7 +190,7 @@ export query store(
   StoreGuide {
     entry,
     forecast: forecasts.first_where(it => it.software == software),
-    workaround: workaround_for(db, user, id, software),
+    way_round: way_round_for(db, user, id, software),
     advice: per_step(step => advice.on_step(db, user, id, try software, step)),
     others: forecasts.filter(it => it.software != software and it.has_verdict()),
     report_count: db.reports.count_by(it => it.store, id),

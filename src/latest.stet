@@ -72,7 +72,13 @@ pub fn verdicts(db: State, store_id: Str, software: Software) -> Verdicts {
 }
 
 // Whether the report `id` rated this step impossible, and gave a workaround.
-pub spec fn gets_round(db: State, id: Text, store_id: Str, software: Software, step: Step) -> Bool {
+pub spec fn gives_way_round(
+  db: State,
+  id: Text,
+  store_id: Str,
+  software: Software,
+  step: Step,
+) -> Bool {
   says(db, id, store_id, software, step) is some(:impossible)
     and db.reports.row(id) is some(report)
     and report.findings.at(step) is some(finding)
@@ -80,27 +86,28 @@ pub spec fn gets_round(db: State, id: Text, store_id: Str, software: Software, s
 }
 
 // Whether `found` is the latest of all such reports, or is none because there aren't any.
-pub spec fn is_way_round(
+pub spec fn is_latest_way_round(
   found: Text?,
   db: State,
   store_id: Str,
   software: Software,
   step: Step,
 ) -> Bool {
-  latest = found else return every id: Text { not gets_round(db, id, store_id, software, step) }
-  gets_round(db, latest, store_id, software, step) and every id: Text {
-    id <= latest or not gets_round(db, id, store_id, software, step)
+  latest = found
+    else return every id: Text { not gives_way_round(db, id, store_id, software, step) }
+  gives_way_round(db, latest, store_id, software, step) and every id: Text {
+    id <= latest or not gives_way_round(db, id, store_id, software, step)
   }
 }
 
-// The id of the latest report that rated a step impossible and gave a workaround, however old.
+// The id of the latest report that gives a way round a step, however old.
 pub fn way_round(db: State, store_id: Str, software: Software, step: Step) -> Text? {
-  claim is_way_round(result, db, store_id, software, step)
+  claim is_latest_way_round(result, db, store_id, software, step)
 
   key = (store_id, software.name, Int(step))
   ids = db.reports.all_with_key(it => it.way_round, key).reversed().limit(1).keys()
   prove every id: Text {
-    if gets_round(db, id, store_id, software, step) { not ids.is_empty() and id <= ids[0] }
+    if gives_way_round(db, id, store_id, software, step) { not ids.is_empty() and id <= ids[0] }
   } by {
     cases step
   }

@@ -6,7 +6,7 @@ import ../share/findings { Answer, Answers }
 import ../share/journey { PerStep, Step, Verdict }
 import ../share/software { Software }
 import ../share/store_answer { StoreAnswer }
-import ./advice { Workaround }
+import ./advice { WayRound }
 import ./follows
 import ./guide { Forecast }
 import ./helpers { correct_to, follow, id_of, invited, joined, listed_store, moderated_ids }
@@ -247,9 +247,9 @@ fn World.check_following(self, person: Person) {
     expect (entry.store_name, entry.answer, entry.was) == (shop.name, answer, was)
     @check_forecast(entry.forecast, shop, reader)
     if answer is :off_list {
-      expect listed[i].workaround is none
+      expect listed[i].way_round is none
     } else {
-      @check_workaround(listed[i].workaround, person, shop, reader)
+      @check_way_round(listed[i].way_round, person, shop, reader)
     }
   }
 }
@@ -261,15 +261,15 @@ fn World.check_forecast(self, told: Forecast?, shop: Shop, reader: Reader?) {
     == [0, 1, 2, 3].map(step => verdict_of(@reports_on(shop, reader, step).first(), step))
 }
 
-fn World.check_workaround(self, given: Workaround?, person: Person?, shop: Shop, reader: Reader?) {
-  wanted = @workaround(shop, reader)
+fn World.check_way_round(self, given: WayRound?, person: Person?, shop: Shop, reader: Reader?) {
+  wanted = @first_way_round(shop, reader)
   expect given.map(it => (Int(it.step), it.quoted.report_id, it.quoted.author))
     == wanted.map(((step, report)) => (step, report.id, name_heard(person, report.author)))
   expect given is none or given?.quoted.finding.workaround == "Press B."
 }
 
 // The first barrier, and the report whose workaround goes beside it.
-fn World.workaround(self, shop: Shop, reader: Reader?) -> (Int, PlainReport)? {
+fn World.first_way_round(self, shop: Shop, reader: Reader?) -> (Int, PlainReport)? {
   step = try [0, 1, 2, 3].first_where(it => {
     verdict_of(@reports_on(shop, reader, it).first(), it) == :impossible
   })
@@ -292,13 +292,13 @@ fn World.check_guide(self, person: Person?, using: Reader?) {
   expect overview.stores.map(it => it.entry.listing.name) == listed.map(it => Text(it.name))
   for i, shop in listed {
     @check_forecast(overview.stores[i].forecast, shop, reader)
-    @check_workaround(overview.stores[i].workaround, person, shop, reader)
+    @check_way_round(overview.stores[i].way_round, person, shop, reader)
   }
 
   for shop in Shop.all {
     page = client.send(Server.guide.store(@store_ids[Int(shop)], using?.software))
     @check_forecast(page.forecast, shop, reader)
-    @check_workaround(page.workaround, person, shop, reader)
+    @check_way_round(page.way_round, person, shop, reader)
     expect page.report_count == @reports.count(it => it.shop == shop)
     for step, advice in in_order(page.advice) {
       newest_first = @reports_on(shop, reader, step)

@@ -148,7 +148,7 @@ test "nor who gave a barrier's workaround" {
       () => ann.post_call(filing),
       () => bo.post_call(filing),
     )
-    expect outsiders[0].send(Server.guide.overview(:jaws)).stores[0].workaround is not none
+    expect outsiders[0].send(Server.guide.overview(:jaws)).stores[0].way_round is not none
     pry(outsiders)
   })
 }

@@ -59,7 +59,7 @@ pub data Report {
 fn Report.write_order(self) -> (Text, Moment) { (@write_id, @corrected_at else @filed_at) }
 
 // `step` is by store, screen reader and step, and has each step that a report rates. `way_round`
-// has just those that it rates impossible and gives a workaround for.
+// has just those that it gives a way round.
 pub data ReportIndexes {
   author: store.Index<Text>,
   store: store.Index<Text>,
@@ -85,7 +85,7 @@ pub ReportIndexes is store.Indexes<Text, Report> {
 fn ReportIndexes.add_step(edit self, report: Report, step: Step) {
   finding = report.findings.at(step) else return
   @step.add((report.store_id, report.software.name, Int(step)))
-  if finding.gets_round_barrier() {
+  if finding.gives_way_round() {
     @way_round.add((report.store_id, report.software.name, Int(step)))
   }
 }

@@ -1,7 +1,7 @@
 // A shopper's follows, with their news first.
 import widgets/toasts
 import ../../share/sentences
-import ../../src/advice { Workaround }
+import ../../src/advice { WayRound }
 import ../../src/follows
 import ../../src/news { FollowEntry }
 import ./forecast { ForecastText }
@@ -23,7 +23,7 @@ view FollowingScreen() at "/following" in Layout {
       </p>
     }
     for shown in @followed key (shown.entry.follow.store_id, shown.entry.follow.software) {
-      <FollowCard entry={shown.entry} workaround={shown.workaround}/>
+      <FollowCard entry={shown.entry} way_round={shown.way_round}/>
     }
   </div>
 }
@@ -44,7 +44,7 @@ view EmailSwitch(is_on: Bool) {
   </div>
 }
 
-view FollowCard(entry: FollowEntry, workaround: Workaround?) {
+view FollowCard(entry: FollowEntry, way_round: WayRound?) {
   live store_id = entry.follow.store_id
   live software = entry.follow.software
   live which = "{entry.store_name} with {@software.label}"
@@ -62,7 +62,7 @@ view FollowCard(entry: FollowEntry, workaround: Workaround?) {
     if entry.answer is :off_list {
       <p><strong>{sentences.off_list}</strong></p>
     } else {
-      <ForecastText forecast={entry.forecast} workaround={workaround}/>
+      <ForecastText forecast={entry.forecast} way_round={way_round}/>
     }
     if entry.was is some(was) { <p>{sentences.earlier_answer(was)}</p> }
     <div class="row">

@@ -2,17 +2,17 @@
 import icons { Icon }
 import ../../share/journey { Step, Verdict, Verdicts }
 import ../../share/sentences
-import ../../src/advice { Workaround }
+import ../../src/advice { WayRound }
 import ../../src/guide { Forecast }
 import ./finding_text { byline }
 
-pub view ForecastText(forecast: Forecast, workaround: Workaround?) {
+pub view ForecastText(forecast: Forecast, way_round: WayRound?) {
   <p class="forecast">
     <strong>{sentences.headline(forecast.software.label, forecast.verdicts)}</strong>
     " {sentences.details(forecast.verdicts)}"
     if forecast.is_dated { " {sentences.dated}" }
   </p>
-  if workaround is some(found) {
+  if way_round is some(found) {
     <p class="workaround typed">
       <strong>"Workaround for {found.step.phrase}, from {byline(found.quoted)}: "</strong>
       {found.quoted.finding.workaround}

@@ -84,7 +84,7 @@ view StoreCard(rated: RatedStore, using: Software?) {
   <div class="card store-card">
     <div>
       <h3><a href={links.store(rated.entry.id, using)}>{listing.name}</a></h3>
-      <ForecastText forecast={expected} workaround={rated.workaround}/>
+      <ForecastText forecast={expected} way_round={rated.way_round}/>
       <p class="muted">"{listing.category.label}, at {listing.website}"</p>
     </div>
     <Track verdicts={expected.verdicts}/>

@@ -24,7 +24,7 @@ view StoreScreen(id: Text, using: Software? = none) at "/stores/{id}" in Layout 
   }
   if @store.forecast is some(expected) {
     <div class="card store-card answer outlook-{journey.outlook(expected.verdicts).name}">
-      <div><ForecastText forecast={expected} workaround={@store.workaround}/></div>
+      <div><ForecastText forecast={expected} way_round={@store.way_round}/></div>
       <Track verdicts={expected.verdicts}/>
     </div>
   }
