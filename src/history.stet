@@ -1,5 +1,6 @@
 // Lists of reports, newest first: those on one store, a shopper's own, and all of them.
 import server/backend { Staff, User }
+import server/store { InMemory, Iter, Order }
 import ./access
 import ./reports { ShownReport }
 import ./state { Report, State, database }
@@ -30,6 +31,16 @@ pub data ReportPage { items: List<ListedReport>, next: Text? }
 
 const page_size = 20
 
+// A page has the newest reports first.
+fn page_of<O: Order<Text, Report, InMemory>, E>(
+  take oldest_first: Iter<Text, Report, InMemory, O>,
+  before: Text?,
+  list: fn(Text, Report) -> ListedReport fails E,
+) -> ReportPage {
+  page = oldest_first.reversed().page(before else "", page_size, (id, saved) => list(id, saved))
+  ReportPage { items: page.items, next: page.next }
+}
+
 export query of_store(
   user: User?,
   db: State,
@@ -44,27 +55,21 @@ export query of_store(
     every item in result.items { item.author_email is none }
   }
 
-  newest_first = db.reports.all_with_key(it => it.store, store_id).reversed()
-  page =
-    newest_first.page(before else "", page_size, (id, saved) => ListedReport(db, user, id, saved))
-  ReportPage { items: page.items, next: page.next }
+  oldest_first = db.reports.all_with_key(it => it.store, store_id)
+  page_of(oldest_first, before, (id, saved) => ListedReport(db, user, id, saved))
 }
 
 export query mine(user: User, db: State, before: Text?) -> ReportPage {
-  newest_first = db.reports.all_with_key(it => it.author, user.id).reversed()
-  page =
-    newest_first.page(before else "", page_size, (id, saved) => ListedReport(db, user, id, saved))
-  ReportPage { items: page.items, next: page.next }
+  oldest_first = db.reports.all_with_key(it => it.author, user.id)
+  page_of(oldest_first, before, (id, saved) => ListedReport(db, user, id, saved))
 }
 
 // This goes by when each was last filed or edited, so that no edit escapes the moderators.
 export query everyones(staff: Staff, before: Text?) -> ReportPage {
   db = database.state()  // A query that takes `db` can't read the accounts.
-  newest_first = db.reports.all_by(it => it.write_order).reversed()
-  page = newest_first.page(before else "", page_size, (id, saved) => ListedReport {
+  oldest_first = db.reports.all_by(it => it.write_order)
+  page_of(oldest_first, before, (id, saved) => ListedReport {
     ..ListedReport(db, User.of_staff(staff), id, saved),
     author_email: access.email_of(staff, saved.author_id),
   })
-
-  ReportPage { items: page.items, next: page.next }
 }

@@ -4,6 +4,7 @@ import editing { Draft }
 import router
 import widgets/toasts
 import ../../share/findings { Answers }
+import ../../share/software { Software }
 import ../../src/reports
 import ./finding_text { day }
 import ./layout { Heading, Layout }
@@ -27,13 +28,9 @@ view NewReportScreen(id: Text) at "/stores/{id}/report" in Layout {
     edits={edit @draft}
     key={id}
     on.submit={
-      drop_hidden_overflow(edit @draft)
-      used = @draft.software.value()
+      used = prepare_to_send(edit @draft)
       _ = await Server.reports.file(id, form)
-      toasts.show("Thank you. Your report is filed.", kind: :success)
-
-      // The author counts as told this screen reader's answer, whichever they've recorded by now.
-      router.push(links.store(id, used))
+      finish_saving("Thank you. Your report is filed.", id, used)
     }
   >
     <drafts.Autosave name="report"/>
@@ -72,11 +69,9 @@ view CorrectReportScreen(id: Text) at "/reports/{id}" in Layout {
     edits={edit @draft}
     key={@own.report.id}
     on.submit={
-      drop_hidden_overflow(edit @draft)
-      used = @draft.software.value()
+      used = prepare_to_send(edit @draft)
       await Server.reports.correct(id, form)
-      toasts.show("Your changes are saved.", kind: :success)
-      router.push(links.store(@own.store_id, used))
+      finish_saving("Your changes are saved.", @own.store_id, used)
     }
   >
     <drafts.Autosave name="correction"/>
@@ -94,4 +89,20 @@ view CorrectReportScreen(id: Text) at "/reports/{id}" in Layout {
       </button>
     </footer>
   </form>
+}
+
+// ## Saving either form
+// These are two functions, since only a form's own handler can send it.
+
+// Returns the screen reader that the report will name.
+fn prepare_to_send(edit draft: Draft<Answers>) -> Software? {
+  drop_hidden_overflow(edit draft)
+  draft.software.value()
+}
+
+// The author counts as told the answer for the screen reader that they `used`, so this goes to that
+// one's page, whichever they've recorded by now.
+fn finish_saving(message: Str, store_id: Str, used: Software?) {
+  toasts.show(message, kind: :success)
+  router.push(links.store(store_id, used))
 }

@@ -1,6 +1,7 @@
 // One store: the answer first, then each step, and then how it goes with other software.
 import icons { Icon }
 import ../../share/journey { Step }
+import ../../share/sentences
 import ../../share/software { Software }
 import ../../src/advice { Advice }
 import ../../src/follows
@@ -18,9 +19,7 @@ view StoreScreen(id: Text, using: Software? = none) at "/stores/{id}" in Layout 
 
   <Heading text={@store.entry.listing.name} key={using}/>
   if not @store.entry.is_listed {
-    <p class="alert warning">
-      "A moderator has taken this store off the list. It takes no new reports."
-    </p>
+    <p class="alert warning">"{sentences.off_list} It takes no new reports."</p>
   }
   if @store.forecast is some(expected) {
     <div class="card store-card answer outlook-{journey.outlook(expected.verdicts).name}">

@@ -15,24 +15,16 @@ pub view TakeDownButton(listed: ListedReport) {
 
   <div><button aria-label={@task_name} on.click={@is_asking = true}>"Take down"</button></div>
   if @is_asking {
-    <dialog.Dialog aria-label={@task_name} on.close={@is_asking = false}>
-      <form
-        on.submit={
-          await Server.takedowns.take_down(@decision.seen, form)
-          toasts.show("The report has been taken down.")
-        }
-      >
-        <h2>"{@task_name}?"</h2>
-        <label>
-          "Why? Its author will read this, and it can't be undone."
-          <textarea name="reason" required autofocus></textarea>
-        </label>
-        <footer>
-          <button class="danger">"Take it down"</button>
-          <button type="button" on.click={@is_asking = false}>"Cancel"</button>
-        </footer>
-      </form>
-    </dialog.Dialog>
+    <ReasonDialog
+      task_name={@task_name}
+      question="Why? Its author will read this, and it can't be undone."
+      accept="Take it down"
+      on.close={@is_asking = false}
+      on.submit={
+        await Server.takedowns.take_down(@decision.seen, form)
+        toasts.show("The report has been taken down.")
+      }
+    />
   }
 }
 
@@ -44,29 +36,44 @@ pub view TakeDownAllButton(person: Person) {
     "Take down all reports"
   </button>
   if @is_asking {
-    <dialog.Dialog aria-label={@task_name} on.close={@is_asking = false}>
-      <form
-        on.submit={
-          count = await Server.takedowns.take_down_all(person.id, form)
-          @is_asking = false
-          toasts.show("You took down {report_count(count)} by {person.email}.")
-        }
-      >
-        <h2>"{@task_name}?"</h2>
-        <label>
-          "Why? Their author will read this, and it can't be undone."
-          <textarea name="reason" required autofocus></textarea>
-          <small>
-            "Any that they've filed since this count will go too. This doesn't disable them."
-          </small>
-        </label>
-        <footer>
-          <button class="danger">"Take them down"</button>
-          <button type="button" on.click={@is_asking = false}>"Cancel"</button>
-        </footer>
-      </form>
-    </dialog.Dialog>
+    // allow(unchecked-edit): The reason starts empty, and replaces nothing.
+    <ReasonDialog
+      task_name={@task_name}
+      question="Why? Their author will read this, and it can't be undone."
+      hint="Any that they've filed since this count will go too. This doesn't disable them."
+      accept="Take them down"
+      on.close={@is_asking = false}
+      on.submit={
+        count = await Server.takedowns.take_down_all(person.id, form)
+        @is_asking = false
+        toasts.show("You took down {report_count(count)} by {person.email}.")
+      }
+    />
   }
+}
+
+view ReasonDialog(
+  task_name: Str,
+  question: Str,
+  hint: Str? = none,
+  accept: Str,
+  on.close,
+  ...form,
+) {
+  <dialog.Dialog aria-label={task_name} on.close={on.close()}>
+    <form ...>
+      <h2>"{task_name}?"</h2>
+      <label>
+        {question}
+        <textarea name="reason" required autofocus></textarea>
+        if hint is some(words) { <small>{words}</small> }
+      </label>
+      <footer>
+        <button class="danger">{accept}</button>
+        <button type="button" on.click={on.close()}>"Cancel"</button>
+      </footer>
+    </form>
+  </dialog.Dialog>
 }
 
 fn report_count(count: Int) -> Text { count.with_noun("report", "reports") }
