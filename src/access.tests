@@ -13,8 +13,7 @@ import ./suggestions
 import ./takedowns
 
 // This fails if a user can see or change what's another's, or use what's only for staff. It finds
-// each export by itself, so keep it when you replace the example. If the app is meant to share
-// something, list that here.
+// each export by itself, so only what's meant to be shared is listed.
 test "each route keeps users apart" with scenarios {
   set_time_limit(5m)
   access_test.run(play, set_up_users, [
@@ -29,7 +28,7 @@ test "each route keeps users apart" with scenarios {
   ])
 }
 
-// List what a lower role may use after `except`, so that a route that's added later is refused too.
+// This names what a moderator may use, so that a route that's added later is refused too.
 const only_for_admins = """
   /_calls/people/* except /_calls/people/list /_calls/people/invite /_calls/people/withdraw
   /_calls/people/set_disabled
@@ -44,8 +43,7 @@ fn file_every_choice(user: TestClient, store_id: Str) {
   }
 }
 
-// This is called for each of two users, on one server. If the test can't make an export work, it
-// prints a line to add here, and a release waits for that.
+// This is called for each of two users, on one server, and gives every export something to work on.
 fn set_up_users(name: Str) -> Customer {
   (user, signed_out, admin) = (joined(name), joined("old-{name}"), signed_in("admin"))
   expect signed_out.post("/_calls/sign_out", "").status() == 204

@@ -10,7 +10,6 @@ import server/scenarios {
 }
 import ../share/catalog { Listing }
 import ../share/findings { Answer, Answers, Findings, Remark }
-import ../share/joining { anyone_may_join }
 import ../share/journey { Verdict, per_step }
 import ../share/software { Software }
 import ../share/store_answer { StoreAnswer }
@@ -29,10 +28,7 @@ import ./suggestions
 
 // ## Joining and signing in
 
-pub fn joined(name: Str) -> TestClient {
-  if not anyone_may_join { return invited(name).0 }
-  joined_as(name, name)
-}
+pub fn joined(name: Str) -> TestClient { joined_as(name, name) }
 
 // For someone whose name isn't the start of their address.
 pub fn joined_as(name: Str, mailbox: Str) -> TestClient {
@@ -61,11 +57,6 @@ pub fn signed_in(name: Str) -> TestClient {
 }
 
 pub fn join_by_form(tab: BrowserTab, name: Str) {
-  if not anyone_may_join {
-    _ = invited(name)
-    return sign_in_by_form(tab, name, "a-password")
-  }
-
   tab.click("Create an account")
   tab.type("Email", "{name}@example.com")
   tab.type("Name", name)

@@ -9,10 +9,8 @@ import server/backend { After, Staff, Tx }
 import server/members
 import server/password_reset
 import ./access
-import ./account
 import ./account { UserName }
 import ./mail_settings
-import ./roles
 import ./roles { Role }
 import ./state { database, max_waiting_invitations, State }
 

@@ -20,7 +20,7 @@ import ./suggestion_views
 // A deletion can't be undone, so a stray key press mustn't be enough.
 claim before Server.reports.delete(_) { dialog.confirm returned true }
 
-// The page's settings, which an ordinary app leaves as they are.
+// The page's settings are Stet's defaults.
 const config = site.Config {}
 
 // This takes a screen's place if there's no such address, or if a query that the screen awaits is
