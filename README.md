@@ -33,7 +33,7 @@ The proofs are about what the server works out, saves and sends to the page. The
 - Nobody else can file or edit a shopper's report, or remove it unless they're a moderator who leaves a notice (5, 6). Taking down all of someone's reports leaves none of theirs, and changes nobody else's (14).
 - Only a moderator can change the store list or answer a suggestion, and no store is ever deleted (9, 10).
 - Following shows news whenever an answer differs from the one that's saved as last told (16). No news is picked for an email while the shopper is disabled or is saved as having email off, or within 24 hours of the saved time of their last (19).
-- Nobody else can change a shopper's recorded screen reader or follows. The twelve queries in src/privacy.stet don't reveal those to others, or reveal anyone's suggestions or take-down notices (11, 12, 17).
+- Nobody else can change a shopper's recorded screen reader or follows, though the job that emails them notes what it has sent. The twelve queries in src/privacy.stet don't reveal either to others, or reveal anyone's suggestions or take-down notices (11, 12, 17).
 - The store list, a store's page and its reports give a visitor "a shopper" in place of each author.
 
 **These are checked on every save,** which is refused if it breaks one. A new report comes after all the others, no two stores share a name or a website, and nobody goes over the limits on reports, suggestions and invitations.
@@ -67,7 +67,7 @@ Stores and reports:
 - A suggestion whose website is already listed is said to be added under its own name.
 - Any workaround with one visible character counts, so a newer "n/a" can take a real one's place beside a barrier.
 - Taking down 40,000 reports at once with the longest reason is refused.
-- The store list is sent whole. With 1,000 stores that each had a barrier and the longest remarks, it was 8.5 MB before compression, and took 140 ms.
+- The store list is sent whole. With 1,000 stores that each had a barrier and the longest remarks, it was 8.5 MB before compression.
 
 News and email:
 - A shopper who leaves before the page after their report comes gets no news of the answer that it made (16). The store's page and Following still give that answer.
